@@ -1,0 +1,57 @@
+// These tests run the real main on a simulated network and clock.
+import json
+import server/scenarios { checkpoint, send_sigterm, write_bytes }
+
+with scenarios
+
+const trefoil = "[[1,5,2,4],[3,1,4,6],[5,3,6,2]]"
+
+fn with_server(scenario: fn()) {
+  scenarios.run(main, settings: ["--listen", "127.0.0.1:8090"], scenario)
+}
+
+// Sends text on the named connection, which stays open, and returns what arrives within a second.
+fn send(connection: Str, text: Str) -> Text {
+  write_bytes(connection, text, 1s).bytes().utf8_lossy()
+}
+
+fn jones(id: Str, crossings: Str) -> Text {
+  "\{\"op\":\"jones\",\"id\":\"{id}\",\"crossings\":{crossings}}\n"
+}
+
+fn field(reply: Str, name: Str) -> Text { json.parse(reply).at(name).text() }
+
+test "a diagram with a loose strand is refused, and the connection goes on" {
+  with_server(() => {
+    expect send("a", jones("cut", "[[1,5,2,4],[3,1,4,6],[5,3,6,7]]")).trim()
+      == `{"status":"refused","id":"cut","reason":"loose_strand","message":"strand 2 has only one end"}`
+    expect field(send("a", jones("whole", trefoil)), "status") == "accepted"
+  })
+}
+
+test "a bad request that has an id is refused by that id" {
+  with_server(() => {
+    for crossings in ["[[1,2,3]]", "[[1,1,2,2,3]]", "[[1,1,2,2.5]]", "null", "[],\"typo\":1"] {
+      reply = send("a", jones("bad", crossings))
+      expect (field(reply, "id"), field(reply, "reason")) == ("bad", "bad_request")
+    }
+  })
+}
+
+test "a line without an id closes the connection" {
+  with_server(() => {
+    reply = write_bytes("a", "hello\n{jones("late", trefoil)}", 1s)
+    expect field(reply.bytes().utf8_lossy(), "reason") == "bad_request"
+    expect reply.is_closed()
+  })
+}
+
+test "a shutdown doesn't wait for an idle client" {
+  with_server(() => {
+    _ = send("a", jones("3_1", trefoil))
+    since = checkpoint()
+    send_sigterm()
+    expect since.exit_codes() == [0]
+    expect checkpoint().at - since.at < 1000
+  })
+}

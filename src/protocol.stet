@@ -1,0 +1,44 @@
+// The requests and replies, each of which is one line of JSON.
+import json { Json }
+import ./diagram { Crossing, Flaw }
+
+pub const max_line_size = 1 << 20
+pub const max_crossings = 5_000
+
+// The client's name for a call. It's repeated in the reply, since replies come in any order.
+pub type CallId = Text where it.size <= 200
+pub type Crossings = List<Crossing> where it.size <= max_crossings
+
+pub type Request = jones(JonesCall)
+pub data JonesCall { id: CallId, crossings: Crossings }
+pub Request is Json { tag = :member("op") }
+
+pub type Reply = accepted(Accepted) | refused(Refusal)
+pub data Accepted { id: CallId }
+pub data Refusal { id: CallId?, reason: Reason, message: Text }
+pub Reply is Json { tag = :member("status") }
+
+pub type Reason = bad_request | loose_strand | overused_label | busy | shutting_down | idle
+
+pub fn Reply.line(self) -> Text { "{json.encode(self)}\n" }
+
+data Named is Json { id: CallId }
+
+// The refusal has an id if the line has one, whatever else is wrong with it.
+pub fn parse_request(line: [u8]) -> Request fails Refusal {
+  json.decode_strict<Request>(line) catch e {
+    id = json.try_decode<Named>(line.utf8_lossy())?.id
+    fail Refusal { id, reason: :bad_request, message: "{e}" }
+  }
+}
+
+pub fn refusal_of(id: CallId, flaw: Flaw) -> Refusal {
+  match flaw {
+    :loose_strand(label) => {
+      Refusal { id, reason: :loose_strand, message: "strand {label} has only one end" }
+    }
+    :overused_label(label) => {
+      Refusal { id, reason: :overused_label, message: "strand {label} has more than two ends" }
+    }
+  }
+}
