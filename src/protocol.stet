@@ -18,7 +18,15 @@ pub data Accepted { id: CallId }
 pub data Refusal { id: CallId?, reason: Reason, message: Text }
 pub Reply is Json { tag = :member("status") }
 
-pub type Reason = bad_request | loose_strand | overused_label | busy | shutting_down | idle
+pub type Reason =
+  | bad_request
+  | loose_strand
+  | overused_label
+  | conflicting_directions
+  | not_planar
+  | busy
+  | shutting_down
+  | idle
 
 pub fn Reply.line(self) -> Text { "{json.encode(self)}\n" }
 
@@ -33,12 +41,13 @@ pub fn parse_request(line: [u8]) -> Request fails Refusal {
 }
 
 pub fn refusal_of(id: CallId, flaw: Flaw) -> Refusal {
-  match flaw {
-    :loose_strand(label) => {
-      Refusal { id, reason: :loose_strand, message: "strand {label} has only one end" }
-    }
-    :overused_label(label) => {
-      Refusal { id, reason: :overused_label, message: "strand {label} has more than two ends" }
-    }
+  (reason, message) = match flaw {
+    :loose_strand(label) => (Reason.loose_strand, "strand {label} has only one end")
+    :overused_label(label) => (Reason.overused_label, "strand {label} has more than two ends")
+    :conflicting_directions(label) =>
+      (Reason.conflicting_directions, "strand {label} runs both ways")
+    :not_planar => (Reason.not_planar, "these crossings can't be drawn in the plane")
   }
+
+  Refusal { id, reason, message }
 }

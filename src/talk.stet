@@ -28,7 +28,7 @@ pub fn handle_connection(edit connection: listener.Connection) {
 
 fn answer(request: Request) -> Reply {
   :jones(call) = request
-  diagram.check_labels(diagram.labels_of(call.crossings)) catch flaw {
+  _ = diagram.read(call.crossings) catch flaw {
     return :refused(protocol.refusal_of(call.id, flaw))
   }
 

@@ -1,0 +1,47 @@
+// Diagrams for the tests. The named knots have the codes that the standard tables give them.
+import arrays
+import ./diagram { Crossing }
+
+pub const right_trefoil: List<Crossing> = [[1, 5, 2, 4], [3, 1, 4, 6], [5, 3, 6, 2]]
+pub const left_trefoil: List<Crossing> = [[1, 4, 2, 5], [3, 6, 4, 1], [5, 2, 6, 3]]
+pub const figure_eight: List<Crossing> = [[4, 2, 5, 1], [8, 6, 1, 5], [6, 3, 7, 4], [2, 7, 3, 8]]
+pub const hopf_link: List<Crossing> = [[4, 1, 3, 2], [2, 3, 1, 4]]
+
+// One crossing of a braid, between the strand at `position` and the one on its right.
+pub data Letter { position: Size, is_positive: Bool }
+
+// Few positions, so that generated words are well tangled.
+pub data SmallLetter { position: SmallPosition, is_positive: Bool }
+pub type SmallPosition = Int where 0 <= it <= 4
+
+pub fn word_of(letters: [SmallLetter]) -> List<Letter> {
+  letters.map(letter => Letter { position: letter.position, is_positive: letter.is_positive })
+}
+
+// Joins a braid's top to its bottom. Strands that cross nothing are left out.
+pub fn braid_closure(word: [Letter]) -> List<Crossing> {
+  strands = (word.map(letter => letter.position).max() else 0) + 2
+  var labels = List.filled_by(strands, i => Int(i)), crossings = List<Crossing>()
+  for at, letter in word {
+    (left_in, right_in) = (labels[letter.position], labels[letter.position + 1])
+    (left_out, right_out) = (strands + 2 * at, strands + 2 * at + 1)
+    crossings.push(
+      if letter.is_positive {
+        [right_in, right_out, left_out, left_in]
+      } else {
+        [left_in, right_in, right_out, left_out]
+      }
+    )
+
+    labels[letter.position] = left_out
+    labels[letter.position + 1] = right_out
+  }
+
+  crossings.map(crossing => arrays.map(crossing, label => labels.find(label) else label))
+}
+
+pub fn torus_knot(strands: Size, turns: Size) -> List<Crossing> {
+  braid_closure(List.filled_by((strands - 1) * turns, at => {
+    Letter { position: at % (strands - 1), is_positive: true }
+  }))
+}
