@@ -1,0 +1,73 @@
+// Chooses the order in which to split a diagram's crossings. The order can't change the result, but
+// the work doubles with each strand that runs between the split crossings and the rest.
+import ./diagram { Diagram, crossing_of, end_at }
+
+// The search visits about this many crossings at most, which takes a few milliseconds.
+const max_effort = 100_000
+
+// Among equally good crossings, the oldest keeps the split region round, which suits a dense
+// diagram. The newest finishes one branch at a time, which suits a sum of many knots.
+type TieBreak = oldest | newest
+
+// `cost` estimates the number of partial diagrams, over all the steps.
+data Order { crossings: List<Size>, cost: F64 }
+
+// Returns each crossing once.
+pub fn choose(diagram: Diagram) -> List<Size> {
+  count = diagram.crossing_count()
+  if count == 0 { return [] }
+
+  var best = greedy_order(diagram, 0, :oldest), effort = count
+  starts = min(count, max_effort.ceil_div(2 * count))
+  for at in 0..starts {
+    for tie_break in TieBreak.all {
+      // Searching would cost more than it saves.
+      if best.cost < F64(effort) { return best.crossings }
+      order = greedy_order(diagram, at * count / starts, tie_break)
+      if order.cost < best.cost { best = order }
+      effort += count
+    }
+  }
+
+  best.crossings
+}
+
+// Always takes a crossing that has the most strands in common with those already taken.
+fn greedy_order(diagram: Diagram, first: Size, tie_break: TieBreak) -> Order {
+  count = diagram.crossing_count()
+  var order = Order { crossings: [], cost: 0.0 }, open_strands = 0
+  var is_taken = List.filled(count, false), contacts = List<Size>.filled(count, 0)
+
+  // A crossing is added again whenever it gains a contact, and its older entries are skipped.
+  var by_contacts = List.filled_by(5, _ => Deque<Size>())
+  for at in 0..count { by_contacts[0].push_back((first + at) % count) }
+
+  while by_contacts.find_last_where(candidates => not candidates.is_empty()) is some(most) {
+    edit candidates = by_contacts[most]
+    next = if most > 0 and tie_break is :newest {
+      candidates.pop_back()
+    } else {
+      candidates.pop_front()
+    }
+
+    crossing = next else panic("there is a candidate")
+    if is_taken[crossing] { continue }
+
+    for side in 0..4 {
+      neighbor = crossing_of(diagram.links[end_at(crossing, side)])
+      if is_taken[neighbor] {
+        open_strands -= 1
+      } else if neighbor != crossing {
+        open_strands += 1
+        contacts[neighbor] += 1
+        by_contacts[contacts[neighbor]].push_back(neighbor)
+      }
+    }
+
+    is_taken[crossing] = true
+    order.crossings.push(crossing)
+    order.cost += F64(2).pow(F64(open_strands))
+  }
+
+  order
+}
