@@ -30,8 +30,8 @@ test "crossings that can't be drawn are refused, even beside ones that can" {
 }
 
 test "every closed braid is accepted" (letters: List<SmallLetter>) {
-  writhe = letters.sum(letter => if letter.is_positive { 1 } else { -1 })
-  expect read(braid_closure(word_of(letters))).writhe() == writhe
+  word = word_of(letters)
+  expect read(braid_closure(word)).writhe() == samples.writhe_of(word)
 }
 
 test "cutting any strand leaves a loose one" (letters: List<SmallLetter>, choice: u16) {

@@ -7,6 +7,37 @@ pub const left_trefoil: List<Crossing> = [[1, 4, 2, 5], [3, 6, 4, 1], [5, 2, 6, 
 pub const figure_eight: List<Crossing> = [[4, 2, 5, 1], [8, 6, 1, 5], [6, 3, 7, 4], [2, 7, 3, 8]]
 pub const hopf_link: List<Crossing> = [[4, 1, 3, 2], [2, 3, 1, 4]]
 
+pub const borromean_rings: List<Crossing> = [
+  [6, 1, 7, 2],
+  [12, 8, 9, 7],
+  [4, 12, 1, 11],
+  [10, 5, 11, 6],
+  [8, 4, 5, 3],
+  [2, 9, 3, 10],
+]
+
+// These two are different knots with the same Jones polynomial.
+pub const cinquefoil: List<Crossing> = [
+  [1, 6, 2, 7],
+  [3, 8, 4, 9],
+  [5, 10, 6, 1],
+  [7, 2, 8, 3],
+  [9, 4, 10, 5],
+]
+
+pub const knot_10_132: List<Crossing> = [
+  [4, 2, 5, 1],
+  [8, 4, 9, 3],
+  [5, 12, 6, 13],
+  [15, 18, 16, 19],
+  [9, 16, 10, 17],
+  [17, 10, 18, 11],
+  [13, 20, 14, 1],
+  [19, 14, 20, 15],
+  [11, 6, 12, 7],
+  [2, 8, 3, 7],
+]
+
 // One crossing of a braid, between the strand at `position` and the one on its right.
 pub data Letter { position: Size, is_positive: Bool }
 
@@ -16,6 +47,10 @@ pub type SmallPosition = Int where 0 <= it <= 4
 
 pub fn word_of(letters: [SmallLetter]) -> List<Letter> {
   letters.map(letter => Letter { position: letter.position, is_positive: letter.is_positive })
+}
+
+pub fn writhe_of(word: [Letter]) -> Int {
+  word.sum(letter => if letter.is_positive { 1 } else { -1 })
 }
 
 // Joins a braid's top to its bottom. Strands that cross nothing are left out.

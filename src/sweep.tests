@@ -1,0 +1,63 @@
+import big
+import ./diagram { Crossing }
+import ./jones { Jones }
+import ./model
+import ./samples { Letter, SmallLetter, braid_closure, word_of }
+
+fn jones_of(crossings: [Crossing], batch_bytes: Size = 1 << 20) -> Jones {
+  moves = plan.of(diagram.read(crossings))
+  var sweep = start(moves, batch_bytes)
+  while not sweep.is_finished(moves) { sweep.step(moves) }
+
+  jones.from_bracket(sweep.bracket(), moves.writhe)
+}
+
+fn small_terms(polynomial: Jones) -> List<(Int, Int)> {
+  polynomial.terms.map(
+    term => (term.half_powers, term.coefficient.to_int() else panic("too large"))
+  )
+}
+
+test "the polynomials match the knot tables" {
+  expect jones_of([]).text() == "1"
+  expect jones_of(samples.right_trefoil).text() == "t + t^3 - t^4"
+  expect jones_of(samples.left_trefoil).text() == "-t^-4 + t^-3 + t^-1"
+  expect jones_of(samples.figure_eight).text() == "t^-2 - t^-1 + 1 - t + t^2"
+  expect jones_of(samples.cinquefoil).text() == "-t^-7 + t^-6 - t^-5 + t^-4 + t^-2"
+  expect jones_of(samples.knot_10_132).text() == "-t^-7 + t^-6 - t^-5 + t^-4 + t^-2"
+  expect jones_of(samples.hopf_link).text() == "-t^(-5/2) - t^(-1/2)"
+  expect jones_of(samples.borromean_rings).text()
+    == "-t^-3 + 3*t^-2 - 2*t^-1 + 4 - 2*t + 3*t^2 - t^3"
+}
+
+test "it agrees with the definition, for any size of batch" (letters: List<SmallLetter>, size: u8) {
+  word = word_of(letters.first_items(8))
+  crossings = braid_closure(word)
+  expect small_terms(jones_of(crossings, 4 * Size(size) + 50))
+    == model.jones(crossings, samples.writhe_of(word))
+}
+
+// V = t^((p-1)(q-1)/2) (1 - t^(p+1) - t^(q+1) + t^(p+q)) / (1 - t^2)
+test "torus knots match Jones's formula" {
+  (p, q) = each((2, 101), (3, 50), (5, 12), (7, 8))
+  var product = Map<Int, Int>()
+  for (half_powers, coefficient) in small_terms(jones_of(samples.torus_knot(p, q), 4_000)) {
+    power = (half_powers - (p - 1) * (q - 1)) / 2
+    product.get_or_insert(power, 0) += coefficient
+    product.get_or_insert(power + 2, 0) -= coefficient
+  }
+
+  product.retain((_, coefficient) => coefficient != 0)
+  expect product == Map.of_pairs([(0, 1), (p + 1, -1), (q + 1, -1), (p + q, 1)])
+}
+
+// A figure-eight's coefficients alternate in sign, and their magnitudes add up to 5. The
+// polynomial of a sum of knots is the product of theirs.
+test "a sum of 50 figure-eights has exact coefficients, far beyond 64 bits" {
+  word =
+    List.filled_by(200, at => Letter { position: 2 * (at / 4) + at % 2, is_positive: at % 2 == 0 })
+  var total = big.Integer.from_int(0)
+  for term in jones_of(braid_closure(word)).terms { total = total.add(term.coefficient.abs()) }
+
+  expect total == big.Integer.from_int(5).pow(50)
+}
