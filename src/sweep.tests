@@ -3,19 +3,10 @@ import ./diagram { Crossing }
 import ./jones { Jones }
 import ./model
 import ./samples { Letter, SmallLetter, braid_closure, word_of }
+import ./solving { small_terms, solve }
 
 fn jones_of(crossings: [Crossing], batch_bytes: Size = 1 << 20) -> Jones {
-  moves = plan.of(diagram.read(crossings))
-  var sweep = start(moves, batch_bytes)
-  while not sweep.is_finished(moves) { sweep.step(moves) }
-
-  jones.from_bracket(sweep.bracket(), moves.writhe)
-}
-
-fn small_terms(polynomial: Jones) -> List<(Int, Int)> {
-  polynomial.terms.map(
-    term => (term.half_powers, term.coefficient.to_int() else panic("too large"))
-  )
+  solve(diagram.read(crossings), batch_bytes)
 }
 
 test "the polynomials match the knot tables" {
