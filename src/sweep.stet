@@ -31,7 +31,6 @@ pub type Sweep {
 
 // What a Partial and its allocations take, apart from its slots and coefficients.
 const partial_overhead = 160
-const route_bytes = 12
 
 // Each loop is worth -A^2 - A^-2. These are the powers and factors for no loops, one and two, which
 // is the most that one crossing can close.

@@ -1,0 +1,97 @@
+// One diagram's calculation, as a value that can be advanced a little at a time and put aside.
+import ./diagram { Diagram }
+import ./jones { Jones }
+import ./plan { Plan }
+import ./sweep { Sweep }
+import ./twists
+
+// A step reads about one batch, which takes a few milliseconds.
+const usual_batch_bytes = 1 << 20
+
+pub type Calculation {
+  pub readonly plan: Frozen<Plan>,
+  pub readonly batch_bytes: Size,
+  pub readonly sweep: Sweep,
+  pub readonly steps: Size,
+  pub readonly twists_removed: Size,
+  pub readonly components: Size,
+}
+  // Pauses leave no trace: it's always just where an uninterrupted run would be after as many
+  // steps.
+  claim identical(@sweep, uninterrupted(@plan.value, @batch_bytes, @steps))
+
+spec fn uninterrupted(moves: Plan, batch_bytes: Size, steps: Int) -> Sweep {
+  if steps <= 0 { return sweep.start(moves, batch_bytes) }
+  stepped(uninterrupted(moves, batch_bytes, steps - 1), moves)
+}
+
+fn stepped(take state: Sweep, moves: Plan) -> Sweep {
+  if not state.is_finished(moves) { state.step(moves) }
+  state
+}
+
+pub fn start(diagram: Diagram, batch_bytes: Size = usual_batch_bytes) -> Calculation {
+  simpler = twists.remove_all(diagram)
+  moves = plan.of(simpler)
+  Calculation {
+    sweep: sweep.start(moves, batch_bytes),
+    plan: Frozen.of(moves),
+    batch_bytes,
+    steps: 0,
+    twists_removed: diagram.crossing_count() - simpler.crossing_count(),
+    components: diagram.components,
+  }
+}
+
+pub fn Calculation.is_finished(self) -> Bool { @sweep.is_finished(@plan.value) }
+
+// Takes steps until they've read `work` bytes, or there are none left.
+pub fn Calculation.advanced(self, work: Size) -> Calculation {
+  claim result.has_same_start(self)
+  claim @is_finished() or work == 0 or result.steps > @steps
+
+  var state = copy @sweep, steps = @steps
+  while not state.is_finished(@plan.value) and state.work - @sweep.work < work {
+    invariant identical(state, uninterrupted(@plan.value, @batch_bytes, steps))
+    invariant steps > @steps or steps == @steps and identical(state, @sweep)
+
+    state = stepped(state, @plan.value)
+    steps += 1
+  }
+
+  Calculation { ..self, sweep: state, steps }
+}
+
+// Returns none until the calculation has finished.
+pub fn Calculation.jones(self) -> Jones? {
+  if @is_finished() { jones.from_bracket(@sweep.bracket(), @plan.writhe) } else { none }
+}
+
+pub spec fn Calculation.has_same_start(self, other: Calculation) -> Bool {
+  identical(@plan.value, other.plan.value) and @batch_bytes == other.batch_bytes
+}
+
+// However two runs of a calculation were paused and resumed, they end with the same polynomial.
+pub proof fn pauses_never_change_the_result(first: Calculation, second: Calculation) {
+  require first.has_same_start(second), first.is_finished(), second.is_finished()
+
+  claim first.jones() == second.jones()
+
+  stays_finished(
+    first.plan.value,
+    first.batch_bytes,
+    min(first.steps, second.steps),
+    max(first.steps, second.steps),
+  )
+}
+
+proof fn stays_finished(moves: Plan, batch_bytes: Size, steps: Int, later: Int) {
+  require 0 <= steps <= later, uninterrupted(moves, batch_bytes, steps).is_finished(moves)
+
+  claim identical(
+    uninterrupted(moves, batch_bytes, later),
+    uninterrupted(moves, batch_bytes, steps),
+  )
+
+  if later > steps { stays_finished(moves, batch_bytes, steps, later - 1) }
+}
