@@ -21,11 +21,20 @@ fn jones(id: Str, crossings: Str) -> Text {
 
 fn field(reply: Str, name: Str) -> Text { json.parse(reply).at(name).text() }
 
+test "a diagram gets its polynomial" {
+  with_server(() => {
+    expect send("a", jones("3_1", trefoil)).trim()
+      == `{"status":"done","id":"3_1","jones":"t + t^3 - t^4","terms":[[1,"1"],[3,"1"],[4,"-1"]],"components":1,"twists_removed":0}`
+    expect send("a", jones("two loops", "[[1,1,2,2],[3,4,4,3]]")).trim()
+      == `{"status":"done","id":"two loops","jones":"-t^(-1/2) - t^(1/2)","terms":[[-0.5,"-1"],[0.5,"-1"]],"components":2,"twists_removed":2}`
+  })
+}
+
 test "a diagram with a loose strand is refused, and the connection goes on" {
   with_server(() => {
     expect send("a", jones("cut", "[[1,5,2,4],[3,1,4,6],[5,3,6,7]]")).trim()
       == `{"status":"refused","id":"cut","reason":"loose_strand","message":"strand 2 has only one end"}`
-    expect field(send("a", jones("whole", trefoil)), "status") == "accepted"
+    expect field(send("a", jones("whole", trefoil)), "status") == "done"
   })
 }
 

@@ -1,6 +1,7 @@
 // The requests and replies, each of which is one line of JSON.
 import json { Json }
 import ./diagram { Crossing, Flaw }
+import ./jones { Jones }
 
 pub const max_line_size = 1 << 20
 pub const max_crossings = 5_000
@@ -13,10 +14,14 @@ pub type Request = jones(JonesCall)
 pub data JonesCall { id: CallId, crossings: Crossings }
 pub Request is Json { tag = :member("op") }
 
-pub type Reply = accepted(Accepted) | refused(Refusal)
-pub data Accepted { id: CallId }
+pub type Reply = done(Done) | refused(Refusal)
+pub data Done { id: CallId, jones: Text, terms: Terms, components: Size, twists_removed: Size }
 pub data Refusal { id: CallId?, reason: Reason, message: Text }
 pub Reply is Json { tag = :member("status") }
+
+// Each power of t, with its coefficient. That's text, because many JSON readers round large
+// numbers.
+pub type Terms = List<(F64, Text)>
 
 pub type Reason =
   | bad_request
@@ -50,4 +55,8 @@ pub fn refusal_of(id: CallId, flaw: Flaw) -> Refusal {
   }
 
   Refusal { id, reason, message }
+}
+
+pub fn terms_of(polynomial: Jones) -> Terms {
+  polynomial.terms.map(term => (F64(term.half_powers) / 2.0, term.coefficient.decimal()))
 }

@@ -1,8 +1,8 @@
 // Handles one connection: it reads each request, and sends the reply.
 import net
 import server/listener
-import ./diagram
-import ./protocol { Reason, Refusal, Reply, Request, max_line_size }
+import ./calls
+import ./protocol { Reason, Refusal, Reply, max_line_size }
 
 pub const options: listener.Options = listener.Options {
   shutdown_timeout: 4s,
@@ -22,17 +22,9 @@ pub fn handle_connection(edit connection: listener.Connection) {
       continue
     }
 
-    connection.send(answer(request).line())
+    reply = calls.answer(request) catch _ { fail listener.EndReason.aborted }
+    connection.send(reply.line())
   }
-}
-
-fn answer(request: Request) -> Reply {
-  :jones(call) = request
-  _ = diagram.read(call.crossings) catch flaw {
-    return :refused(protocol.refusal_of(call.id, flaw))
-  }
-
-  :accepted(protocol.Accepted { id: call.id })
 }
 
 // The listener calls this whenever a connection ends, unless handle_connection returned normally.
