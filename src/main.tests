@@ -1,6 +1,8 @@
 // These tests run the real main on a simulated network and clock.
 import json
-import server/scenarios { checkpoint, send_sigterm, write_bytes }
+import tasks
+import server/scenarios { checkpoint, send_sigterm, write_bytes, write_bytes_until }
+import ./samples
 
 with scenarios
 
@@ -13,6 +15,21 @@ fn with_server(scenario: fn()) {
 // Sends text on the named connection, which stays open, and returns what arrives within a second.
 fn send(connection: Str, text: Str) -> Text {
   write_bytes(connection, text, 1s).bytes().utf8_lossy()
+}
+
+// Sends text, and returns the next `count` replies.
+fn exchange(connection: Str, text: Str, count: Int) -> List<Text> {
+  reply = write_bytes_until(
+    connection,
+    text,
+    20s,
+    so_far => so_far.bytes().count(byte => byte == '\n') >= count,
+  )
+  reply.bytes().utf8_lossy().lines().map(line => copy line)
+}
+
+fn torus_knot(strands: Size, turns: Size) -> Text {
+  json.encode(samples.torus_knot(strands, turns))
 }
 
 fn jones(id: Str, crossings: Str) -> Text {
@@ -38,6 +55,37 @@ test "a diagram with a loose strand is refused, and the connection goes on" {
   })
 }
 
+test "a trivial diagram overtakes the slow ones before it" {
+  with_server(() => {
+    replies = exchange("a", jones("slow", torus_knot(9, 10)).repeat(3) + jones("quick", trefoil), 4)
+    expect replies.map(reply => field(reply, "id")) == ["quick", "slow", "slow", "slow"]
+  })
+}
+
+test "more calls than may be open at once each get one reply" {
+  set_time_limit(120s)
+  with_server(() => {
+    ids = List.filled_by(1_100, n => n.zero_pad(4))
+    replies = exchange("a", ids.map(id => jones(id, "[]")).join(""), ids.size)
+    expect replies.map(reply => field(reply, "id")).sorted() == ids
+  })
+}
+
+test "clients that call at once each get their own replies" {
+  with_server(() => {
+    diagrams = [
+      (trefoil, "t + t^3 - t^4"),
+      ("[]", "1"),
+      ("[[4,1,3,2],[2,3,1,4]]", "-t^(-5/2) - t^(-1/2)"),
+    ]
+    simulate(only: [], () => tasks.each_index(3, n => {
+      (crossings, polynomial) = diagrams[n]
+      replies = exchange("client {n}", jones("same id", crossings).repeat(2), 2)
+      expect replies.map(reply => field(reply, "jones")) == [polynomial, polynomial]
+    }))
+  })
+}
+
 test "a bad request that has an id is refused by that id" {
   with_server(() => {
     for crossings in ["[[1,2,3]]", "[[1,1,2,2,3]]", "[[1,1,2,2.5]]", "null", "[],\"typo\":1"] {
@@ -47,10 +95,14 @@ test "a bad request that has an id is refused by that id" {
   })
 }
 
-test "a line without an id closes the connection" {
+test "a line without an id closes the connection, once the calls before it are answered" {
   with_server(() => {
-    reply = write_bytes("a", "hello\n{jones("late", trefoil)}", 1s)
-    expect field(reply.bytes().utf8_lossy(), "reason") == "bad_request"
+    text = jones("early", torus_knot(6, 7)) + "hello\n" + jones("late", trefoil)
+    reply = write_bytes_until("a", text, 10s, _ => false)
+    [answer, refusal] =
+      reply.bytes().utf8_lossy().lines().sorted() else panic("there should be two replies")
+    expect field(refusal, "reason") == "bad_request"
+    expect (field(answer, "id"), field(answer, "status")) == ("early", "done")
     expect reply.is_closed()
   })
 }

@@ -29,9 +29,16 @@ pub type Reason =
   | overused_label
   | conflicting_directions
   | not_planar
+  | failed
   | busy
   | shutting_down
   | idle
+
+pub fn Request.id(self) -> CallId {
+  match self {
+    :jones(call) => call.id
+  }
+}
 
 pub fn Reply.line(self) -> Text { "{json.encode(self)}\n" }
 

@@ -1,8 +1,18 @@
-// Handles one connection: it reads each request, and sends the reply.
+// Handles one connection. Each call runs in a task of its own, and only the connection's task uses
+// the socket, to read requests and to send each reply as soon as it's ready.
 import net
-import server/listener
+import queue
+import tasks
+import server/listener { Connection, EndReason }
 import ./calls
-import ./protocol { Reason, Refusal, Reply, max_line_size }
+import ./outbox { Outbox }
+import ./protocol { Reason, Refusal, Reply, Request, max_line_size }
+
+// Further requests aren't read until some of these have been answered.
+const max_open_calls = 1_000
+
+// A client may send this much more while it isn't reading its replies.
+const max_unread_input = 16 << 20
 
 pub const options: listener.Options = listener.Options {
   shutdown_timeout: 4s,
@@ -10,25 +20,74 @@ pub const options: listener.Options = listener.Options {
   memory_per_connection: 4 * max_line_size,
 }
 
-pub fn handle_connection(edit connection: listener.Connection) {
-  loop {
-    connection.mark_idle()
-    line = connection.read_line(max_line_size)
-    request = protocol.parse_request(line) catch refusal {
-      connection.send(Reply.refused(refusal).line())
+// `open_calls` counts the requests that have been read, and whose replies haven't been sent.
+type Session { reply_added: tasks.Notify, open_calls: Size = 0 }
 
-      // Without an id, the client may be speaking some other protocol.
+pub fn handle_connection(edit connection: Connection) fails EndReason {
+  var session = Session { reply_added: tasks.Notify.new() }
+  with Outbox = outbox.new(session.reply_added) {
+    queue.Queue<Request>.new(max_open_calls).feed_workers(
+      max_tasks: tasks.unlimited,
+      start => {
+        session.read_requests(edit connection, start)
+        while session.open_calls > 0 { session.wait_for_replies(edit connection) }
+      },
+      request => reply_to(request),
+    ) catch queue.Unfinished(_) {
+      fail :aborted
+    }
+  }
+}
+
+unique type OwedReply {} cleanup Outbox.lose_reply()
+
+// Even a call that panics or runs out of memory gets a reply, and the others carry on.
+fn reply_to(request: Request) {
+  owed = OwedReply {}
+  line = tasks.isolated(() => calls.answer(request).line()) catch e {
+    tasks.StopReport(report) = e else return
+    Reply.refused(Refusal { id: request.id(), reason: :failed, message: "{report}" }).line()
+  }
+
+  Outbox.add(line)
+  owed.cancel_cleanup()
+}
+
+// Returns after a line that isn't a call, since the client may be speaking some other protocol.
+fn Session.read_requests(edit self, edit connection: Connection, start: fn(take Request) -> Bool) {
+  loop {
+    @send_replies(edit connection)
+    while @open_calls >= max_open_calls { @wait_for_replies(edit connection) }
+
+    if @open_calls == 0 { connection.mark_idle() }
+    line =
+      connection.read_line_or(max_line_size, @reply_added, () => Outbox.has_news()) else continue
+    @open_calls += 1
+    request = protocol.parse_request(line) catch refusal {
+      Outbox.add(Reply.refused(refusal).line())
       if refusal.id is none { return }
       continue
     }
 
-    reply = calls.answer(request) catch _ { fail listener.EndReason.aborted }
-    connection.send(reply.line())
+    if not start(request) { fail EndReason.aborted }
   }
 }
 
+fn Session.wait_for_replies(edit self, edit connection: Connection) {
+  _ = connection.wait_for(@reply_added, forever, () => Outbox.has_news())
+  @send_replies(edit connection)
+}
+
+fn Session.send_replies(edit self, edit connection: Connection) {
+  if not Outbox.has_news() { return }
+  unsent = Outbox.take_all()
+  if unsent.has_lost_reply { fail EndReason.aborted }
+  connection.send_while_reading(unsent.lines, max_unread_input)
+  @open_calls -= unsent.count
+}
+
 // The listener calls this whenever a connection ends, unless handle_connection returned normally.
-pub fn send_goodbye(socket: net.Conn, reason: listener.EndReason) {
+pub fn send_goodbye(socket: net.Conn, reason: EndReason) {
   match reason {
     :full => send_refusal(socket, :busy, "the server has no room for this connection")
     :draining => send_refusal(socket, :shutting_down, "the server is shutting down")
