@@ -1,9 +1,9 @@
 // Answers one call. Its work runs on helper threads, a slice at a time, so that calls take turns.
 import cores
 import server/slots
-import ./calculation { Calculation }
-import ./diagram
-import ./protocol { CallId, Reply, Request }
+import ./job { BadDiagram, Job }
+import ./protocol { Reply, Request }
+import ./replies
 
 // How much a slice does, in the bytes that its steps read. A megabyte takes a few milliseconds.
 const first_slice_work = 128 << 10
@@ -17,27 +17,23 @@ type Line = quick | slow
 pub data Canceled {}
 
 pub fn answer(request: Request) -> Reply fails Canceled {
-  :jones(call) = request
-  var work = in_turn(:quick, () => {
-    calculation.start(diagram.read(call.crossings)).advanced(first_slice_work)
-  }) catch diagram.Flaw(flaw) {
-    return :refused(protocol.refusal_of(call.id, flaw))
+  var work = in_turn(
+    :quick,
+    () => job_for(request).advanced(first_slice_work),
+  ) catch BadDiagram(bad) {
+    return replies.bad_diagram(request.id(), bad)
   }
 
   while not work.is_finished() { work = in_turn(:slow, () => work.advanced(slice_work)) }
 
-  in_turn(:quick, () => result_of(call.id, work))
+  in_turn(:quick, () => replies.finished(request.id(), work))
 }
 
-fn result_of(id: CallId, work: Calculation) -> Reply {
-  jones = work.jones() else panic("the calculation has finished")
-  :done(protocol.Done {
-    id,
-    jones: jones.text(),
-    terms: protocol.terms_of(jones),
-    components: work.components,
-    twists_removed: work.twists_removed,
-  })
+fn job_for(request: Request) -> Job fails BadDiagram {
+  match request {
+    :jones(call) => job.for_jones(call.crossings)
+    :compare(call) => job.for_compare(call.left, call.right)
+  }
 }
 
 fn in_turn<R: Copy + Owned, E: Copy>(line: Line, slice: pure fn() -> R fails E) -> R

@@ -2,6 +2,7 @@
 import json
 import tasks
 import server/scenarios { checkpoint, send_sigterm, write_bytes, write_bytes_until }
+import ./diagram { Crossing }
 import ./samples
 
 with scenarios
@@ -36,6 +37,10 @@ fn jones(id: Str, crossings: Str) -> Text {
   "\{\"op\":\"jones\",\"id\":\"{id}\",\"crossings\":{crossings}}\n"
 }
 
+fn compare(left: [Crossing], right: [Crossing]) -> Text {
+  "\{\"op\":\"compare\",\"id\":\"pair\",\"left\":{json.encode(copy left)},\"right\":{json.encode(copy right)}}\n"
+}
+
 fn field(reply: Str, name: Str) -> Text { json.parse(reply).at(name).text() }
 
 test "a diagram gets its polynomial" {
@@ -50,8 +55,45 @@ test "a diagram gets its polynomial" {
 test "a diagram with a loose strand is refused, and the connection goes on" {
   with_server(() => {
     expect send("a", jones("cut", "[[1,5,2,4],[3,1,4,6],[5,3,6,7]]")).trim()
-      == `{"status":"refused","id":"cut","reason":"loose_strand","message":"strand 2 has only one end"}`
+      == `{"status":"refused","id":"cut","reason":"loose_strand","message":"crossings: strand 2 has only one end"}`
     expect field(send("a", jones("whole", trefoil)), "status") == "done"
+  })
+}
+
+test "equal polynomials are inconclusive, for different knots and for the same one" {
+  with_server(() => {
+    reply = send("a", compare(samples.cinquefoil, samples.knot_10_132))
+    expect field(reply, "left") == field(reply, "right")
+    expect field(reply, "verdict") == "inconclusive"
+    expect field(reply, "message") == "the polynomials are equal, but the knots may still differ"
+    expect field(send("a", compare([], [])), "verdict") == "inconclusive"
+  })
+}
+
+test "different polynomials tell a trefoil from its mirror image" {
+  with_server(() => {
+    expect send("a", compare(samples.right_trefoil, samples.left_trefoil)).trim()
+      == `{"status":"compared","id":"pair","verdict":"different","message":"the polynomials differ, so the knots do","left":"t + t^3 - t^4","right":"-t^-4 + t^-3 + t^-1"}`
+  })
+}
+
+test "a refusal says which diagram is flawed, and how" {
+  with_server(() => {
+    flawed: List<(List<Crossing>, Text, Text)> = [
+      ([[1, 1, 2, 3]], "loose_strand", "strand 2 has only one end"),
+      ([[1, 1, 1, 1]], "overused_label", "strand 1 has more than two ends"),
+      (
+        [[1, 5, 2, 4], [4, 6, 3, 1], [5, 3, 6, 2]],
+        "conflicting_directions",
+        "strand 3 runs both ways",
+      ),
+      ([[1, 2, 1, 2]], "not_planar", "the diagram can't be drawn in the plane"),
+    ]
+    for (crossings, reason, problem) in flawed {
+      expect field(send("a", compare(crossings, [])), "message") == "left: {problem}"
+      expect field(send("a", compare([], crossings)), "message") == "right: {problem}"
+      expect field(send("a", jones("one", json.encode(crossings))), "reason") == reason
+    }
   })
 }
 

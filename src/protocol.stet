@@ -1,7 +1,6 @@
 // The requests and replies, each of which is one line of JSON.
 import json { Json }
-import ./diagram { Crossing, Flaw }
-import ./jones { Jones }
+import ./diagram { Crossing }
 
 pub const max_line_size = 1 << 20
 pub const max_crossings = 5_000
@@ -10,18 +9,26 @@ pub const max_crossings = 5_000
 pub type CallId = Text where it.size <= 200
 pub type Crossings = List<Crossing> where it.size <= max_crossings
 
-pub type Request = jones(JonesCall)
+pub type Request = jones(JonesCall) | compare(CompareCall)
 pub data JonesCall { id: CallId, crossings: Crossings }
+pub data CompareCall { id: CallId, left: Crossings, right: Crossings }
 pub Request is Json { tag = :member("op") }
 
-pub type Reply = done(Done) | refused(Refusal)
+pub type Reply = done(Done) | compared(Compared) | refused(Refusal)
 pub data Done { id: CallId, jones: Text, terms: Terms, components: Size, twists_removed: Size }
+pub data Compared { id: CallId, verdict: Verdict, message: Text, left: Text, right: Text }
 pub data Refusal { id: CallId?, reason: Reason, message: Text }
 pub Reply is Json { tag = :member("status") }
 
 // Each power of t, with its coefficient. That's text, because many JSON readers round large
 // numbers.
 pub type Terms = List<(F64, Text)>
+
+// There's no verdict that says "the same", because different knots can share a polynomial.
+pub table Verdict | meaning: Str {
+  different       | "the polynomials differ, so the knots do"
+  inconclusive    | "the polynomials are equal, but the knots may still differ"
+}
 
 pub type Reason =
   | bad_request
@@ -37,6 +44,7 @@ pub type Reason =
 pub fn Request.id(self) -> CallId {
   match self {
     :jones(call) => call.id
+    :compare(call) => call.id
   }
 }
 
@@ -50,20 +58,4 @@ pub fn parse_request(line: [u8]) -> Request fails Refusal {
     id = json.try_decode<Named>(line.utf8_lossy())?.id
     fail Refusal { id, reason: :bad_request, message: "{e}" }
   }
-}
-
-pub fn refusal_of(id: CallId, flaw: Flaw) -> Refusal {
-  (reason, message) = match flaw {
-    :loose_strand(label) => (Reason.loose_strand, "strand {label} has only one end")
-    :overused_label(label) => (Reason.overused_label, "strand {label} has more than two ends")
-    :conflicting_directions(label) =>
-      (Reason.conflicting_directions, "strand {label} runs both ways")
-    :not_planar => (Reason.not_planar, "these crossings can't be drawn in the plane")
-  }
-
-  Refusal { id, reason, message }
-}
-
-pub fn terms_of(polynomial: Jones) -> Terms {
-  polynomial.terms.map(term => (F64(term.half_powers) / 2.0, term.coefficient.decimal()))
 }

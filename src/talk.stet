@@ -6,7 +6,8 @@ import tasks
 import server/listener { Connection, EndReason }
 import ./calls
 import ./outbox { Outbox }
-import ./protocol { Reason, Refusal, Reply, Request, max_line_size }
+import ./protocol { Reason, Reply, Request, max_line_size }
+import ./replies
 
 // Further requests aren't read until some of these have been answered.
 const max_open_calls = 1_000
@@ -46,7 +47,7 @@ fn reply_to(request: Request) {
   owed = OwedReply {}
   line = tasks.isolated(() => calls.answer(request).line()) catch e {
     tasks.StopReport(report) = e else return
-    Reply.refused(Refusal { id: request.id(), reason: :failed, message: "{report}" }).line()
+    replies.refused(request.id(), :failed, "{report}").line()
   }
 
   Outbox.add(line)
@@ -98,5 +99,5 @@ pub fn send_goodbye(socket: net.Conn, reason: EndReason) {
 }
 
 fn send_refusal(socket: net.Conn, reason: Reason, message: Str) {
-  _ = Net.write(socket, Reply.refused(Refusal { id: none, reason, message }).line())
+  _ = Net.write(socket, replies.refused(none, reason, message).line())
 }

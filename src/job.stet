@@ -1,0 +1,38 @@
+// The work that one question needs: a calculation for each of its diagrams.
+import ./calculation { Calculation }
+import ./diagram { Crossing, Flaw }
+
+pub type Job = jones(Calculation) | compare(left: Calculation, right: Calculation)
+
+// `field` is the name that the request gave the diagram.
+pub data BadDiagram { field: Text, flaw: Flaw }
+
+pub fn for_jones(crossings: [Crossing]) -> Job fails BadDiagram {
+  :jones(start("crossings", crossings))
+}
+
+pub fn for_compare(left: [Crossing], right: [Crossing]) -> Job fails BadDiagram {
+  :compare(start("left", left), start("right", right))
+}
+
+fn start(field: Str, crossings: [Crossing]) -> Calculation fails BadDiagram {
+  calculation.start(diagram.read(crossings) catch flaw { fail BadDiagram { field, flaw } })
+}
+
+pub fn Job.is_finished(self) -> Bool {
+  match self {
+    :jones(only) => only.is_finished()
+    :compare(left, right) => left.is_finished() and right.is_finished()
+  }
+}
+
+pub fn Job.advanced(self, work: Size) -> Job {
+  match self {
+    :jones(only) => :jones(only.advanced(work))
+    :compare(left, right) => {
+      // Two trivial diagrams finish in one call, and two slow ones never take up memory together.
+      next = left.advanced(work)
+      :compare(next, if next.is_finished() { right.advanced(work) } else { right })
+    }
+  }
+}

@@ -1,0 +1,55 @@
+// Puts the outcome of a job into the words of the protocol.
+import ./calculation { Calculation }
+import ./job { BadDiagram, Job }
+import ./jones { Jones }
+import ./protocol { CallId, Compared, Done, Reason, Refusal, Reply }
+
+pub fn finished(id: CallId, work: Job) -> Reply {
+  // Polynomials can tell two knots apart, but equal ones prove nothing.
+  claim if work is :compare(left, right) {
+    result is :compared(reply)
+      and (reply.verdict is :inconclusive) == (left.jones() == right.jones())
+  }
+
+  match work {
+    :jones(only) => :done(describe(id, only))
+    :compare(left, right) => :compared(compare(id, polynomial_of(left), polynomial_of(right)))
+  }
+}
+
+fn describe(id: CallId, calculation: Calculation) -> Done {
+  polynomial = polynomial_of(calculation)
+  Done {
+    id,
+    jones: polynomial.text(),
+    // A half is exact as a float.
+    terms: polynomial.terms.map(term => (F64(term.half_powers) / 2.0, term.coefficient.decimal())),
+    components: calculation.components,
+    twists_removed: calculation.twists_removed,
+  }
+}
+
+fn compare(id: CallId, left: Jones, right: Jones) -> Compared {
+  verdict: protocol.Verdict = if left == right { :inconclusive } else { :different }
+  Compared { id, verdict, message: verdict.meaning, left: left.text(), right: right.text() }
+}
+
+fn polynomial_of(calculation: Calculation) -> Jones {
+  calculation.jones() else panic("the calculation has finished")
+}
+
+pub fn bad_diagram(id: CallId, bad: BadDiagram) -> Reply {
+  (reason, problem) = match bad.flaw {
+    :loose_strand(label) => (Reason.loose_strand, "strand {label} has only one end")
+    :overused_label(label) => (Reason.overused_label, "strand {label} has more than two ends")
+    :conflicting_directions(label) =>
+      (Reason.conflicting_directions, "strand {label} runs both ways")
+    :not_planar => (Reason.not_planar, "the diagram can't be drawn in the plane")
+  }
+
+  refused(id, reason, "{bad.field}: {problem}")
+}
+
+pub fn refused(id: CallId?, reason: Reason, message: Str) -> Reply {
+  :refused(Refusal { id, reason, message })
+}
