@@ -1,0 +1,105 @@
+// The paused jobs of all connections, each under the handle that its client was given.
+//
+// A panic in one of these methods would end the server, so they're proved not to have one.
+import ./job { Job }
+
+// A handle expires once it has gone unused for this long, which covers a weekend.
+pub const lifetime = 72h
+
+pub shared port Handles = HandleTable { add, get, update, forget, expire }
+
+pub type Handle = Text
+
+// `steps` says how far the job has come, and `bytes` how much memory it holds.
+pub data Snapshot { job: Frozen<Job>, steps: Size, bytes: Size }
+pub data Entry { snapshot: Snapshot, last_used: MonotonicTime }
+
+pub type HandleTable { capacity: Size, used: Size = 0, entries: Map<Handle, Entry> = Map() }
+  claim @used == @entries.values().sum(entry => entry.snapshot.bytes)
+  claim @used <= @capacity
+
+pub fn new(capacity: Size) -> HandleTable { HandleTable { capacity } }
+
+pub spec fn HandleTable.saved(self, handle: Handle) -> Snapshot? { @entries.get(handle)?.snapshot }
+
+pub spec fn HandleTable.differs_only_at(self, before: HandleTable, handle: Handle) -> Bool {
+  every other: Handle {
+    other == handle or identical(@entries.get(other), before.entries.get(other))
+  }
+}
+
+// Returns false if the handle is taken, or there's no room.
+pub fn HandleTable.add(edit self, handle: Handle, snapshot: Snapshot, now: MonotonicTime) -> Bool {
+  claim never panics
+  claim @differs_only_at(old self, handle)
+  claim result == ((old self).saved(handle) is none and old @used + snapshot.bytes <= @capacity)
+  claim identical(@saved(handle), if result { some(snapshot) } else { (old self).saved(handle) })
+
+  if @entries.has(handle) or snapshot.bytes > @capacity - @used { return false }
+  @entries[handle] = Entry { snapshot, last_used: now }
+  @used += snapshot.bytes
+  true
+}
+
+// Leaves the job where it is, so that a call whose reply is lost can be made again.
+pub fn HandleTable.get(edit self, handle: Handle, now: MonotonicTime) -> Snapshot? {
+  claim never panics
+  claim @differs_only_at(old self, handle)
+  claim identical(result, (old self).saved(handle)) and identical(result, @saved(handle))
+
+  edit entry = @entries.get(handle) else return none
+  entry.last_used = now
+  entry.snapshot
+}
+
+// Saves the snapshot if it has come further and there's room, and returns the one that's now saved.
+// Jobs may only grow into three quarters of the table, so that there's room left for new handles.
+pub fn HandleTable.update(
+  edit self,
+  handle: Handle,
+  snapshot: Snapshot,
+  now: MonotonicTime,
+) -> Snapshot? {
+  claim never panics
+  claim @differs_only_at(old self, handle)
+  claim identical(result, @saved(handle))
+  claim identical(result, (old self).saved(handle)) or identical(result, some(snapshot))
+
+  // Two calls that resume the same handle can't set it back, or bring it back once it has gone.
+  claim (result is none) == ((old self).saved(handle) is none)
+  claim if result is some(after) and (old self).saved(handle) is some(before) {
+    after.steps >= before.steps
+  }
+
+  edit entry = @entries.get(handle) else return none
+  entry.last_used = now
+  growth = snapshot.bytes - entry.snapshot.bytes
+  if snapshot.steps > entry.snapshot.steps
+      and (growth <= 0 or @used + growth <= @capacity / 4 * 3) {
+    entry.snapshot = snapshot
+    @used += growth
+  }
+
+  entry.snapshot
+}
+
+// Returns false if there's no such handle.
+pub fn HandleTable.forget(edit self, handle: Handle) -> Bool {
+  claim never panics
+  claim @differs_only_at(old self, handle) and @saved(handle) is none
+
+  entry = @entries.swap_remove(handle) else return false
+  @used -= entry.snapshot.bytes
+  true
+}
+
+pub fn HandleTable.expire(edit self, now: MonotonicTime) {
+  claim never panics
+  claim every handle, entry in old @entries {
+    identical(@entries.get(handle), if now - entry.last_used < 72h { some(entry) } else { none })
+  }
+
+  @entries.retain((_, entry) => now - entry.last_used < lifetime)
+  prove 0 <= @entries.values().sum(entry => entry.snapshot.bytes) <= @used
+  @used = @entries.values().sum(entry => entry.snapshot.bytes)
+}
