@@ -45,6 +45,9 @@ pub fn start(diagram: Diagram, batch_bytes: Size = usual_batch_bytes) -> Calcula
 
 pub fn Calculation.is_finished(self) -> Bool { @sweep.is_finished(@plan.value) }
 
+// Estimates the memory that it holds, allowing for its plan and its handle.
+pub fn Calculation.bytes(self) -> Size { 1_024 + 48 * @plan.moves.size + @sweep.bytes() }
+
 // Takes steps until they've read `work` bytes, or there are none left.
 pub fn Calculation.advanced(self, work: Size) -> Calculation {
   claim result.has_same_start(self)

@@ -1,48 +1,69 @@
-// Answers one call. Its work runs on helper threads, a slice at a time, so that calls take turns.
-import cores
-import server/slots
+// Answers one call.
+import tasks
+import uuid
+import ./handles { Handle, Handles, Snapshot }
 import ./job { BadDiagram, Job }
-import ./protocol { Reply, Request }
+import ./protocol { CallId, Forgotten, Milliseconds, Reply, Request }
 import ./replies
-
-// How much a slice does, in the bytes that its steps read. A megabyte takes a few milliseconds.
-const first_slice_work = 128 << 10
-const slice_work = 4 << 20
-
-// A call's first and last slices have a line of their own. A trivial diagram needs no others, so it
-// never waits behind the slices of slow ones.
-type Line = quick | slow
-
-// The connection has ended, so there's nobody to reply to.
-pub data Canceled {}
+import ./runner { Canceled }
 
 pub fn answer(request: Request) -> Reply fails Canceled {
-  var work = in_turn(
-    :quick,
-    () => job_for(request).advanced(first_slice_work),
-  ) catch BadDiagram(bad) {
-    return replies.bad_diagram(request.id(), bad)
-  }
-
-  while not work.is_finished() { work = in_turn(:slow, () => work.advanced(slice_work)) }
-
-  in_turn(:quick, () => replies.finished(request.id(), work))
-}
-
-fn job_for(request: Request) -> Job fails BadDiagram {
   match request {
-    :jones(call) => job.for_jones(call.crossings)
-    :compare(call) => job.for_compare(call.left, call.right)
+    :jones(call) => start(call.id, deadline_in(call.time_ms), () => job.for_jones(call.crossings))
+    :compare(call) =>
+      start(call.id, deadline_in(call.time_ms), () => job.for_compare(call.left, call.right))
+    :resume(call) => resume(call.id, deadline_in(call.time_ms), call.handle)
+    :forget(call) => forget(call.id, call.handle)
   }
 }
 
-fn in_turn<R: Copy + Owned, E: Copy>(line: Line, slice: pure fn() -> R fails E) -> R
-    fails E | Canceled {
-  threads = cores.count()
-  slots.run_when_free(
-    line.name,
-    () => threads,
-    forever,
-    () => cores.compute(slice) else fail Canceled {},
-  ) else fail Canceled {}
+fn deadline_in(time_ms: Milliseconds) -> MonotonicTime {
+  Clock.monotonic() + Duration.from_ms(time_ms)
+}
+
+fn start(id: CallId, deadline: MonotonicTime, make: pure fn() -> Job fails BadDiagram) -> Reply
+    fails Canceled {
+  first = runner.begin(make) catch BadDiagram(bad) { return replies.bad_diagram(id, bad) }
+  var work = copy first
+  runner.run(edit work, deadline)
+  if work.is_finished() { return runner.promptly(() => replies.finished(id, work)) }
+  if tasks.is_canceled() { fail Canceled {} }  // Nobody would ever learn the handle.
+
+  // The first slice is small, so the call gets a handle even if there's no room for the rest.
+  handle = "{uuid.v4(Random.bytes(16))}"
+  if not Handles.add(handle, snapshot_of(first), Clock.monotonic()) {
+    return replies.refused(id, :busy, "the time ran out, and there's no room for another handle")
+  }
+
+  save_and_reply(id, handle, work)
+}
+
+fn resume(id: CallId, deadline: MonotonicTime, handle: Handle) -> Reply fails Canceled {
+  saved = Handles.get(handle, Clock.monotonic()) else return unknown_handle(id)
+  var work = runner.begin(() => copy saved.job.value)
+  runner.run(edit work, deadline)
+  save_and_reply(id, handle, work)
+}
+
+// It also saves a job that has finished or was canceled, since the client may not get this reply.
+fn save_and_reply(id: CallId, handle: Handle, work: Job) -> Reply fails Canceled {
+  saved = Handles.update(handle, snapshot_of(work), Clock.monotonic())
+  if work.is_finished() { return runner.promptly(() => replies.finished(id, work)) }
+  replies.paused(id, handle, (saved else return unknown_handle(id)).job.value, reached: work)
+}
+
+fn snapshot_of(work: Job) -> Snapshot {
+  Snapshot { job: Frozen.of(work), steps: work.steps(), bytes: work.bytes() }
+}
+
+fn forget(id: CallId, handle: Handle) -> Reply {
+  if Handles.forget(handle) { :forgotten(Forgotten { id }) } else { unknown_handle(id) }
+}
+
+fn unknown_handle(id: CallId) -> Reply {
+  replies.refused(
+    id,
+    :unknown_handle,
+    "the handle has expired, was forgotten or isn't from this run of the server",
+  )
 }

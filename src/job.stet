@@ -36,3 +36,19 @@ pub fn Job.advanced(self, work: Size) -> Job {
     }
   }
 }
+
+pub fn Job.steps(self) -> Size { @total(calculation => calculation.steps) }
+
+pub fn Job.bytes(self) -> Size { @total(calculation => calculation.bytes()) }
+
+pub fn Job.crossings_done(self) -> Size { @total(calculation => calculation.sweep.moves_done) }
+
+// Leaves out the twists that were removed.
+pub fn Job.crossings(self) -> Size { @total(calculation => calculation.plan.moves.size) }
+
+fn Job.total(self, measure: fn(Calculation) -> Size) -> Size {
+  match self {
+    :jones(only) => measure(only)
+    :compare(left, right) => measure(left) + measure(right)
+  }
+}

@@ -1,7 +1,9 @@
 // These tests run the real main on a simulated network and clock.
 import json
 import tasks
-import server/scenarios { checkpoint, send_sigterm, write_bytes, write_bytes_until }
+import server/scenarios {
+  checkpoint, close, hour, send_sigterm, wait, write_bytes, write_bytes_until,
+}
 import ./diagram { Crossing }
 import ./samples
 
@@ -33,12 +35,25 @@ fn torus_knot(strands: Size, turns: Size) -> Text {
   json.encode(samples.torus_knot(strands, turns))
 }
 
-fn jones(id: Str, crossings: Str) -> Text {
-  "\{\"op\":\"jones\",\"id\":\"{id}\",\"crossings\":{crossings}}\n"
+fn jones(id: Str, crossings: Str, time_ms: Int = 10_000) -> Text {
+  "\{\"op\":\"jones\",\"id\":\"{id}\",\"time_ms\":{time_ms},\"crossings\":{crossings}}\n"
 }
 
-fn compare(left: [Crossing], right: [Crossing]) -> Text {
-  "\{\"op\":\"compare\",\"id\":\"pair\",\"left\":{json.encode(copy left)},\"right\":{json.encode(copy right)}}\n"
+fn compare(left: [Crossing], right: [Crossing], time_ms: Int = 10_000) -> Text {
+  "\{\"op\":\"compare\",\"id\":\"pair\",\"time_ms\":{time_ms},\"left\":{json.encode(copy left)},\"right\":{json.encode(copy right)}}\n"
+}
+
+fn resume(id: Str, handle: Str, time_ms: Int = 10_000) -> Text {
+  "\{\"op\":\"resume\",\"id\":\"{id}\",\"time_ms\":{time_ms},\"handle\":\"{handle}\"}\n"
+}
+
+fn forget(handle: Str) -> Text {
+  "\{\"op\":\"forget\",\"id\":\"gone\",\"handle\":\"{handle}\"}\n"
+}
+
+// Work takes no time here, so the only calls that expire are those that are given none.
+fn paused_handle(crossings: Str) -> Text {
+  field(send("a", jones("first", crossings, time_ms: 0)), "handle")
 }
 
 fn field(reply: Str, name: Str) -> Text { json.parse(reply).at(name).text() }
@@ -125,6 +140,80 @@ test "clients that call at once each get their own replies" {
       replies = exchange("client {n}", jones("same id", crossings).repeat(2), 2)
       expect replies.map(reply => field(reply, "jones")) == [polynomial, polynomial]
     }))
+  })
+}
+
+test "a call that is resumed again and again gives the uninterrupted polynomial" {
+  with_server(() => {
+    whole = send("a", jones("knot", torus_knot(7, 8)))
+    var reply = send("a", jones("knot", torus_knot(7, 8), time_ms: 0)), progress = List<Int>()
+    handle = field(reply, "handle")
+    while field(reply, "status") == "paused" {
+      expect field(reply, "handle") == handle and json.parse(reply).at("progress_saved").bool()
+      expect json.parse(reply).at("crossings_total").int() == 48
+      progress.push(json.parse(reply).at("crossings_done").int())
+      reply = send("a", resume("knot", handle, time_ms: 0))
+    }
+
+    expect reply == whole
+    expect progress.size > 10 and progress.is_sorted() and progress.any(done => done > 40)
+  })
+}
+
+test "a handle works on another connection, and again if its result was lost" {
+  with_server(() => {
+    whole = send("a", jones("knot", torus_knot(7, 8)))
+    handle = paused_handle(torus_knot(7, 8))
+    close("a")
+    expect send("b", resume("knot", handle)) == whole
+    expect send("b", resume("knot", handle, time_ms: 0)) == whole
+  })
+}
+
+test "a comparison can be resumed" {
+  with_server(() => {
+    (left, right) = (samples.torus_knot(6, 7), samples.torus_knot(7, 6))
+    handle = field(send("a", compare(left, right, time_ms: 0)), "handle")
+    reply = send("a", resume("pair", handle))
+    expect reply == send("a", compare(left, right))
+    expect field(reply, "verdict") == "inconclusive"
+  })
+}
+
+test "clients that resume the same handles at once all get the right polynomials" {
+  set_time_limit(120s)
+  with_server(() => {
+    knots = [torus_knot(6, 7), torus_knot(5, 12)]
+    expected = knots.map(knot => send("a", jones("knot", knot)))
+    held = knots.map(knot => paused_handle(knot))
+    simulate(only: [], () => tasks.each_index(4, n => {
+      _ = send("client {n}", resume("knot", held[n % 2], time_ms: 0))
+      expect send("client {n}", resume("knot", held[n % 2])) == expected[n % 2]
+    }))
+  })
+}
+
+test "a call with no time still refuses a loose strand, and finishes a trivial knot" {
+  with_server(() => {
+    expect field(send("a", jones("cut", "[[1,1,2,3]]", time_ms: 0)), "reason") == "loose_strand"
+    expect field(send("a", jones("3_1", trefoil, time_ms: 0)), "status") == "done"
+    expect field(send("a", jones("3_1", trefoil, time_ms: -1)), "reason") == "bad_request"
+  })
+}
+
+test "a handle ends when it's forgotten, or left unused for three days" {
+  with_server(() => {
+    [forgotten, unused, used] =
+      List.filled_by(3, _ => paused_handle(torus_knot(7, 8))) else panic("there are three")
+    expect field(send("a", forget(forgotten)), "status") == "forgotten"
+    expect field(send("a", forget(forgotten)), "reason") == "unknown_handle"
+    expect field(send("a", resume("knot", forgotten)), "reason") == "unknown_handle"
+
+    wait(hour * 71)
+    expect field(send("b", resume("knot", used, time_ms: 0)), "status") == "paused"
+    wait(hour * 2)
+    expect field(send("c", resume("knot", unused)), "reason") == "unknown_handle"
+    expect field(send("c", resume("knot", used)), "status") == "done"
   })
 }
 

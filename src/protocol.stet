@@ -4,19 +4,46 @@ import ./diagram { Crossing }
 
 pub const max_line_size = 1 << 20
 pub const max_crossings = 5_000
+const default_time_ms = 10_000
 
 // The client's name for a call. It's repeated in the reply, since replies come in any order.
 pub type CallId = Text where it.size <= 200
 pub type Crossings = List<Crossing> where it.size <= max_crossings
+pub type Milliseconds = Int where 0 <= it <= 86_400_000  // a day
 
-pub type Request = jones(JonesCall) | compare(CompareCall)
-pub data JonesCall { id: CallId, crossings: Crossings }
-pub data CompareCall { id: CallId, left: Crossings, right: Crossings }
+pub type Request = jones(JonesCall) | compare(CompareCall) | resume(ResumeCall) | forget(ForgetCall)
+pub data JonesCall { id: CallId, crossings: Crossings, time_ms: Milliseconds = default_time_ms }
+
+pub data CompareCall {
+  id: CallId,
+  left: Crossings,
+  right: Crossings,
+  time_ms: Milliseconds = default_time_ms,
+}
+
+pub data ResumeCall { id: CallId, handle: Text, time_ms: Milliseconds = default_time_ms }
+pub data ForgetCall { id: CallId, handle: Text }
 pub Request is Json { tag = :member("op") }
 
-pub type Reply = done(Done) | compared(Compared) | refused(Refusal)
+pub type Reply =
+  | done(Done)
+  | compared(Compared)
+  | paused(Paused)
+  | forgotten(Forgotten)
+  | refused(Refusal)
+
 pub data Done { id: CallId, jones: Text, terms: Terms, components: Size, twists_removed: Size }
 pub data Compared { id: CallId, verdict: Verdict, message: Text, left: Text, right: Text }
+
+pub data Paused {
+  id: CallId,
+  handle: Text,
+  crossings_done: Size,
+  crossings_total: Size,
+  progress_saved: Bool,
+}
+
+pub data Forgotten { id: CallId }
 pub data Refusal { id: CallId?, reason: Reason, message: Text }
 pub Reply is Json { tag = :member("status") }
 
@@ -36,6 +63,7 @@ pub type Reason =
   | overused_label
   | conflicting_directions
   | not_planar
+  | unknown_handle
   | failed
   | busy
   | shutting_down
@@ -45,6 +73,8 @@ pub fn Request.id(self) -> CallId {
   match self {
     :jones(call) => call.id
     :compare(call) => call.id
+    :resume(call) => call.id
+    :forget(call) => call.id
   }
 }
 

@@ -2,7 +2,7 @@
 import ./calculation { Calculation }
 import ./job { BadDiagram, Job }
 import ./jones { Jones }
-import ./protocol { CallId, Compared, Done, Reason, Refusal, Reply }
+import ./protocol { CallId, Compared, Done, Paused, Reason, Refusal, Reply }
 
 pub fn finished(id: CallId, work: Job) -> Reply {
   // Polynomials can tell two knots apart, but equal ones prove nothing.
@@ -36,6 +36,18 @@ fn compare(id: CallId, left: Jones, right: Jones) -> Compared {
 
 fn polynomial_of(calculation: Calculation) -> Jones {
   calculation.jones() else panic("the calculation has finished")
+}
+
+// `saved` is what the handle holds, which is behind the job that this call `reached` if there was
+// no room for that.
+pub fn paused(id: CallId, handle: Str, saved: Job, reached: Job) -> Reply {
+  :paused(Paused {
+    id,
+    handle,
+    crossings_done: saved.crossings_done(),
+    crossings_total: saved.crossings(),
+    progress_saved: saved.steps() >= reached.steps(),
+  })
 }
 
 pub fn bad_diagram(id: CallId, bad: BadDiagram) -> Reply {

@@ -31,6 +31,7 @@ pub type Sweep {
 
 // What a Partial and its allocations take, apart from its slots and coefficients.
 const partial_overhead = 160
+const route_bytes = 12
 
 // Each loop is worth -A^2 - A^-2. These are the powers and factors for no loops, one and two, which
 // is the most that one crossing can close.
@@ -52,6 +53,12 @@ pub fn start(plan: Plan, batch_bytes: Size) -> Sweep {
 
 pub fn Sweep.is_finished(self, plan: Plan) -> Bool {
   @moves_done >= plan.moves.size and @circles_done >= plan.circles
+}
+
+// Estimates the memory that it holds.
+pub fn Sweep.bytes(self) -> Size {
+  (@current + @merged).sum(batch => batch.bytes)
+    + @routes.sum(routes => route_bytes * routes.value.size)
 }
 
 pub fn Sweep.bracket(self) -> Weight { @only_partial().weight }

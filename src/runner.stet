@@ -1,0 +1,41 @@
+// Runs jobs on helper threads, a slice at a time, so that they take turns and can stop on time.
+import cores
+import server/slots
+import ./job { Job }
+
+// How much a slice does, in the bytes that its steps read. A megabyte takes a few milliseconds.
+const first_slice_work = 128 << 10
+const slice_work = 4 << 20
+
+// The connection has ended, so there's nobody to reply to.
+pub data Canceled {}
+
+// Makes a job and runs its first slice. That ignores the call's deadline, so that every call makes
+// progress, and a flawed diagram is refused however little time it was given.
+pub fn begin<E: Copy>(make: pure fn() -> Job fails E) -> Job fails E | Canceled {
+  promptly(() => make().advanced(first_slice_work))
+}
+
+// Runs the short work at the start and the end of a call. It has a line of its own, so a trivial
+// diagram never waits behind the slices of slow ones.
+pub fn promptly<R: Copy + Owned, E: Copy>(work: pure fn() -> R fails E) -> R fails E | Canceled {
+  in_turn("prompt", forever, work) else fail Canceled {}
+}
+
+// Advances the job until it finishes, the deadline passes or the call is canceled.
+pub fn run(edit work: Job, deadline: MonotonicTime) {
+  while not work.is_finished() and Clock.monotonic() < deadline {
+    work =
+      in_turn("slice", deadline - Clock.monotonic(), () => work.advanced(slice_work)) else return
+  }
+}
+
+// Returns none if the turn doesn't come in time, or the call is canceled.
+fn in_turn<R: Copy + Owned, E: Copy>(
+  line: Str,
+  timeout: Duration,
+  work: pure fn() -> R fails E,
+) -> R? fails E {
+  threads = cores.count()
+  try slots.run_when_free(line, () => threads, timeout, () => cores.compute(work))
+}
