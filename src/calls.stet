@@ -5,27 +5,42 @@ import ./handles { Handle, Handles, Snapshot }
 import ./job { BadDiagram, Job }
 import ./protocol { CallId, Forgotten, Milliseconds, Reply, Request }
 import ./replies
-import ./runner { Canceled }
+import ./runner { Canceled, Limits }
 
-pub fn answer(request: Request) -> Reply fails Canceled {
-  match request {
-    :jones(call) => start(call.id, deadline_in(call.time_ms), () => job.for_jones(call.crossings))
-    :compare(call) =>
-      start(call.id, deadline_in(call.time_ms), () => job.for_compare(call.left, call.right))
-    :resume(call) => resume(call.id, deadline_in(call.time_ms), call.handle)
-    :forget(call) => forget(call.id, call.handle)
+// `max_bytes` is the memory that one job may have.
+pub fn answer(request: Request, max_bytes: Size) -> Reply fails Canceled {
+  {
+    match request {
+      :jones(call) => start(
+        call.id,
+        limits_from_now(call.time_ms, max_bytes),
+        () => job.for_jones(call.crossings),
+      )
+      :compare(call) => start(
+        call.id,
+        limits_from_now(call.time_ms, max_bytes),
+        () => job.for_compare(call.left, call.right),
+      )
+      :resume(call) => resume(call.id, limits_from_now(call.time_ms, max_bytes), call.handle)
+      :forget(call) => forget(call.id, call.handle)
+    }
+  } catch runner.TooLarge(_) {
+    replies.refused(
+      request.id(),
+      :too_large,
+      "the calculation needs more than {max_bytes >> 20} MiB",
+    )
   }
 }
 
-fn deadline_in(time_ms: Milliseconds) -> MonotonicTime {
-  Clock.monotonic() + Duration.from_ms(time_ms)
+fn limits_from_now(time_ms: Milliseconds, max_bytes: Size) -> Limits {
+  Limits { deadline: Clock.monotonic() + Duration.from_ms(time_ms), max_bytes }
 }
 
-fn start(id: CallId, deadline: MonotonicTime, make: pure fn() -> Job fails BadDiagram) -> Reply
-    fails Canceled {
+fn start(id: CallId, limits: Limits, make: pure fn() -> Job fails BadDiagram) -> Reply {
   first = runner.begin(make) catch BadDiagram(bad) { return replies.bad_diagram(id, bad) }
   var work = copy first
-  runner.run(edit work, deadline)
+  runner.run(edit work, limits)
   if work.is_finished() { return runner.promptly(() => replies.finished(id, work)) }
   if tasks.is_canceled() { fail Canceled {} }  // Nobody would ever learn the handle.
 
@@ -38,10 +53,10 @@ fn start(id: CallId, deadline: MonotonicTime, make: pure fn() -> Job fails BadDi
   save_and_reply(id, handle, work)
 }
 
-fn resume(id: CallId, deadline: MonotonicTime, handle: Handle) -> Reply fails Canceled {
+fn resume(id: CallId, limits: Limits, handle: Handle) -> Reply {
   saved = Handles.get(handle, Clock.monotonic()) else return unknown_handle(id)
   var work = runner.begin(() => copy saved.job.value)
-  runner.run(edit work, deadline)
+  runner.run(edit work, limits)
   save_and_reply(id, handle, work)
 }
 

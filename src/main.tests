@@ -15,6 +15,10 @@ fn with_server(scenario: fn()) {
   scenarios.run(main, settings: ["--listen", "127.0.0.1:8090"], scenario)
 }
 
+fn with_little_memory(option: Str, scenario: fn()) {
+  scenarios.run(main, settings: ["--listen", "127.0.0.1:8090", option, "1"], scenario)
+}
+
 // Sends text on the named connection, which stays open, and returns what arrives within a second.
 fn send(connection: Str, text: Str) -> Text {
   write_bytes(connection, text, 1s).bytes().utf8_lossy()
@@ -214,6 +218,35 @@ test "a handle ends when it's forgotten, or left unused for three days" {
     wait(hour * 2)
     expect field(send("c", resume("knot", unused)), "reason") == "unknown_handle"
     expect field(send("c", resume("knot", used)), "status") == "done"
+  })
+}
+
+test "a calculation that outgrows its memory is refused, and others go on" {
+  with_little_memory("--calculation-mb", () => {
+    expect field(send("a", jones("wide", torus_knot(11, 12))), "reason") == "too_large"
+    expect field(send("a", resume("wide", paused_handle(torus_knot(11, 12)))), "reason")
+      == "too_large"
+    expect field(send("a", jones("narrow", torus_knot(7, 8))), "status") == "done"
+  })
+}
+
+test "when paused work fills its memory, replies say so, and the handles still give right answers" {
+  set_time_limit(120s)
+  with_little_memory("--paused-mb", () => {
+    knot = torus_knot(8, 9)
+    whole = send("a", jones("knot", knot))
+    first = paused_handle(knot)
+
+    // Long diagrams have long plans, so a few fill the table.
+    crowd = exchange("a", jones("long", torus_knot(2, 2_001), time_ms: 0).repeat(11), 11)
+    expect crowd.any(reply => reply.contains(`"reason":"busy"`))
+    expect crowd.all(reply => reply.contains(`"reason":"busy"`) or reply.contains(`"handle"`))
+
+    expect any _ in 0..20 {
+      send("a", resume("knot", first, time_ms: 0)).contains(`"progress_saved":false`)
+    }
+
+    expect send("a", resume("knot", first)) == whole
   })
 }
 

@@ -64,6 +64,7 @@ pub type Reason =
   | conflicting_directions
   | not_planar
   | unknown_handle
+  | too_large
   | failed
   | busy
   | shutting_down

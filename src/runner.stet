@@ -7,6 +7,19 @@ import ./job { Job }
 const first_slice_work = 128 << 10
 const slice_work = 4 << 20
 
+// After its first slice, a job needs a seat for its size, so that hundreds of slow ones can't all
+// grow at once. There's a large seat for each core.
+table Seat | bytes: Size    | count: Int? {
+  small    | 1 << 20        | 1_024
+  medium   | 16 << 20       | 64
+  large    | Size.largest() | none
+}
+
+pub data Limits { deadline: MonotonicTime, max_bytes: Size }
+
+// The job has outgrown its `max_bytes`.
+pub data TooLarge {}
+
 // The connection has ended, so there's nobody to reply to.
 pub data Canceled {}
 
@@ -23,10 +36,31 @@ pub fn promptly<R: Copy + Owned, E: Copy>(work: pure fn() -> R fails E) -> R fai
 }
 
 // Advances the job until it finishes, the deadline passes or the call is canceled.
-pub fn run(edit work: Job, deadline: MonotonicTime) {
-  while not work.is_finished() and Clock.monotonic() < deadline {
-    work =
-      in_turn("slice", deadline - Clock.monotonic(), () => work.advanced(slice_work)) else return
+pub fn run(edit work: Job, limits: Limits) fails TooLarge {
+  run_in_seat(edit work, limits, seat_bytes: 0)
+}
+
+// A job that outgrows its seat keeps it while it waits for a larger one, since it still holds that
+// memory. The largest seats never wait for another, so some job can always go on.
+fn run_in_seat(edit work: Job, limits: Limits, seat_bytes: Size) fails TooLarge {
+  while not work.is_finished() and Clock.monotonic() < limits.deadline {
+    bytes = work.bytes()
+    if bytes > limits.max_bytes { fail TooLarge {} }
+    time_left = limits.deadline - Clock.monotonic()
+    if bytes > seat_bytes {
+      seat =
+        Seat.all.first_where(seat => bytes <= seat.bytes) else panic("the last seat fits any job")
+      count = seat.count else cores.count()
+      _ = slots.run_when_free(
+        seat.name,
+        () => count,
+        time_left,
+        () => run_in_seat(edit work, limits, seat.bytes),
+      )
+      return
+    }
+
+    work = in_turn("slice", time_left, () => work.advanced(slice_work)) else return
   }
 }
 

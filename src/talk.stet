@@ -24,7 +24,7 @@ pub const options: listener.Options = listener.Options {
 // `open_calls` counts the requests that have been read, and whose replies haven't been sent.
 type Session { reply_added: tasks.Notify, open_calls: Size = 0 }
 
-pub fn handle_connection(edit connection: Connection) fails EndReason {
+pub fn handle_connection(edit connection: Connection, max_job_bytes: Size) fails EndReason {
   var session = Session { reply_added: tasks.Notify.new() }
   with Outbox = outbox.new(session.reply_added) {
     queue.Queue<Request>.new(max_open_calls).feed_workers(
@@ -33,7 +33,7 @@ pub fn handle_connection(edit connection: Connection) fails EndReason {
         session.read_requests(edit connection, start)
         while session.open_calls > 0 { session.wait_for_replies(edit connection) }
       },
-      request => reply_to(request),
+      request => reply_to(request, max_job_bytes),
     ) catch queue.Unfinished(_) {
       fail :aborted
     }
@@ -43,9 +43,9 @@ pub fn handle_connection(edit connection: Connection) fails EndReason {
 unique type OwedReply {} cleanup Outbox.lose_reply()
 
 // Even a call that panics or runs out of memory gets a reply, and the others carry on.
-fn reply_to(request: Request) {
+fn reply_to(request: Request, max_job_bytes: Size) {
   owed = OwedReply {}
-  line = tasks.isolated(() => calls.answer(request).line()) catch e {
+  line = tasks.isolated(() => calls.answer(request, max_job_bytes).line()) catch e {
     tasks.StopReport(report) = e else return
     replies.refused(request.id(), :failed, "{report}").line()
   }
