@@ -1,6 +1,7 @@
 // Answers one call.
 import tasks
 import uuid
+import server/listener
 import ./handles { Handle, Handles, Snapshot }
 import ./job { BadDiagram, Job }
 import ./protocol { CallId, Forgotten, Milliseconds, Reply, Request }
@@ -64,6 +65,10 @@ fn resume(id: CallId, limits: Limits, handle: Handle) -> Reply {
 fn save_and_reply(id: CallId, handle: Handle, work: Job) -> Reply fails Canceled {
   saved = Handles.update(handle, snapshot_of(work), Clock.monotonic())
   if work.is_finished() { return runner.promptly(() => replies.finished(id, work)) }
+  if listener.is_draining() {  // A handle would be no use, since it ends with the server.
+    return replies.refused(id, :shutting_down, "the server is shutting down")
+  }
+
   replies.paused(id, handle, (saved else return unknown_handle(id)).job.value, reached: work)
 }
 

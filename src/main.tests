@@ -2,7 +2,7 @@
 import json
 import tasks
 import server/scenarios {
-  checkpoint, close, hour, send_sigterm, wait, write_bytes, write_bytes_until,
+  checkpoint, close, hour, minute, send_sigterm, wait, write_bytes, write_bytes_until,
 }
 import ./diagram { Crossing }
 import ./samples
@@ -268,6 +268,34 @@ test "a line without an id closes the connection, once the calls before it are a
     expect field(refusal, "reason") == "bad_request"
     expect (field(answer, "id"), field(answer, "status")) == ("early", "done")
     expect reply.is_closed()
+  })
+}
+
+test "a line that's too long is refused, and closes the connection" {
+  with_server(() => {
+    reply = write_bytes_until("a", jones("long", " ".repeat(1 << 20) + trefoil), 10s, _ => false)
+    expect field(reply.bytes().utf8_lossy(), "message") == "a line is over 1048576 bytes"
+    expect reply.is_closed()
+  })
+}
+
+test "blank lines are skipped, and a request may come in pieces" {
+  with_server(() => {
+    request = jones("3_1", trefoil)
+    expect send("a", "\r\n \n" + request[..20]) == ""
+    expect field(send("a", request[20..]), "status") == "done"
+  })
+}
+
+test "a connection is closed after ten idle minutes, and not before" {
+  with_server(() => {
+    for _ in 0..2 {
+      expect field(send("a", jones("3_1", trefoil)), "status") == "done"
+      wait(minute * 9, jumps: 5)
+    }
+
+    wait(minute * 2, jumps: 5)
+    expect field(send("a", ""), "reason") == "idle"
   })
 }
 

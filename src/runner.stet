@@ -1,5 +1,6 @@
 // Runs jobs on helper threads, a slice at a time, so that they take turns and can stop on time.
 import cores
+import server/listener
 import server/slots
 import ./job { Job }
 
@@ -35,7 +36,8 @@ pub fn promptly<R: Copy + Owned, E: Copy>(work: pure fn() -> R fails E) -> R fai
   in_turn("prompt", forever, work) else fail Canceled {}
 }
 
-// Advances the job until it finishes, the deadline passes or the call is canceled.
+// Advances the job until it finishes, the deadline passes, the call is canceled or the server shuts
+// down.
 pub fn run(edit work: Job, limits: Limits) fails TooLarge {
   run_in_seat(edit work, limits, seat_bytes: 0)
 }
@@ -43,7 +45,9 @@ pub fn run(edit work: Job, limits: Limits) fails TooLarge {
 // A job that outgrows its seat keeps it while it waits for a larger one, since it still holds that
 // memory. The largest seats never wait for another, so some job can always go on.
 fn run_in_seat(edit work: Job, limits: Limits, seat_bytes: Size) fails TooLarge {
-  while not work.is_finished() and Clock.monotonic() < limits.deadline {
+  while not work.is_finished()
+      and Clock.monotonic() < limits.deadline
+      and not listener.is_draining() {
     bytes = work.bytes()
     if bytes > limits.max_bytes { fail TooLarge {} }
     time_left = limits.deadline - Clock.monotonic()

@@ -6,7 +6,7 @@ import tasks
 import server/listener { Connection, EndReason }
 import ./calls
 import ./outbox { Outbox }
-import ./protocol { Reason, Reply, Request, max_line_size }
+import ./protocol { Reason, Refusal, Reply, Request, max_line_size }
 import ./replies
 
 // Further requests aren't read until some of these have been answered.
@@ -15,17 +15,27 @@ const max_open_calls = 1_000
 // A client may send this much more while it isn't reading its replies.
 const max_unread_input = 16 << 20
 
+const idle_timeout = 10m
+const probe_interval = 2s
+
 pub const options: listener.Options = listener.Options {
+  idle_timeout,
+  read_timeout: 60s,
   shutdown_timeout: 4s,
   files_per_connection: 0,
   memory_per_connection: 4 * max_line_size,
 }
 
 // `open_calls` counts the requests that have been read, and whose replies haven't been sent.
-type Session { reply_added: tasks.Notify, open_calls: Size = 0 }
+type Session {
+  reply_added: tasks.Notify,
+  last_input: MonotonicTime,
+  has_input_ended: Bool = false,
+  open_calls: Size = 0,
+}
 
 pub fn handle_connection(edit connection: Connection, max_job_bytes: Size) fails EndReason {
-  var session = Session { reply_added: tasks.Notify.new() }
+  var session = Session { reply_added: tasks.Notify.new(), last_input: Clock.monotonic() }
   with Outbox = outbox.new(session.reply_added) {
     queue.Queue<Request>.new(max_open_calls).feed_workers(
       max_tasks: tasks.unlimited,
@@ -54,29 +64,70 @@ fn reply_to(request: Request, max_job_bytes: Size) {
   owed.cancel_cleanup()
 }
 
-// Returns after a line that isn't a call, since the client may be speaking some other protocol.
+// Returns at the end of the input, or after a line that isn't a call, since the client may then be
+// speaking some other protocol.
 fn Session.read_requests(edit self, edit connection: Connection, start: fn(take Request) -> Bool) {
-  loop {
+  while not @has_input_ended {
     @send_replies(edit connection)
     while @open_calls >= max_open_calls { @wait_for_replies(edit connection) }
 
-    if @open_calls == 0 { connection.mark_idle() }
-    line =
-      connection.read_line_or(max_line_size, @reply_added, () => Outbox.has_news()) else continue
-    @open_calls += 1
+    line = @next_line(edit connection) catch :too_long {
+      return @refuse(Refusal {
+        id: none,
+        reason: :bad_request,
+        message: "a line is over {max_line_size} bytes",
+      })
+    }
+
+    if line.trim().is_empty() { continue }
     request = protocol.parse_request(line) catch refusal {
-      Outbox.add(Reply.refused(refusal).line())
+      @refuse(refusal)
       if refusal.id is none { return }
       continue
     }
 
+    @open_calls += 1
     if not start(request) { fail EndReason.aborted }
   }
 }
 
+// Returns an empty line if a reply is ready first. The last line needn't end in a newline.
+fn Session.next_line(edit self, edit connection: Connection) -> List<u8> {
+  if @open_calls > 0 {
+    connection.idle_timeout = forever
+  } else {
+    // The listener counts from the last input, but the client has only been idle since its last
+    // reply.
+    connection.idle_timeout = (Clock.monotonic() - @last_input) + idle_timeout
+    connection.mark_idle()
+  }
+
+  line = connection.read_line_or(
+    max_line_size,
+    @reply_added,
+    () => Outbox.has_news(),
+  ) catch :closed {
+    @has_input_ended = true
+    return copy connection.buffered()
+  }
+
+  if line is not none { @last_input = Clock.monotonic() }
+  line else []
+}
+
+fn Session.refuse(edit self, refusal: Refusal) {
+  @open_calls += 1
+  Outbox.add(Reply.refused(refusal).line())
+}
+
+// While nothing is being read, only a write can show that the client has gone, and that its calls
+// should stop. So it's sent a space now and then, which JSON readers skip.
 fn Session.wait_for_replies(edit self, edit connection: Connection) {
-  _ = connection.wait_for(@reply_added, forever, () => Outbox.has_news())
-  @send_replies(edit connection)
+  match connection.wait_for(@reply_added, probe_interval, () => Outbox.has_news()) {
+    :condition_met => @send_replies(edit connection)
+    :timed_out => connection.send_while_reading(" ", max_unread_input)
+    :peer_closed => {}
+  }
 }
 
 fn Session.send_replies(edit self, edit connection: Connection) {
@@ -93,8 +144,7 @@ pub fn send_goodbye(socket: net.Conn, reason: EndReason) {
     :full => send_refusal(socket, :busy, "the server has no room for this connection")
     :draining => send_refusal(socket, :shutting_down, "the server is shutting down")
     :idle => send_refusal(socket, :idle, "the connection was silent for too long")
-    :too_long => send_refusal(socket, :bad_request, "a line is over {max_line_size} bytes")
-    :stopped(_) | :closed | :aborted => {}
+    :too_long | :stopped(_) | :closed | :aborted => {}
   }
 }
 
