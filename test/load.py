@@ -1,0 +1,61 @@
+#!/usr/bin/env python3
+"""Checks what depends on real time and real sockets, which the simulated tests can't show."""
+import json
+import socket
+import time
+
+from support.knots import Client, running_server, terms, torus_knot, torus_terms
+
+VERY_SLOW = torus_knot(14, 15)
+AN_HOUR = 3_600_000
+
+
+def trivial_diagrams_overtake_hundreds_of_slow_ones(client):
+    started = time.monotonic()
+    for n in range(400):
+        crossings = torus_knot(2, 3) if n % 2 else VERY_SLOW
+        client.send("jones", id=str(n), crossings=crossings, time_ms=10_000)
+    replies = [client.receive() for _ in range(400)]
+    assert [reply["status"] for reply in replies] == ["done"] * 200 + ["paused"] * 200
+    assert sorted(int(reply["id"]) for reply in replies) == list(range(400))
+    assert 10 <= time.monotonic() - started < 20
+    for handle in {reply["handle"] for reply in replies[200:]}:
+        assert client.call("forget", handle=handle)["status"] == "forgotten"
+
+
+def a_client_that_has_finished_sending_gets_its_replies(client):
+    client.send("jones", crossings=VERY_SLOW, time_ms=3_000)
+    client.socket.sendall(b'{"op":"jones","id":"no newline","crossings":[]}')
+    client.socket.shutdown(socket.SHUT_WR)
+    assert [json.loads(line)["status"] for line in client.replies] == ["done", "paused"]
+
+
+def a_client_that_leaves_frees_its_seats_and_keeps_its_progress(leaver, client):
+    first = client.call("jones", crossings=VERY_SLOW, time_ms=0)
+    leaver.send("resume", handle=first["handle"], time_ms=AN_HOUR)
+    for _ in range(100):
+        leaver.send("jones", crossings=VERY_SLOW, time_ms=AN_HOUR)
+    time.sleep(3)
+    leaver.close()
+    reply = client.call("jones", crossings=torus_knot(11, 12), time_ms=300_000)
+    assert terms(reply) == torus_terms(11, 12)
+    later = client.call("resume", handle=first["handle"], time_ms=0)
+    assert later["crossings_done"] > first["crossings_done"] + 5
+
+
+def a_shutdown_answers_every_open_call(client, server):
+    for n in range(20):
+        client.send("jones", id=str(n), crossings=VERY_SLOW, time_ms=AN_HOUR)
+    assert client.call("jones", crossings=[])["status"] == "done"
+    server.terminate()
+    *replies, goodbye = map(json.loads, client.replies)
+    assert sorted(int(reply["id"]) for reply in replies) == list(range(20))
+    assert {reply["reason"] for reply in [*replies, goodbye]} == {"shutting_down"}
+    assert server.wait() == 0
+
+
+with running_server() as server:
+    trivial_diagrams_overtake_hundreds_of_slow_ones(Client())
+    a_client_that_has_finished_sending_gets_its_replies(Client())
+    a_client_that_leaves_frees_its_seats_and_keeps_its_progress(Client(), Client())
+    a_shutdown_answers_every_open_call(Client(), server)

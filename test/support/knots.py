@@ -1,0 +1,96 @@
+"""A client for the built server, and diagrams to send it."""
+import contextlib
+import json
+import os
+import socket
+import subprocess
+
+PORT = int(os.environ["PORT"])
+
+
+@contextlib.contextmanager
+def running_server(*options):
+    command = [os.environ["PROGRAM"], "--listen", f"127.0.0.1:{PORT}", *options]
+    server = subprocess.Popen(command, stdout=subprocess.PIPE)
+    try:
+        assert server.stdout.readline().startswith(b"listening")
+        yield server
+    finally:
+        server.terminate()
+        server.wait()
+
+
+class Client:
+    def __init__(self):
+        self.socket = socket.create_connection(("127.0.0.1", PORT), timeout=900)
+        self.replies = self.socket.makefile("rb")
+
+    def send(self, op, id="call", **fields):
+        self.socket.sendall(json.dumps({"op": op, "id": id, **fields}).encode() + b"\n")
+
+    def receive(self):
+        return json.loads(self.replies.readline())
+
+    def call(self, op, **fields):
+        self.send(op, **fields)
+        return self.receive()
+
+    def close(self):
+        self.replies.close()
+        self.socket.close()
+
+
+def terms(reply):
+    return {power: int(coefficient) for power, coefficient in reply["terms"]}
+
+
+def braid_closure(word):
+    """Letter i crosses strands i and i + 1, and -i crosses them the other way."""
+    strands = max(map(abs, word)) + 1
+    labels, crossings = list(range(strands)), []
+    for at, letter in enumerate(word):
+        i = abs(letter) - 1
+        left, right = labels[i : i + 2]
+        new_left, new_right = labels[i : i + 2] = strands + 2 * at, strands + 2 * at + 1
+        positive = [right, new_right, new_left, left]
+        crossings.append(positive if letter > 0 else positive[3:] + positive[:3])
+    joined = {label: i for i, label in enumerate(labels)}
+    return [[joined.get(label, label) for label in crossing] for crossing in crossings]
+
+
+def torus_knot(p, q):
+    return braid_closure(list(range(1, p)) * q)
+
+
+def torus_terms(p, q):
+    """Jones's formula: t^((p-1)(q-1)/2) (1 - t^(p+1) - t^(q+1) + t^(p+q)) / (1 - t^2)."""
+    quotient = [0] * (p + q + 1)
+    for power, coefficient in [(0, 1), (p + 1, -1), (q + 1, -1), (p + q, 1)]:
+        for at in range(power, len(quotient), 2):
+            quotient[at] += coefficient
+    return {(p - 1) * (q - 1) // 2 + at: c for at, c in enumerate(quotient) if c}
+
+
+def projection(corners, axis):
+    """Returns the diagram of a closed polygon in space, as seen along one axis."""
+    corners = [corner[axis:] + corner[:axis] for corner in corners]
+    edges = [(a, [y - x for x, y in zip(a, b)]) for a, b in zip(corners, corners[1:] + corners[:1])]
+    found = []  # how far along the polygon each crossing's under and over strands are, and its sign
+    for i, (a, u) in enumerate(edges):
+        for j in range(i + 2, len(edges) - (i == 0)):
+            b, v = edges[j]
+            turn = u[0] * v[1] - u[1] * v[0]
+            s = ((b[0] - a[0]) * v[1] - (b[1] - a[1]) * v[0]) / turn
+            t = ((b[0] - a[0]) * u[1] - (b[1] - a[1]) * u[0]) / turn
+            if 0 < s < 1 and 0 < t < 1:
+                is_under = a[2] + s * u[2] < b[2] + t * v[2]
+                found.append((i + s, j + t, turn < 0) if is_under else (j + t, i + s, turn > 0))
+    places = sorted(place for crossing in found for place in crossing[:2])
+    into = {place: label for label, place in enumerate(places)}
+    out = {place: (label + 1) % len(places) for place, label in into.items()}
+    return [
+        [into[under], out[over], out[under], into[over]]
+        if is_positive
+        else [into[under], into[over], out[under], out[over]]
+        for under, over, is_positive in found
+    ]
