@@ -12,7 +12,7 @@ from support.knots import Client, braid_closure, running_server, terms, torus_kn
 A_DAY = 86_400_000
 weave = braid_closure([1, -2] * 2500)  # 5,000 crossings, and coefficients of a thousand digits
 
-with running_server():
+with running_server("--memory-mb", "8192"):
     client = Client()
     client.send("jones", id="wide", crossings=torus_knot(13, 14), time_ms=A_DAY)
     client.send("jones", id="too wide", crossings=torus_knot(70, 71), time_ms=A_DAY)

@@ -4,38 +4,35 @@ import uuid
 import server/listener
 import ./handles { Handle, Handles, Snapshot }
 import ./job { BadDiagram, Job }
+import ./memory { Budget }
 import ./protocol { CallId, Forgotten, Milliseconds, Reply, Request }
 import ./replies
 import ./runner { Canceled, Limits }
 
-// `max_bytes` is the memory that one job may have.
-pub fn answer(request: Request, max_bytes: Size) -> Reply fails Canceled {
+pub fn answer(request: Request, memory: Budget) -> Reply fails Canceled {
   {
     match request {
-      :jones(call) => start(
-        call.id,
-        limits_from_now(call.time_ms, max_bytes),
-        () => job.for_jones(call.crossings),
-      )
+      :jones(call) =>
+        start(call.id, limits_from_now(call.time_ms, memory), () => job.for_jones(call.crossings))
       :compare(call) => start(
         call.id,
-        limits_from_now(call.time_ms, max_bytes),
+        limits_from_now(call.time_ms, memory),
         () => job.for_compare(call.left, call.right),
       )
-      :resume(call) => resume(call.id, limits_from_now(call.time_ms, max_bytes), call.handle)
+      :resume(call) => resume(call.id, limits_from_now(call.time_ms, memory), call.handle)
       :forget(call) => forget(call.id, call.handle)
     }
   } catch runner.TooLarge(_) {
     replies.refused(
       request.id(),
       :too_large,
-      "the calculation needs more than {max_bytes >> 20} MiB",
+      "the calculation needs more than {memory.for_seat(:large) >> 20} MiB",
     )
   }
 }
 
-fn limits_from_now(time_ms: Milliseconds, max_bytes: Size) -> Limits {
-  Limits { deadline: Clock.monotonic() + Duration.from_ms(time_ms), max_bytes }
+fn limits_from_now(time_ms: Milliseconds, memory: Budget) -> Limits {
+  Limits { deadline: Clock.monotonic() + Duration.from_ms(time_ms), memory }
 }
 
 fn start(id: CallId, limits: Limits, make: pure fn() -> Job fails BadDiagram) -> Reply {

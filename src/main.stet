@@ -1,32 +1,39 @@
-// knots --listen HOST:PORT [--calculation-mb N] [--paused-mb N]
+// knots --listen HOST:PORT [--memory-mb N]
 //
 // Computes the Jones polynomials of knot diagrams. README.md describes the protocol.
 
 import cli
 import net
+import runtime
 import tasks
 import server/listener
 import ./handles { Handles }
+import ./memory { Budget }
 import ./talk
+
+const assumed_memory = 8 << 30  // for when the process's limit isn't known
 
 type Megabytes = Int where 1 <= it <= 1 << 30
 
 data Options is cli.Cli {
-  listen: net.Address,                // where clients connect
-  calculation_mb: Megabytes = 1_024,  // the memory for one calculation
-  paused_mb: Megabytes = 4_096,       // the memory for all paused calculations together
+  listen: net.Address,    // where clients connect
+  memory_mb: Megabytes?,  // the memory to plan for, if not all that the process may use
 }
 
 // The exit code is 2 for a bad option, and 1 for any other failure.
 fn main() {
-  Options { listen: address, calculation_mb, paused_mb } = cli.read<Options>("knots")
-  with Handles = handles.new(paused_mb << 20) {
+  Options { listen: address, memory_mb } = cli.read<Options>("knots")
+  budget = Budget {
+    total: memory_mb.map(mb => mb << 20) else runtime.read(:memory_limit) else assumed_memory,
+  }
+
+  with Handles = handles.new(budget.for_handles()) {
     has_listened = listener.serve(
       address.host,
       address.port,
       talk.options,
       port => Console.line("listening on {address.line_with_port(port)}"),
-      connection => talk.handle_connection(edit connection, calculation_mb << 20),
+      connection => talk.handle_connection(edit connection, budget),
       talk.send_goodbye,
       background: expire_handles,
     )

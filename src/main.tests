@@ -15,8 +15,8 @@ fn with_server(scenario: fn()) {
   scenarios.run(main, settings: ["--listen", "127.0.0.1:8090"], scenario)
 }
 
-fn with_little_memory(option: Str, scenario: fn()) {
-  scenarios.run(main, settings: ["--listen", "127.0.0.1:8090", option, "1"], scenario)
+fn with_little_memory(scenario: fn()) {
+  scenarios.run(main, settings: ["--listen", "127.0.0.1:8090", "--memory-mb", "16"], scenario)
 }
 
 // Sends text on the named connection, which stays open, and returns what arrives within a second.
@@ -222,7 +222,7 @@ test "a handle ends when it's forgotten, or left unused for three days" {
 }
 
 test "a calculation that outgrows its memory is refused, and others go on" {
-  with_little_memory("--calculation-mb", () => {
+  with_little_memory(() => {
     expect field(send("a", jones("wide", torus_knot(11, 12))), "reason") == "too_large"
     expect field(send("a", resume("wide", paused_handle(torus_knot(11, 12)))), "reason")
       == "too_large"
@@ -232,13 +232,13 @@ test "a calculation that outgrows its memory is refused, and others go on" {
 
 test "when paused work fills its memory, replies say so, and the handles still give right answers" {
   set_time_limit(120s)
-  with_little_memory("--paused-mb", () => {
+  with_little_memory(() => {
     knot = torus_knot(8, 9)
     whole = send("a", jones("knot", knot))
     first = paused_handle(knot)
 
-    // Long diagrams have long plans, so a few fill the table.
-    crowd = exchange("a", jones("long", torus_knot(2, 2_001), time_ms: 0).repeat(11), 11)
+    // Long diagrams have long plans, so these fill the table.
+    crowd = exchange("a", jones("long", torus_knot(2, 2_001), time_ms: 0).repeat(44), 44)
     expect crowd.any(reply => reply.contains(`"reason":"busy"`))
     expect crowd.all(reply => reply.contains(`"reason":"busy"`) or reply.contains(`"handle"`))
 

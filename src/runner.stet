@@ -3,22 +3,15 @@ import cores
 import server/listener
 import server/slots
 import ./job { Job }
+import ./memory { Budget }
 
 // How much a slice does, in the bytes that its steps read. A megabyte takes a few milliseconds.
 const first_slice_work = 128 << 10
 const slice_work = 4 << 20
 
-// After its first slice, a job needs a seat for its size, so that hundreds of slow ones can't all
-// grow at once. There's a large seat for each core.
-table Seat | bytes: Size    | count: Int? {
-  small    | 1 << 20        | 1_024
-  medium   | 16 << 20       | 64
-  large    | Size.largest() | none
-}
+pub data Limits { deadline: MonotonicTime, memory: Budget }
 
-pub data Limits { deadline: MonotonicTime, max_bytes: Size }
-
-// The job has outgrown its `max_bytes`.
+// The job has outgrown the largest seat.
 pub data TooLarge {}
 
 // The connection has ended, so there's nobody to reply to.
@@ -48,23 +41,18 @@ fn run_in_seat(edit work: Job, limits: Limits, seat_bytes: Size) fails TooLarge 
   while not work.is_finished()
       and Clock.monotonic() < limits.deadline
       and not listener.is_draining() {
-    bytes = work.bytes()
-    if bytes > limits.max_bytes { fail TooLarge {} }
     time_left = limits.deadline - Clock.monotonic()
-    if bytes > seat_bytes {
-      seat =
-        Seat.all.first_where(seat => bytes <= seat.bytes) else panic("the last seat fits any job")
-      count = seat.count else cores.count()
-      _ = slots.run_when_free(
-        seat.name,
-        () => count,
-        time_left,
-        () => run_in_seat(edit work, limits, seat.bytes),
-      )
+    if work.bytes() > seat_bytes {
+      seat = limits.memory.smallest_seat(work.bytes()) else fail TooLarge {}
+      _ = slots.run_when_free(seat.name, () => seat.count, time_left, () => {
+        run_in_seat(edit work, limits, limits.memory.for_seat(seat))
+      })
+
       return
     }
 
-    work = in_turn("slice", time_left, () => work.advanced(slice_work)) else return
+    // A job can grow by about as much as it reads, so a small seat gets short slices.
+    work = in_turn("slice", time_left, () => work.advanced(min(slice_work, seat_bytes))) else return
   }
 }
 

@@ -5,6 +5,7 @@ import queue
 import tasks
 import server/listener { Connection, EndReason }
 import ./calls
+import ./memory { Budget }
 import ./outbox { Outbox }
 import ./protocol { Reason, Refusal, Reply, Request, max_line_size }
 import ./replies
@@ -34,7 +35,7 @@ type Session {
   open_calls: Size = 0,
 }
 
-pub fn handle_connection(edit connection: Connection, max_job_bytes: Size) fails EndReason {
+pub fn handle_connection(edit connection: Connection, memory: Budget) fails EndReason {
   var session = Session { reply_added: tasks.Notify.new(), last_input: Clock.monotonic() }
   with Outbox = outbox.new(session.reply_added) {
     queue.Queue<Request>.new(max_open_calls).feed_workers(
@@ -43,7 +44,7 @@ pub fn handle_connection(edit connection: Connection, max_job_bytes: Size) fails
         session.read_requests(edit connection, start)
         while session.open_calls > 0 { session.wait_for_replies(edit connection) }
       },
-      request => reply_to(request, max_job_bytes),
+      request => reply_to(request, memory),
     ) catch queue.Unfinished(_) {
       fail :aborted
     }
@@ -53,9 +54,9 @@ pub fn handle_connection(edit connection: Connection, max_job_bytes: Size) fails
 unique type OwedReply {} cleanup Outbox.lose_reply()
 
 // Even a call that panics or runs out of memory gets a reply, and the others carry on.
-fn reply_to(request: Request, max_job_bytes: Size) {
+fn reply_to(request: Request, memory: Budget) {
   owed = OwedReply {}
-  line = tasks.isolated(() => calls.answer(request, max_job_bytes).line()) catch e {
+  line = tasks.isolated(() => calls.answer(request, memory).line()) catch e {
     tasks.StopReport(report) = e else return
     replies.refused(request.id(), :failed, "{report}").line()
   }

@@ -54,7 +54,25 @@ def a_shutdown_answers_every_open_call(client, server):
     assert server.wait() == 0
 
 
-with running_server() as server:
+def slow_calls_on_a_small_machine_wait_for_memory(client):
+    for n in range(200):
+        client.send("jones", id=str(n), crossings=VERY_SLOW, time_ms=3_000)
+    outcomes = [reply.get("reason", reply["status"]) for reply in (client.receive() for _ in range(200))]
+    assert set(outcomes) <= {"paused", "too_large"} and outcomes.count("paused") > 100
+
+
+def a_call_that_runs_out_of_memory_fails_alone(client):
+    assert client.call("jones", crossings=VERY_SLOW, time_ms=AN_HOUR)["reason"] == "failed"
+    assert terms(client.call("jones", crossings=torus_knot(7, 8))) == torus_terms(7, 8)
+
+
+with running_server("--memory-mb", "16384", STET_MEMORY="100M"):
+    a_call_that_runs_out_of_memory_fails_alone(Client())
+
+with running_server(STET_MEMORY="700M"):
+    slow_calls_on_a_small_machine_wait_for_memory(Client())
+
+with running_server("--memory-mb", "16384") as server:
     trivial_diagrams_overtake_hundreds_of_slow_ones(Client())
     a_client_that_has_finished_sending_gets_its_replies(Client())
     a_client_that_leaves_frees_its_seats_and_keeps_its_progress(Client(), Client())

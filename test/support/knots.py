@@ -9,9 +9,9 @@ PORT = int(os.environ["PORT"])
 
 
 @contextlib.contextmanager
-def running_server(*options):
+def running_server(*options, **environment):
     command = [os.environ["PROGRAM"], "--listen", f"127.0.0.1:{PORT}", *options]
-    server = subprocess.Popen(command, stdout=subprocess.PIPE)
+    server = subprocess.Popen(command, stdout=subprocess.PIPE, env={**os.environ, **environment})
     try:
         assert server.stdout.readline().startswith(b"listening")
         yield server
