@@ -46,6 +46,9 @@ pub fn read(crossings: [Crossing]) -> Diagram fails Flaw {
   }
 
   claim if fails :loose_strand(label) { ends_of(labels_of(crossings), label) == 1 }
+  claim every label in labels_of(crossings) {
+    if ends_of(labels_of(crossings), label) == 1 { fails :loose_strand(_) }
+  }
 
   labels = labels_of(crossings)
   check_labels(labels)
@@ -62,11 +65,14 @@ pub fn read(crossings: [Crossing]) -> Diagram fails Flaw {
   Diagram { links, signs, circles: 0, components }
 }
 
-pub fn labels_of(crossings: [Crossing]) -> List<Int> {
-  crossings.flat_map(crossing => copy crossing[..])
+fn labels_of(crossings: [Crossing]) -> List<Int> {
+  claim result.size == 4 * crossings.size
+  claim every end, label in result { label == crossings[end / 4][end % 4] }
+
+  List.filled_by(4 * crossings.size, end => crossings[crossing_of(end)][side_of(end)])
 }
 
-pub spec fn ends_of(labels: [Int], label: Int) -> Int { labels.count(each => each == label) }
+spec fn ends_of(labels: [Int], label: Int) -> Int { labels.count(each => each == label) }
 
 // Fails unless each strand has two ends. A loose one is reported ahead of any other flaw.
 fn check_labels(labels: [Int]) fails Flaw {

@@ -27,6 +27,14 @@ pub fn Job.is_finished(self) -> Bool {
 }
 
 pub fn Job.advanced(self, work: Size) -> Job {
+  // It's still the same question, about the same diagrams.
+  claim if self is :jones(before) { result is :jones(after) and after.has_same_start(before) }
+  claim if self is :compare(left_before, right_before) {
+    result is :compare(left_after, right_after)
+      and left_after.has_same_start(left_before)
+      and right_after.has_same_start(right_before)
+  }
+
   match self {
     :jones(only) => :jones(only.advanced(work))
     :compare(left, right) => {

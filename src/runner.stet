@@ -37,6 +37,7 @@ pub fn run(edit work: Job, limits: Limits) fails TooLarge {
 
 // A job that outgrows its seat keeps it while it waits for a larger one, since it still holds that
 // memory. The largest seats never wait for another, so some job can always go on.
+// allow(may-not-terminate): each call inside another has a larger seat, and there are three sizes.
 fn run_in_seat(edit work: Job, limits: Limits, seat_bytes: Size) fails TooLarge {
   while not work.is_finished()
       and Clock.monotonic() < limits.deadline
