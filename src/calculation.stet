@@ -55,8 +55,8 @@ pub fn Calculation.advanced(self, work: Size) -> Calculation {
 
   var state = copy @sweep, steps = @steps
   while not state.is_finished(@plan.value) and state.work - @sweep.work < work {
+    // The state is on the uninterrupted run's path, and each pass takes that run's next step.
     invariant identical(state, uninterrupted(@plan.value, @batch_bytes, steps))
-    invariant steps > @steps or steps == @steps and identical(state, @sweep)
 
     state = stepped(state, @plan.value)
     steps += 1

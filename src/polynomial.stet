@@ -52,7 +52,6 @@ pub fn Polynomial.add_multiple(edit self, other: Polynomial, factor: Int, shift:
   start = other.lowest + shift - @lowest
   spec before = self
   for at, word in other.words {
-    invariant @lowest == before.lowest and @words.size == before.words.size
     invariant @carries.size == 0 or @carries.size == @words.size
     invariant every power: Int {
       @coefficient(power)
@@ -72,18 +71,8 @@ pub fn Polynomial.add_multiple(edit self, other: Polynomial, factor: Int, shift:
     }
   }
 
-  spec midway = self
   for at, carry in other.carries {
     invariant @lowest == before.lowest and @words.size == before.words.size
-    invariant every power: Int {
-      @coefficient(power)
-        == midway.coefficient(power)
-          + if power - @lowest < start + at {
-            factor * carry_at(other.carries, power - @lowest - start)
-          } else {
-            0
-          }
-    }
 
     if not carry.is_zero() { @spill(start + at, carry.mul_int(factor)) }
   }
@@ -140,11 +129,7 @@ pub fn Polynomial.trimmed(self) -> Polynomial {
     start += 1
   }
 
-  while start < end and @exact(end - 1).is_zero() {
-    invariant every at in end..@words.size { @coefficient(@lowest + at) == 0 }
-
-    end -= 1
-  }
+  while start < end and @exact(end - 1).is_zero() { end -= 1 }
 
   Polynomial {
     lowest: @lowest + start,
@@ -168,15 +153,10 @@ pub fn Polynomial.terms(self) -> List<Term> {
   var terms = List<Term>()
   for at in 0..@words.size {
     invariant every term in terms { term.power < @lowest + at }
-    invariant every term in terms {
-      term.coefficient.value() == @coefficient(term.power) and @coefficient(term.power) != 0
-    }
 
     invariant every power: Int {
       power >= @lowest + at or @coefficient(power) == 0 or any term in terms { term.power == power }
     }
-
-    invariant every i in 1..terms.size { terms[i - 1].power < terms[i].power }
 
     coefficient = @exact(at)
     if not coefficient.is_zero() { terms.push(Term { power: @lowest + at, coefficient }) }
