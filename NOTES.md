@@ -13,3 +13,18 @@
 5. I'm never told that two knots are the same because their polynomials are equal.
 6. Each call gets exactly one reply, as soon as it's ready. Slow diagrams don't hold back a trivial one.
 7. Until it expires or I give it up, my handle keeps its work, whatever other calls do.
+
+## Other rules
+- A call's time is by the clock, from when its request is read, and includes waiting for its turn.
+- Every call does a little work, even with a `time_ms` of 0. So a flawed diagram is always refused, and a trivial one needs no handle.
+- If a diagram has several flaws, a loose strand is the one that's reported.
+- `different` is about oriented knots and links, so a knot may differ from its mirror image.
+- A calculation keeps one handle through all its pauses. Resuming doesn't use it up, even once the calculation has finished, so a lost reply can be asked for again.
+- If a connection drops, its calls stop. Those that were resuming a handle save their progress.
+- Calculations take turns on the cores, but only 3 large ones and 64 of medium size run at once (see src/memory.stet). The others wait, and get a handle if their time runs out first.
+- Handles share a quarter of the memory. If that's full, a call that runs out of time is refused as `busy`. Nobody's handle is dropped to make room.
+- A connection may have 1,000 calls open. Further requests are read as those are answered.
+- A client may close its sending side and still get its replies. While the server isn't reading from a client that's waiting, it sends a space every two seconds, to learn whether the client is still there.
+- A request with an unknown field is refused, and blank lines are skipped. After a line that's too long or has no `id`, the calls before it are answered and the connection is closed.
+- A connection with no open calls is closed after ten minutes. One that stalls for a minute partway through a line or while it's being sent a reply, or falls 256 MiB behind, is dropped.
+- At shutdown, unfinished calls are refused as `shutting_down`.
