@@ -1,5 +1,4 @@
 // Diagrams for the tests. The named knots have the codes that the standard tables give them.
-import arrays
 import ./diagram { Crossing }
 
 pub const right_trefoil: List<Crossing> = [[1, 5, 2, 4], [3, 1, 4, 6], [5, 3, 6, 2]]
@@ -72,7 +71,11 @@ pub fn braid_closure(word: [Letter]) -> List<Crossing> {
     labels[letter.position + 1] = right_out
   }
 
-  crossings.map(crossing => arrays.map(crossing, label => labels.find(label) else label))
+  for edit crossing in crossings {
+    for edit label in crossing { label = labels.find(label) else label }
+  }
+
+  crossings
 }
 
 pub fn torus_knot(strands: Size, turns: Size) -> List<Crossing> {
