@@ -197,6 +197,21 @@ test "clients that resume the same handles at once all get the right polynomials
   })
 }
 
+test "a handle that's forgotten while it's being resumed stays forgotten" {
+  with_server(() => {
+    whole = send("a", jones("knot", torus_knot(5, 6)))
+    handle = paused_handle(torus_knot(5, 6))
+    requests = [resume("knot", handle), resume("knot", handle), forget(handle)]
+    replies = simulate(only: [], () => tasks.map_index(3, n => send("client {n}", requests[n])))
+    for reply in replies[..2] {
+      expect reply == whole or field(reply, "reason") == "unknown_handle"
+    }
+
+    expect field(replies[2], "status") == "forgotten"
+    expect field(send("a", resume("knot", handle)), "reason") == "unknown_handle"
+  })
+}
+
 test "a call with no time still refuses a loose strand, and finishes a trivial knot" {
   with_server(() => {
     expect field(send("a", jones("cut", "[[1,1,2,3]]", time_ms: 0)), "reason") == "loose_strand"
