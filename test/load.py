@@ -23,6 +23,22 @@ def trivial_diagrams_overtake_hundreds_of_slow_ones(client):
         assert client.call("forget", handle=handle)["status"] == "forgotten"
 
 
+def each_kind_of_call_stops_when_its_time_is_up(client):
+    handle = client.call("jones", crossings=VERY_SLOW, time_ms=0)["handle"]
+    calls = {
+        "jones": {"crossings": VERY_SLOW},
+        "compare": {"left": [], "right": VERY_SLOW},
+        "resume": {"handle": handle},
+    }
+    started = time.monotonic()
+    for op, fields in calls.items():
+        client.send(op, id="10", **fields)  # the default
+        client.send(op, id="2", time_ms=2_000, **fields)
+    for _ in range(2 * len(calls)):
+        reply, seconds = client.receive(), time.monotonic() - started
+        assert reply["status"] == "paused" and 0 <= seconds - int(reply["id"]) < 5
+
+
 def a_client_that_has_finished_sending_gets_its_replies(client):
     client.send("jones", crossings=VERY_SLOW, time_ms=3_000)
     client.socket.sendall(b'{"op":"jones","id":"no newline","crossings":[]}')
@@ -74,6 +90,7 @@ with running_server(STET_MEMORY="700M"):
 
 with running_server("--memory-mb", "16384") as server:
     trivial_diagrams_overtake_hundreds_of_slow_ones(Client())
+    each_kind_of_call_stops_when_its_time_is_up(Client())
     a_client_that_has_finished_sending_gets_its_replies(Client())
     a_client_that_leaves_frees_its_seats_and_keeps_its_progress(Client(), Client())
     a_shutdown_answers_every_open_call(Client(), server)
