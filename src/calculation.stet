@@ -50,7 +50,7 @@ pub fn Calculation.bytes(self) -> Size { 1_024 + 48 * @plan.moves.size + @sweep.
 
 // Takes steps until they've read `work` bytes, or there are none left.
 pub fn Calculation.advanced(self, work: Size) -> Calculation {
-  claim result.has_same_start(self)
+  claim result.has_same_start(self) and result.steps >= @steps
   claim @is_finished() or work == 0 or result.steps > @steps
 
   var state = copy @sweep, steps = @steps

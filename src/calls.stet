@@ -44,7 +44,7 @@ fn start(id: CallId, limits: Limits, make: pure fn() -> Job fails BadDiagram) ->
 
   // The first slice is small, so the call gets a handle even if there's no room for the rest.
   handle = "{uuid.v4(Random.bytes(16))}"
-  if not Handles.add(handle, snapshot_of(first), Clock.monotonic()) {
+  if not Handles.add(handle, Snapshot.of(first), Clock.monotonic()) {
     return replies.refused(id, :busy, "the time ran out, and there's no room for another handle")
   }
 
@@ -60,17 +60,13 @@ fn resume(id: CallId, limits: Limits, handle: Handle) -> Reply {
 
 // It also saves a job that has finished or was canceled, since the client may not get this reply.
 fn save_and_reply(id: CallId, handle: Handle, work: Job) -> Reply fails Canceled {
-  saved = Handles.update(handle, snapshot_of(work), Clock.monotonic())
+  saved = Handles.update(handle, Snapshot.of(work), Clock.monotonic())
   if work.is_finished() { return runner.promptly(() => replies.finished(id, work)) }
   if listener.is_draining() {  // A handle would be no use, since it ends with the server.
     return replies.refused(id, :shutting_down, "the server is shutting down")
   }
 
   replies.paused(id, handle, (saved else return unknown_handle(id)).job.value, reached: work)
-}
-
-fn snapshot_of(work: Job) -> Snapshot {
-  Snapshot { job: Frozen.of(work), steps: work.steps(), bytes: work.bytes() }
 }
 
 fn forget(id: CallId, handle: Handle) -> Reply {

@@ -10,8 +10,21 @@ pub shared port Handles = HandleTable { add, get, update, forget, expire }
 
 pub type Handle = Text
 
-// `steps` says how far the job has come, and `bytes` how much memory it holds.
-pub data Snapshot { job: Frozen<Job>, steps: Size, bytes: Size }
+// `steps` says how far the job has come, and `bytes` how much memory it holds. They're worked out
+// ahead of time, so that the table's methods needn't run code that could panic.
+pub type Snapshot {
+  pub readonly job: Frozen<Job>,
+  pub readonly steps: Size,
+  pub readonly bytes: Size,
+}
+  claim @steps == @job.value.steps_taken() and @bytes == @job.value.bytes()
+
+pub fn Snapshot.of(work: Job) -> Snapshot {
+  claim identical(result.job.value, work)
+
+  Snapshot { job: Frozen.of(work), steps: work.steps(), bytes: work.bytes() }
+}
+
 pub data Entry { snapshot: Snapshot, last_used: MonotonicTime }
 
 pub type HandleTable { capacity: Size, used: Size = 0, entries: Map<Handle, Entry> = Map() }
@@ -21,6 +34,10 @@ pub type HandleTable { capacity: Size, used: Size = 0, entries: Map<Handle, Entr
 pub fn new(capacity: Size) -> HandleTable { HandleTable { capacity } }
 
 pub spec fn HandleTable.saved(self, handle: Handle) -> Snapshot? { @entries.get(handle)?.snapshot }
+
+spec fn HandleTable.last_used(self, handle: Handle) -> MonotonicTime? {
+  @entries.get(handle)?.last_used
+}
 
 pub spec fn HandleTable.differs_only_at(self, before: HandleTable, handle: Handle) -> Bool {
   every other: Handle {
@@ -34,6 +51,7 @@ pub fn HandleTable.add(edit self, handle: Handle, snapshot: Snapshot, now: Monot
   claim @differs_only_at(old self, handle)
   claim result == ((old self).saved(handle) is none and old @used + snapshot.bytes <= @capacity)
   claim identical(@saved(handle), if result { some(snapshot) } else { (old self).saved(handle) })
+  claim @last_used(handle) == if result { some(now) } else { (old self).last_used(handle) }
 
   if @entries.has(handle) or snapshot.bytes > @capacity - @used { return false }
   @entries[handle] = Entry { snapshot, last_used: now }
@@ -46,6 +64,7 @@ pub fn HandleTable.get(edit self, handle: Handle, now: MonotonicTime) -> Snapsho
   claim never panics
   claim @differs_only_at(old self, handle)
   claim identical(result, (old self).saved(handle)) and identical(result, @saved(handle))
+  claim result is none or @last_used(handle) == now
 
   edit entry = @entries.get(handle) else return none
   entry.last_used = now
@@ -64,6 +83,14 @@ pub fn HandleTable.update(
   claim @differs_only_at(old self, handle)
   claim identical(result, @saved(handle))
   claim identical(result, (old self).saved(handle)) or identical(result, some(snapshot))
+  claim result is none or @last_used(handle) == now
+
+  // Progress is only ever turned away for lack of room.
+  claim if (old self).saved(handle) is some(before) and snapshot.steps > before.steps {
+    identical(result, some(snapshot))
+      or (snapshot.bytes > before.bytes
+        and old @used - before.bytes + snapshot.bytes > @capacity / 4 * 3)
+  }
 
   // Two calls that resume the same handle can't set it back, or bring it back once it has gone.
   claim (result is none) == ((old self).saved(handle) is none)

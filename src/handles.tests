@@ -1,35 +1,57 @@
-fn snapshot(steps: Size, bytes: Size) -> Snapshot {
-  Snapshot { job: Frozen.of(job.for_jones([])), steps, bytes }
+import ./samples
+
+// Returns a job as it is after each of its steps. It grows at first, and ends up small.
+fn stages() -> List<Snapshot> {
+  var work = job.for_jones(samples.torus_knot(5, 6)), all: List<Snapshot> = [Snapshot.of(work)]
+  while not work.is_finished() {
+    work = work.advanced(1)
+    all.push(Snapshot.of(work))
+  }
+
+  all
 }
 
 test "a handle keeps the snapshot that has come furthest" {
-  var table = new(100), now = Clock.monotonic()
-  expect table.add("a", snapshot(1, 10), now)
-  expect table.update("a", snapshot(5, 20), now)?.steps == 5
-  expect table.update("a", snapshot(3, 20), now)?.steps == 5
+  var table = new(1 << 20), now = Clock.monotonic()
+  stage = stages()
+  expect table.add("a", stage[1], now)
+  expect table.update("a", stage[5], now)?.steps == 5
+  expect table.update("a", stage[3], now)?.steps == 5
   expect table.get("a", now)?.steps == 5
-  expect table.update("b", snapshot(9, 20), now) is none
+  expect table.update("b", stage[9], now) is none
 }
 
 test "growing jobs leave room for new handles, and can always shrink" {
-  var table = new(100), now = Clock.monotonic()
-  expect table.add("a", snapshot(1, 10), now)
-  expect table.update("a", snapshot(2, 76), now)?.steps == 1
-  expect table.update("a", snapshot(2, 75), now)?.steps == 2
-  expect table.add("b", snapshot(1, 25), now)
-  expect not table.add("c", snapshot(1, 1), now)
-  expect table.update("a", snapshot(3, 74), now)?.steps == 3
-  expect table.forget("b") and not table.forget("b")
-  expect table.add("c", snapshot(1, 26), now)
+  [first, .., last] = stages() else panic("there are many")
+  largest = stages().max_by(stage => stage.bytes) else panic("there are many")
+  now = Clock.monotonic()
+  capacity = 4 * largest.bytes.ceil_div(3)
+
+  var too_small = new(capacity - 4)
+  expect too_small.add("a", first, now)
+  expect too_small.update("a", largest, now)?.steps == first.steps
+
+  var table = new(capacity)
+  expect table.add("a", first, now)
+  expect table.update("a", largest, now)?.steps == largest.steps
+  room = (capacity - largest.bytes) / first.bytes
+  expect room > 0
+  for n in 0..room { expect table.add("b{n}", first, now) }
+
+  expect not table.add("c", first, now)
+  expect table.update("a", last, now)?.steps == last.steps
+  expect table.forget("b0") and not table.forget("b0")
+  expect table.add("c", largest, now)
 }
 
 test "a handle expires three days after its last use, and frees its room" {
-  var table = new(100), now = Clock.monotonic()
-  for handle in ["unused", "read", "updated"] { expect table.add(handle, snapshot(1, 30), now) }
+  var table = new(1 << 20), now = Clock.monotonic()
+  snapshot = stages()[0]
+  for handle in ["unused", "read", "updated"] { expect table.add(handle, snapshot, now) }
 
   _ = table.get("read", now + 1s)
-  _ = table.update("updated", snapshot(1, 30), now + 1s)
+  _ = table.update("updated", snapshot, now + 1s)
   table.expire(now + 72h)
   expect table.entries.keys() == ["read", "updated"]
-  expect table.used == 60
+  expect table.used == 2 * snapshot.bytes
 }

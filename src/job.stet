@@ -19,7 +19,18 @@ fn start(field: Str, crossings: [Crossing]) -> Calculation fails BadDiagram {
   calculation.start(diagram.read(crossings) catch flaw { fail BadDiagram { field, flaw } })
 }
 
+pub spec fn Job.calculations(self) -> [Calculation] {
+  match self {
+    :jones(only) => [only]
+    :compare(left, right) => [left, right]
+  }
+}
+
+pub spec fn Job.steps_taken(self) -> Int { @calculations().sum(part => part.steps) }
+
 pub fn Job.is_finished(self) -> Bool {
+  claim result == every part in @calculations() { part.is_finished() }
+
   match self {
     :jones(only) => only.is_finished()
     :compare(left, right) => left.is_finished() and right.is_finished()
@@ -35,6 +46,10 @@ pub fn Job.advanced(self, work: Size) -> Job {
       and right_after.has_same_start(right_before)
   }
 
+  // No calculation goes backward, and the job as a whole gets further.
+  claim every at, part in @calculations() { result.calculations()[at].steps >= part.steps }
+  claim @is_finished() or work == 0 or result.steps_taken() > @steps_taken()
+
   match self {
     :jones(only) => :jones(only.advanced(work))
     :compare(left, right) => {
@@ -45,9 +60,18 @@ pub fn Job.advanced(self, work: Size) -> Job {
   }
 }
 
-pub fn Job.steps(self) -> Size { @total(calculation => calculation.steps) }
+pub fn Job.steps(self) -> Size {
+  claim result == @steps_taken()
 
-pub fn Job.bytes(self) -> Size { @total(calculation => calculation.bytes()) }
+  @total(calculation => calculation.steps)
+}
+
+pub fn Job.bytes(self) -> Size {
+  claim if self is :jones(only) { result == only.bytes() }
+  claim if self is :compare(left, right) { result == left.bytes() + right.bytes() }
+
+  @total(calculation => calculation.bytes())
+}
 
 pub fn Job.crossings_done(self) -> Size { @total(calculation => calculation.sweep.moves_done) }
 

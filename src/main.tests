@@ -184,6 +184,23 @@ test "a comparison can be resumed" {
   })
 }
 
+test "a comparison that's given no time gets further with each call, whichever side is slow" {
+  (quick, slow) = (copy samples.right_trefoil, samples.torus_knot(7, 8))
+  (left, right) = each((quick, slow), (slow, quick))
+  with_server(() => {
+    var reply = send("a", compare(left, right, time_ms: 0)), progress = List<Int>()
+    while field(reply, "status") == "paused" and progress.size < 200 {
+      expect json.parse(reply).at("progress_saved").bool()
+      expect json.parse(reply).at("crossings_total").int() == 3 + 48
+      progress.push(json.parse(reply).at("crossings_done").int())
+      reply = send("a", resume("pair", field(reply, "handle"), time_ms: 0))
+    }
+
+    expect reply == send("a", compare(left, right))
+    expect progress.size > 10 and progress.is_sorted() and progress.any(done => done > 40)
+  })
+}
+
 test "clients that resume the same handles at once all get the right polynomials" {
   set_time_limit(120s)
   with_server(() => {

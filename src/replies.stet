@@ -41,6 +41,10 @@ fn polynomial_of(calculation: Calculation) -> Jones {
 // `saved` is what the handle holds, which is behind the job that this call `reached` if there was
 // no room for that.
 pub fn paused(id: CallId, handle: Str, saved: Job, reached: Job) -> Reply {
+  claim result is :paused(reply)
+    and reply.handle == handle
+    and reply.progress_saved == (saved.steps_taken() >= reached.steps_taken())
+
   :paused(Paused {
     id,
     handle,

@@ -28,6 +28,22 @@ test "it agrees with the definition, for any size of batch" (letters: List<Small
     == model.jones(crossings, samples.writhe_of(word))
 }
 
+test "the estimate of memory covers all that a sweep holds, at every step" {
+  moves = plan.of(diagram.read(samples.torus_knot(5, 6)))
+  var state = start(moves, batch_bytes: 1_000)
+  while not state.is_finished(moves) {
+    var least = state.routes.sum(routes => 9 * routes.value.size)
+    for batch in state.current + state.merged {
+      for partial in batch.partials {
+        least += 80 + 2 * moves.slot_count + 8 * partial.weight.in_fourth_powers.terms().size
+      }
+    }
+
+    expect least <= state.bytes() <= 3 * least
+    state.step(moves)
+  }
+}
+
 // V = t^((p-1)(q-1)/2) (1 - t^(p+1) - t^(q+1) + t^(p+q)) / (1 - t^2)
 test "torus knots match Jones's formula" {
   (p, q) = each((2, 101), (3, 50), (5, 12), (7, 8))
