@@ -1,6 +1,7 @@
 // The work that one question needs: a calculation for each of its diagrams.
 import ./calculation { Calculation }
 import ./diagram { Crossing, Flaw }
+import ./forecast
 
 pub type Job = jones(Calculation) | compare(left: Calculation, right: Calculation)
 
@@ -71,6 +72,20 @@ pub fn Job.bytes(self) -> Size {
   claim if self is :compare(left, right) { result == left.bytes() + right.bytes() }
 
   @total(calculation => calculation.bytes())
+}
+
+pub fn Job.work_done(self) -> Size { @total(calculation => calculation.sweep.work) }
+
+// This is only an estimate.
+pub fn Job.work_left(self) -> F64 {
+  match self {
+    :jones(only) => work_left_in(only)
+    :compare(left, right) => work_left_in(left) + work_left_in(right)
+  }
+}
+
+fn work_left_in(calculation: Calculation) -> F64 {
+  forecast.work_left(calculation.plan.value, calculation.sweep.moves_done)
 }
 
 pub fn Job.crossings_done(self) -> Size { @total(calculation => calculation.sweep.moves_done) }

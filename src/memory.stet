@@ -7,13 +7,25 @@ pub data Budget { total: Size }
 // grow at once. Each seat is one part in `parts` of the total.
 pub table Seat | count: Int | parts: Int {
   small        | 1_024      | 16_384
-  medium       | 64         | 1_024
+  medium       | 32         | 1_024
   large        | 3          | 8
+}
+
+// Slow jobs can hold those seats for hours. So the lanes have seats of their own, where no job
+// stays for more than `max_work`, and a quick job only waits for others that are about as quick.
+// The last lane gives the benefit of the doubt, since an irregular diagram's work is often
+// overestimated.
+pub table Lane | max_estimate: Size | max_work: Size | count: Int | parts: Int {
+  quickest     | 32 << 20           | 32 << 20       | 16         | 2_048
+  quicker      | 256 << 20          | 256 << 20      | 8          | 1_024
+  quick        | 4 << 30            | 512 << 20      | 4          | 256
 }
 
 pub fn Budget.for_handles(self) -> Size { @total / 4 }
 
 pub fn Budget.for_seat(self, seat: Seat) -> Size { @total / seat.parts }
+
+pub fn Budget.for_lane(self, lane: Lane) -> Size { @total / lane.parts }
 
 // Returns none if the job is too large for any seat.
 pub fn Budget.smallest_seat(self, bytes: Size) -> Seat? {
@@ -22,5 +34,7 @@ pub fn Budget.smallest_seat(self, bytes: Size) -> Seat? {
 
 test "the shares add up to three quarters" {
   budget = Budget { total: 1 << 30 }
-  expect Seat.all.sum(seat => seat.count * budget.for_seat(seat)) + budget.for_handles() == 3 << 28
+  seats = Seat.all.sum(seat => seat.count * budget.for_seat(seat))
+  lanes = Lane.all.sum(lane => lane.count * budget.for_lane(lane))
+  expect seats + lanes + budget.for_handles() == 3 << 28
 }

@@ -1,15 +1,18 @@
 // Runs jobs on helper threads, a slice at a time, so that they take turns and can stop on time.
 import cores
+import tasks
 import server/listener
 import server/slots
 import ./job { Job }
-import ./memory { Budget }
+import ./memory { Budget, Lane }
 
 // How much a slice does, in the bytes that its steps read. A megabyte takes a few milliseconds.
 const first_slice_work = 128 << 10
 const slice_work = 4 << 20
 
 pub data Limits { deadline: MonotonicTime, memory: Budget }
+
+fn Limits.time_left(self) -> Duration { @deadline - Clock.monotonic() }
 
 // The job has outgrown the largest seat.
 pub data TooLarge {}
@@ -32,29 +35,71 @@ pub fn promptly<R: Copy + Owned, E: Copy>(work: pure fn() -> R fails E) -> R fai
 // Advances the job until it finishes, the deadline passes, the call is canceled or the server shuts
 // down.
 pub fn run(edit work: Job, limits: Limits) fails TooLarge {
+  if not can_go_on(work, limits) { return }
+  work_left = work.work_left()
+  for lane in Lane.all {
+    if work_left > F64(lane.max_estimate) or work.bytes() > limits.memory.for_lane(lane) {
+      continue
+    }
+
+    // A job mustn't wait in a lane, or hold memory without a seat. So if the lane isn't enough,
+    // what was done there is dropped, unless it's the last lane and a seat is free at once.
+    var reached = copy work
+    run_in_lane(edit reached, limits, lane)
+    if not can_go_on(reached, limits)
+        or (lane is :quick and run_in_new_seat(edit reached, limits, max_wait: 0s)) {
+      work = reached
+      return
+    }
+  }
+
   run_in_seat(edit work, limits, seat_bytes: 0)
+}
+
+fn can_go_on(work: Job, limits: Limits) -> Bool {
+  not work.is_finished()
+    and Clock.monotonic() < limits.deadline
+    and not tasks.is_canceled()
+    and not listener.is_draining()
+}
+
+// Also stops if the job proves too slow or too large for the lane.
+fn run_in_lane(edit work: Job, limits: Limits, lane: Lane) {
+  (seat_bytes, max_work_done) = (limits.memory.for_lane(lane), work.work_done() + lane.max_work)
+  _ = slots.run_when_free(lane.name, () => lane.count, limits.time_left(), () => {
+    while can_go_on(work, limits)
+        and work.bytes() <= seat_bytes
+        and work.work_done() < max_work_done {
+      work = after_slice("quick slice", work, limits, seat_bytes) else return
+    }
+  })
+}
+
+// Returns false if no seat of the job's size comes free in time.
+fn run_in_new_seat(edit work: Job, limits: Limits, max_wait: Duration) -> Bool fails TooLarge {
+  seat = limits.memory.smallest_seat(work.bytes()) else fail TooLarge {}
+  slots.run_when_free(seat.name, () => seat.count, max_wait, () => {
+    run_in_seat(edit work, limits, limits.memory.for_seat(seat))
+  }) is not none
 }
 
 // A job that outgrows its seat keeps it while it waits for a larger one, since it still holds that
 // memory. The largest seats never wait for another, so some job can always go on.
 // allow(may-not-terminate): each call inside another has a larger seat, and there are three sizes.
 fn run_in_seat(edit work: Job, limits: Limits, seat_bytes: Size) fails TooLarge {
-  while not work.is_finished()
-      and Clock.monotonic() < limits.deadline
-      and not listener.is_draining() {
-    time_left = limits.deadline - Clock.monotonic()
+  while can_go_on(work, limits) {
     if work.bytes() > seat_bytes {
-      seat = limits.memory.smallest_seat(work.bytes()) else fail TooLarge {}
-      _ = slots.run_when_free(seat.name, () => seat.count, time_left, () => {
-        run_in_seat(edit work, limits, limits.memory.for_seat(seat))
-      })
-
+      _ = run_in_new_seat(edit work, limits, limits.time_left())
       return
     }
 
-    // A job can grow by about as much as it reads, so a small seat gets short slices.
-    work = in_turn("slice", time_left, () => work.advanced(min(slice_work, seat_bytes))) else return
+    work = after_slice("slice", work, limits, seat_bytes) else return
   }
+}
+
+// A job can grow by about as much as it reads, so a small seat gets short slices.
+fn after_slice(line: Str, work: Job, limits: Limits, seat_bytes: Size) -> Job? {
+  in_turn(line, limits.time_left(), () => work.advanced(min(slice_work, seat_bytes)))
 }
 
 // Returns none if the turn doesn't come in time, or the call is canceled.
