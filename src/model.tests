@@ -43,3 +43,59 @@ fn count_loops(joins: [(Int, Int)]) -> Int {
 
   loops.size
 }
+
+// Returns the writhe for each way to direct the strands so that each leaves one crossing and enters
+// one. The under-strands' directions are given, so it tries both for each over-strand.
+pub fn writhes(crossings: [[Int; 4]]) -> List<Int> {
+  var found = List<Int>()
+  for choice in 0..1 << crossings.size {
+    var entering = List<Int>(), leaving = List<Int>(), writhe = 0
+    for at, [a, b, c, d] in crossings {
+      is_right_handed = ((choice >> at) & 1) == 0
+      entering.extend([a, if is_right_handed { d } else { b }])
+      leaving.extend([c, if is_right_handed { b } else { d }])
+      writhe += if is_right_handed { 1 } else { -1 }
+    }
+
+    if entering.sorted() == leaving.sorted() { found.push(writhe) }
+  }
+
+  found
+}
+
+pub fn components(crossings: [[Int; 4]]) -> Int {
+  var joins = List<(Int, Int)>()
+  for [a, b, c, d] in crossings { joins.extend([(a, c), (b, d)]) }
+
+  max(count_loops(joins), 1)
+}
+
+// Shrinks strands until each connected piece is one point, with a ring of strands around it. Those
+// can be drawn just when they nest like brackets. Unlike the server, this counts no faces.
+pub fn can_be_drawn(crossings: [[Int; 4]]) -> Bool {
+  var rings: List<List<Int>> = crossings.map(([a, b, c, d]) => [a, b, c, d])
+  while rings.pop() is some(ring) {
+    if ring.first_where(label => rings.any(other => other.has(label))) is some(label) {
+      other = rings.remove(rings.find_where(other => other.has(label)) else panic("it was found"))
+      rings.push(opened_at(ring, label) + opened_at(other, label))
+    } else if not is_nested(ring) {
+      return false
+    }
+  }
+
+  true
+}
+
+fn opened_at(ring: [Int], label: Int) -> List<Int> {
+  at = ring.find(label) else panic("it's in the ring")
+  ring[at + 1..] + ring[..at]
+}
+
+fn is_nested(ring: [Int]) -> Bool {
+  var open = List<Int>()
+  for label in ring {
+    if open.last() == label { _ = open.pop() } else { open.push(label) }
+  }
+
+  open.is_empty()
+}
