@@ -1,4 +1,5 @@
 // Knot and link diagrams, which are read from lists of crossings.
+part proofs/diagram
 
 // The labels of the four strands at a crossing, counterclockwise from the one that enters under it.
 // A list of these is known as a planar diagram (PD) code.
@@ -39,8 +40,41 @@ pub fn Diagram.crossing_count(self) -> Size { @signs.size }
 
 pub fn Diagram.writhe(self) -> Int { @signs.sum() }
 
+// Says whether a strand runs into its crossing at this end. The over-strand of a right-handed
+// crossing runs from left to right.
+spec fn enters(signs: [Sign], end: Int) -> Bool {
+  end % 4 == 0 or end % 4 == if signs.get(end / 4) == 1 { 3 } else { 1 }
+}
+
+// Each strand leaves a crossing at one of its ends, and enters one at the other.
+spec fn is_directed(links: [Size], signs: [Sign]) -> Bool {
+  every end, other in links { enters(signs, end) != enters(signs, other) }
+}
+
+// The same, for strands that are given by their labels.
+spec fn directs_labels(labels: [Int], signs: [Sign]) -> Bool {
+  every end, label in labels {
+    every other in 0..labels.size {
+      other == end or labels[other] != label or enters(signs, end) != enters(signs, other)
+    }
+  }
+}
+
+// Each end is linked to the other one that has its label.
+spec fn are_links_of(links: [Size], labels: [Int]) -> Bool {
+  links.size == labels.size and every end, other in links {
+    other != end and links.get(other) == end and labels.get(other) == labels[end]
+  }
+}
+
 // An empty list is the unknot.
 pub fn read(crossings: [Crossing]) -> Diagram fails Flaw {
+  claim if succeeds {
+    are_links_of(result.links, labels_of(crossings))
+      and is_directed(result.links, result.signs)
+      and result.circles == if crossings.is_empty() { 1 } else { 0 }
+  }
+
   claim if succeeds {
     every label in labels_of(crossings) { ends_of(labels_of(crossings), label) == 2 }
   }
@@ -48,6 +82,13 @@ pub fn read(crossings: [Crossing]) -> Diagram fails Flaw {
   claim if fails :loose_strand(label) { ends_of(labels_of(crossings), label) == 1 }
   claim every label in labels_of(crossings) {
     if ends_of(labels_of(crossings), label) == 1 { fails :loose_strand(_) }
+  }
+
+  claim if fails :overused_label(label) { ends_of(labels_of(crossings), label) > 2 }
+
+  // Directions are only said to conflict if no choice of them would do.
+  claim if fails :conflicting_directions(_) {
+    every signs: List<Sign> { not directs_labels(labels_of(crossings), signs) }
   }
 
   labels = labels_of(crossings)
@@ -78,9 +119,11 @@ spec fn ends_of(labels: [Int], label: Int) -> Int { labels.count(each => each ==
 fn check_labels(labels: [Int]) fails Flaw {
   claim succeeds == every label in labels { ends_of(labels, label) == 2 }
   claim if fails :loose_strand(label) { ends_of(labels, label) == 1 }
-  claim if fails :overused_label(_) {
-    every label in labels { ends_of(labels, label) != 1 }
+  claim if fails :overused_label(overused) {
+    ends_of(labels, overused) > 2 and every label in labels { ends_of(labels, label) != 1 }
   }
+
+  claim if fails { fails :loose_strand(_) or fails :overused_label(_) }
 
   var counts = Map<Int, Int>()
   for at, label in labels {
@@ -94,13 +137,28 @@ fn check_labels(labels: [Int]) fails Flaw {
 }
 
 fn link_ends(labels: [Int]) -> List<Size> {
+  proved require every label in labels { ends_of(labels, label) == 2 }
+
+  claim are_links_of(result, labels)
+
   var links = List<Size>.filled(labels.size, 0), first_ends = Map<Int, Size>()
   for end, label in labels {
+    invariant links.size == labels.size
+    invariant every seen, first in first_ends { first < end and labels[first] == seen }
+    invariant every at in 0..end {
+      links[at] < end
+        and links[links[at]] == at
+        and labels[links[at]] == labels[at]
+        and first_ends.get(labels[at]) == min(at, links[at])
+    }
+
+    proof ends_come_in_twos(labels, end)
     first = first_ends.get_or_insert(label, end)
     links[end] = first
     links[first] = end
   }
 
+  prove every end, other in links { other != end } by { ends_come_in_twos(labels, end) }
   links
 }
 
@@ -110,23 +168,110 @@ data BackwardStrand { end: Size }
 // A component that never passes under has no given direction. It lies above all the others, so its
 // signs add up to 0 either way.
 fn orient(links: [Size]) -> (List<Sign>, Size) fails BackwardStrand {
+  proved require links.size % 4 == 0
+  proved require every end, other in links { other != end and links.get(other) == end }
+
+  claim if succeeds { is_directed(links, result.0) }
+  claim if fails {
+    every signs: List<Sign> { not is_directed(links, signs) }
+  }
+
   var signs = List<Sign>.filled(links.size / 4, 1), is_passed = List.filled(links.size, false)
   var components: Size = 0
-  for side in [under_in, over_left] {
-    for crossing in 0..signs.size {
-      var end = end_at(crossing, side)
-      if not is_passed[end] { components += 1 }
-      while not is_passed[end] {
-        if side_of(end) == under_out { fail BackwardStrand { end } }
-        if side_of(end) == over_right { signs[crossing_of(end)] = -1 }
-        is_passed[end] = true
-        is_passed[turned(end, 2)] = true
-        end = links[turned(end, 2)]
-      }
-    }
+  for crossing in 0..signs.size {
+    invariant is_passed.size == links.size and 4 * signs.size == links.size
+    invariant has_whole_components(links, signs, is_passed)
+    invariant every at in 0..crossing { is_passed[4 * at] }
+
+    if not is_passed[end_at(crossing, under_in)] { components += 1 }
+    follow(links, end_at(crossing, under_in), edit signs, edit is_passed)
+  }
+
+  for crossing in 0..signs.size {
+    invariant is_passed.size == links.size and 4 * signs.size == links.size
+    invariant has_whole_components(links, signs, is_passed)
+    invariant every at in 0..signs.size { is_passed[4 * at] }
+    invariant every at in 0..crossing { is_passed[4 * at + 3] }
+
+    if not is_passed[end_at(crossing, over_left)] { components += 1 }
+    follow(links, end_at(crossing, over_left), edit signs, edit is_passed)
   }
 
   (signs, components)
+}
+
+spec fn across(end: Int) -> Int {
+  if end % 4 < 2 { end + 2 } else { end - 2 }
+}
+
+// The ends that have been passed are whole components, each of which runs one way. Other crossings
+// are still taken to be right-handed.
+spec fn has_whole_components(links: [Size], signs: [Sign], is_passed: [Bool]) -> Bool {
+  every end, other in links {
+    is_passed.get(across(end)) == is_passed.get(end)
+      and is_passed.get(other) == is_passed.get(end)
+      and if is_passed.get(end) == true {
+        enters(signs, end) != enters(signs, other)
+      } else {
+        end % 4 != 3 or enters(signs, end)
+      }
+  }
+}
+
+// Goes once around the component that enters a crossing at `start`, unless it has been passed.
+fn follow(links: [Size], start: Size, edit signs: [Sign], edit is_passed: [Bool])
+    fails BackwardStrand {
+  proved require is_passed.size == links.size
+    and 4 * signs.size == links.size
+    and start < links.size
+  proved require every end, other in links { other != end and links.get(other) == end }
+  proved require has_whole_components(links, signs, is_passed)
+
+  claim if succeeds {
+    has_whole_components(links, signs, is_passed) and is_passed[start]
+  }
+
+  claim every end in 0..links.size { is_passed[end] or not (old is_passed)[end] }
+  claim if fails {
+    any at in 0..signs.size { not (old is_passed)[4 * at] }
+  }
+
+  claim if fails {
+    every choice: List<Sign> { not (is_directed(links, choice) and enters(choice, start)) }
+  }
+
+  if is_passed[start] { return }
+  var end = start
+  loop {
+    invariant end < links.size and not is_passed[end] and not is_passed[links[start]]
+    invariant every at in 0..links.size { is_passed[at] or not (old is_passed)[at] }
+    invariant every choice: List<Sign> {
+      if is_directed(links, choice) and enters(choice, start) { enters(choice, end) }
+    }
+
+    invariant end == start
+      or (is_passed[start]
+        and enters(signs, start)
+        and is_passed[links[end]]
+        and not enters(signs, links[end]))
+    invariant every at in 0..links.size {
+      is_passed[across(at)] == is_passed[at] and (is_passed[at] or at % 4 != 3 or enters(signs, at))
+    }
+
+    invariant every at, other in links {
+      if is_passed[at] and at != start and other != end {
+        is_passed[other] and enters(signs, at) != enters(signs, other)
+      }
+    }
+
+    if side_of(end) == under_out { fail BackwardStrand { end } }
+    if side_of(end) == over_right { signs[crossing_of(end)] = -1 }
+    is_passed[end] = true
+    is_passed[turned(end, 2)] = true
+    prove turned(end, 2) == across(end)
+    end = links[turned(end, 2)]
+    if end == start { return }
+  }
 }
 
 // Applies Euler's formula, by which a connected piece of n crossings can be drawn on a sphere just

@@ -1,0 +1,26 @@
+part of diagram
+
+// A label that has two ends has a second one for each, and never a third.
+proof fn ends_come_in_twos(labels: [Int], end: Int) {
+  require 0 <= end < labels.size, ends_of(labels, labels[end]) == 2
+
+  claim any other in 0..labels.size { other != end and labels[other] == labels[end] }
+  claim every second in 0..labels.size {
+    every third in 0..second {
+      second == end or third == end or labels[second] != labels[end] or labels[third] != labels[end]
+    }
+  }
+
+  spec label = labels[end]
+  prove ends_of(labels[..end], label) + ends_of(labels[end + 1..], label) == 1
+  prove every second in 0..labels.size {
+    every third in 0..second {
+      second == end or third == end or labels[second] != labels[end] or labels[third] != labels[end]
+    }
+  } by {
+    prove ends_of(labels[..third], label)
+        + ends_of(labels[third..second], label)
+        + ends_of(labels[second..], label)
+      == 2
+  }
+}
