@@ -1,15 +1,53 @@
 // The Jones polynomial, as a function of t.
+part proofs/jones
+
 import big { Integer }
+import ./polynomial { Power }
 import ./sweep { Weight }
 
 // A link with an even number of components has powers such as 1/2, so they're counted in halves.
 pub data Term { half_powers: Int, coefficient: Integer }
 
 // The terms go from the lowest power up, and none is zero, so `==` compares polynomials.
-pub data Jones { terms: List<Term> }
+pub type Jones { pub readonly terms: List<Term> }
+  claim is_standard(@terms)
+
+spec fn is_standard(terms: [Term]) -> Bool {
+  every at, term in terms {
+    term.coefficient.value() != 0
+      and every before in 0..at { terms[before].half_powers < term.half_powers }
+  }
+}
+
+pub spec fn Jones.coefficient(self, half_powers: Int) -> Int { coefficient_in(@terms, half_powers) }
+
+spec fn coefficient_in(terms: [Term], half_powers: Int) -> Int {
+  term = terms.first_where(term => term.half_powers == half_powers) else return 0
+  term.coefficient.value()
+}
+
+// A polynomial has just one form, so two that aren't `==` differ in some coefficient.
+pub proof fn has_one_form(left: Jones, right: Jones) {
+  claim (left == right) == every half_powers: Int {
+    left.coefficient(half_powers) == right.coefficient(half_powers)
+  }
+
+  if every half_powers: Int {
+    left.coefficient(half_powers) == right.coefficient(half_powers)
+  } {
+    same_terms(left.terms, right.terms, min(left.terms.size, right.terms.size))
+  }
+}
 
 // Multiplies the bracket by (-A^3)^-writhe, and substitutes t for A^-4.
 pub fn from_bracket(bracket: Weight, writhe: Int) -> Jones {
+  require (3 * writhe - bracket.offset) % 2 == 0
+
+  claim every halves: Power {
+    result.coefficient(halves.value)
+      == (if writhe % 2 == 0 { 1 } else { -1 }) * bracket.coefficient(3 * writhe - 2 * halves.value)
+  }
+
   Jones {
     terms: bracket.in_fourth_powers.terms().reversed().map(term => Term {
       half_powers: (3 * writhe - bracket.offset) / 2 - 2 * term.power,

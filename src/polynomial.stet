@@ -8,6 +8,9 @@ pub type Polynomial { lowest: Int, words: List<Int>, carries: List<Integer> }
 
 pub data Term { power: Int, coefficient: Integer }
 
+// A claim about every Power covers those beyond 64 bits too, so a proof may shift one freely.
+pub spec data Power { value: Int }
+
 pub spec fn Polynomial.coefficient(self, power: Int) -> Int {
   word_at(@words, power - @lowest) + carry_at(@carries, power - @lowest)
 }
@@ -21,14 +24,14 @@ spec fn carry_at(carries: [Integer], at: Int) -> Int {
 }
 
 pub fn zero() -> Polynomial {
-  claim every power: Int { result.coefficient(power) == 0 }
+  claim every power: Power { result.coefficient(power.value) == 0 }
 
   Polynomial { lowest: 0, words: [], carries: [] }
 }
 
 pub fn one() -> Polynomial {
-  claim every power: Int {
-    result.coefficient(power) == if power == 0 { 1 } else { 0 }
+  claim every power: Power {
+    result.coefficient(power.value) == if power.value == 0 { 1 } else { 0 }
   }
 
   Polynomial { lowest: 0, words: [1], carries: [] }
@@ -36,7 +39,7 @@ pub fn one() -> Polynomial {
 
 pub fn Polynomial.is_zero(self) -> Bool {
   claim if result {
-    every power: Int { @coefficient(power) == 0 }
+    every power: Power { @coefficient(power.value) == 0 }
   }
 
   @words.all(word => word == 0) and @carries.all(carry => carry.is_zero())
@@ -44,8 +47,9 @@ pub fn Polynomial.is_zero(self) -> Bool {
 
 // Adds `other` times `factor`, with each of its powers raised by `shift`.
 pub fn Polynomial.add_multiple(edit self, other: Polynomial, factor: Int, shift: Int) {
-  claim every power: Int {
-    @coefficient(power) == (old self).coefficient(power) + factor * other.coefficient(power - shift)
+  claim every power: Power {
+    @coefficient(power.value)
+      == (old self).coefficient(power.value) + factor * other.coefficient(power.value - shift)
   }
 
   @make_room(other.lowest + shift, other.words.size)
@@ -53,11 +57,11 @@ pub fn Polynomial.add_multiple(edit self, other: Polynomial, factor: Int, shift:
   spec before = self
   for at, word in other.words {
     invariant @carries.size == 0 or @carries.size == @words.size
-    invariant every power: Int {
-      @coefficient(power)
-        == before.coefficient(power)
-          + if power - @lowest < start + at {
-            factor * word_at(other.words, power - @lowest - start)
+    invariant every power: Power {
+      @coefficient(power.value)
+        == before.coefficient(power.value)
+          + if power.value - @lowest < start + at {
+            factor * word_at(other.words, power.value - @lowest - start)
           } else {
             0
           }
@@ -83,9 +87,10 @@ fn Polynomial.spill(edit self, at: Size, amount: Integer) {
   require at < @words.size
 
   claim @lowest == old @lowest and @words.size == old @words.size
-  claim every power: Int {
-    @coefficient(power)
-      == (old self).coefficient(power) + if power == @lowest + at { amount.value() } else { 0 }
+  claim every power: Power {
+    @coefficient(power.value)
+      == (old self).coefficient(power.value)
+        + if power.value == @lowest + at { amount.value() } else { 0 }
   }
 
   if @carries.is_empty() { @carries = List.filled(@words.size, Integer.from_int(0)) }
@@ -95,7 +100,10 @@ fn Polynomial.spill(edit self, at: Size, amount: Integer) {
 
 // Makes sure that there are places for `count` powers, from `lowest` up.
 fn Polynomial.make_room(edit self, lowest: Int, count: Size) {
-  claim every power: Int { @coefficient(power) == (old self).coefficient(power) }
+  claim every power: Power {
+    @coefficient(power.value) == (old self).coefficient(power.value)
+  }
+
   claim @lowest <= lowest and lowest + count <= @lowest + @words.size
 
   if @words.is_empty() { @lowest = lowest }
@@ -120,7 +128,7 @@ fn padded<T: Copy + Owned>(items: [T], below: Size, above: Size, filler: T) -> L
 
 // Returns the same polynomial without places for the zeros at its two ends.
 pub fn Polynomial.trimmed(self) -> Polynomial {
-  claim every power: Int { result.coefficient(power) == @coefficient(power) }
+  claim every power: Power { result.coefficient(power.value) == @coefficient(power.value) }
 
   var start: Size = 0, end = @words.size
   while start < end and @exact(start).is_zero() {
@@ -144,18 +152,22 @@ pub fn Polynomial.terms(self) -> List<Term> {
     term.coefficient.value() == @coefficient(term.power) and @coefficient(term.power) != 0
   }
 
-  claim every power: Int {
-    @coefficient(power) == 0 or any term in result { term.power == power }
+  claim every power: Power {
+    @coefficient(power.value) == 0 or any term in result { term.power == power.value }
   }
 
-  claim every at in 1..result.size { result[at - 1].power < result[at].power }
+  claim every at, term in result {
+    every before in 0..at { result[before].power < term.power }
+  }
 
   var terms = List<Term>()
   for at in 0..@words.size {
     invariant every term in terms { term.power < @lowest + at }
 
-    invariant every power: Int {
-      power >= @lowest + at or @coefficient(power) == 0 or any term in terms { term.power == power }
+    invariant every power: Power {
+      power.value >= @lowest + at
+        or @coefficient(power.value) == 0
+        or any term in terms { term.power == power.value }
     }
 
     coefficient = @exact(at)

@@ -11,6 +11,10 @@ import ./polynomial { Polynomial }
 // A^offset times a polynomial in A^4, which takes a quarter of the room.
 pub data Weight { offset: Int, in_fourth_powers: Polynomial }
 
+pub spec fn Weight.coefficient(self, power: Int) -> Int {
+  if (power - @offset) % 4 == 0 { @in_fourth_powers.coefficient((power - @offset) / 4) } else { 0 }
+}
+
 data Partial { pairing: Pairing, weight: Weight }
 data Batch { partials: List<Partial>, bytes: Size }
 
