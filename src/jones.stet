@@ -56,10 +56,39 @@ pub fn from_bracket(bracket: Weight, writhe: Int) -> Jones {
   }
 }
 
+// How terms are written, with every digit of each coefficient.
+pub spec fn spelled(terms: [Term]) -> [u8] {
+  last = terms.last() else return []
+  value = last.coefficient.value()
+  sign = if terms.size == 1 {
+    if value < 0 { "-" } else { "" }
+  } else {
+    if value < 0 { " - " } else { " + " }
+  }
+
+  spelled(terms[..terms.size - 1]) + sign + spelled_term(max(value, -value), last.half_powers)
+}
+
+spec fn spelled_term(size: Int, halves: Int) -> [u8] {
+  if halves == 0 { return decimal(size) }
+  factor = if size == 1 { "" } else { decimal(size) + "*" }
+  if halves == 2 { return factor + "t" }
+  factor
+    + if halves % 2 == 0 {
+      "t^" + signed_decimal(halves / 2)
+    } else {
+      "t^(" + signed_decimal(halves) + "/2)"
+    }
+}
+
 // Writes it as in "-t^-2 + 3 - 2*t", or for a link "-t^(1/2) - t^(5/2)".
 pub fn Jones.text(self) -> Text {
+  claim result == spelled(@terms)
+
   var text = ""
   for at, term in @terms {
+    invariant text == spelled(@terms[..at])
+
     is_negative = term.coefficient.negative
     if at > 0 {
       text.add(if is_negative { " - " } else { " + " })
@@ -74,6 +103,8 @@ pub fn Jones.text(self) -> Text {
 }
 
 fn Term.unsigned_text(self) -> Text {
+  claim result == spelled_term(@coefficient.magnitude.value(), @half_powers)
+
   digits = @coefficient.magnitude.decimal()
   power = match @half_powers {
     0 => return digits

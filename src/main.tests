@@ -71,6 +71,19 @@ test "a diagram gets its polynomial" {
   })
 }
 
+// The polynomial of 71 separate loops is (-t^(-1/2) - t^(1/2))^70.
+test "a coefficient beyond 64 bits has all its digits, wherever a reply gives it" {
+  loops: List<Crossing> = List.filled_by(71, n => [2 * n, 2 * n, 2 * n + 1, 2 * n + 1])
+  middle = " + 109069992321755544170*t^-1 + 112186277816662845432 + 109069992321755544170*t + "
+  with_server(() => {
+    reply = send("a", jones("loops", json.encode(loops)))
+    expect field(reply, "jones").contains(middle)
+    expect reply.contains(`[-1,"109069992321755544170"],[0,"112186277816662845432"]`)
+    expect field(send("a", compare(loops, [])), "left") == field(reply, "jones")
+    expect field(send("a", compare([], loops)), "right") == field(reply, "jones")
+  })
+}
+
 test "a diagram with a loose strand is refused, and the connection goes on" {
   with_server(() => {
     expect send("a", jones("cut", "[[1,5,2,4],[3,1,4,6],[5,3,6,7]]")).trim()

@@ -5,6 +5,22 @@ import ./jones { Jones }
 import ./protocol { CallId, Compared, Done, Paused, Reason, Refusal, Reply }
 
 pub fn finished(id: CallId, work: Job) -> Reply {
+  claim if work is :jones(only) {
+    result is :done(reply)
+      and reply.id == id
+      and only.jones() is some(polynomial)
+      and reports(reply, polynomial)
+  }
+
+  claim if work is :compare(left, right) {
+    result is :compared(reply)
+      and reply.id == id
+      and left.jones() is some(first)
+      and reply.left == jones.spelled(first.terms)
+      and right.jones() is some(second)
+      and reply.right == jones.spelled(second.terms)
+  }
+
   // Polynomials can tell two knots apart, but equal ones prove nothing.
   claim if work is :compare(left, right) {
     result is :compared(reply)
@@ -15,6 +31,16 @@ pub fn finished(id: CallId, work: Job) -> Reply {
     :jones(only) => :done(describe(id, only))
     :compare(left, right) => :compared(compare(id, polynomial_of(left), polynomial_of(right)))
   }
+}
+
+// The text and the list both have every term, with every digit of its coefficient.
+spec fn reports(reply: Done, polynomial: Jones) -> Bool {
+  reply.jones == jones.spelled(polynomial.terms)
+    and reply.terms.size == polynomial.terms.size
+    and every at, term in polynomial.terms {
+      identical(reply.terms[at].0, F64(term.half_powers) / 2.0)
+        and reply.terms[at].1 == signed_decimal(term.coefficient.value())
+    }
 }
 
 fn describe(id: CallId, calculation: Calculation) -> Done {

@@ -3,7 +3,7 @@
 import random
 
 from support.knots import Client, braid_closure, projection, running_server, terms
-from support.knots import torus_knot, torus_terms
+from support.knots import terms_in_text, torus_knot, torus_terms
 
 
 def every_view_of_a_knot_has_the_same_polynomial(client):
@@ -32,6 +32,10 @@ def huge_coefficients_are_exact(client):
         expected = {p: sum(expected.get(p - k, 0) * (1 - k % 2 * 2) for k in range(-2, 3)) for p in powers}
     assert max(expected.values()) > 2**450
     assert terms(client.call("jones", crossings=braid_closure(word), time_ms=600_000)) == expected
+    reply = client.call("compare", left=braid_closure(word), right=[], time_ms=600_000)
+    assert terms_in_text(reply["left"]) == expected and reply["right"] == "1"
+    reply = client.call("compare", left=[], right=braid_closure(word), time_ms=600_000)
+    assert terms_in_text(reply["right"]) == expected and reply["verdict"] == "different"
 
 
 def the_longest_diagram_is_accepted(client):

@@ -2,10 +2,12 @@
 import contextlib
 import json
 import os
+import re
 import socket
 import subprocess
 
 PORT = int(os.environ["PORT"])
+TERM = r"(-?)(\d+)?\*?(t(?:\^(-?\d+)|\^\((-?\d+)/2\))?)?"
 
 
 @contextlib.contextmanager
@@ -41,7 +43,20 @@ class Client:
 
 
 def terms(reply):
-    return {power: int(coefficient) for power, coefficient in reply["terms"]}
+    """Also checks that the reply's text says the same."""
+    listed = {power: int(coefficient) for power, coefficient in reply["terms"]}
+    assert terms_in_text(reply["jones"]) == listed
+    return listed
+
+
+def terms_in_text(text):
+    found = {}
+    for term in text.replace(" - ", " + -").split(" + "):
+        sign, digits, t, whole, halves = re.fullmatch(TERM, term).groups()
+        power = int(halves) / 2 if halves else int(whole or 1) if t else 0
+        assert power not in found
+        found[power] = int(sign + (digits or "1"))
+    return found
 
 
 def braid_closure(word):
