@@ -2,6 +2,8 @@
 part proofs/jones
 
 import big { Integer }
+import ./diagram { Diagram }
+import ./state_sum
 import ./polynomial { Power }
 import ./sweep { Weight }
 
@@ -24,6 +26,15 @@ pub spec fn Jones.coefficient(self, half_powers: Int) -> Int { coefficient_in(@t
 spec fn coefficient_in(terms: [Term], half_powers: Int) -> Int {
   term = terms.first_where(term => term.half_powers == half_powers) else return 0
   term.coefficient.value()
+}
+
+// The state sum counts every loop, so it's the Jones polynomial times the worth of one loop. Here
+// t^(1/2) is A^-2.
+pub spec fn Jones.is_polynomial_of(self, diagram: Diagram) -> Bool {
+  every halves: Power {
+    -@coefficient(halves.value - 1) - @coefficient(halves.value + 1)
+      == state_sum.coefficient(diagram, -2 * halves.value)
+  }
 }
 
 // A polynomial has just one form, so two that aren't `==` differ in some coefficient.
