@@ -31,6 +31,8 @@ fn stepped(take state: Sweep, moves: Plan) -> Sweep {
 }
 
 pub fn start(diagram: Diagram, batch_bytes: Size = usual_batch_bytes) -> Calculation {
+  proved require diagram.is_directed()
+
   simpler = twists.remove_all(diagram)
   moves = plan.of(simpler)
   Calculation {

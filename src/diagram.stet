@@ -42,7 +42,7 @@ pub fn Diagram.writhe(self) -> Int { @signs.sum() }
 
 // Says whether a strand runs into its crossing at this end. The over-strand of a right-handed
 // crossing runs from left to right.
-spec fn enters(signs: [Sign], end: Int) -> Bool {
+pub spec fn enters(signs: [Sign], end: Int) -> Bool {
   end % 4 == 0 or end % 4 == if signs.get(end / 4) == 1 { 3 } else { 1 }
 }
 
@@ -50,6 +50,8 @@ spec fn enters(signs: [Sign], end: Int) -> Bool {
 spec fn is_directed(links: [Size], signs: [Sign]) -> Bool {
   every end, other in links { enters(signs, end) != enters(signs, other) }
 }
+
+pub spec fn Diagram.is_directed(self) -> Bool { is_directed(@links, @signs) }
 
 // The same, for strands that are given by their labels.
 spec fn directs_labels(labels: [Int], signs: [Sign]) -> Bool {

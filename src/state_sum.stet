@@ -96,7 +96,7 @@ pub spec fn State.unframed(self, writhe: Int, power: Int) -> Int {
   if writhe % 2 == 0 { @sum(power + 3 * writhe) } else { -@sum(power + 3 * writhe) }
 }
 
-spec fn State.last_open_below(self, limit: Int) -> Int? {
+pub spec fn State.last_open_below(self, limit: Int) -> Int? {
   claim if result is some(end) {
     0 <= end < limit and @arc(end) != end
   } else {
