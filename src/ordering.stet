@@ -12,8 +12,15 @@ type TieBreak = oldest | newest
 // `cost` estimates the number of partial diagrams, over all the steps.
 data Order { crossings: List<Size>, cost: F64 }
 
-// Returns each crossing once.
+pub spec fn has_each_once(order: [Size], count: Int) -> Bool {
+  (every at, crossing in order {
+    crossing < count and every before in 0..at { order[before] != crossing }
+  }) and every crossing in 0..count { order.has(crossing) }
+}
+
 pub fn choose(diagram: Diagram) -> List<Size> {
+  claim has_each_once(result, diagram.signs.size)
+
   count = diagram.crossing_count()
   if count == 0 { return [] }
 
@@ -34,15 +41,27 @@ pub fn choose(diagram: Diagram) -> List<Size> {
 
 // Always takes a crossing that has the most strands in common with those already taken.
 fn greedy_order(diagram: Diagram, first: Size, tie_break: TieBreak) -> Order {
+  claim has_each_once(result.crossings, diagram.signs.size)
+
   count = diagram.crossing_count()
   var order = Order { crossings: [], cost: 0.0 }, open_strands = 0
   var is_taken = List.filled(count, false), contacts = List<Size>.filled(count, 0)
 
   // A crossing is added again whenever it gains a contact, and its older entries are skipped.
   var by_contacts = List.filled_by(5, _ => Deque<Size>())
-  for at in 0..count { by_contacts[0].push_back((first + at) % count) }
+  by_contacts[0] = all_from(first, count)
 
   while by_contacts.find_last_where(candidates => not candidates.is_empty()) is some(most) {
+    invariant is_taken.size == count and by_contacts.size == 5
+    invariant every at, crossing in order.crossings {
+      crossing < count and every before in 0..at { order.crossings[before] != crossing }
+    }
+
+    invariant every crossing in 0..count { is_taken[crossing] == order.crossings.has(crossing) }
+    invariant every crossing in 0..count {
+      is_taken[crossing] or by_contacts[0].items().has(crossing)
+    }
+
     edit candidates = by_contacts[most]
     next = if most > 0 and tie_break is :newest {
       candidates.pop_back()
@@ -70,4 +89,24 @@ fn greedy_order(diagram: Diagram, first: Size, tie_break: TieBreak) -> Order {
   }
 
   order
+}
+
+// Returns all the crossings, going around from `first`.
+fn all_from(first: Size, count: Size) -> Deque<Size> {
+  claim every crossing in 0..count { result.items().has(crossing) }
+
+  var all = Deque<Size>()
+  for crossing in first..count {
+    invariant every added in first..crossing { all.items().has(added) }
+
+    all.push_back(crossing)
+  }
+
+  for crossing in 0..first {
+    invariant every added in 0..count { crossing <= added < first or all.items().has(added) }
+
+    all.push_back(crossing)
+  }
+
+  all
 }
