@@ -2,6 +2,7 @@
 import ./diagram { Diagram }
 import ./jones { Jones }
 import ./plan { Plan }
+import ./polynomial { Power }
 import ./sweep { Sweep }
 import ./twists
 
@@ -19,13 +20,22 @@ pub type Calculation {
   // Pauses leave no trace: it's always just where an uninterrupted run would be after as many
   // steps.
   claim identical(@sweep, uninterrupted(@plan.value, @batch_bytes, @steps))
+  claim @sweep.is_consistent(@plan.value)
 
 spec fn uninterrupted(moves: Plan, batch_bytes: Size, steps: Int) -> Sweep {
   if steps <= 0 { return sweep.start(moves, batch_bytes) }
-  stepped(uninterrupted(moves, batch_bytes, steps - 1), moves)
+  before = uninterrupted(moves, batch_bytes, steps - 1)
+  if before.is_consistent(moves) { stepped(before, moves) } else { before }
 }
 
 fn stepped(take state: Sweep, moves: Plan) -> Sweep {
+  proved require state.is_consistent(moves)
+
+  claim result.is_consistent(moves)
+  claim every power: Power {
+    result.total(moves, power.value) == (old state).total(moves, power.value)
+  }
+
   if not state.is_finished(moves) { state.step(moves) }
   state
 }
@@ -59,6 +69,7 @@ pub fn Calculation.advanced(self, work: Size) -> Calculation {
   while not state.is_finished(@plan.value) and state.work - @sweep.work < work {
     // The state is on the uninterrupted run's path, and each pass takes that run's next step.
     invariant identical(state, uninterrupted(@plan.value, @batch_bytes, steps))
+    invariant state.is_consistent(@plan.value)
 
     state = stepped(state, @plan.value)
     steps += 1
@@ -69,7 +80,11 @@ pub fn Calculation.advanced(self, work: Size) -> Calculation {
 
 // Returns none until the calculation has finished.
 pub fn Calculation.jones(self) -> Jones? {
-  if @is_finished() { jones.from_bracket(@sweep.bracket(), @plan.writhe) } else { none }
+  if @is_finished() {
+    jones.from_bracket(@sweep.bracket(@plan.value), @plan.writhe)
+  } else {
+    none
+  }
 }
 
 pub spec fn Calculation.has_same_start(self, other: Calculation) -> Bool {

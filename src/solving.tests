@@ -9,7 +9,7 @@ pub fn solve(diagram: Diagram, batch_bytes: Size = 1 << 20) -> Jones {
   var state = sweep.start(moves, batch_bytes)
   while not state.is_finished(moves) { state.step(moves) }
 
-  jones.from_bracket(state.bracket(), moves.writhe)
+  jones.from_bracket(state.bracket(moves), moves.writhe)
 }
 
 // Returns the terms in the form that the model gives them.
