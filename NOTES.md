@@ -22,7 +22,7 @@
 - `different` is about oriented knots and links, so a knot may differ from its mirror image.
 - A calculation keeps one handle through all its pauses. Resuming doesn't use it up, even once the calculation has finished, so a lost reply can be asked for again.
 - If a connection drops, its calls stop. Those that were resuming a handle save their progress.
-- A quick calculation runs in a lane that slow ones can't hold. There it waits only for others that look about as quick, each of which gets at most about a second of a core. One that turns out to need more joins the slow ones, and starts that part again unless it can go on at once.
+- A quick calculation runs in a lane that slow ones can't hold. There it waits only for others that look about as quick, each of which gets at most about a second of a core. One that turns out to need more moves to a slower lane or joins the slow ones, and does that part again if it has to wait there.
 - Slow calculations take turns on the cores, but only 3 large ones and 32 of medium size run at once (see src/memory.stet). The others wait, and get a handle if their time runs out first.
 - Handles share a quarter of the memory. If that's full, a call that runs out of time is refused as `busy`. Nobody's handle is dropped to make room.
 - A connection may have 1,000 calls open. Further requests are read as those are answered.

@@ -36,24 +36,34 @@ pub fn promptly<R: Copy + Owned, E: Copy>(work: pure fn() -> R fails E) -> R fai
 // down.
 pub fn run(edit work: Job, limits: Limits) fails TooLarge {
   if not can_go_on(work, limits) { return }
-  work_left = work.work_left()
-  for lane in Lane.all {
-    if work_left > F64(lane.max_estimate) or work.bytes() > limits.memory.for_lane(lane) {
-      continue
+
+  // A job mustn't wait in a lane, or hold memory without a seat. So what it did in a lane is
+  // dropped whenever it has to wait for its next place.
+  var reached = copy work
+  for lane in lanes_for(work, limits.memory) {
+    if not run_in_lane(edit reached, limits, lane, max_wait: 0s) {
+      reached = copy work
+      _ = run_in_lane(edit reached, limits, lane, limits.time_left())
     }
 
-    // A job mustn't wait in a lane, or hold memory without a seat. So if the lane isn't enough,
-    // what was done there is dropped, unless it's the last lane and a seat is free at once.
-    var reached = copy work
-    run_in_lane(edit reached, limits, lane)
-    if not can_go_on(reached, limits)
-        or (lane is :quick and run_in_new_seat(edit reached, limits, max_wait: 0s)) {
+    if not can_go_on(reached, limits) {
       work = reached
       return
     }
   }
 
-  run_in_seat(edit work, limits, seat_bytes: 0)
+  unchanged = replace(edit work, reached)
+  if not run_in_new_seat(edit work, limits, max_wait: 0s) {
+    work = unchanged
+    run_in_seat(edit work, limits, seat_bytes: 0)
+  }
+}
+
+fn lanes_for(work: Job, memory: Budget) -> List<Lane> {
+  work_left = work.work_left()
+  Lane.all.filter(
+    lane => work_left <= F64(lane.max_estimate) and work.bytes() <= memory.for_lane(lane)
+  )
 }
 
 fn can_go_on(work: Job, limits: Limits) -> Bool {
@@ -63,16 +73,17 @@ fn can_go_on(work: Job, limits: Limits) -> Bool {
     and not listener.is_draining()
 }
 
-// Also stops if the job proves too slow or too large for the lane.
-fn run_in_lane(edit work: Job, limits: Limits, lane: Lane) {
+// Also stops if the job proves too slow or too large for the lane. Returns false if no place in the
+// lane comes free in time.
+fn run_in_lane(edit work: Job, limits: Limits, lane: Lane, max_wait: Duration) -> Bool {
   (seat_bytes, max_work_done) = (limits.memory.for_lane(lane), work.work_done() + lane.max_work)
-  _ = slots.run_when_free(lane.name, () => lane.count, limits.time_left(), () => {
+  slots.run_when_free(lane.name, () => lane.count, max_wait, () => {
     while can_go_on(work, limits)
         and work.bytes() <= seat_bytes
         and work.work_done() < max_work_done {
       work = after_slice("quick slice", work, limits, seat_bytes) else return
     }
-  })
+  }) is not none
 }
 
 // Returns false if no seat of the job's size comes free in time.
