@@ -3,6 +3,7 @@ import ./diagram { Diagram }
 import ./jones { Jones }
 import ./plan { Plan }
 import ./polynomial { Power }
+import ./state_sum
 import ./sweep { Sweep }
 import ./twists
 
@@ -10,6 +11,7 @@ import ./twists
 const usual_batch_bytes = 1 << 20
 
 pub type Calculation {
+  pub readonly diagram: ProofOnly<Diagram>,
   pub readonly plan: Frozen<Plan>,
   pub readonly batch_bytes: Size,
   pub readonly sweep: Sweep,
@@ -20,7 +22,17 @@ pub type Calculation {
   // Pauses leave no trace: it's always just where an uninterrupted run would be after as many
   // steps.
   claim identical(@sweep, uninterrupted(@plan.value, @batch_bytes, @steps))
+  // What it has done and what it has left to do always add up to the diagram's state sum.
   claim @sweep.is_consistent(@plan.value)
+  claim adds_up(@sweep, @plan.value, @diagram)
+
+spec fn adds_up(state: Sweep, moves: Plan, diagram: Diagram) -> Bool {
+  every power: Power {
+    state_sum.coefficient(diagram, power.value)
+      == (if moves.writhe % 2 == 0 { 1 } else { -1 })
+        * state.total(moves, power.value + 3 * moves.writhe)
+  }
+}
 
 spec fn uninterrupted(moves: Plan, batch_bytes: Size, steps: Int) -> Sweep {
   if steps <= 0 { return sweep.start(moves, batch_bytes) }
@@ -43,9 +55,12 @@ fn stepped(take state: Sweep, moves: Plan) -> Sweep {
 pub fn start(diagram: Diagram, batch_bytes: Size = usual_batch_bytes) -> Calculation {
   proved require diagram.is_directed()
 
+  claim identical(result.diagram, diagram) and result.components == diagram.components
+
   simpler = twists.remove_all(diagram)
   moves = plan.of(simpler)
   Calculation {
+    diagram: proof_only(diagram),
     sweep: sweep.start(moves, batch_bytes),
     plan: Frozen.of(moves),
     batch_bytes,
@@ -69,7 +84,7 @@ pub fn Calculation.advanced(self, work: Size) -> Calculation {
   while not state.is_finished(@plan.value) and state.work - @sweep.work < work {
     // The state is on the uninterrupted run's path, and each pass takes that run's next step.
     invariant identical(state, uninterrupted(@plan.value, @batch_bytes, steps))
-    invariant state.is_consistent(@plan.value)
+    invariant state.is_consistent(@plan.value) and adds_up(state, @plan.value, @diagram)
 
     state = stepped(state, @plan.value)
     steps += 1
@@ -80,6 +95,9 @@ pub fn Calculation.advanced(self, work: Size) -> Calculation {
 
 // Returns none until the calculation has finished.
 pub fn Calculation.jones(self) -> Jones? {
+  claim (result is not none) == @is_finished()
+  claim if result is some(polynomial) { polynomial.is_polynomial_of(@diagram) }
+
   if @is_finished() {
     jones.from_bracket(@sweep.bracket(@plan.value), @plan.writhe)
   } else {
@@ -88,7 +106,9 @@ pub fn Calculation.jones(self) -> Jones? {
 }
 
 pub spec fn Calculation.has_same_start(self, other: Calculation) -> Bool {
-  identical(@plan.value, other.plan.value) and @batch_bytes == other.batch_bytes
+  identical(@diagram, other.diagram)
+    and identical(@plan.value, other.plan.value)
+    and @batch_bytes == other.batch_bytes
 }
 
 // However two runs of a calculation were paused and resumed, they end with the same polynomial.

@@ -69,14 +69,18 @@ spec fn are_links_of(links: [Size], labels: [Int]) -> Bool {
   }
 }
 
-// An empty list is the unknot.
-pub fn read(crossings: [Crossing]) -> Diagram fails Flaw {
-  claim if succeeds {
-    are_links_of(result.links, labels_of(crossings))
-      and is_directed(result.links, result.signs)
-      and result.circles == if crossings.is_empty() { 1 } else { 0 }
-  }
+// It's the diagram that the crossings describe. An empty list is the unknot.
+pub spec fn Diagram.has_code(self, crossings: [Crossing]) -> Bool {
+  @is_directed()
+    and @links.size == 4 * crossings.size
+    and @circles == (if crossings.size == 0 { 1 } else { 0 })
+    and every end, other in @links {
+      crossings[end / 4][end % 4] == crossings[other / 4][other % 4]
+    }
+}
 
+pub fn read(crossings: [Crossing]) -> Diagram fails Flaw {
+  claim if succeeds { result.has_code(crossings) }
   claim if succeeds {
     every label in labels_of(crossings) { ends_of(labels_of(crossings), label) == 2 }
   }

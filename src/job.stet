@@ -9,10 +9,18 @@ pub type Job = jones(Calculation) | compare(left: Calculation, right: Calculatio
 pub data BadDiagram { field: Text, flaw: Flaw }
 
 pub fn for_jones(crossings: [Crossing]) -> Job fails BadDiagram {
+  claim if succeeds { result is :jones(only) and only.diagram.has_code(crossings) }
+
   :jones(start("crossings", crossings))
 }
 
 pub fn for_compare(left: [Crossing], right: [Crossing]) -> Job fails BadDiagram {
+  claim if succeeds {
+    result is :compare(first, second)
+      and first.diagram.has_code(left)
+      and second.diagram.has_code(right)
+  }
+
   :compare(start("left", left), start("right", right))
 }
 

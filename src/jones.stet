@@ -37,6 +37,22 @@ pub spec fn Jones.is_polynomial_of(self, diagram: Diagram) -> Bool {
   }
 }
 
+// That leaves no choice: a diagram has just one polynomial.
+pub proof fn is_unique(left: Jones, right: Jones, diagram: Diagram) {
+  require left.is_polynomial_of(diagram), right.is_polynomial_of(diagram)
+
+  claim left == right
+
+  spec lowest = min(left.terms.first()?.half_powers else 0, right.terms.first()?.half_powers else 0)
+  prove every half_powers: Int {
+    left.coefficient(half_powers) == right.coefficient(half_powers)
+  } by {
+    same_coefficient(left, right, diagram, lowest, half_powers)
+  }
+
+  has_one_form(left, right)
+}
+
 // A polynomial has just one form, so two that aren't `==` differ in some coefficient.
 pub proof fn has_one_form(left: Jones, right: Jones) {
   claim (left == right) == every half_powers: Int {

@@ -27,3 +27,21 @@ proof fn same_terms(left: [Term], right: [Term], count: Int) {
   if count < left.size { term_gives_coefficient(left, count) }
   if count < right.size { term_gives_coefficient(right, count) }
 }
+
+// Each coefficient follows from the one that's a whole power lower, and the lowest ones are zero.
+proof fn same_coefficient(left: Jones, right: Jones, diagram: Diagram, lowest: Int, halves: Int) {
+  require left.is_polynomial_of(diagram), right.is_polynomial_of(diagram)
+  require every term in left.terms + right.terms { lowest <= term.half_powers }
+  decreases halves - lowest + 2
+
+  claim left.coefficient(halves) == right.coefficient(halves)
+
+  if halves >= lowest {
+    same_coefficient(left, right, diagram, lowest, halves - 2)
+    spec between = Power { value: halves - 1 }
+    prove -left.coefficient(between.value - 1) - left.coefficient(between.value + 1)
+      == state_sum.coefficient(diagram, -2 * between.value)
+    prove -right.coefficient(between.value - 1) - right.coefficient(between.value + 1)
+      == state_sum.coefficient(diagram, -2 * between.value)
+  }
+}
