@@ -37,6 +37,13 @@ pub spec fn Job.calculations(self) -> [Calculation] {
 
 pub spec fn Job.steps_taken(self) -> Int { @calculations().sum(part => part.steps) }
 
+// It's still the same question about the same diagrams, and no calculation has gone backward.
+pub spec fn Job.continues(self, before: Job) -> Bool {
+  @calculations().size == before.calculations().size and every at, part in before.calculations() {
+    @calculations()[at].has_same_start(part) and @calculations()[at].steps >= part.steps
+  }
+}
+
 pub fn Job.is_finished(self) -> Bool {
   claim result == every part in @calculations() { part.is_finished() }
 
@@ -47,16 +54,7 @@ pub fn Job.is_finished(self) -> Bool {
 }
 
 pub fn Job.advanced(self, work: Size) -> Job {
-  // It's still the same question, about the same diagrams.
-  claim if self is :jones(before) { result is :jones(after) and after.has_same_start(before) }
-  claim if self is :compare(left_before, right_before) {
-    result is :compare(left_after, right_after)
-      and left_after.has_same_start(left_before)
-      and right_after.has_same_start(right_before)
-  }
-
-  // No calculation goes backward, and the job as a whole gets further.
-  claim every at, part in @calculations() { result.calculations()[at].steps >= part.steps }
+  claim result.continues(self)
   claim @is_finished() or work == 0 or result.steps_taken() > @steps_taken()
 
   match self {

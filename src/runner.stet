@@ -35,6 +35,8 @@ pub fn promptly<R: Copy + Owned, E: Copy>(work: pure fn() -> R fails E) -> R fai
 // Advances the job until it finishes, the deadline passes, the call is canceled or the server shuts
 // down.
 pub fn run(edit work: Job, limits: Limits) fails TooLarge {
+  claim work.continues(old work)
+
   if not can_go_on(work, limits) { return }
 
   // A job mustn't wait in a lane, or hold memory without a seat. So what it did in a lane is
@@ -76,6 +78,8 @@ fn can_go_on(work: Job, limits: Limits) -> Bool {
 // Also stops if the job proves too slow or too large for the lane. Returns false if no place in the
 // lane comes free in time.
 fn run_in_lane(edit work: Job, limits: Limits, lane: Lane, max_wait: Duration) -> Bool {
+  claim work.continues(old work)
+
   (seat_bytes, max_work_done) = (limits.memory.for_lane(lane), work.work_done() + lane.max_work)
   slots.run_when_free(lane.name, () => lane.count, max_wait, () => {
     while can_go_on(work, limits)
@@ -88,6 +92,8 @@ fn run_in_lane(edit work: Job, limits: Limits, lane: Lane, max_wait: Duration) -
 
 // Returns false if no seat of the job's size comes free in time.
 fn run_in_new_seat(edit work: Job, limits: Limits, max_wait: Duration) -> Bool fails TooLarge {
+  claim work.continues(old work)
+
   seat = limits.memory.smallest_seat(work.bytes()) else fail TooLarge {}
   slots.run_when_free(seat.name, () => seat.count, max_wait, () => {
     run_in_seat(edit work, limits, limits.memory.for_seat(seat))
@@ -98,6 +104,8 @@ fn run_in_new_seat(edit work: Job, limits: Limits, max_wait: Duration) -> Bool f
 // memory. The largest seats never wait for another, so some job can always go on.
 // allow(may-not-terminate): each call inside another has a larger seat, and there are three sizes.
 fn run_in_seat(edit work: Job, limits: Limits, seat_bytes: Size) fails TooLarge {
+  claim work.continues(old work)
+
   while can_go_on(work, limits) {
     if work.bytes() > seat_bytes {
       _ = run_in_new_seat(edit work, limits, limits.time_left())
@@ -110,6 +118,8 @@ fn run_in_seat(edit work: Job, limits: Limits, seat_bytes: Size) fails TooLarge 
 
 // A job can grow by about as much as it reads, so a small seat gets short slices.
 fn after_slice(line: Str, work: Job, limits: Limits, seat_bytes: Size) -> Job? {
+  claim if result is some(after) { after.continues(work) }
+
   in_turn(line, limits.time_left(), () => work.advanced(min(slice_work, seat_bytes)))
 }
 
