@@ -2,14 +2,35 @@
 import tasks
 import uuid
 import server/listener
+import ./diagram { Crossing, Diagram }
 import ./handles { Handle, Handles, Snapshot }
 import ./job { BadDiagram, Job }
+import ./jones { Jones }
 import ./memory { Budget }
 import ./protocol { CallId, Forgotten, Milliseconds, Reply, Request }
 import ./replies
 import ./runner { Canceled, Limits }
 
 pub fn answer(request: Request, memory: Budget) -> Reply fails Canceled {
+  // A call that finishes in time gets the Jones polynomials of the crossings that it sent.
+  claim if succeeds and request is :jones(call) and result is :done(reply) {
+    reply.id == call.id and any polynomial: Jones {
+      is_answer(polynomial, call.crossings) and replies.reports(reply, polynomial)
+    }
+  }
+
+  claim if succeeds and request is :compare(call) and result is :compared(reply) {
+    reply.id == call.id and any left: Jones {
+      any right: Jones {
+        is_answer(left, call.left)
+          and is_answer(right, call.right)
+          and reply.left == jones.spelled(left.terms)
+          and reply.right == jones.spelled(right.terms)
+          and (reply.verdict is :different) == (left != right)
+      }
+    }
+  }
+
   {
     match request {
       :jones(call) =>
@@ -28,6 +49,12 @@ pub fn answer(request: Request, memory: Budget) -> Reply fails Canceled {
       :too_large,
       "the calculation needs more than {memory.for_seat(:large) >> 20} MiB",
     )
+  }
+}
+
+spec fn is_answer(polynomial: Jones, crossings: [Crossing]) -> Bool {
+  any diagram: Diagram {
+    diagram.has_code(crossings) and polynomial.is_polynomial_of(diagram)
   }
 }
 

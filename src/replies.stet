@@ -34,7 +34,7 @@ pub fn finished(id: CallId, work: Job) -> Reply {
 }
 
 // The text and the list both have every term, with every digit of its coefficient.
-spec fn reports(reply: Done, polynomial: Jones) -> Bool {
+pub spec fn reports(reply: Done, polynomial: Jones) -> Bool {
   reply.jones == jones.spelled(polynomial.terms)
     and reply.terms.size == polynomial.terms.size
     and every at, term in polynomial.terms {
