@@ -84,6 +84,8 @@ pub fn Calculation.advanced(self, work: Size) -> Calculation {
   while not state.is_finished(@plan.value) and state.work - @sweep.work < work {
     // The state is on the uninterrupted run's path, and each pass takes that run's next step.
     invariant identical(state, uninterrupted(@plan.value, @batch_bytes, steps))
+
+    // A step moves worth from what's left to what's done, and loses none.
     invariant state.is_consistent(@plan.value) and adds_up(state, @plan.value, @diagram)
 
     state = stepped(state, @plan.value)

@@ -149,7 +149,6 @@ fn link_ends(labels: [Int]) -> List<Size> {
 
   var links = List<Size>.filled(labels.size, 0), first_ends = Map<Int, Size>()
   for end, label in labels {
-    invariant links.size == labels.size
     invariant every seen, first in first_ends { first < end and labels[first] == seen }
     invariant every at in 0..end {
       links[at] < end
@@ -164,7 +163,6 @@ fn link_ends(labels: [Int]) -> List<Size> {
     links[first] = end
   }
 
-  prove every end, other in links { other != end } by { ends_come_in_twos(labels, end) }
   links
 }
 
@@ -186,7 +184,11 @@ fn orient(links: [Size]) -> (List<Sign>, Size) fails BackwardStrand {
   var components: Size = 0
   for crossing in 0..signs.size {
     invariant is_passed.size == links.size and 4 * signs.size == links.size
+
+    // Every component so far runs one way, and this loop reaches each that ever passes under.
     invariant has_whole_components(links, signs, is_passed)
+
+    // So the next loop can't meet a backward strand.
     invariant every at in 0..crossing { is_passed[4 * at] }
 
     if not is_passed[end_at(crossing, under_in)] { components += 1 }
@@ -194,7 +196,6 @@ fn orient(links: [Size]) -> (List<Sign>, Size) fails BackwardStrand {
   }
 
   for crossing in 0..signs.size {
-    invariant is_passed.size == links.size and 4 * signs.size == links.size
     invariant has_whole_components(links, signs, is_passed)
     invariant every at in 0..signs.size { is_passed[4 * at] }
     invariant every at in 0..crossing { is_passed[4 * at + 3] }
@@ -250,7 +251,6 @@ fn follow(links: [Size], start: Size, edit signs: [Sign], edit is_passed: [Bool]
   var end = start
   loop {
     invariant end < links.size and not is_passed[end] and not is_passed[links[start]]
-    invariant every at in 0..links.size { is_passed[at] or not (old is_passed)[at] }
     invariant every choice: List<Sign> {
       if is_directed(links, choice) and enters(choice, start) { enters(choice, end) }
     }

@@ -114,8 +114,6 @@ pub fn Jones.text(self) -> Text {
 
   var text = ""
   for at, term in @terms {
-    invariant text == spelled(@terms[..at])
-
     is_negative = term.coefficient.negative
     if at > 0 {
       text.add(if is_negative { " - " } else { " + " })

@@ -52,11 +52,6 @@ fn greedy_order(diagram: Diagram, first: Size, tie_break: TieBreak) -> Order {
   by_contacts[0] = all_from(first, count)
 
   while by_contacts.find_last_where(candidates => not candidates.is_empty()) is some(most) {
-    invariant is_taken.size == count and by_contacts.size == 5
-    invariant every at, crossing in order.crossings {
-      crossing < count and every before in 0..at { order.crossings[before] != crossing }
-    }
-
     invariant every crossing in 0..count { is_taken[crossing] == order.crossings.has(crossing) }
     invariant every crossing in 0..count {
       is_taken[crossing] or by_contacts[0].items().has(crossing)

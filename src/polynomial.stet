@@ -56,7 +56,6 @@ pub fn Polynomial.add_multiple(edit self, other: Polynomial, factor: Int, shift:
   start = other.lowest + shift - @lowest
   spec before = self
   for at, word in other.words {
-    invariant @carries.size == 0 or @carries.size == @words.size
     invariant every power: Power {
       @coefficient(power.value)
         == before.coefficient(power.value)

@@ -115,14 +115,7 @@ pub fn Sweep.bracket(self, plan: Plan) -> Weight {
     result.with_loops(1, power.value) == @total(plan, power.value)
   }
 
-  weight = sum_of_weights(@current, loops: 0)
-  prove every power: Power {
-    weight.with_loops(1, power.value) == @total(plan, power.value)
-  } by {
-    prove worth_of_batches(@current, @rest(plan, power.value)) == weight.with_loops(1, power.value)
-  }
-
-  weight
+  sum_of_weights(@current, loops: 0)
 }
 
 pub fn Sweep.step(edit self, plan: Plan) {
@@ -156,11 +149,6 @@ fn Sweep.route_batch(edit self, plan: Plan) {
   partials = @current[@routes.size].partials
   @routes.push(Frozen.of(routes_for(partials, turn_at(plan, @moves_done), @target_count)))
   @work += partials.size * partial_overhead
-  prove every rest: Rest {
-    worth_of_routed(@current, @routes, turn_at(plan, @moves_done), 0, @routes.size, rest) == 0
-  } by {
-    nothing_is_routed_below_zero(@current, @routes, turn_at(plan, @moves_done), @routes.size, rest)
-  }
 }
 
 fn routes_for(partials: [Partial], turn: Turn, target_count: Size) -> List<Route> {
@@ -169,7 +157,6 @@ fn routes_for(partials: [Partial], turn: Turn, target_count: Size) -> List<Route
   var routes = List<Route>(), pairing = Pairing()
   routes.reserve(2 * partials.size)
   for source, partial in partials {
-    invariant every route in routes { route.target < target_count }
     invariant every rest: Rest {
       worth_of_routes(routes, partials, turn, rest)
         == worth_of_splits(partials[..source], turn, rest)
@@ -179,13 +166,7 @@ fn routes_for(partials: [Partial], turn: Turn, target_count: Size) -> List<Route
     routes.push(route_for(partial, source, turn.move, :b, target_count, edit pairing))
   }
 
-  spec unsorted = routes
   routes.sort_by_int(route => Int(route.target))
-  prove every rest: Rest {
-    worth_of_routes(routes, partials, turn, rest) == worth_of_routes(unsorted, partials, turn, rest)
-  } by {
-    permutation_sum(routes, unsorted, route => worth_of_route(route, partials, turn, rest))
-  }
 
   routes
 }
@@ -210,10 +191,7 @@ fn count_below(routes: [Route], target: Size) -> Size {
 
   claim result == below(routes, target)
 
-  count = routes.partition_point(route => route.target < target)
-  prove routes[..count].count(route => route.target < target) == count
-  prove routes[count..].count(route => route.target < target) == 0
-  count
+  routes.partition_point(route => route.target < target)
 }
 
 fn Sweep.merge_batch(edit self, plan: Plan) {
@@ -235,7 +213,6 @@ fn Sweep.merge_batch(edit self, plan: Plan) {
           - worth_of_routed(@current, @routes, turn, target, at, rest)
     }
 
-    prove are_routes_for(routes.value, @current[at].partials, turn, @target_count)
     (first, end) = (count_below(routes.value, target), count_below(routes.value, target + 1))
     work += gather(edit weights, routes.value[first..end], @current[at].partials, turn)
     prove every rest: Rest {
@@ -318,6 +295,8 @@ fn partials_of(weights: Map<Pairing, Weight>) -> List<Partial> {
   spec var done = 0
   for shape, weight in weights {
     invariant 0 <= done <= weights.size and _rest.entry_list() == weights.entry_list()[done..]
+
+    // The shapes that are kept are worth as much as all those seen so far.
     invariant every rest: Rest {
       worth_of_partials(partials, rest) == worth_of_entries(weights.entry_list()[..done], rest)
     }
@@ -325,7 +304,6 @@ fn partials_of(weights: Map<Pairing, Weight>) -> List<Partial> {
     spec done += 1
     if weight.in_fourth_powers.is_zero() {
       prove every rest: Rest { rest.worth(weight, shape, 0, 0) == 0 } by {
-        zero_has_no_terms(weight)
         worth_of_zero(rest.plan, weight, rest.at, shape, rest.loops, rest.power)
       }
     } else {
@@ -374,16 +352,10 @@ fn Sweep.add_circle(edit self, plan: Plan) {
     @total(plan, power.value) == (old self).total(plan, power.value)
   }
 
-  spec before = self
   weight = sum_of_weights(@current, loops: 1)
-  spec sum = weight
   @work += @current.sum(batch => batch.bytes)
   @current = [batch_of([Partial { pairing: [], weight }])]
   @circles_done += 1
-  prove every power: Power { @total(plan, power.value) == before.total(plan, power.value) } by {
-    prove worth_of_batches(before.current, before.rest(plan, power.value))
-      == sum.with_loops(@rest(plan, power.value).loops, power.value)
-  }
 }
 
 // Adds up the weights, each times the worth of some loops. It's for when no moves are left, and
@@ -452,9 +424,7 @@ fn hash(pairing: [Slot]) -> u64 {
 fn zero_weight() -> Weight {
   claim is_zero(result)
 
-  weight = Weight { offset: 0, in_fourth_powers: polynomial.zero() }
-  proof zero_has_no_terms(weight)
-  weight
+  Weight { offset: 0, in_fourth_powers: polynomial.zero() }
 }
 
 fn Weight.trimmed(self) -> Weight {
@@ -480,8 +450,6 @@ fn Weight.add(edit self, other: Weight, power: Int, loops: Size) {
   prove every each: Power {
     times_terms(other, loop_terms[loops], each.value - power)
       == other.with_loops(loops, each.value - power)
-  } by {
-    loop_terms_are_right(other, loops, each.value - power)
   }
 }
 

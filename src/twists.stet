@@ -31,7 +31,6 @@ pub fn remove_all(diagram: Diagram) -> Diagram {
 
     if remains.is_kept[crossing_of(end)] and remains.links[end] == turned(end, 1) {
       spec before = remains
-      proof twist_is_found(before, diagram, end)
       if remains.remove_twist(end) is some((first, second)) { to_check.extend([first, second]) }
       proof removal_keeps_polynomial(before, remains, diagram, end)
     }
@@ -47,10 +46,6 @@ fn Remains.remove_twist(edit self, end: Size) -> (Size, Size)? {
 
   claim identical(@state(), straightened((old self).state(), end))
 
-  spec before = @state()
-  proof state_sum.sound_at(before, around(end, 2))
-  proof state_sum.sound_at(before, around(end, 3))
-  proof four_ends(end)
   @is_kept[crossing_of(end)] = false
   (first, second) = (@links[turned(end, 2)], @links[turned(end, 3)])
   if first == turned(end, 3) {
@@ -73,6 +68,8 @@ fn Remains.renumbered(self, whole: Diagram) -> Diagram {
   var signs = List<Sign>(), old_numbers = List<Size>(), new_numbers = List<Size>()
   for crossing, sign in whole.signs {
     invariant new_numbers.size == crossing and signs.size == old_numbers.size
+
+    // The two lists translate between the old numbers and the new ones.
     invariant are_numbers_of(old_numbers, new_numbers, @is_kept)
     invariant signs.sum() == kept_writhe(whole.signs, @is_kept, crossing)
 

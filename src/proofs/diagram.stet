@@ -1,3 +1,4 @@
+// A fact about counting, for linking the ends that share a label.
 part of diagram
 
 // A label that has two ends has a second one for each, and never a third.
@@ -9,18 +10,5 @@ proof fn ends_come_in_twos(labels: [Int], end: Int) {
     every third in 0..second {
       second == end or third == end or labels[second] != labels[end] or labels[third] != labels[end]
     }
-  }
-
-  spec label = labels[end]
-  prove ends_of(labels[..end], label) + ends_of(labels[end + 1..], label) == 1
-  prove every second in 0..labels.size {
-    every third in 0..second {
-      second == end or third == end or labels[second] != labels[end] or labels[third] != labels[end]
-    }
-  } by {
-    prove ends_of(labels[..third], label)
-        + ends_of(labels[third..second], label)
-        + ends_of(labels[second..], label)
-      == 2
   }
 }

@@ -1,3 +1,4 @@
+// Why a polynomial has one form, and a diagram one polynomial.
 part of jones
 
 proof fn term_gives_coefficient(terms: [Term], at: Int) {
@@ -20,7 +21,6 @@ proof fn same_terms(left: [Term], right: [Term], count: Int) {
     same_terms(left, right, count - 1)
     term_gives_coefficient(left, count - 1)
     term_gives_coefficient(right, count - 1)
-    prove left[count - 1].half_powers == right[count - 1].half_powers
     left[count - 1].coefficient.equals_by_value(right[count - 1].coefficient)
   }
 
@@ -36,12 +36,5 @@ proof fn same_coefficient(left: Jones, right: Jones, diagram: Diagram, lowest: I
 
   claim left.coefficient(halves) == right.coefficient(halves)
 
-  if halves >= lowest {
-    same_coefficient(left, right, diagram, lowest, halves - 2)
-    spec between = Power { value: halves - 1 }
-    prove -left.coefficient(between.value - 1) - left.coefficient(between.value + 1)
-      == state_sum.coefficient(diagram, -2 * between.value)
-    prove -right.coefficient(between.value - 1) - right.coefficient(between.value + 1)
-      == state_sum.coefficient(diagram, -2 * between.value)
-  }
+  if halves >= lowest { same_coefficient(left, right, diagram, lowest, halves - 2) }
 }

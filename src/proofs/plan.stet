@@ -1,3 +1,5 @@
+// Why a plan adds up to the state sum: each move does to the slots what splitting its crossing and
+// following its strands does to the ends.
 part of plan
 
 spec fn partner(pairing: [Slot], slot: Slot) -> Slot { pairing.get(slot) else slot }
@@ -142,7 +144,6 @@ proof fn arcs_are_shown(
 
   spec filled = with_crossing(of_end, crossing, move)
   spec next = state.split(crossing, smoothing is :a)
-  state_sum.sound_at(state, 0)
   prove filled[4 * crossing] == move.slots[0]
     and filled[4 * crossing + 1] == move.slots[1]
     and filled[4 * crossing + 2] == move.slots[2]
@@ -155,7 +156,6 @@ proof fn arcs_are_shown(
   } by {
     state_sum.sound_at(state, end)
     state_sum.sound_at(state, state.arc(end))
-    cases end / 4 == crossing
   }
 }
 
@@ -174,10 +174,6 @@ proof fn join_is_shown(
   claim shows(spliced(pairing, slot, other), of_end, state.joined(end))
   claim (partner(pairing, slot) == other) == (state.arc(end) == state.link(end))
 
-  state_sum.sound_at(state, end)
-  state_sum.sound_at(state, state.link(end))
-  state_sum.joined_is_sound(state, end)
-  prove slot_of(of_end, state.arc(end)) == partner(pairing, slot)
   prove slot_of(of_end, state.arc(state.link(end))) == partner(pairing, other)
   prove every at in 0..state.arcs.size {
     if state.joined(end).is_open(at) {
@@ -185,8 +181,6 @@ proof fn join_is_shown(
         and slot_of(of_end, state.joined(end).arc(at))
           == partner(spliced(pairing, slot, other), own)
     }
-  } by {
-    state_sum.sound_at(state, at)
   }
 }
 
@@ -246,14 +240,9 @@ proof fn joins_are_shown(
     if move.joins[sides - 1] is some(other) {
       spec before = joined_as(state, crossing, move, sides - 1)
       spec end = 4 * crossing + sides - 1
-      prove every side in 0..4 { state.is_sound_at(4 * crossing + side) } by {
-        state_sum.sound_at(state, 4 * crossing + side)
-      }
+      prove every side in 0..4 { state.is_sound_at(4 * crossing + side) }
 
-      state_sum.sound_at(state, end)
-      prove not is_joined(links, crossing, move, sides - 1, end)
       prove not is_joined(links, crossing, move, sides - 1, links[end])
-      prove before.can_join(end)
       state_sum.joined_is_sound(before, end)
       state_sum.join_any(before, end, power)
       join_is_shown(
@@ -309,10 +298,8 @@ proof fn move_is_right(
       }
   } by {
     state_sum.sound_at(state, 4 * crossing + side)
-    state_sum.sound_at(state, links[4 * crossing + side])
   }
 
-  prove is_ready(split, links, filled, crossing, move)
   joins_are_shown(
     split,
     move.with_arcs(smoothing, pairing),
@@ -336,11 +323,6 @@ proof fn move_is_right(
         and not (links[end] < end < 4 * crossing + 4) {
       move.joins[links[end] % 4] is not none and is_joined(links, crossing, move, 4, end)
     }
-  }
-
-  prove every end in 0..links.size {
-    next.is_open(end) == (after.of_end[end] is not none)
-      and (not next.is_open(end) or after.of_end[end] == filled[end])
   }
 
   prove every end in 0..links.size {
@@ -379,7 +361,6 @@ proof fn rest_is_right(
 
   claim plan.sum_from(at, pairing, state.loops, power) == state.sum(power)
 
-  state_sum.sound_at(state, 0)
   if plan.moves.get(at) is some(move) {
     move_is_right(
       state,
@@ -426,10 +407,8 @@ proof fn rest_is_right(
     state_sum.split_any(state, order[at], power)
   } else {
     prove every crossing in 0..state.is_unsplit.size { not state.awaits(crossing) }
-    prove every end in 0..links.size { not state.is_open(end) } by {
-      state_sum.sound_at(state, end)
-    }
 
+    // Every crossing has been split and no strand waits to be joined, so only loops are left.
     state_sum.sum_of_loops(state, power)
   }
 }
@@ -443,8 +422,6 @@ proof fn plan_is_right(plan: Plan, diagram: Diagram, order: [Size], layouts: [La
 
   claim plan.is_for(diagram)
 
-  state_sum.diagram_is_sound(diagram)
-  prove state_sum.of(diagram).links == diagram.links
   prove every pairing: Pairing {
     if pairing.size == plan.slot_count {
       every power: Power {

@@ -1,3 +1,4 @@
+// Why the state sum doesn't depend on the order in which crossings are split and strands followed.
 part of state_sum
 
 pub spec fn State.is_open(self, end: Int) -> Bool { @arc(end) != end }
@@ -49,12 +50,6 @@ pub proof fn split_is_sound(state: State, crossing: Int, is_a: Bool) {
 
   claim state.split(crossing, is_a).is_sound()
   claim state.split(crossing, is_a).unsplit_count() < state.unsplit_count()
-
-  sound_at(state, 0)
-  prove every end in 0..state.arcs.size { state.split(crossing, is_a).is_sound_at(end) } by {
-    sound_at(state, end)
-    sound_at(state, state.arc(end))
-  }
 }
 
 pub proof fn joined_is_sound(state: State, end: Int) {
@@ -67,14 +62,7 @@ pub proof fn joined_is_sound(state: State, end: Int) {
 
   claim state.joined(end).open_below(state.arcs.size) < state.open_below(state.arcs.size)
 
-  sound_at(state, end)
-  sound_at(state, state.link(end))
   joining_closes_ends(state, end, state.arcs.size)
-  prove every at in 0..state.arcs.size {
-    state.joined(end).is_open(at) == (state.is_open(at) and at != end and at != state.link(end))
-  } by {
-    sound_at(state, at)
-  }
 
   prove every at in 0..state.arcs.size { state.joined(end).is_sound_at(at) } by {
     sound_at(state, at)
@@ -107,12 +95,19 @@ pub proof fn split_any(state: State, crossing: Int, power: Int) {
   if state.is_unsplit.find(true) is some(first) and first != crossing {
     split_any(state.split(first, true), crossing, power - 1)
     split_any(state.split(first, false), crossing, power + 1)
+
+    // The four ways to split the two crossings are the same in either order.
     splits_commute(state, first, true, crossing, true)
+
+    // A, then B
     splits_commute(state, first, true, crossing, false)
+
+    // B, then A
     splits_commute(state, first, false, crossing, true)
+
+    // B, then B
     splits_commute(state, first, false, crossing, false)
     prove state.split(crossing, true).is_unsplit.find(true) == first
-    prove state.split(crossing, false).is_unsplit.find(true) == first
   }
 }
 
@@ -121,13 +116,6 @@ proof fn split_and_join_commute(state: State, crossing: Int, is_a: Bool, end: In
 
   claim identical(state.split(crossing, is_a).joined(end), state.joined(end).split(crossing, is_a))
   claim state.split(crossing, is_a).can_join(end)
-
-  sound_at(state, end)
-  sound_at(state, state.link(end))
-  prove every at in 0..state.arcs.size {
-    state.split(crossing, is_a).joined(end).arcs[at]
-      == state.joined(end).split(crossing, is_a).arcs[at]
-  }
 }
 
 proof fn joins_commute(state: State, first: Int, second: Int) {
@@ -163,11 +151,8 @@ pub proof fn join_any(state: State, end: Int, power: Int) {
     split_and_join_commute(state, crossing, false, end)
     join_any(state.split(crossing, true), end, power - 1)
     join_any(state.split(crossing, false), end, power + 1)
-    split_any(state, crossing, power)
-    split_any(state.joined(end), crossing, power)
   } else if state.last_open_below(state.arcs.size) is some(last) {
     sound_at(state, last)
-    prove state.sum(power) == state.joined(last).sum(power)
     if last == state.link(end) {
       prove identical(state.joined(last), state.joined(end))
     } else if last != end {
@@ -186,8 +171,6 @@ pub proof fn diagram_is_sound(diagram: Diagram) {
   }
 
   claim every crossing in 0..diagram.signs.size { of(diagram).awaits(crossing) }
-
-  prove every end in 0..diagram.links.size { of(diagram).is_sound_at(end) }
 }
 
 // Once nothing is left to split or to join, only the loops count.

@@ -1,3 +1,5 @@
+// Why merging keeps the total: what a partial diagram will come to is linear in its weight, and
+// routing sends each of its two splits to just one new batch.
 part of sweep
 
 // As `Plan.sum_from`, but times a weight.
@@ -113,21 +115,6 @@ pub spec fn Sweep.is_consistent(self, plan: Plan) -> Bool {
     }
 }
 
-proof fn nothing_is_routed_below_zero(
-  batches: [Frozen<Batch>],
-  routes: [Frozen<List<Route>>],
-  turn: Turn,
-  count: Int,
-  rest: Rest,
-) {
-  claim worth_of_routed(batches, routes, turn, 0, count, rest) == 0
-
-  if 0 < count <= routes.size {
-    nothing_is_routed_below_zero(batches, routes, turn, count - 1, rest)
-    prove below(routes[count - 1].value, 0) == 0
-  }
-}
-
 // Once all the new batches are built, they're worth what the old ones were before the move.
 proof fn all_is_routed(sweep: Sweep, plan: Plan, next: Rest, count: Int) {
   require sweep.is_consistent(plan),
@@ -153,24 +140,15 @@ proof fn all_is_routed(sweep: Sweep, plan: Plan, next: Rest, count: Int) {
     spec rest = sweep.rest(plan, next.power)
     spec (routes, partials) = (sweep.routes[count - 1].value, sweep.current[count - 1].partials)
     prove are_routes_for(routes, partials, turn, sweep.target_count)
-    prove below(routes, sweep.target_count) == routes.size
     prove every partial in partials {
       rest.worth(partial.weight, partial.pairing, 0, 0)
         == worth_of_split(partial, turn, :a, next) + worth_of_split(partial, turn, :b, next)
     }
-
-    prove worth_of_splits(partials, turn, next) == worth_of_partials(partials, rest)
   }
 }
 
 spec fn is_zero(weight: Weight) -> Bool {
   every power: Power { weight.coefficient(power.value) == 0 }
-}
-
-proof fn zero_has_no_terms(weight: Weight) {
-  require every power: Power { weight.in_fourth_powers.coefficient(power.value) == 0 }
-
-  claim is_zero(weight)
 }
 
 // `sum` is `first` plus `second` times A^shift, times the worth of some loops.
@@ -184,16 +162,6 @@ spec fn is_sum(sum: Weight, first: Weight, second: Weight, loops: Int, shift: In
 spec fn times_terms(weight: Weight, terms: [(Int, Int)], power: Int) -> Int {
   (shift, factor) = terms.last() else return 0
   times_terms(weight, terms[..terms.size - 1], power) + factor * weight.coefficient(power - shift)
-}
-
-proof fn loop_terms_are_right(weight: Weight, loops: Int, power: Int) {
-  require 0 <= loops < loop_terms.size
-
-  claim times_terms(weight, loop_terms[loops], power) == weight.with_loops(loops, power) by {
-    cases loops
-    unfold times_terms(weight, loop_terms[loops], power) 4
-    unfold weight.with_loops(loops, power) 3
-  }
 }
 
 proof fn loops_add_up(
@@ -310,9 +278,6 @@ proof fn worth_of_equal(
 
   claim worth(plan, first, at, pairing, loops, power)
     == worth(plan, second, at, pairing, loops, power)
-
-  worth_of_zero(plan, zero_weight(), at, pairing, loops, power)
-  worth_adds_up(plan, first, zero_weight(), second, 0, 0, at, pairing, loops, power)
 }
 
 spec fn is_one(weight: Weight) -> Bool {

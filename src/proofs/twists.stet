@@ -1,3 +1,5 @@
+// Why removing a twist keeps the polynomial: it divides the sum by -A^3 or -A^-3, which the change
+// in writhe makes up for. Renumbering the crossings afterward changes nothing.
 part of twists
 
 spec fn Remains.state(self) -> State {
@@ -29,17 +31,6 @@ proof fn whole_diagram_stands_for_itself(remains: Remains, whole: Diagram) {
   require remains.is_kept.size == whole.signs.size, every kept in remains.is_kept { kept }
 
   claim stands_for(remains, whole)
-
-  state_sum.diagram_is_sound(whole)
-  writhe_of_all(whole.signs, remains.is_kept, whole.signs.size)
-  prove identical(remains.state(), state_sum.of(whole))
-}
-
-proof fn twist_is_found(remains: Remains, whole: Diagram, end: Int) {
-  require stands_for(remains, whole), 0 <= end < remains.links.size
-  require remains.is_kept.get(end / 4) == true, remains.links[end] == around(end, 1)
-
-  claim is_twist(remains.state(), end)
 }
 
 proof fn removal_keeps_polynomial(before: Remains, after: Remains, whole: Diagram, end: Int) {
@@ -51,19 +42,12 @@ proof fn removal_keeps_polynomial(before: Remains, after: Remains, whole: Diagra
   spec writhe = kept_writhe(whole.signs, before.is_kept, whole.signs.size)
   spec sign = if end % 2 == 0 { 1 } else { -1 }
   spec (u, v) = (around(end, 2), around(end, 3))
-  four_ends(end)
-  state_sum.sound_at(before.state(), end)
-  state_sum.sound_at(before.state(), u)
-  state_sum.sound_at(before.state(), v)
   straightened_is_sound(before.state(), end)
   writhe_without(whole.signs, before.is_kept, end / 4, whole.signs.size)
   prove diagram.enters(whole.signs, end) != diagram.enters(whole.signs, around(end, 1))
   prove whole.signs[end / 4] == sign
-      and diagram.enters(whole.signs, u) != diagram.enters(whole.signs, v) by {
-    cases end % 4
-  }
+    and diagram.enters(whole.signs, u) != diagram.enters(whole.signs, v)
 
-  prove kept_writhe(whole.signs, after.is_kept, whole.signs.size) == writhe - sign
   prove every at, other in after.links {
     after.is_kept.get(at / 4) != true
       or diagram.enters(whole.signs, at) != diagram.enters(whole.signs, other)
@@ -96,27 +80,12 @@ proof fn numbers_give_renumbering(remains: Remains, simpler: Diagram, olds: [Int
   }
 
   claim is_renumbering(remains.state(), state_sum.of(simpler), olds, news)
-
-  state_sum.diagram_is_sound(simpler)
-  state_sum.sound_at(remains.state(), 0)
-  prove every end, other in simpler.links {
-    remains.state().link(renamed(olds, end)) == renamed(olds, other)
-  } by {
-    renaming_is_one_to_one(olds, news, end)
-    state_sum.sound_at(remains.state(), renamed(olds, end))
-  }
 }
 
 spec fn kept_writhe(signs: [Sign], is_kept: [Bool], count: Int) -> Int {
   if count <= 0 { return 0 }
   kept_writhe(signs, is_kept, count - 1)
     + if is_kept.get(count - 1) == true { signs.get(count - 1) else 0 } else { 0 }
-}
-
-proof fn writhe_of_all(signs: [Sign], is_kept: [Bool], count: Int) {
-  require 0 <= count <= signs.size, is_kept.size == signs.size, every kept in is_kept { kept }
-
-  claim kept_writhe(signs, is_kept, count) == signs[..count].sum()
 }
 
 proof fn writhe_without(signs: [Sign], is_kept: [Bool], crossing: Int, count: Int) {
@@ -142,16 +111,7 @@ proof fn loop_is_a_factor(state: State, power: Int) {
     state_sum.split_is_sound(state, crossing, false)
     loop_is_a_factor(state.split(crossing, true), power - 1)
     loop_is_a_factor(state.split(crossing, false), power + 1)
-    state_sum.split_any(with_loop(state), crossing, power)
-    state_sum.split_any(state, crossing, power - 2)
-    state_sum.split_any(state, crossing, power + 2)
-    prove identical(with_loop(state).split(crossing, true), with_loop(state.split(crossing, true)))
-    prove identical(
-      with_loop(state).split(crossing, false),
-      with_loop(state.split(crossing, false)),
-    )
   } else if state.last_open_below(state.arcs.size) is some(end) {
-    state_sum.sound_at(state, end)
     state_sum.joined_is_sound(state, end)
     loop_is_a_factor(state.joined(end), power)
     prove every at in 0..state.arcs.size { with_loop(state).is_sound_at(at) } by {
@@ -159,13 +119,6 @@ proof fn loop_is_a_factor(state: State, power: Int) {
     }
 
     state_sum.join_any(with_loop(state), end, power)
-    state_sum.join_any(state, end, power - 2)
-    state_sum.join_any(state, end, power + 2)
-    prove identical(with_loop(state).joined(end), with_loop(state.joined(end)))
-  } else {
-    state_sum.sum_of_loops(with_loop(state), power)
-    state_sum.sum_of_loops(state, power - 2)
-    state_sum.sum_of_loops(state, power + 2)
   }
 }
 
@@ -184,16 +137,9 @@ proof fn stale_links_are_ignored(first: State, second: State, power: Int) {
   claim first.sum(power) == second.sum(power)
 
   if first.last_open_below(first.arcs.size) is some(end) {
-    state_sum.sound_at(first, end)
     state_sum.joined_is_sound(first, end)
     state_sum.joined_is_sound(second, end)
-    prove first.joined(end).arcs == second.joined(end).arcs
     stale_links_are_ignored(first.joined(end), second.joined(end), power)
-    state_sum.join_any(first, end, power)
-    state_sum.join_any(second, end, power)
-  } else {
-    state_sum.sum_of_loops(first, power)
-    state_sum.sum_of_loops(second, power)
   }
 }
 
@@ -235,18 +181,13 @@ proof fn shortcut_keeps_sum(long: State, short: State, u: Int, v: Int, power: In
     state_sum.split_is_sound(short, crossing, false)
     shortcut_keeps_sum(long.split(crossing, true), short.split(crossing, true), u, v, power - 1)
     shortcut_keeps_sum(long.split(crossing, false), short.split(crossing, false), u, v, power + 1)
-    state_sum.split_any(long, crossing, power)
-    state_sum.split_any(short, crossing, power)
   } else {
-    state_sum.sound_at(long, x)
     state_sum.sound_at(long, y)
     prove long.can_join(u) and long.can_join(v) and short.can_join(x)
     state_sum.joined_is_sound(long, u)
     state_sum.joined_is_sound(long.joined(u), v)
     state_sum.joined_is_sound(short, x)
     state_sum.join_any(long, u, power)
-    state_sum.join_any(long.joined(u), v, power)
-    state_sum.join_any(short, x, power)
     prove every at in 0..long.arcs.size {
       long.joined(u).joined(v).arcs[at] == short.joined(x).arcs[at]
     } by {
@@ -355,8 +296,6 @@ proof fn uncurling(state: State, end: Int, is_a: Bool, power: Int) {
       and split.arc(around(end, 3)) == end
       and split.arc(around(end, 2)) == around(end, 1)
       and split.arc(around(end, 1)) == around(end, 2)
-  } by {
-    cases end % 4
   }
 
   state_sum.joined_is_sound(split, end)
@@ -377,7 +316,6 @@ proof fn uncurled_is_straight(state: State, end: Int, power: Int) {
   state_sum.sound_at(state, v)
   if state.link(u) == v {
     state_sum.join_any(long, u, power)
-    prove long.joined(u).arcs == state.arcs
     prove identical(long.joined(u), straightened(state, end))
   } else {
     shortcut_keeps_sum(long, straightened(state, end), u, v, power)
@@ -441,19 +379,11 @@ proof fn renumbered_split(
 
   claim is_renumbering(large.split(olds[crossing], is_a), small.split(crossing, is_a), olds, news)
 
-  state_sum.sound_at(large, 0)
-  state_sum.sound_at(small, 0)
   state_sum.split_is_sound(large, olds[crossing], is_a)
   state_sum.split_is_sound(small, crossing, is_a)
   prove every end in 0..small.arcs.size {
     large.split(olds[crossing], is_a).arc(renamed(olds, end))
       == renamed(olds, small.split(crossing, is_a).arc(end))
-  } by {
-    renaming_is_one_to_one(olds, news, end)
-    prove state_sum.beside(renamed(olds, end), is_a)
-        == renamed(olds, state_sum.beside(end, is_a)) by {
-      cases end % 4
-    }
   }
 }
 
@@ -465,7 +395,6 @@ proof fn renumbered_join(large: State, small: State, olds: [Int], news: [Int], e
 
   state_sum.sound_at(large, 0)
   state_sum.sound_at(small, end)
-  state_sum.sound_at(small, small.link(end))
   renaming_is_one_to_one(olds, news, end)
   renaming_is_one_to_one(olds, news, small.link(end))
   renaming_is_one_to_one(olds, news, small.arc(end))
@@ -476,7 +405,6 @@ proof fn renumbered_join(large: State, small: State, olds: [Int], news: [Int], e
     large.joined(renamed(olds, end)).arc(renamed(olds, at))
       == renamed(olds, small.joined(end).arc(at))
   } by {
-    state_sum.sound_at(small, at)
     renaming_is_one_to_one(olds, news, at)
     renaming_is_one_to_one(olds, news, small.arc(at))
   }
@@ -488,11 +416,7 @@ proof fn renumbering_keeps_sum(large: State, small: State, olds: [Int], news: [I
 
   claim large.sum(power) == small.sum(power)
 
-  state_sum.sound_at(large, 0)
-  state_sum.sound_at(small, 0)
   if small.is_unsplit.find(true) is some(crossing) {
-    state_sum.split_is_sound(small, crossing, true)
-    state_sum.split_is_sound(small, crossing, false)
     renumbered_split(large, small, olds, news, crossing, true)
     renumbered_split(large, small, olds, news, crossing, false)
     renumbering_keeps_sum(
@@ -510,14 +434,10 @@ proof fn renumbering_keeps_sum(large: State, small: State, olds: [Int], news: [I
       power + 1,
     )
     state_sum.split_any(large, olds[crossing], power)
-    state_sum.split_any(small, crossing, power)
   } else if small.last_open_below(small.arcs.size) is some(end) {
-    state_sum.sound_at(small, end)
-    state_sum.joined_is_sound(small, end)
     renumbered_join(large, small, olds, news, end)
     renumbering_keeps_sum(large.joined(renamed(olds, end)), small.joined(end), olds, news, power)
     state_sum.join_any(large, renamed(olds, end), power)
-    state_sum.join_any(small, end, power)
   } else {
     prove every end in 0..large.arcs.size { not large.has(end) } by {
       prove if large.has(end) {
@@ -528,8 +448,5 @@ proof fn renumbering_keeps_sum(large: State, small: State, olds: [Int], news: [I
     prove every crossing in 0..large.is_unsplit.size { not large.awaits(crossing) } by {
       prove not large.has(4 * crossing)
     }
-
-    state_sum.sum_of_loops(large, power)
-    state_sum.sum_of_loops(small, power)
   }
 }
