@@ -28,6 +28,20 @@ test "it agrees with the definition, for any size of batch" (letters: List<Small
     == model.jones(crossings, samples.writhe_of(word))
 }
 
+// The proofs would still hold if nothing were ever merged.
+test "no two partial diagrams have the same shape, even in different batches" {
+  moves = plan.of(diagram.read(samples.torus_knot(5, 6)))
+  var state = start(moves, batch_bytes: 1_000), most = 0
+  while not state.is_finished(moves) {
+    state.step(moves)
+    shapes = state.current.flat_map(batch => batch.partials.map(partial => partial.pairing))
+    expect Set.of(shapes).size == shapes.size
+    most = max(most, shapes.size)
+  }
+
+  expect 14 <= most <= 42  // the ways to join 8 ends in a disk, and 10
+}
+
 test "the estimate of memory covers all that a sweep holds, at every step" {
   moves = plan.of(diagram.read(samples.torus_knot(5, 6)))
   var state = start(moves, batch_bytes: 1_000)
