@@ -15,8 +15,12 @@ fn with_server(scenario: fn()) {
   scenarios.run(main, settings: ["--listen", "127.0.0.1:8090"], scenario)
 }
 
-fn with_little_memory(scenario: fn()) {
-  scenarios.run(main, settings: ["--listen", "127.0.0.1:8090", "--memory-mb", "16"], scenario)
+fn with_little_memory(megabytes: Int = 16, scenario: fn()) {
+  scenarios.run(
+    main,
+    settings: ["--listen", "127.0.0.1:8090", "--memory-mb", "{megabytes}"],
+    scenario,
+  )
 }
 
 // Sends text on the named connection, which stays open, and returns what arrives within a second.
@@ -272,6 +276,23 @@ test "a calculation that outgrows its memory is refused, and others go on" {
     expect field(send("a", resume("wide", paused_handle(torus_knot(11, 12)))), "reason")
       == "too_large"
     expect field(send("a", jones("narrow", torus_knot(7, 8))), "status") == "done"
+  })
+}
+
+// Each of these knots needs just a little more than its share of memory, and only for a moment.
+test "pauses don't decide whether a calculation is too large" {
+  set_time_limit(120s)
+  (megabytes, turns, pauses) = each((19, 12, 50), (16, 10, 1_000))
+  with_little_memory(megabytes, () => {
+    knot = torus_knot(9, turns)
+    var reply = send("a", jones("knot", knot, time_ms: 0)), calls = 1
+    while field(reply, "status") == "paused" {
+      time_ms = if calls < pauses { 0 } else { 10_000 }
+      reply = send("a", resume("knot", field(reply, "handle"), time_ms))
+      calls += 1
+    }
+
+    expect reply == send("a", jones("knot", knot))
   })
 }
 
