@@ -73,7 +73,16 @@ pub fn start(diagram: Diagram, batch_bytes: Size = usual_batch_bytes) -> Calcula
 pub fn Calculation.is_finished(self) -> Bool { @sweep.is_finished(@plan.value) }
 
 // Estimates the memory that it holds, allowing for its plan and its handle.
-pub fn Calculation.bytes(self) -> Size { 1_024 + 48 * @plan.moves.size + @sweep.bytes() }
+pub fn Calculation.bytes(self) -> Size { bytes_of(@plan.value, @sweep) }
+
+fn bytes_of(moves: Plan, state: Sweep) -> Size { 1_024 + 48 * moves.moves.size + state.bytes() }
+
+// It has been within the limit after every step so far, and not just those where it paused.
+pub spec fn Calculation.has_always_fit(self, limit: Int) -> Bool {
+  every steps in 0..=@steps {
+    bytes_of(@plan.value, uninterrupted(@plan.value, @batch_bytes, steps)) <= limit
+  }
+}
 
 // Takes steps until they've read `work` bytes, or there are none left.
 pub fn Calculation.advanced(self, work: Size) -> Calculation {
@@ -125,6 +134,21 @@ pub proof fn pauses_never_change_the_result(first: Calculation, second: Calculat
     min(first.steps, second.steps),
     max(first.steps, second.steps),
   )
+}
+
+// If one run of a calculation gets to its end within a limit, no other run ever goes over it.
+pub proof fn pauses_never_make_it_too_large(whole: Calculation, other: Calculation, limit: Int) {
+  require whole.has_same_start(other), whole.is_finished(), whole.has_always_fit(limit)
+
+  claim other.has_always_fit(limit)
+
+  prove every steps in 0..=other.steps {
+    bytes_of(whole.plan.value, uninterrupted(whole.plan.value, whole.batch_bytes, steps)) <= limit
+  } by {
+    if steps > whole.steps {
+      stays_finished(whole.plan.value, whole.batch_bytes, whole.steps, steps)
+    }
+  }
 }
 
 proof fn stays_finished(moves: Plan, batch_bytes: Size, steps: Int, later: Int) {

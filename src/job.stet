@@ -44,6 +44,10 @@ pub spec fn Job.continues(self, before: Job) -> Bool {
   }
 }
 
+pub spec fn Job.has_always_fit(self, limit: Int) -> Bool {
+  every part in @calculations() { part.has_always_fit(limit) }
+}
+
 pub fn Job.is_finished(self) -> Bool {
   claim result == every part in @calculations() { part.is_finished() }
 

@@ -37,6 +37,9 @@ pub fn promptly<R: Copy + Owned, E: Copy>(work: pure fn() -> R fails E) -> R fai
 pub fn run(edit work: Job, limits: Limits) fails TooLarge {
   claim work.continues(old work)
 
+  // Whether a job is too large depends on all of its steps, and not on where its slices ended.
+  claim succeeds == work.has_always_fit(limits.memory.total / 8)
+
   if not can_go_on(work, limits) { return }
 
   // A job mustn't wait in a lane, or hold memory without a seat. So what it did in a lane is
