@@ -24,6 +24,7 @@
 - If a connection drops, its calls stop. Those that were resuming a handle save their progress.
 - A quick calculation runs in a lane that slow ones can't hold. There it waits only for others that look about as quick, each of which gets at most about a second of a core. One that turns out to need more moves to a slower lane or joins the slow ones, and does that part again if it has to wait there.
 - Slow calculations take turns on the cores, but only 3 large ones and 32 of medium size run at once (see src/memory.stet). The others wait, and get a handle if their time runs out first.
+- A calculation that's over its share of memory after any step is refused as `too_large`, even if it has finished by the time that's seen. Each side of a comparison is judged by itself.
 - Handles share a quarter of the memory. If that's full, a call that runs out of time is refused as `busy`. Nobody's handle is dropped to make room.
 - A connection may have 1,000 calls open. Further requests are read as those are answered.
 - A client may close its sending side and still get its replies. While the server isn't reading from a client that's waiting, it sends a space every two seconds, to learn whether the client is still there.

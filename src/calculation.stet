@@ -16,6 +16,7 @@ pub type Calculation {
   pub readonly batch_bytes: Size,
   pub readonly sweep: Sweep,
   pub readonly steps: Size,
+  pub readonly peak_bytes: Size,
   pub readonly twists_removed: Size,
   pub readonly components: Size,
 }
@@ -25,6 +26,7 @@ pub type Calculation {
   // What it has done and what it has left to do always add up to the diagram's state sum.
   claim @sweep.is_consistent(@plan.value)
   claim adds_up(@sweep, @plan.value, @diagram)
+  claim @peak_bytes == peak_of(@plan.value, @batch_bytes, @steps)
 
 spec fn adds_up(state: Sweep, moves: Plan, diagram: Diagram) -> Bool {
   every power: Power {
@@ -38,6 +40,12 @@ spec fn uninterrupted(moves: Plan, batch_bytes: Size, steps: Int) -> Sweep {
   if steps <= 0 { return sweep.start(moves, batch_bytes) }
   before = uninterrupted(moves, batch_bytes, steps - 1)
   if before.is_consistent(moves) { stepped(before, moves) } else { before }
+}
+
+// The most memory that it has held after any step, and not just those where it paused.
+spec fn peak_of(moves: Plan, batch_bytes: Size, steps: Int) -> Int {
+  bytes = bytes_of(moves, uninterrupted(moves, batch_bytes, steps))
+  if steps <= 0 { bytes } else { max(peak_of(moves, batch_bytes, steps - 1), bytes) }
 }
 
 fn stepped(take state: Sweep, moves: Plan) -> Sweep {
@@ -59,9 +67,11 @@ pub fn start(diagram: Diagram, batch_bytes: Size = usual_batch_bytes) -> Calcula
 
   simpler = twists.remove_all(diagram)
   moves = plan.of(simpler)
+  state = sweep.start(moves, batch_bytes)
   Calculation {
     diagram: proof_only(diagram),
-    sweep: sweep.start(moves, batch_bytes),
+    peak_bytes: bytes_of(moves, state),
+    sweep: state,
     plan: Frozen.of(moves),
     batch_bytes,
     steps: 0,
@@ -77,11 +87,8 @@ pub fn Calculation.bytes(self) -> Size { bytes_of(@plan.value, @sweep) }
 
 fn bytes_of(moves: Plan, state: Sweep) -> Size { 1_024 + 48 * moves.moves.size + state.bytes() }
 
-// It has been within the limit after every step so far, and not just those where it paused.
 pub spec fn Calculation.has_always_fit(self, limit: Int) -> Bool {
-  every steps in 0..=@steps {
-    bytes_of(@plan.value, uninterrupted(@plan.value, @batch_bytes, steps)) <= limit
-  }
+  peak_of(@plan.value, @batch_bytes, @steps) <= limit
 }
 
 // Takes steps until they've read `work` bytes, or there are none left.
@@ -89,7 +96,7 @@ pub fn Calculation.advanced(self, work: Size) -> Calculation {
   claim result.has_same_start(self) and result.steps >= @steps
   claim @is_finished() or work == 0 or result.steps > @steps
 
-  var state = copy @sweep, steps = @steps
+  var state = copy @sweep, steps = @steps, peak_bytes = @peak_bytes
   while not state.is_finished(@plan.value) and state.work - @sweep.work < work {
     // The state is on the uninterrupted run's path, and each pass takes that run's next step.
     invariant identical(state, uninterrupted(@plan.value, @batch_bytes, steps))
@@ -97,11 +104,14 @@ pub fn Calculation.advanced(self, work: Size) -> Calculation {
     // A step moves worth from what's left to what's done, and loses none.
     invariant state.is_consistent(@plan.value) and adds_up(state, @plan.value, @diagram)
 
+    invariant peak_bytes == peak_of(@plan.value, @batch_bytes, steps)
+
     state = stepped(state, @plan.value)
     steps += 1
+    peak_bytes = max(peak_bytes, bytes_of(@plan.value, state))
   }
 
-  Calculation { ..self, sweep: state, steps }
+  Calculation { ..self, sweep: state, steps, peak_bytes }
 }
 
 // Returns none until the calculation has finished.
@@ -142,13 +152,28 @@ pub proof fn pauses_never_make_it_too_large(whole: Calculation, other: Calculati
 
   claim other.has_always_fit(limit)
 
-  prove every steps in 0..=other.steps {
-    bytes_of(whole.plan.value, uninterrupted(whole.plan.value, whole.batch_bytes, steps)) <= limit
-  } by {
-    if steps > whole.steps {
-      stays_finished(whole.plan.value, whole.batch_bytes, whole.steps, steps)
-    }
+  peak_is_final(whole.plan.value, whole.batch_bytes, whole.steps, other.steps)
+}
+
+proof fn peak_is_final(moves: Plan, batch_bytes: Size, last: Int, steps: Int) {
+  require 0 <= last, 0 <= steps, uninterrupted(moves, batch_bytes, last).is_finished(moves)
+
+  claim peak_of(moves, batch_bytes, steps) <= peak_of(moves, batch_bytes, last)
+
+  if steps > last {
+    stays_finished(moves, batch_bytes, last, steps)
+    peak_is_final(moves, batch_bytes, last, steps - 1)
+  } else {
+    peak_only_rises(moves, batch_bytes, steps, last)
   }
+}
+
+proof fn peak_only_rises(moves: Plan, batch_bytes: Size, steps: Int, later: Int) {
+  require 0 <= steps <= later
+
+  claim peak_of(moves, batch_bytes, steps) <= peak_of(moves, batch_bytes, later)
+
+  if later > steps { peak_only_rises(moves, batch_bytes, steps, later - 1) }
 }
 
 proof fn stays_finished(moves: Plan, batch_bytes: Size, steps: Int, later: Int) {

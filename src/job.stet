@@ -84,6 +84,14 @@ pub fn Job.bytes(self) -> Size {
   @total(calculation => calculation.bytes())
 }
 
+// The most that any one of its calculations has held.
+pub fn Job.peak_bytes(self) -> Size {
+  match self {
+    :jones(only) => only.peak_bytes
+    :compare(left, right) => max(left.peak_bytes, right.peak_bytes)
+  }
+}
+
 pub fn Job.work_done(self) -> Size { @total(calculation => calculation.sweep.work) }
 
 // This is only an estimate.

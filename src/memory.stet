@@ -27,9 +27,9 @@ pub fn Budget.for_seat(self, seat: Seat) -> Size { @total / seat.parts }
 
 pub fn Budget.for_lane(self, lane: Lane) -> Size { @total / lane.parts }
 
-// Returns none if the job is too large for any seat.
-pub fn Budget.smallest_seat(self, bytes: Size) -> Seat? {
-  Seat.all.first_where(seat => bytes <= @for_seat(seat))
+// A comparison may overfill the largest seat, by the plan or the result of the side that's at rest.
+pub fn Budget.seat_for(self, bytes: Size) -> Seat {
+  Seat.all.first_where(seat => bytes <= @for_seat(seat)) else :large
 }
 
 test "the shares add up to three quarters" {

@@ -14,7 +14,7 @@ pub data Limits { deadline: MonotonicTime, memory: Budget }
 
 fn Limits.time_left(self) -> Duration { @deadline - Clock.monotonic() }
 
-// The job has outgrown the largest seat.
+// One of the job's calculations has outgrown the largest seat.
 pub data TooLarge {}
 
 // The connection has ended, so there's nobody to reply to.
@@ -40,7 +40,12 @@ pub fn run(edit work: Job, limits: Limits) fails TooLarge {
   // Whether a job is too large depends on all of its steps, and not on where its slices ended.
   claim succeeds == work.has_always_fit(limits.memory.total / 8)
 
-  if not can_go_on(work, limits) { return }
+  if can_go_on(work, limits) { run_in_lanes_and_seats(edit work, limits) }
+  if is_too_large(work, limits) { fail TooLarge {} }
+}
+
+fn run_in_lanes_and_seats(edit work: Job, limits: Limits) {
+  claim work.continues(old work)
 
   // A job mustn't wait in a lane, or hold memory without a seat. So what it did in a lane is
   // dropped whenever it has to wait for its next place.
@@ -71,8 +76,13 @@ fn lanes_for(work: Job, memory: Budget) -> List<Lane> {
   )
 }
 
+fn is_too_large(work: Job, limits: Limits) -> Bool {
+  work.peak_bytes() > limits.memory.for_seat(:large)
+}
+
 fn can_go_on(work: Job, limits: Limits) -> Bool {
   not work.is_finished()
+    and not is_too_large(work, limits)
     and Clock.monotonic() < limits.deadline
     and not tasks.is_canceled()
     and not listener.is_draining()
@@ -94,10 +104,10 @@ fn run_in_lane(edit work: Job, limits: Limits, lane: Lane, max_wait: Duration) -
 }
 
 // Returns false if no seat of the job's size comes free in time.
-fn run_in_new_seat(edit work: Job, limits: Limits, max_wait: Duration) -> Bool fails TooLarge {
+fn run_in_new_seat(edit work: Job, limits: Limits, max_wait: Duration) -> Bool {
   claim work.continues(old work)
 
-  seat = limits.memory.smallest_seat(work.bytes()) else fail TooLarge {}
+  seat = limits.memory.seat_for(work.bytes())
   slots.run_when_free(seat.name, () => seat.count, max_wait, () => {
     run_in_seat(edit work, limits, limits.memory.for_seat(seat))
   }) is not none
@@ -106,11 +116,12 @@ fn run_in_new_seat(edit work: Job, limits: Limits, max_wait: Duration) -> Bool f
 // A job that outgrows its seat keeps it while it waits for a larger one, since it still holds that
 // memory. The largest seats never wait for another, so some job can always go on.
 // allow(may-not-terminate): each call inside another has a larger seat, and there are three sizes.
-fn run_in_seat(edit work: Job, limits: Limits, seat_bytes: Size) fails TooLarge {
+fn run_in_seat(edit work: Job, limits: Limits, seat_bytes: Size) {
   claim work.continues(old work)
 
   while can_go_on(work, limits) {
-    if work.bytes() > seat_bytes {
+    needed = limits.memory.seat_for(work.bytes())
+    if limits.memory.for_seat(needed) > seat_bytes {
       _ = run_in_new_seat(edit work, limits, limits.time_left())
       return
     }
