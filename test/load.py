@@ -70,6 +70,15 @@ def a_shutdown_answers_every_open_call(client, server):
     assert server.wait() == 0
 
 
+def a_shutdown_says_so_when_there_is_no_room_for_handles(client, server):
+    while client.call("jones", crossings=torus_knot(2, 2001), time_ms=0)["status"] == "paused":
+        pass
+    client.send("jones", crossings=torus_knot(6, 999), time_ms=AN_HOUR)
+    assert client.call("jones", crossings=[])["status"] == "done"
+    server.terminate()
+    assert client.receive()["reason"] == "shutting_down"
+
+
 def slow_calls_on_a_small_machine_wait_for_memory(client):
     for n in range(200):
         client.send("jones", id=str(n), crossings=VERY_SLOW, time_ms=3_000)
@@ -84,6 +93,9 @@ def a_call_that_runs_out_of_memory_fails_alone(client):
 
 with running_server("--memory-mb", "16384", STET_MEMORY="100M"):
     a_call_that_runs_out_of_memory_fails_alone(Client())
+
+with running_server("--memory-mb", "64") as server:
+    a_shutdown_says_so_when_there_is_no_room_for_handles(Client(), server)
 
 with running_server(STET_MEMORY="700M"):
     slow_calls_on_a_small_machine_wait_for_memory(Client())
