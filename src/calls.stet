@@ -31,6 +31,9 @@ pub fn answer(request: Request, memory: Budget) -> Reply fails Canceled {
     }
   }
 
+  // A call that a shutdown cut short is never told that its time ran out.
+  claim if succeeds and says_time_ran_out(result) { last listener.is_draining returned false }
+
   {
     match request {
       :jones(call) =>
@@ -56,6 +59,10 @@ spec fn is_answer(polynomial: Jones, crossings: [Crossing]) -> Bool {
   any diagram: Diagram {
     diagram.has_code(crossings) and polynomial.is_polynomial_of(diagram)
   }
+}
+
+spec fn says_time_ran_out(reply: Reply) -> Bool {
+  reply is :paused(_) or (reply is :refused(refusal) and refusal.reason is :busy)
 }
 
 fn limits_from_now(time_ms: Milliseconds, memory: Budget) -> Limits {
