@@ -75,6 +75,7 @@ fn start(id: CallId, limits: Limits, make: pure fn() -> Job fails BadDiagram) ->
   runner.run(edit work, limits)
   if work.is_finished() { return runner.promptly(() => replies.finished(id, work)) }
   if tasks.is_canceled() { fail Canceled {} }  // Nobody would ever learn the handle.
+  if listener.is_draining() { return shutting_down(id) }
 
   // The first slice is small, so the call gets a handle even if there's no room for the rest.
   handle = "{uuid.v4(Random.bytes(16))}"
@@ -96,15 +97,17 @@ fn resume(id: CallId, limits: Limits, handle: Handle) -> Reply {
 fn save_and_reply(id: CallId, handle: Handle, work: Job) -> Reply fails Canceled {
   saved = Handles.update(handle, Snapshot.of(work), Clock.monotonic())
   if work.is_finished() { return runner.promptly(() => replies.finished(id, work)) }
-  if listener.is_draining() {  // A handle would be no use, since it ends with the server.
-    return replies.refused(id, :shutting_down, "the server is shutting down")
-  }
-
+  if listener.is_draining() { return shutting_down(id) }
   replies.paused(id, handle, (saved else return unknown_handle(id)).job.value, reached: work)
 }
 
 fn forget(id: CallId, handle: Handle) -> Reply {
   if Handles.forget(handle) { :forgotten(Forgotten { id }) } else { unknown_handle(id) }
+}
+
+// A handle would be no use, since it ends with the server.
+fn shutting_down(id: CallId) -> Reply {
+  replies.refused(id, :shutting_down, "the server is shutting down")
 }
 
 fn unknown_handle(id: CallId) -> Reply {
