@@ -8,7 +8,14 @@ from support.knots import Client, braid_closure, running_server, terms, torus_kn
 AN_HOUR = 3_600_000
 
 
+def tangled_unknot(strands, rounds):
+    """Each strand is pushed over its neighbor again and again, so it's wide but its terms cancel."""
+    pushes = [letter for i in range(1, strands) for letter in (i, -i)]
+    return braid_closure(pushes * rounds + list(range(1, strands)))
+
+
 def quick_ones_finish(client):
+    assert client.call("jones", crossings=tangled_unknot(12, 12), time_ms=120_000).get("jones") == "1"
     for p, q in [(7, 8), (9, 10), (10, 11), (5, 201)]:
         reply = client.call("jones", crossings=torus_knot(p, q), time_ms=120_000)
         assert reply["status"] == "done" and terms(reply) == torus_terms(p, q), (p, q, reply)
