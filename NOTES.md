@@ -3,7 +3,7 @@
 ## Open questions
 - **Should a handle outlive a restart?** SPEC.md says only "later". For now handles are kept in memory, since a paused calculation can take hundreds of megabytes. After a restart the diagram has to be sent again.
 - **Are "simple twists" only kinks?** They're taken to be a strand that loops over itself (Reidemeister I). Other moves would change only the speed, and no polynomial.
-- **How quick is "trivial"?** For rule 6 it's taken to be a diagram that needs up to about half a second alone and 1/256 of the memory, such as T(10,11), and whose plan doesn't suggest more than eight times that work. Any other can wait behind slow ones for as long as they run, since there isn't memory for all of them at once.
+- **How quick is "trivial"?** For rule 6 it's taken to be a diagram that needs up to about half a second alone and 1/256 of the memory, such as T(10,11), or 1/1,024 if its plan suggests over eight times that work. Any other can wait behind slow ones for as long as they run, since there isn't memory for all of them at once.
 - **Who may call?** SPEC.md has one user and no accounts. So anyone who can reach the port may compute, and anyone who has a handle may use it.
 
 ## Rules that must always hold
@@ -22,7 +22,7 @@
 - `different` is about oriented knots and links, so a knot may differ from its mirror image.
 - A calculation keeps one handle through all its pauses. Resuming doesn't use it up, even once the calculation has finished, so a lost reply can be asked for again.
 - If a connection drops, its calls stop. Those that were resuming a handle save their progress.
-- A quick calculation runs in a lane that slow ones can't hold. There it waits only for others that look about as quick, each of which gets at most about a second of a core. One that turns out to need more moves to a slower lane or joins the slow ones, and does that part again if it has to wait there.
+- A quick calculation runs in a lane that slow ones can't hold. There it waits only for others that look about as quick, each of which gets at most about a second of a core. One that turns out to need more moves to a slower lane or joins the slow ones, and does that part again if it has to wait there. One that looks slow is still tried once, in a lane for those that do, so it may wait for such a try of each that's ahead of it.
 - Slow calculations take turns on the cores, but only 3 large ones and 32 of medium size run at once (see src/memory.stet). The others wait, and get a handle if their time runs out first.
 - A calculation that's over its share of memory after any step is refused as `too_large`, even if it has finished by the time that's seen. Each side of a comparison is judged by itself.
 - Handles share a quarter of the memory. If that's full, a call that runs out of time is refused as `busy`. Nobody's handle is dropped to make room.

@@ -71,31 +71,32 @@ fn limits_from_now(time_ms: Milliseconds, memory: Budget) -> Limits {
 
 fn start(id: CallId, limits: Limits, make: pure fn() -> Job fails BadDiagram) -> Reply {
   first = runner.begin(make) catch BadDiagram(bad) { return replies.bad_diagram(id, bad) }
-  var work = copy first
-  runner.run(edit work, limits)
+  var work = copy first, is_known_slow = false
+  runner.run(edit work, edit is_known_slow, limits)
   if work.is_finished() { return runner.promptly(() => replies.finished(id, work)) }
   if tasks.is_canceled() { fail Canceled {} }  // Nobody would ever learn the handle.
   if listener.is_draining() { return shutting_down(id) }
 
   // The first slice is small, so the call gets a handle even if there's no room for the rest.
   handle = "{uuid.v4(Random.bytes(16))}"
-  if not Handles.add(handle, Snapshot.of(first), Clock.monotonic()) {
+  if not Handles.add(handle, Snapshot.of(first, is_known_slow), Clock.monotonic()) {
     return replies.refused(id, :busy, "the time ran out, and there's no room for another handle")
   }
 
-  save_and_reply(id, handle, work)
+  save_and_reply(id, handle, Snapshot.of(work, is_known_slow))
 }
 
 fn resume(id: CallId, limits: Limits, handle: Handle) -> Reply {
   saved = Handles.get(handle, Clock.monotonic()) else return unknown_handle(id)
-  var work = runner.begin(() => copy saved.job.value)
-  runner.run(edit work, limits)
-  save_and_reply(id, handle, work)
+  var work = runner.begin(() => copy saved.job.value), is_known_slow = saved.is_known_slow
+  runner.run(edit work, edit is_known_slow, limits)
+  save_and_reply(id, handle, Snapshot.of(work, is_known_slow))
 }
 
 // It also saves a job that has finished or was canceled, since the client may not get this reply.
-fn save_and_reply(id: CallId, handle: Handle, work: Job) -> Reply fails Canceled {
-  saved = Handles.update(handle, Snapshot.of(work), Clock.monotonic())
+fn save_and_reply(id: CallId, handle: Handle, reached: Snapshot) -> Reply fails Canceled {
+  saved = Handles.update(handle, reached, Clock.monotonic())
+  work = reached.job.value
   if work.is_finished() { return runner.promptly(() => replies.finished(id, work)) }
   if listener.is_draining() { return shutting_down(id) }
   replies.paused(id, handle, (saved else return unknown_handle(id)).job.value, reached: work)

@@ -16,13 +16,14 @@ pub type Snapshot {
   pub readonly job: Frozen<Job>,
   pub readonly steps: Size,
   pub readonly bytes: Size,
+  pub readonly is_known_slow: Bool,  // see runner.run
 }
   claim @steps == @job.value.steps_taken() and @bytes == @job.value.bytes()
 
-pub fn Snapshot.of(work: Job) -> Snapshot {
+pub fn Snapshot.of(work: Job, is_known_slow: Bool = false) -> Snapshot {
   claim identical(result.job.value, work)
 
-  Snapshot { job: Frozen.of(work), steps: work.steps(), bytes: work.bytes() }
+  Snapshot { job: Frozen.of(work), steps: work.steps(), bytes: work.bytes(), is_known_slow }
 }
 
 pub data Entry { snapshot: Snapshot, last_used: MonotonicTime }

@@ -6,19 +6,21 @@ pub data Budget { total: Size }
 // After its first slice, a job needs a seat for its size, so that hundreds of slow ones can't all
 // grow at once. Each seat is one part in `parts` of the total.
 pub table Seat | count: Int | parts: Int {
-  small        | 1_024      | 16_384
+  small        | 960        | 16_384
   medium       | 32         | 1_024
   large        | 3          | 8
 }
 
 // Slow jobs can hold those seats for hours. So the lanes have seats of their own, where no job
 // stays for more than `max_work`, and a quick job only waits for others that are about as quick.
-// The last lane gives the benefit of the doubt, since an irregular diagram's work is often
-// overestimated.
-pub table Lane | max_estimate: Size | max_work: Size | count: Int | parts: Int {
-  quickest     | 32 << 20           | 32 << 20       | 16         | 2_048
-  quicker      | 256 << 20          | 256 << 20      | 8          | 1_024
-  quick        | 4 << 30            | 512 << 20      | 4          | 256
+// An irregular diagram's work is often overestimated, so `quick` gives the benefit of the doubt. A
+// job that looks too slow even for that is tried in `doubtful`, since its terms may all cancel.
+// It stays small if they do, so that lane has little memory, and a slow job soon outgrows it.
+pub table Lane | max_estimate: Size? | max_work: Size | count: Int | parts: Int {
+  quickest     | 32 << 20            | 32 << 20       | 16         | 2_048
+  quicker      | 256 << 20           | 256 << 20      | 8          | 1_024
+  quick        | 4 << 30             | 512 << 20      | 4          | 256
+  doubtful     | none                | 512 << 20      | 4          | 1_024
 }
 
 pub fn Budget.for_handles(self) -> Size { @total / 4 }

@@ -33,24 +33,27 @@ pub fn promptly<R: Copy + Owned, E: Copy>(work: pure fn() -> R fails E) -> R fai
 }
 
 // Advances the job until it finishes, the deadline passes, the call is canceled or the server shuts
-// down.
-pub fn run(edit work: Job, limits: Limits) fails TooLarge {
+// down. A job `is_known_slow` once it has outgrown the doubtful lane, and isn't tried there again.
+pub fn run(edit work: Job, edit is_known_slow: Bool, limits: Limits) fails TooLarge {
   claim work.continues(old work)
 
   // Whether a job is too large depends on all of its steps, and not on where its slices ended.
   claim succeeds == work.has_always_fit(limits.memory.total / 8)
 
-  if can_go_on(work, limits) { run_in_lanes_and_seats(edit work, limits) }
+  if can_go_on(work, limits) {
+    run_in_lanes_and_seats(edit work, edit is_known_slow, limits)
+  }
+
   if is_too_large(work, limits) { fail TooLarge {} }
 }
 
-fn run_in_lanes_and_seats(edit work: Job, limits: Limits) {
+fn run_in_lanes_and_seats(edit work: Job, edit is_known_slow: Bool, limits: Limits) {
   claim work.continues(old work)
 
   // A job mustn't wait in a lane, or hold memory without a seat. So what it did in a lane is
   // dropped whenever it has to wait for its next place.
   var reached = copy work
-  for lane in lanes_for(work, limits.memory) {
+  for lane in lanes_for(work, is_known_slow, limits.memory) {
     if not run_in_lane(edit reached, limits, lane, max_wait: 0s) {
       reached = copy work
       _ = run_in_lane(edit reached, limits, lane, limits.time_left())
@@ -60,6 +63,8 @@ fn run_in_lanes_and_seats(edit work: Job, limits: Limits) {
       work = reached
       return
     }
+
+    if lane is :doubtful { is_known_slow = true }
   }
 
   unchanged = replace(edit work, reached)
@@ -69,11 +74,11 @@ fn run_in_lanes_and_seats(edit work: Job, limits: Limits) {
   }
 }
 
-fn lanes_for(work: Job, memory: Budget) -> List<Lane> {
+fn lanes_for(work: Job, is_known_slow: Bool, memory: Budget) -> List<Lane> {
   work_left = work.work_left()
-  Lane.all.filter(
-    lane => work_left <= F64(lane.max_estimate) and work.bytes() <= memory.for_lane(lane)
-  )
+  var lanes = Lane.all.filter(lane => lane.max_estimate is some(most) and work_left <= F64(most))
+  if lanes.is_empty() and not is_known_slow { lanes.push(:doubtful) }
+  lanes.filter(lane => work.bytes() <= memory.for_lane(lane))
 }
 
 fn is_too_large(work: Job, limits: Limits) -> Bool {
