@@ -73,7 +73,7 @@ fn start(id: CallId, limits: Limits, make: pure fn() -> Job fails BadDiagram) ->
   first = runner.begin(make) catch BadDiagram(bad) { return replies.bad_diagram(id, bad) }
   var work = copy first, is_known_slow = false
   runner.run(edit work, edit is_known_slow, limits)
-  if work.is_finished() { return runner.promptly(() => replies.finished(id, work)) }
+  if work.is_finished() { return runner.finish(work, () => replies.finished(id, work)) }
   if tasks.is_canceled() { fail Canceled {} }  // Nobody would ever learn the handle.
   if listener.is_draining() { return shutting_down(id) }
 
@@ -97,7 +97,7 @@ fn resume(id: CallId, limits: Limits, handle: Handle) -> Reply {
 fn save_and_reply(id: CallId, handle: Handle, reached: Snapshot) -> Reply fails Canceled {
   saved = Handles.update(handle, reached, Clock.monotonic())
   work = reached.job.value
-  if work.is_finished() { return runner.promptly(() => replies.finished(id, work)) }
+  if work.is_finished() { return runner.finish(work, () => replies.finished(id, work)) }
   if listener.is_draining() { return shutting_down(id) }
   replies.paused(id, handle, (saved else return unknown_handle(id)).job.value, reached: work)
 }

@@ -21,15 +21,17 @@ pub data TooLarge {}
 pub data Canceled {}
 
 // Makes a job and runs its first slice. That ignores the call's deadline, so that every call makes
-// progress, and a flawed diagram is refused however little time it was given.
+// progress, and a flawed diagram is refused however little time it was given. It has a line of its
+// own, so a trivial diagram never waits behind the slices of slow ones.
 pub fn begin<E: Copy>(make: pure fn() -> Job fails E) -> Job fails E | Canceled {
-  promptly(() => make().advanced(first_slice_work))
+  in_turn("prompt", forever, () => make().advanced(first_slice_work)) else fail Canceled {}
 }
 
-// Runs the short work at the start and the end of a call. It has a line of its own, so a trivial
-// diagram never waits behind the slices of slow ones.
-pub fn promptly<R: Copy + Owned, E: Copy>(work: pure fn() -> R fails E) -> R fails E | Canceled {
-  in_turn("prompt", forever, work) else fail Canceled {}
+// Runs the work of writing out a finished job's result. That's slow for a long polynomial, so only
+// a job that a first slice could read shares their line.
+pub fn finish<R: Copy + Owned>(work: Job, write: pure fn() -> R) -> R fails Canceled {
+  line = if work.bytes() <= first_slice_work { "prompt" } else { "long result" }
+  in_turn(line, forever, write) else fail Canceled {}
 }
 
 // Advances the job until it finishes, the deadline passes, the call is canceled or the server shuts
