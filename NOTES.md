@@ -2,6 +2,7 @@
 
 ## Open questions
 - **Should a handle outlive a restart?** SPEC.md says only "later". For now handles are kept in memory, since a paused calculation can take hundreds of megabytes. After a restart the diagram has to be sent again.
+- **What should happen when paused work fills its memory?** For now each handle keeps what it has, and a reply says when its progress wasn't saved. So many large calculations can fill the table between them, and then none of them gets further until it's given enough time to finish in one call, or some handles are forgotten. Handles whose replies were lost hold their room for three days, since nothing lists them. The alternatives are to keep paused work on disk, or to set some handles back to make room, against rule 7.
 - **Are "simple twists" only kinks?** They're taken to be a strand that loops over itself (Reidemeister I). Other moves would change only the speed, and no polynomial.
 - **How quick is "trivial"?** For rule 6 it's taken to be a diagram that needs up to about half a second alone and 1/256 of the memory, such as T(10,11), or 1/1,024 if its plan suggests over eight times that work. Any other can wait behind slow ones for as long as they run, since there isn't memory for all of them at once.
 - **Who may call?** SPEC.md has one user and no accounts. So anyone who can reach the port may compute, and anyone who has a handle may use it.
