@@ -5,7 +5,7 @@
 - **What should happen when paused work fills its memory?** For now each handle keeps what it has, and a reply says when its progress wasn't saved. So many large calculations can fill the table between them, and then none of them gets further until it's given enough time to finish in one call, or some handles are forgotten. Handles whose replies were lost hold their room for three days, since nothing lists them. The alternatives are to keep paused work on disk, or to set some handles back to make room, against rule 7.
 - **Are "simple twists" only kinks?** They're taken to be a strand that loops over itself (Reidemeister I). Other moves would change only the speed, and no polynomial.
 - **How quick is "trivial"?** For rule 6 it's taken to be a diagram that needs up to about half a second alone and 1/256 of the memory, such as T(10,11), or 1/1,024 if its plan suggests over eight times that work. Any other can wait behind slow ones for as long as they run, since there isn't memory for all of them at once.
-- **Who may call?** SPEC.md has one user and no accounts. So anyone who can reach the port may compute, and anyone who has a handle may use it.
+- **Who may call?** SPEC.md has one user and no accounts. So anyone who can reach the port may compute, and anyone who has a handle may use it. Callers are also trusted to read their replies: each connection's unsent ones may take hundreds of megabytes, whatever the memory, and if that runs out, others' calls are refused as `failed`. A lower limit would drop clients that are only slow.
 
 ## Rules that must always hold
 1. Every coefficient that I'm given is exact, however large it is.
@@ -18,7 +18,7 @@
 
 ## Other rules
 - A call's time is by the clock, from when its request is read, and includes waiting for its turn.
-- Every call does a little work, even with a `time_ms` of 0. So a flawed diagram is always refused, and a trivial one needs no handle.
+- Every call does a little work, even with a `time_ms` of 0. So a flawed diagram is always refused, and one of a few crossings needs no handle.
 - If a diagram has several flaws, a loose strand is the one that's reported.
 - `different` is about oriented knots and links, so a knot may differ from its mirror image.
 - A calculation keeps one handle through all its pauses. Resuming doesn't use it up, even once the calculation has finished, so a lost reply can be asked for again.
@@ -29,6 +29,6 @@
 - Handles share a quarter of the memory. If that's full, a call that runs out of time is refused as `busy`. Nobody's handle is dropped to make room.
 - A connection may have 1,000 calls open. Further requests are read as those are answered.
 - A client may close its sending side and still get its replies. While the server isn't reading from a client that's waiting, it sends a space every two seconds, to learn whether the client is still there.
-- A request with an unknown field is refused, and blank lines are skipped. After a line that's too long or has no `id`, the calls before it are answered and the connection is closed.
+- A request with an unknown field is refused, and blank lines are skipped. After a line that's too long or has no valid `id`, the calls before it are answered and the connection is closed.
 - A connection with no open calls is closed after ten minutes. One that stalls for a minute partway through a line or while it's being sent a reply, or falls 256 MiB behind, is dropped.
 - At shutdown, unfinished calls are refused as `shutting_down`.
