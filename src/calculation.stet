@@ -163,17 +163,7 @@ proof fn peak_is_final(moves: Plan, batch_bytes: Size, last: Int, steps: Int) {
   if steps > last {
     stays_finished(moves, batch_bytes, last, steps)
     peak_is_final(moves, batch_bytes, last, steps - 1)
-  } else {
-    peak_only_rises(moves, batch_bytes, steps, last)
   }
-}
-
-proof fn peak_only_rises(moves: Plan, batch_bytes: Size, steps: Int, later: Int) {
-  require 0 <= steps <= later
-
-  claim peak_of(moves, batch_bytes, steps) <= peak_of(moves, batch_bytes, later)
-
-  if later > steps { peak_only_rises(moves, batch_bytes, steps, later - 1) }
 }
 
 proof fn stays_finished(moves: Plan, batch_bytes: Size, steps: Int, later: Int) {
