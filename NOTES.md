@@ -1,11 +1,7 @@
 # Notes
 
 ## Open questions
-- **Should a handle outlive a restart?** SPEC.md says only "later". For now handles are kept in memory, since a paused calculation can take hundreds of megabytes. After a restart the diagram has to be sent again.
-- **What should happen when paused work fills its memory?** For now each handle keeps what it has, and a reply says when its progress wasn't saved. So many large calculations can fill the table between them, and then none of them gets further until it's given enough time to finish in one call, or some handles are forgotten. Handles whose replies were lost hold their room for three days, since nothing lists them. The alternatives are to keep paused work on disk, or to set some handles back to make room, against rule 7.
-- **Are "simple twists" only kinks?** They're taken to be a strand that loops over itself (Reidemeister I). Other moves would change only the speed, and no polynomial.
-- **How quick is "trivial"?** For rule 6 it's taken to be a diagram that needs up to about half a second alone and 1/256 of the memory, such as T(10,11), or 1/1,024 if its plan suggests over eight times that work. Any other can wait behind slow ones for as long as they run, since there isn't memory for all of them at once.
-- **Who may call?** SPEC.md has one user and no accounts. So anyone who can reach the port may compute, and anyone who has a handle may use it. Callers are also trusted to read their replies: each connection's unsent ones may take hundreds of megabytes, whatever the memory, and if that runs out, others' calls are refused as `failed`. A lower limit would drop clients that are only slow.
+None.
 
 ## Rules that must always hold
 1. Every coefficient that I'm given is exact, however large it is.
@@ -14,9 +10,16 @@
 4. A diagram with a loose strand is refused, and a sound one isn't.
 5. I'm never told that two knots are the same because their polynomials are equal.
 6. Each call gets exactly one reply, as soon as it's ready. Slow diagrams don't hold back a trivial one.
-7. Until it expires or I give it up, my handle keeps its work, whatever other calls do.
+7. Until it expires or I give it up, my handle keeps its work, whatever other calls do, unless that calculation itself is too large.
+8. If I keep resuming all my handles, and forget those that end, every calculation ends, with the answer that it would have had alone.
+9. `progress_saved: true` means that the handle holds the furthest point that the call reached.
 
 ## Other rules
+- Handles are kept in memory, and end when the server stops.
+- Simple twists are kinks, where a strand loops over itself (Reidemeister I).
+- For rule 6, a trivial diagram is one that needs up to about half a second alone and 1/256 of the memory, such as T(10,11), or 1/1,024 if its plan suggests over eight times that work. Any other can wait behind slow ones for as long as they run.
+- Whoever can reach the port is trusted to list and use any handle, and to read their replies. Each connection's unsent ones may take hundreds of megabytes, whatever the memory, and if that runs out, others' calls are refused as `failed`.
+- Listing the handles changes nothing, and doesn't count as using them.
 - A call's time is by the clock, from when its request is read, and includes waiting for its turn.
 - Every call does a little work, even with a `time_ms` of 0. So a flawed diagram is always refused, and one of a few crossings needs no handle.
 - If a diagram has several flaws, a loose strand is the one that's reported.
