@@ -45,6 +45,7 @@ pub fn answer(request: Request, memory: Budget) -> Reply fails Canceled {
       )
       :resume(call) => resume(call.id, limits_from_now(call.time_ms, memory), call.handle)
       :forget(call) => forget(call.id, call.handle)
+      :handles(call) => replies.listed(call.id, Handles.list(protocol.max_listed))
     }
   } catch runner.TooLarge(_) {
     replies.refused(
@@ -79,7 +80,7 @@ fn start(id: CallId, limits: Limits, make: pure fn() -> Job fails BadDiagram) ->
 
   // The first slice is small, so the call gets a handle even if there's no room for the rest.
   handle = "{uuid.v4(Random.bytes(16))}"
-  if not Handles.add(handle, Snapshot.of(first, is_known_slow), Clock.monotonic()) {
+  if not Handles.add(handle, id, Snapshot.of(first, is_known_slow), Clock.monotonic()) {
     return replies.refused(id, :busy, "the time ran out, and there's no room for another handle")
   }
 

@@ -2,11 +2,12 @@
 //
 // A panic in one of these methods would end the server, so they're proved not to have one.
 import ./job { Job }
+import ./protocol { CallId }
 
 // A handle expires once it has gone unused for this long, which covers a weekend.
 pub const lifetime = 72h
 
-pub shared port Handles = HandleTable { add, get, update, forget, expire }
+pub shared port Handles = HandleTable { add, get, update, forget, expire, list }
 
 pub type Handle = Text
 
@@ -26,7 +27,11 @@ pub fn Snapshot.of(work: Job, is_known_slow: Bool = false) -> Snapshot {
   Snapshot { job: Frozen.of(work), steps: work.steps(), bytes: work.bytes(), is_known_slow }
 }
 
-pub data Entry { snapshot: Snapshot, last_used: MonotonicTime }
+// `first_id` is the id of the call that was first given the handle.
+pub data Entry { first_id: CallId, snapshot: Snapshot, last_used: MonotonicTime }
+
+// `count` includes the handles that were left out.
+pub data Listing { count: Size, largest: List<(Handle, Entry)> }
 
 pub type HandleTable { capacity: Size, used: Size = 0, entries: Map<Handle, Entry> = Map() }
   claim @used == @entries.values().sum(entry => entry.snapshot.bytes)
@@ -47,7 +52,13 @@ pub spec fn HandleTable.differs_only_at(self, before: HandleTable, handle: Handl
 }
 
 // Returns false if the handle is taken, or there's no room.
-pub fn HandleTable.add(edit self, handle: Handle, snapshot: Snapshot, now: MonotonicTime) -> Bool {
+pub fn HandleTable.add(
+  edit self,
+  handle: Handle,
+  first_id: CallId,
+  snapshot: Snapshot,
+  now: MonotonicTime,
+) -> Bool {
   claim never panics
   claim @differs_only_at(old self, handle)
   claim result == ((old self).saved(handle) is none and old @used + snapshot.bytes <= @capacity)
@@ -55,7 +66,7 @@ pub fn HandleTable.add(edit self, handle: Handle, snapshot: Snapshot, now: Monot
   claim @last_used(handle) == if result { some(now) } else { (old self).last_used(handle) }
 
   if @entries.has(handle) or snapshot.bytes > @capacity - @used { return false }
-  @entries[handle] = Entry { snapshot, last_used: now }
+  @entries[handle] = Entry { first_id, snapshot, last_used: now }
   @used += snapshot.bytes
   true
 }
@@ -130,4 +141,14 @@ pub fn HandleTable.expire(edit self, now: MonotonicTime) {
   @entries.retain((_, entry) => now - entry.last_used < lifetime)
   prove 0 <= @entries.values().sum(entry => entry.snapshot.bytes) <= @used
   @used = @entries.values().sum(entry => entry.snapshot.bytes)
+}
+
+// Lists the handles that hold the most memory, largest first, with ties in order of handle.
+pub fn HandleTable.list(self, limit: Size) -> Listing {
+  var order = @entries.map((handle, entry) => (-entry.snapshot.bytes, handle))
+  order.sort()
+  Listing {
+    count: @entries.size,
+    largest: order.first_items(limit).map(((_, handle)) => (handle, @entries[handle])),
+  }
 }

@@ -5,11 +5,13 @@ import server/scenarios {
   checkpoint, close, hour, minute, send_sigterm, wait, write_bytes, write_bytes_until,
 }
 import ./diagram { Crossing }
+import ./job
 import ./samples
 
 with scenarios
 
 const trefoil = "[[1,5,2,4],[3,1,4,6],[5,3,6,2]]"
+const jones_of_9_10 = "t^36 + t^38 + t^40 + t^42 + t^44 - t^47 - t^49 - t^51 - t^53"
 
 fn with_server(scenario: fn()) {
   scenarios.run(main, settings: ["--listen", "127.0.0.1:8090"], scenario)
@@ -57,6 +59,10 @@ fn resume(id: Str, handle: Str, time_ms: Int = 10_000) -> Text {
 
 fn forget(handle: Str) -> Text {
   "\{\"op\":\"forget\",\"id\":\"gone\",\"handle\":\"{handle}\"}\n"
+}
+
+fn list_handles(connection: Str = "a") -> Text {
+  send(connection, `{"op":"handles","id":"all"}` + "\n").trim()
 }
 
 // Work takes no time here, so the only calls that expire are those that are given none.
@@ -267,6 +273,43 @@ test "a handle ends when it's forgotten, or left unused for three days" {
     wait(hour * 2)
     expect field(send("c", resume("knot", unused)), "reason") == "unknown_handle"
     expect field(send("c", resume("knot", used)), "status") == "done"
+  })
+}
+
+test "a handle that was lost can be found, and is listed as it was last saved" {
+  with_server(() => {
+    nothing = `{"status":"listed","id":"all","count":0,"handles":[]}`
+    expect list_handles() == nothing
+    first = send("a", jones("a", torus_knot(9, 10), time_ms: 0))
+    (handle, done) = (field(first, "handle"), json.parse(first).at("crossings_done").int())
+    close("a")
+
+    work = job.for_jones(samples.torus_knot(9, 10)).advanced(128 << 10)
+    start = `{"status":"listed","id":"all","count":1,"handles":[{"handle":"`
+      + handle
+      + `","first_id":"a",`
+    expect list_handles("b")
+      == start
+        + "\"state\":\"paused\",\"bytes\":{work.bytes()},\"crossings_done\":{done},\"crossings_total\":80}]}"
+
+    expect field(send("b", resume("b", handle)), "jones") == jones_of_9_10
+    expect list_handles("b")
+      == start + "\"state\":\"finished\",\"bytes\":{work.advanced(1 << 40).bytes()}}]}"
+
+    _ = send("b", forget(handle))
+    expect list_handles("b") == nothing
+    refusal = send("b", `{"op":"handles","id":"all","time_ms":5}` + "\n")
+    expect (field(refusal, "id"), field(refusal, "reason")) == ("all", "bad_request")
+  })
+}
+
+test "listing a handle doesn't keep it from expiring" {
+  with_server(() => {
+    handle = paused_handle(torus_knot(7, 8))
+    wait(hour * 71)
+    expect list_handles("b").contains(handle)
+    wait(hour * 2)
+    expect not list_handles("c").contains(handle)
   })
 }
 

@@ -4,6 +4,7 @@ import ./diagram { Crossing }
 
 pub const max_line_size = 1 << 20
 pub const max_crossings = 5_000
+pub const max_listed = 1_000
 const default_time_ms = 10_000
 
 // The client's name for a call. It's repeated in the reply, since replies come in any order.
@@ -11,7 +12,13 @@ pub type CallId = Text where it.size <= 200
 pub type Crossings = List<Crossing> where it.size <= max_crossings
 pub type Milliseconds = Int where 0 <= it <= 86_400_000  // a day
 
-pub type Request = jones(JonesCall) | compare(CompareCall) | resume(ResumeCall) | forget(ForgetCall)
+pub type Request =
+  | jones(JonesCall)
+  | compare(CompareCall)
+  | resume(ResumeCall)
+  | forget(ForgetCall)
+  | handles(HandlesCall)
+
 pub data JonesCall { id: CallId, crossings: Crossings, time_ms: Milliseconds = default_time_ms }
 
 pub data CompareCall {
@@ -23,6 +30,7 @@ pub data CompareCall {
 
 pub data ResumeCall { id: CallId, handle: Text, time_ms: Milliseconds = default_time_ms }
 pub data ForgetCall { id: CallId, handle: Text }
+pub data HandlesCall { id: CallId }
 pub Request is Json { tag = :member("op") }
 
 pub type Reply =
@@ -30,6 +38,7 @@ pub type Reply =
   | compared(Compared)
   | paused(Paused)
   | forgotten(Forgotten)
+  | listed(Listed)
   | refused(Refusal)
 
 pub data Done { id: CallId, jones: Text, terms: Terms, components: Size, twists_removed: Size }
@@ -44,8 +53,21 @@ pub data Paused {
 }
 
 pub data Forgotten { id: CallId }
+pub data Listed { id: CallId, count: Size, handles: List<ListedHandle> }
 pub data Refusal { id: CallId?, reason: Reason, message: Text }
 pub Reply is Json { tag = :member("status") }
+
+// Only a paused one has the counts of crossings.
+pub data ListedHandle {
+  handle: Text,
+  first_id: CallId,
+  state: HandleState,
+  bytes: Size,
+  crossings_done: Size? = none,
+  crossings_total: Size? = none,
+}
+
+pub type HandleState = paused | finished
 
 // Each power of t, with its coefficient. That's text, because many JSON readers round large
 // numbers.
@@ -76,6 +98,7 @@ pub fn Request.id(self) -> CallId {
     :compare(call) => call.id
     :resume(call) => call.id
     :forget(call) => call.id
+    :handles(call) => call.id
   }
 }
 

@@ -3,7 +3,7 @@ fn time_ms_of(line: Str) -> Int? {
     :jones(call) => call.time_ms
     :compare(call) => call.time_ms
     :resume(call) => call.time_ms
-    :forget(_) => panic("it has no time limit")
+    :forget(_) | :handles(_) => panic("it has no time limit")
   }
 }
 

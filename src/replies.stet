@@ -1,8 +1,9 @@
 // Puts the outcome of a job into the words of the protocol.
 import ./calculation { Calculation }
+import ./handles { Entry, Listing }
 import ./job { BadDiagram, Job }
 import ./jones { Jones }
-import ./protocol { CallId, Compared, Done, Paused, Reason, Refusal, Reply }
+import ./protocol { CallId, Compared, Done, Listed, ListedHandle, Paused, Reason, Refusal, Reply }
 
 pub fn finished(id: CallId, work: Job) -> Reply {
   claim if work is :jones(only) {
@@ -78,6 +79,30 @@ pub fn paused(id: CallId, handle: Str, saved: Job, reached: Job) -> Reply {
     crossings_total: saved.crossings(),
     progress_saved: saved.steps() >= reached.steps(),
   })
+}
+
+pub fn listed(id: CallId, listing: Listing) -> Reply {
+  :listed(Listed {
+    id,
+    count: listing.count,
+    handles: listing.largest.map(((handle, entry)) => listed_handle(handle, entry)),
+  })
+}
+
+fn listed_handle(handle: Str, entry: Entry) -> ListedHandle {
+  (first_id, bytes, work) = (entry.first_id, entry.snapshot.bytes, entry.snapshot.job.value)
+  if work.is_finished() {
+    return ListedHandle { handle, first_id, state: :finished, bytes }
+  }
+
+  ListedHandle {
+    handle,
+    first_id,
+    state: :paused,
+    bytes,
+    crossings_done: work.crossings_done(),
+    crossings_total: work.crossings(),
+  }
 }
 
 pub fn bad_diagram(id: CallId, bad: BadDiagram) -> Reply {
