@@ -70,6 +70,17 @@ fn paused_handle(crossings: Str) -> Text {
   field(send("a", jones("first", crossings, time_ms: 0)), "handle")
 }
 
+// Returns the first reply that isn't `paused`, or gives up after many.
+fn resume_to_the_end(handle: Str) -> Text {
+  var reply = ""
+  for _ in 0..100 {
+    reply = send("a", resume("knot", handle, time_ms: 0))
+    if field(reply, "status") != "paused" { break }
+  }
+
+  reply
+}
+
 fn field(reply: Str, name: Str) -> Text { json.parse(reply).at(name).text() }
 
 test "a diagram gets its polynomial" {
@@ -319,6 +330,19 @@ test "a calculation that outgrows its memory is refused, and others go on" {
     expect field(send("a", resume("wide", paused_handle(torus_knot(11, 12)))), "reason")
       == "too_large"
     expect field(send("a", jones("narrow", torus_knot(7, 8))), "status") == "done"
+  })
+}
+
+test "a refused calculation stays refused, and gives up its room" {
+  set_time_limit(120s)
+  with_little_memory(1, () => {
+    for _ in 0..2 {
+      handle = paused_handle(torus_knot(8, 9))
+      expect field(resume_to_the_end(handle), "reason") == "too_large"
+      expect field(send("a", resume("knot", handle, time_ms: 0)), "status") == "refused"
+    }
+
+    expect field(resume_to_the_end(paused_handle(torus_knot(7, 8))), "status") == "done"
   })
 }
 
