@@ -346,6 +346,75 @@ test "a refused calculation stays refused, and gives up its room" {
   })
 }
 
+// With 1 MB, the first knot fits and the second doesn't.
+table Knot | strands: Size | ending: Str {
+  narrow   | 6             | "finished"
+  wide     | 8             | "too_large"
+}
+
+type Action =
+  | start(Knot)
+  | resume_briefly(u8)
+  | resume_fully(u8)
+  | resume_both_ways(u8)
+  | forget(u8)
+
+type Actions = List<Action> where it.size <= 10
+data Held { handle: Text, knot: Knot, state: Text = "paused" }
+
+fn state_in(reply: Str) -> Text {
+  match field(reply, "status") {
+    "done" => "finished"
+    "refused" => field(reply, "reason")
+    else => field(reply, "status")
+  }
+}
+
+fn act(edit all: List<Held>, action: Action) {
+  (which, times): (u8, List<Int>) = match action {
+    :start(knot) =>
+      return all.push(Held { handle: paused_handle(torus_knot(knot.strands, 9)), knot })
+    :resume_briefly(which) => (which, [0])
+    :resume_fully(which) => (which, [10_000])
+    :resume_both_ways(which) => (which, [10_000, 0])
+    :forget(which) => {
+      if not all.is_empty() {
+        _ = send("a", forget(all.remove(Size(which) % all.size).handle))
+      }
+
+      return
+    }
+  }
+
+  if all.is_empty() { return }
+  edit held = all[Size(which) % all.size]
+  requests = times.map(time_ms => resume("knot", held.handle, time_ms)).join("")
+  for reply in exchange("a", requests, times.size) {
+    state = state_in(reply)
+    expect state == held.state or state == held.knot.ending
+    held.state = state
+  }
+
+  expect held.state == held.knot.ending or times == [0]
+}
+
+test "a handle that has ended stays so, is listed so, and holds little" (actions: Actions) {
+  set_time_limit(120s)
+  with_little_memory(1, () => {
+    var all = List<Held>()
+    for action in [Action.start(:wide), :start(:narrow)] + actions {
+      act(edit all, action)
+      listing = json.parse(list_handles())
+      expect listing.at("count").int() == all.size
+      for entry in listing.at("handles").items() {
+        state = entry.at("state").text()
+        expect all.any(held => held.handle == entry.at("handle").text() and held.state == state)
+        expect state == "paused" or entry.at("bytes").int() < 4_000
+      }
+    }
+  })
+}
+
 // Each of these knots needs just a little more than its share of memory, and only for a moment.
 test "pauses don't decide whether a calculation is too large" {
   set_time_limit(120s)
