@@ -3,13 +3,13 @@ import tasks
 import uuid
 import server/listener
 import ./diagram { Crossing, Diagram }
-import ./handles { Handle, Handles, Snapshot }
+import ./handles { Entry, Handle, Handles, Snapshot }
 import ./job { BadDiagram, Job }
 import ./jones { Jones }
 import ./memory { Budget }
 import ./protocol { CallId, Forgotten, Milliseconds, Reply, Request }
 import ./replies
-import ./runner { Canceled, Limits }
+import ./runner { Canceled, Limits, TooLarge }
 
 pub fn answer(request: Request, memory: Budget) -> Reply fails Canceled {
   // A call that finishes in time gets the Jones polynomials of the crossings that it sent.
@@ -47,7 +47,7 @@ pub fn answer(request: Request, memory: Budget) -> Reply fails Canceled {
       :forget(call) => forget(call.id, call.handle)
       :handles(call) => replies.listed(call.id, Handles.list(protocol.max_listed))
     }
-  } catch runner.TooLarge(_) {
+  } catch TooLarge(_) {
     replies.refused(
       request.id(),
       :too_large,
@@ -89,19 +89,31 @@ fn start(id: CallId, limits: Limits, make: pure fn() -> Job fails BadDiagram) ->
 
 fn resume(id: CallId, limits: Limits, handle: Handle) -> Reply {
   saved = Handles.get(handle, Clock.monotonic()) else return unknown_handle(id)
-  var work = runner.begin(() => copy saved.job.value), is_known_slow = saved.is_known_slow
-  runner.run(edit work, edit is_known_slow, limits)
+  snapshot = snapshot_in(saved)
+  var work = runner.begin(() => copy snapshot.job.value), is_known_slow = snapshot.is_known_slow
+  runner.run(edit work, edit is_known_slow, limits) catch e {
+    Handles.mark_too_large(handle, Clock.monotonic())
+    fail e
+  }
+
   save_and_reply(id, handle, Snapshot.of(work, is_known_slow))
 }
 
 // It also saves a job that has finished or was canceled, since the client may not get this reply.
-fn save_and_reply(id: CallId, handle: Handle, reached: Snapshot) -> Reply fails Canceled {
+fn save_and_reply(id: CallId, handle: Handle, reached: Snapshot) -> Reply {
   saved = Handles.update(handle, reached, Clock.monotonic())
   work = reached.job.value
   if work.is_finished() { return runner.finish(work, () => replies.finished(id, work)) }
   if listener.is_draining() { return shutting_down(id) }
-  replies.paused(id, handle, (saved else return unknown_handle(id)).job.value, reached: work)
+  replies.paused(
+    id,
+    handle,
+    snapshot_in(saved else return unknown_handle(id)).job.value,
+    reached: work,
+  )
 }
+
+fn snapshot_in(entry: Entry) -> Snapshot { entry.snapshot else fail TooLarge {} }
 
 fn forget(id: CallId, handle: Handle) -> Reply {
   if Handles.forget(handle) { :forgotten(Forgotten { id }) } else { unknown_handle(id) }

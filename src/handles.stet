@@ -7,7 +7,10 @@ import ./protocol { CallId }
 // A handle expires once it has gone unused for this long, which covers a weekend.
 pub const lifetime = 72h
 
-pub shared port Handles = HandleTable { add, get, update, forget, expire, list }
+// What a handle is counted as holding once its job has been freed.
+const bare_handle_bytes = 1_024
+
+pub shared port Handles = HandleTable { add, get, update, mark_too_large, forget, expire, list }
 
 pub type Handle = Text
 
@@ -20,6 +23,7 @@ pub type Snapshot {
   pub readonly is_known_slow: Bool,  // see runner.run
 }
   claim @steps == @job.value.steps_taken() and @bytes == @job.value.bytes()
+  claim @bytes >= bare_handle_bytes
 
 pub fn Snapshot.of(work: Job, is_known_slow: Bool = false) -> Snapshot {
   claim identical(result.job.value, work)
@@ -27,19 +31,24 @@ pub fn Snapshot.of(work: Job, is_known_slow: Bool = false) -> Snapshot {
   Snapshot { job: Frozen.of(work), steps: work.steps(), bytes: work.bytes(), is_known_slow }
 }
 
-// `first_id` is the id of the call that was first given the handle.
-pub data Entry { first_id: CallId, snapshot: Snapshot, last_used: MonotonicTime }
+// `first_id` is the id of the call that was first given the handle. There's no snapshot once the
+// job has been found to be too large.
+pub data Entry { first_id: CallId, snapshot: Snapshot?, last_used: MonotonicTime }
+
+pub fn Entry.bytes(self) -> Size { @snapshot?.bytes else bare_handle_bytes }
 
 // `count` includes the handles that were left out.
 pub data Listing { count: Size, largest: List<(Handle, Entry)> }
 
 pub type HandleTable { capacity: Size, used: Size = 0, entries: Map<Handle, Entry> = Map() }
-  claim @used == @entries.values().sum(entry => entry.snapshot.bytes)
+  claim @used == @entries.values().sum(entry => entry.bytes())
   claim @used <= @capacity
 
 pub fn new(capacity: Size) -> HandleTable { HandleTable { capacity } }
 
-pub spec fn HandleTable.saved(self, handle: Handle) -> Snapshot? { @entries.get(handle)?.snapshot }
+pub spec fn HandleTable.saved(self, handle: Handle) -> Snapshot? {
+  (try @entries.get(handle)).snapshot
+}
 
 spec fn HandleTable.last_used(self, handle: Handle) -> MonotonicTime? {
   @entries.get(handle)?.last_used
@@ -61,7 +70,7 @@ pub fn HandleTable.add(
 ) -> Bool {
   claim never panics
   claim @differs_only_at(old self, handle)
-  claim result == ((old self).saved(handle) is none and old @used + snapshot.bytes <= @capacity)
+  claim result == (not (old @entries).has(handle) and old @used + snapshot.bytes <= @capacity)
   claim identical(@saved(handle), if result { some(snapshot) } else { (old self).saved(handle) })
   claim @last_used(handle) == if result { some(now) } else { (old self).last_used(handle) }
 
@@ -72,63 +81,81 @@ pub fn HandleTable.add(
 }
 
 // Leaves the job where it is, so that a call whose reply is lost can be made again.
-pub fn HandleTable.get(edit self, handle: Handle, now: MonotonicTime) -> Snapshot? {
+pub fn HandleTable.get(edit self, handle: Handle, now: MonotonicTime) -> Entry? {
   claim never panics
   claim @differs_only_at(old self, handle)
-  claim identical(result, (old self).saved(handle)) and identical(result, @saved(handle))
+  claim identical(result, @entries.get(handle)) and (result is none) != (old @entries).has(handle)
+  claim identical(@saved(handle), (old self).saved(handle))
   claim result is none or @last_used(handle) == now
 
   edit entry = @entries.get(handle) else return none
   entry.last_used = now
-  entry.snapshot
+  entry
 }
 
-// Saves the snapshot if it has come further and there's room, and returns the one that's now saved.
-// Jobs may only grow into three quarters of the table, so that there's room left for new handles.
+// Saves the snapshot if it has come further and there's room, and returns what the handle now
+// holds. Jobs may only grow into three quarters of the table, so that there's room left for new
+// handles.
 pub fn HandleTable.update(
   edit self,
   handle: Handle,
   snapshot: Snapshot,
   now: MonotonicTime,
-) -> Snapshot? {
+) -> Entry? {
   claim never panics
   claim @differs_only_at(old self, handle)
-  claim identical(result, @saved(handle))
-  claim identical(result, (old self).saved(handle)) or identical(result, some(snapshot))
+  claim identical(result, @entries.get(handle))
+  claim identical(@saved(handle), (old self).saved(handle))
+    or identical(@saved(handle), some(snapshot))
   claim result is none or @last_used(handle) == now
 
   // Progress is only ever turned away for lack of room.
   claim if (old self).saved(handle) is some(before) and snapshot.steps > before.steps {
-    identical(result, some(snapshot))
+    identical(@saved(handle), some(snapshot))
       or (snapshot.bytes > before.bytes
         and old @used - before.bytes + snapshot.bytes > @capacity / 4 * 3)
   }
 
   // Two calls that resume the same handle can't set it back, or bring it back once it has gone.
-  claim (result is none) == ((old self).saved(handle) is none)
-  claim if result is some(after) and (old self).saved(handle) is some(before) {
+  claim @entries.has(handle) == (old @entries).has(handle)
+  claim (@saved(handle) is none) == ((old self).saved(handle) is none)
+  claim if @saved(handle) is some(after) and (old self).saved(handle) is some(before) {
     after.steps >= before.steps
   }
 
   edit entry = @entries.get(handle) else return none
   entry.last_used = now
-  growth = snapshot.bytes - entry.snapshot.bytes
-  if snapshot.steps > entry.snapshot.steps
+  growth = snapshot.bytes - entry.bytes()
+  if entry.snapshot is some(saved)
+      and snapshot.steps > saved.steps
       and (growth <= 0 or @used + growth <= @capacity / 4 * 3) {
     entry.snapshot = snapshot
     @used += growth
   }
 
-  entry.snapshot
+  entry
+}
+
+// Frees the handle's job for good.
+pub fn HandleTable.mark_too_large(edit self, handle: Handle, now: MonotonicTime) {
+  claim never panics
+  claim @differs_only_at(old self, handle) and @saved(handle) is none
+  claim @entries.has(handle) == (old @entries).has(handle)
+  claim not @entries.has(handle) or @last_used(handle) == now
+
+  edit entry = @entries.get(handle) else return
+  @used -= entry.bytes() - bare_handle_bytes
+  entry.snapshot = none
+  entry.last_used = now
 }
 
 // Returns false if there's no such handle.
 pub fn HandleTable.forget(edit self, handle: Handle) -> Bool {
   claim never panics
-  claim @differs_only_at(old self, handle) and @saved(handle) is none
+  claim @differs_only_at(old self, handle) and not @entries.has(handle)
 
   entry = @entries.swap_remove(handle) else return false
-  @used -= entry.snapshot.bytes
+  @used -= entry.bytes()
   true
 }
 
@@ -139,13 +166,13 @@ pub fn HandleTable.expire(edit self, now: MonotonicTime) {
   }
 
   @entries.retain((_, entry) => now - entry.last_used < lifetime)
-  prove 0 <= @entries.values().sum(entry => entry.snapshot.bytes) <= @used
-  @used = @entries.values().sum(entry => entry.snapshot.bytes)
+  prove 0 <= @entries.values().sum(entry => entry.bytes()) <= @used
+  @used = @entries.values().sum(entry => entry.bytes())
 }
 
 // Lists the handles that hold the most memory, largest first, with ties in order of handle.
 pub fn HandleTable.list(self, limit: Size) -> Listing {
-  var order = @entries.map((handle, entry) => (-entry.snapshot.bytes, handle))
+  var order = @entries.map((handle, entry) => (-entry.bytes(), handle))
   order.sort()
   Listing {
     count: @entries.size,

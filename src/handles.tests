@@ -15,9 +15,9 @@ test "a handle keeps the snapshot that has come furthest" {
   var table = new(1 << 20), now = Clock.monotonic()
   stage = stages()
   expect table.add("a", "id", stage[1], now)
-  expect table.update("a", stage[5], now)?.steps == 5
-  expect table.update("a", stage[3], now)?.steps == 5
-  expect table.get("a", now)?.steps == 5
+  expect table.update("a", stage[5], now)?.snapshot?.steps == 5
+  expect table.update("a", stage[3], now)?.snapshot?.steps == 5
+  expect table.get("a", now)?.snapshot?.steps == 5
   expect table.update("b", stage[9], now) is none
 }
 
@@ -29,17 +29,17 @@ test "growing jobs leave room for new handles, and can always shrink" {
 
   var too_small = new(capacity - 4)
   expect too_small.add("a", "id", first, now)
-  expect too_small.update("a", largest, now)?.steps == first.steps
+  expect too_small.update("a", largest, now)?.snapshot?.steps == first.steps
 
   var table = new(capacity)
   expect table.add("a", "id", first, now)
-  expect table.update("a", largest, now)?.steps == largest.steps
+  expect table.update("a", largest, now)?.snapshot?.steps == largest.steps
   room = (capacity - largest.bytes) / first.bytes
   expect room > 0
   for n in 0..room { expect table.add("b{n}", "id", first, now) }
 
   expect not table.add("c", "id", first, now)
-  expect table.update("a", last, now)?.steps == last.steps
+  expect table.update("a", last, now)?.snapshot?.steps == last.steps
   expect table.forget("b0") and not table.forget("b0")
   expect table.add("c", "id", largest, now)
 }
@@ -67,4 +67,13 @@ test "a listing has the largest handles first, and ties in order of handle" {
   listing = table.list(limit)
   expect listing.count == 5
   expect listing.largest.map(((handle, _)) => handle).join("") == "ebcad".first_bytes(limit)
+}
+
+test "a call that was already running can't save work under a handle that's too large" {
+  var table = new(1 << 20), now = Clock.monotonic()
+  stage = stages()
+  expect table.add("a", "id", stage[9], now)
+  table.mark_too_large("a", now)
+  expect table.update("a", stage[19], now) is some(entry) and entry.snapshot is none
+  expect table.used == 1_024
 }

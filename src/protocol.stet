@@ -67,7 +67,7 @@ pub data ListedHandle {
   crossings_total: Size? = none,
 }
 
-pub type HandleState = paused | finished
+pub type HandleState = paused | finished | too_large
 
 // Each power of t, with its coefficient. That's text, because many JSON readers round large
 // numbers.

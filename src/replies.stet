@@ -90,7 +90,9 @@ pub fn listed(id: CallId, listing: Listing) -> Reply {
 }
 
 fn listed_handle(handle: Str, entry: Entry) -> ListedHandle {
-  (first_id, bytes, work) = (entry.first_id, entry.snapshot.bytes, entry.snapshot.job.value)
+  (first_id, bytes) = (entry.first_id, entry.bytes())
+  snapshot = entry.snapshot else return ListedHandle { handle, first_id, state: :too_large, bytes }
+  work = snapshot.job.value
   if work.is_finished() {
     return ListedHandle { handle, first_id, state: :finished, bytes }
   }
