@@ -1,5 +1,8 @@
 #!/usr/bin/env python3
 """Checks that resuming gets somewhere when memory is short, with calls that take real time."""
+import random
+
+from support.batches import finish_in_rounds
 from support.knots import Client, running_server, terms, torus_knot, torus_terms
 
 
@@ -21,6 +24,25 @@ def refused_calculations_give_up_their_room(client):
         assert {entry["state"] for entry in client.call("handles")["handles"]} == {"too_large"}
     assert terms(resume_to_the_end(client, torus_knot(9, 10))[1]) == torus_terms(9, 10)
 
+
+def a_batch_ends(client, time_ms, reorder):
+    for reply in finish_in_rounds(client, [torus_knot(9, 10)] * 20, time_ms, reorder):
+        assert terms(reply) == torus_terms(9, 10)
+
+
+def a_batch_with_some_that_are_too_large_ends(client):
+    replies = finish_in_rounds(client, [torus_knot(11, 12)] * 4 + [torus_knot(9, 10)] * 10, 20)
+    assert [reply["reason"] for reply in replies[:4]] == ["too_large"] * 4
+    assert [terms(reply) for reply in replies[4:]] == [torus_terms(9, 10)] * 10
+
+
+for time_ms in [20, 0]:
+    for reorder in [list.sort, random.Random(1).shuffle]:
+        with running_server("--memory-mb", "32"):
+            a_batch_ends(Client(), time_ms, reorder)
+
+with running_server("--memory-mb", "32"):
+    a_batch_with_some_that_are_too_large_ends(Client())
 
 with running_server("--memory-mb", "32"):
     refused_calculations_give_up_their_room(Client())
