@@ -43,6 +43,9 @@ pub data Listing { count: Size, largest: List<(Handle, Entry)> }
 pub type HandleTable { capacity: Size, used: Size = 0, entries: Map<Handle, Entry> = Map() }
   claim @used == @entries.values().sum(entry => entry.bytes())
   claim @used <= @capacity
+  // Some job always has half of the table to itself, which is all that a calculation may take.
+  claim @used <= @capacity / 2
+    or any _, entry in @entries { @used - entry.bytes() <= @capacity / 2 }
 
 pub fn new(capacity: Size) -> HandleTable { HandleTable { capacity } }
 

@@ -1,8 +1,12 @@
+import random
+import ./diagram { Crossing }
 import ./samples
 
 // Returns a job as it is after each of its steps. It grows at first, and ends up small.
-fn stages() -> List<Snapshot> {
-  var work = job.for_jones(samples.torus_knot(5, 6)), all: List<Snapshot> = [Snapshot.of(work)]
+fn stages() -> List<Snapshot> { stages_of(job.for_jones(samples.torus_knot(5, 6))) }
+
+fn stages_of(take work: Job) -> List<Snapshot> {
+  var all: List<Snapshot> = [Snapshot.of(work)]
   while not work.is_finished() {
     work = work.advanced(1)
     all.push(Snapshot.of(work))
@@ -76,4 +80,62 @@ test "a call that was already running can't save work under a handle that's too 
   table.mark_too_large("a", now)
   expect table.update("a", stage[19], now) is some(entry) and entry.snapshot is none
   expect table.used == 1_024
+}
+
+// Separate loops are largest at the end, so comparing them needs room for both sides at once.
+type Shape = wide | narrow | loops
+type Question = jones(Shape) | compare(Shape, Shape)
+type Questions = List<Question> where 1 <= it.size <= 4
+
+fn crossings_of(shape: Shape) -> List<Crossing> {
+  match shape {
+    :wide => samples.torus_knot(5, 6)
+    :narrow => samples.torus_knot(3, 10)
+    :loops => List.filled_by(150, n => [2 * n, 2 * n, 2 * n + 1, 2 * n + 1])
+  }
+}
+
+fn job_for(question: Question) -> Job {
+  match question {
+    :jones(shape) => job.for_jones(crossings_of(shape))
+    :compare(left, right) => job.for_compare(crossings_of(left), crossings_of(right))
+  }
+}
+
+test "each round of resumes gets some job further, whatever new calls come" (
+  questions: Questions,
+  seed: u64,
+) {
+  set_time_limit(120s)
+  runs = questions.map(question => stages_of(job_for(question)))
+
+  // This is the least memory in which none of them is too large.
+  peak = runs.map(run => run[run.size - 1].job.peak_bytes()).max() else panic("there's a run")
+  var table = new(2 * peak), now = Clock.monotonic(), rng = random.new(seed)
+  var paused = List<(Handle, Size)>(), calls = 0
+  while calls < 40 or not paused.is_empty() {
+    for _ in 0..if calls < 40 { rng.below(20) } else { 0 } {
+      calls += 1
+      which = rng.below(runs.size)
+      if table.add("{calls}", "id", runs[which][0], now) { paused.push(("{calls}", which)) }
+    }
+
+    rng.shuffle(edit paused)
+    var has_advanced = paused.is_empty()
+    for (handle, which) in replace(edit paused, []) {
+      before = table.get(handle, now)?.snapshot?.steps else panic("it keeps its work")
+      reached = min(before + 1 + rng.below(6), runs[which].size - 1)
+      after = table.update(handle, runs[which][reached], now)?.snapshot?.steps
+      expect after == before or after == reached
+      if runs[which][reached].job.is_finished() {
+        expect table.forget(handle)
+      } else {
+        paused.push((handle, which))
+      }
+
+      if after == reached or not table.entries.has(handle) { has_advanced = true }
+    }
+
+    expect has_advanced
+  }
 }
