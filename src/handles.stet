@@ -1,5 +1,8 @@
 // The paused jobs of all connections, each under the handle that its client was given.
 //
+// Jobs that all grew at once could fill the table before any had ended. So half of it is kept for
+// the largest paused job, which can then always get further, and the rest share the other half.
+//
 // A panic in one of these methods would end the server, so they're proved not to have one.
 import ./job { Job }
 import ./protocol { CallId }
@@ -14,21 +17,33 @@ pub shared port Handles = HandleTable { add, get, update, mark_too_large, forget
 
 pub type Handle = Text
 
-// `steps` says how far the job has come, and `bytes` how much memory it holds. They're worked out
-// ahead of time, so that the table's methods needn't run code that could panic.
+// What the table needs to know of a job is worked out ahead of time, so that its methods needn't
+// run code that could panic.
 pub type Snapshot {
   pub readonly job: Frozen<Job>,
   pub readonly steps: Size,
   pub readonly bytes: Size,
+  pub readonly peak_bytes: Size,
+  pub readonly is_finished: Bool,
   pub readonly is_known_slow: Bool,  // see runner.run
 }
   claim @steps == @job.value.steps_taken() and @bytes == @job.value.bytes()
-  claim @bytes >= bare_handle_bytes
+  claim @peak_bytes == @job.value.peak_bytes() and @is_finished == @job.value.is_finished()
+  claim bare_handle_bytes
+    <= @bytes
+    <= if @job.value is :compare(_, _) { 2 * @peak_bytes } else { @peak_bytes }
 
 pub fn Snapshot.of(work: Job, is_known_slow: Bool = false) -> Snapshot {
   claim identical(result.job.value, work)
 
-  Snapshot { job: Frozen.of(work), steps: work.steps(), bytes: work.bytes(), is_known_slow }
+  Snapshot {
+    job: Frozen.of(work),
+    steps: work.steps(),
+    bytes: work.bytes(),
+    peak_bytes: work.peak_bytes(),
+    is_finished: work.is_finished(),
+    is_known_slow,
+  }
 }
 
 // `first_id` is the id of the call that was first given the handle. There's no snapshot once the
@@ -37,12 +52,16 @@ pub data Entry { first_id: CallId, snapshot: Snapshot?, last_used: MonotonicTime
 
 pub fn Entry.bytes(self) -> Size { @snapshot?.bytes else bare_handle_bytes }
 
+pub fn Entry.is_paused(self) -> Bool { @snapshot is some(saved) and not saved.is_finished }
+
 // `count` includes the handles that were left out.
 pub data Listing { count: Size, largest: List<(Handle, Entry)> }
 
-pub type HandleTable { capacity: Size, used: Size = 0, entries: Map<Handle, Entry> = Map() }
+pub type HandleTable { capacity: Size, used: Int = 0, entries: Map<Handle, Entry> = Map() }
   claim @used == @entries.values().sum(entry => entry.bytes())
-  claim @used <= @capacity
+  claim every _, entry in @entries {
+    (entry.snapshot?.peak_bytes else bare_handle_bytes) <= @capacity / 2
+  }
   // Some job always has half of the table to itself, which is all that a calculation may take.
   claim @used <= @capacity / 2
     or any _, entry in @entries { @used - entry.bytes() <= @capacity / 2 }
@@ -63,6 +82,57 @@ pub spec fn HandleTable.differs_only_at(self, before: HandleTable, handle: Handl
   }
 }
 
+// A comparison may overfill the table, by the plan or the result of the side that's at rest.
+pub proof fn only_a_comparison_overfills(table: HandleTable) {
+  claim table.used <= table.capacity or any _, entry in table.entries {
+    entry.snapshot is some(saved) and saved.job.value is :compare(_, _)
+  }
+
+  claim table.used <= table.capacity + table.capacity / 2
+}
+
+// No paused job is larger than the handle's, and handles that have ended haven't taken its room.
+pub spec fn HandleTable.keeps_room_for(self, handle: Handle) -> Bool {
+  @entries.get(handle) is some(own)
+    and own.is_paused()
+    and @used - own.bytes() <= @capacity / 2
+    and every _, other in @entries { not other.is_paused() or other.bytes() <= own.bytes() }
+}
+
+// So as long as each handle that ends is forgotten, a round of resumes gets some job further.
+pub proof fn some_job_has_room(table: HandleTable) {
+  require table.entries.size > 0, every _, entry in table.entries { entry.is_paused() }
+
+  claim any handle, _ in table.entries { table.keeps_room_for(handle) }
+
+  if table.entries.entry_list().max_by(entry => entry.value.bytes()) is some(largest) {
+    prove table.keeps_room_for(largest.key)
+  }
+}
+
+// Returns 0 if no job is paused.
+fn HandleTable.largest_paused(self) -> Size {
+  claim every _, entry in @entries { not entry.is_paused() or entry.bytes() <= result }
+  claim result == 0 or any _, entry in @entries { entry.is_paused() and entry.bytes() == result }
+
+  var largest: Size = 0
+  for _, entry in @entries {
+    if entry.is_paused() { largest = max(largest, entry.bytes()) }
+  }
+
+  largest
+}
+
+// Says whether a job that holds `bytes` may become `next`. All but the largest have to fit in
+// `share`.
+fn HandleTable.has_room(self, bytes: Size, next: Snapshot, share: Size) -> Bool {
+  if next.peak_bytes > @capacity / 2 { return false }
+  rest = @used - bytes
+  if next.bytes <= bytes or rest <= share { return true }
+  largest = @largest_paused()
+  rest + next.bytes - largest <= share or (bytes >= largest and rest <= @capacity / 2)
+}
+
 // Returns false if the handle is taken, or there's no room.
 pub fn HandleTable.add(
   edit self,
@@ -73,11 +143,17 @@ pub fn HandleTable.add(
 ) -> Bool {
   claim never panics
   claim @differs_only_at(old self, handle)
-  claim result == (not (old @entries).has(handle) and old @used + snapshot.bytes <= @capacity)
+  claim result
+    == (not (old @entries).has(handle)
+      and snapshot.peak_bytes <= @capacity / 2
+      and (old @used <= @capacity / 2 or any _, entry in old @entries {
+        entry.is_paused() and old @used - entry.bytes() + snapshot.bytes <= @capacity / 2
+      }))
+
   claim identical(@saved(handle), if result { some(snapshot) } else { (old self).saved(handle) })
   claim @last_used(handle) == if result { some(now) } else { (old self).last_used(handle) }
 
-  if @entries.has(handle) or snapshot.bytes > @capacity - @used { return false }
+  if @entries.has(handle) or not @has_room(0, snapshot, share: @capacity / 2) { return false }
   @entries[handle] = Entry { first_id, snapshot, last_used: now }
   @used += snapshot.bytes
   true
@@ -97,7 +173,7 @@ pub fn HandleTable.get(edit self, handle: Handle, now: MonotonicTime) -> Entry? 
 }
 
 // Saves the snapshot if it has come further and there's room, and returns what the handle now
-// holds. Jobs may only grow into three quarters of the table, so that there's room left for new
+// holds. All but the largest may only grow into a quarter of the table, which leaves room for new
 // handles.
 pub fn HandleTable.update(
   edit self,
@@ -112,11 +188,14 @@ pub fn HandleTable.update(
     or identical(@saved(handle), some(snapshot))
   claim result is none or @last_used(handle) == now
 
-  // Progress is only ever turned away for lack of room.
-  claim if (old self).saved(handle) is some(before) and snapshot.steps > before.steps {
+  // Progress is only ever turned away for lack of room, and never from the job that it's kept for.
+  claim if (old self).saved(handle) is some(before)
+      and snapshot.steps > before.steps
+      and snapshot.peak_bytes <= @capacity / 2 {
     identical(@saved(handle), some(snapshot))
       or (snapshot.bytes > before.bytes
-        and old @used - before.bytes + snapshot.bytes > @capacity / 4 * 3)
+        and old @used - before.bytes > @capacity / 4
+        and not (old self).keeps_room_for(handle))
   }
 
   // Two calls that resume the same handle can't set it back, or bring it back once it has gone.
@@ -126,16 +205,16 @@ pub fn HandleTable.update(
     after.steps >= before.steps
   }
 
-  edit entry = @entries.get(handle) else return none
+  var entry = try @entries.get(handle)
   entry.last_used = now
-  growth = snapshot.bytes - entry.bytes()
   if entry.snapshot is some(saved)
       and snapshot.steps > saved.steps
-      and (growth <= 0 or @used + growth <= @capacity / 4 * 3) {
+      and @has_room(saved.bytes, snapshot, share: @capacity / 4) {
+    @used += snapshot.bytes - saved.bytes
     entry.snapshot = snapshot
-    @used += growth
   }
 
+  @entries[handle] = entry
   entry
 }
 

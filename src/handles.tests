@@ -29,23 +29,40 @@ test "growing jobs leave room for new handles, and can always shrink" {
   [first, .., last] = stages() else panic("there are many")
   largest = stages().max_by(stage => stage.bytes) else panic("there are many")
   now = Clock.monotonic()
-  capacity = 4 * largest.bytes.ceil_div(3)
 
-  var too_small = new(capacity - 4)
+  var too_small = new(2 * largest.bytes - 1)
   expect too_small.add("a", "id", first, now)
   expect too_small.update("a", largest, now)?.snapshot?.steps == first.steps
 
-  var table = new(capacity)
-  expect table.add("a", "id", first, now)
-  expect table.update("a", largest, now)?.snapshot?.steps == largest.steps
-  room = (capacity - largest.bytes) / first.bytes
-  expect room > 0
-  for n in 0..room { expect table.add("b{n}", "id", first, now) }
+  // Only one of two may grow, unless a quarter of the table would hold the other.
+  for capacity in [2 * largest.bytes, 4 * largest.bytes - 1, 4 * largest.bytes] {
+    var table = new(capacity)
+    expect table.add("a", "id", first, now) and table.add("b", "id", first, now)
+    expect table.update("a", largest, now)?.snapshot?.steps == largest.steps
+    expect table.update("b", largest, now)?.snapshot?.steps
+      == if capacity == 4 * largest.bytes { largest.steps } else { first.steps }
 
-  expect not table.add("c", "id", first, now)
-  expect table.update("a", last, now)?.snapshot?.steps == last.steps
-  expect table.forget("b0") and not table.forget("b0")
-  expect table.add("c", "id", largest, now)
+    room = (capacity / 2 - (table.used - largest.bytes)) / first.bytes
+    expect room > 0
+    for n in 0..room { expect table.add("c{n}", "id", first, now) }
+
+    expect not table.add("d", "id", first, now)
+    expect table.update("a", last, now)?.snapshot?.steps == last.steps
+    expect table.forget("a") and not table.forget("a")
+    expect table.forget("b") and table.add("d", "id", largest, now)
+  }
+}
+
+test "a finished job isn't kept room for, even if it's the largest" {
+  stage = stages()
+  largest = stage.max_by(one => one.bytes) else panic("there are many")
+  result = Snapshot.of(job_for(:jones(:loops)).advanced(1 << 40))
+  expect stage[0].bytes < result.bytes < largest.bytes
+
+  var table = new(2 * largest.bytes), now = Clock.monotonic()
+  expect table.add("finished", "id", result, now) and table.add("paused", "id", stage[0], now)
+  expect table.used - stage[0].bytes > table.capacity / 4
+  expect table.update("paused", largest, now)?.snapshot?.steps == largest.steps
 }
 
 test "a handle expires three days after its last use, and frees its room" {
@@ -124,16 +141,13 @@ test "each round of resumes gets some job further, whatever new calls come" (
     var has_advanced = paused.is_empty()
     for (handle, which) in replace(edit paused, []) {
       before = table.get(handle, now)?.snapshot?.steps else panic("it keeps its work")
-      reached = min(before + 1 + rng.below(6), runs[which].size - 1)
-      after = table.update(handle, runs[which][reached], now)?.snapshot?.steps
-      expect after == before or after == reached
-      if runs[which][reached].job.is_finished() {
-        expect table.forget(handle)
-      } else {
-        paused.push((handle, which))
-      }
+      ahead = runs[which][runs[which].partition_point(stage => stage.steps <= before)..]
+      reached = ahead[rng.below(min(6, ahead.size))]
+      after = table.update(handle, reached, now)?.snapshot?.steps
+      expect after == before or after == reached.steps
+      if reached.is_finished { expect table.forget(handle) } else { paused.push((handle, which)) }
 
-      if after == reached or not table.entries.has(handle) { has_advanced = true }
+      if after == reached.steps or not table.entries.has(handle) { has_advanced = true }
     }
 
     expect has_advanced

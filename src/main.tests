@@ -372,8 +372,15 @@ fn state_in(reply: Str) -> Text {
 
 fn act(edit all: List<Held>, action: Action) {
   (which, times): (u8, List<Int>) = match action {
-    :start(knot) =>
-      return all.push(Held { handle: paused_handle(torus_knot(knot.strands, 9)), knot })
+    :start(knot) => {
+      reply = send("a", jones("first", torus_knot(knot.strands, 9), time_ms: 0))
+      if state_in(reply) == "paused" {
+        return all.push(Held { handle: field(reply, "handle"), knot })
+      }
+
+      expect state_in(reply) == "busy" and all.count(held => held.state == "paused") >= 3
+      return
+    }
     :resume_briefly(which) => (which, [0])
     :resume_fully(which) => (which, [10_000])
     :resume_both_ways(which) => (which, [10_000, 0])

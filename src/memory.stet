@@ -23,6 +23,7 @@ pub table Lane | max_estimate: Size? | max_work: Size | count: Int | parts: Int 
   doubtful     | none                | 512 << 20      | 4          | 1_024
 }
 
+// Half of this is kept for one paused job, so it has to be twice the largest seat.
 pub fn Budget.for_handles(self) -> Size { @total / 4 }
 
 pub fn Budget.for_seat(self, seat: Seat) -> Size { @total / seat.parts }
