@@ -1,0 +1,43 @@
+// These tests call `answer` while they hold seats themselves, as slow calls would.
+import server/slots
+import ./memory { Seat }
+import ./protocol { JonesCall, Paused, ResumeCall }
+import ./samples
+
+// A job's first slice fits the lanes, and T(8,9) then needs a large seat.
+const budget = Budget { total: 64 << 20 }
+
+with Handles = handles.new(budget.for_handles())
+
+fn while_taken(place: Str, count: Int, scenario: fn()) {
+  if count == 0 { return scenario() }
+  expect slots.run_when_free(place, () => 1_000, 0s, () => while_taken(place, count - 1, scenario))
+    is not none
+}
+
+fn send(crossings: [Crossing], time_ms: Milliseconds) -> Reply {
+  answer(:jones(JonesCall { id: "knot", crossings: copy crossings, time_ms }), budget)
+}
+
+fn send_again(handle: Str, time_ms: Milliseconds) -> Reply {
+  answer(:resume(ResumeCall { id: "knot", handle, time_ms }), budget)
+}
+
+fn as_paused(reply: Reply) -> Paused {
+  :paused(paused) = reply else panic("it should have paused")
+  paused
+}
+
+test "the largest paused job goes on while others hold the seats, from wherever it paused" {
+  set_time_limit(120s)
+  (knot, pauses) = (samples.torus_knot(8, 9), each(0, 15, 30))
+  whole = send(knot, 10_000)
+  handle = as_paused(send(knot, 0)).handle
+  for _ in 0..pauses { expect as_paused(send_again(handle, 0)).progress_saved }
+
+  while_taken(Seat.medium.name, Seat.medium.count, () => {
+    while_taken(Seat.large.name, Seat.large.count, () => {
+      expect send_again(handle, 1_000) == whole
+    })
+  })
+}
