@@ -88,10 +88,13 @@ fn start(id: CallId, limits: Limits, make: pure fn() -> Job fails BadDiagram) ->
 }
 
 fn resume(id: CallId, limits: Limits, handle: Handle) -> Reply {
-  saved = Handles.get(handle, Clock.monotonic()) else return unknown_handle(id)
-  snapshot = snapshot_in(saved)
-  var work = runner.begin(() => copy snapshot.job.value), is_known_slow = snapshot.is_known_slow
-  runner.run(edit work, edit is_known_slow, limits) catch e {
+  // The job that was saved is let go of here, so that it's freed as soon as the handle moves on.
+  var (work, is_known_slow) = {
+    saved = snapshot_in(Handles.get(handle, Clock.monotonic()) else return unknown_handle(id))
+    (runner.begin(() => copy saved.job.value), saved.is_known_slow)
+  }
+
+  runner.run(edit work, edit is_known_slow, limits, handle) catch e {
     Handles.mark_too_large(handle, Clock.monotonic())
     fail e
   }

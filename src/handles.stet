@@ -13,7 +13,16 @@ pub const lifetime = 72h
 // What a handle is counted as holding once its job has been freed.
 const bare_handle_bytes = 1_024
 
-pub shared port Handles = HandleTable { add, get, update, mark_too_large, forget, expire, list }
+pub shared port Handles = HandleTable {
+  add,
+  get,
+  update,
+  mark_too_large,
+  is_largest,
+  forget,
+  expire,
+  list,
+}
 
 pub type Handle = Text
 
@@ -216,6 +225,13 @@ pub fn HandleTable.update(
 
   @entries[handle] = entry
   entry
+}
+
+// Says whether the handle's job is the one that the table keeps room for, or ties with it.
+pub fn HandleTable.is_largest(self, handle: Handle) -> Bool {
+  claim if @keeps_room_for(handle) { result }
+
+  @entries.get(handle) is some(entry) and entry.is_paused() and entry.bytes() == @largest_paused()
 }
 
 // Frees the handle's job for good.

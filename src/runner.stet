@@ -3,6 +3,7 @@ import cores
 import tasks
 import server/listener
 import server/slots
+import ./handles { Handle, Handles, Snapshot }
 import ./job { Job }
 import ./memory { Budget, Lane }
 
@@ -36,20 +37,27 @@ pub fn finish<R: Copy + Owned>(work: Job, write: pure fn() -> R) -> R fails Canc
 
 // Advances the job until it finishes, the deadline passes, the call is canceled or the server shuts
 // down. A job `is_known_slow` once it has outgrown the doubtful lane, and isn't tried there again.
-pub fn run(edit work: Job, edit is_known_slow: Bool, limits: Limits) fails TooLarge {
+// `handle` is the one that's being resumed, if any.
+pub fn run(edit work: Job, edit is_known_slow: Bool, limits: Limits, handle: Handle? = none)
+    fails TooLarge {
   claim work.continues(old work)
 
   // Whether a job is too large depends on all of its steps, and not on where its slices ended.
   claim succeeds == work.has_always_fit(limits.memory.total / 8)
 
   if can_go_on(work, limits) {
-    run_in_lanes_and_seats(edit work, edit is_known_slow, limits)
+    run_in_lanes_and_seats(edit work, edit is_known_slow, limits, handle)
   }
 
   if is_too_large(work, limits) { fail TooLarge {} }
 }
 
-fn run_in_lanes_and_seats(edit work: Job, edit is_known_slow: Bool, limits: Limits) {
+fn run_in_lanes_and_seats(
+  edit work: Job,
+  edit is_known_slow: Bool,
+  limits: Limits,
+  handle: Handle?,
+) {
   claim work.continues(old work)
 
   // A job mustn't wait in a lane, or hold memory without a seat. So what it did in a lane is
@@ -69,9 +77,11 @@ fn run_in_lanes_and_seats(edit work: Job, edit is_known_slow: Bool, limits: Limi
     if lane is :doubtful { is_known_slow = true }
   }
 
-  unchanged = replace(edit work, reached)
-  if not run_in_new_seat(edit work, limits, max_wait: 0s) {
-    work = unchanged
+  var fallback = replace(edit work, reached)
+  if run_in_new_seat(edit work, limits, max_wait: 0s) { return }
+  if handle is some(own) { run_in_table(edit work, edit fallback, limits, own) }
+  if can_go_on(work, limits) {
+    work = fallback
     run_in_seat(edit work, limits, seat_bytes: 0)
   }
 }
@@ -118,6 +128,26 @@ fn run_in_new_seat(edit work: Job, limits: Limits, max_wait: Duration) -> Bool {
   slots.run_when_free(seat.name, () => seat.count, max_wait, () => {
     run_in_seat(edit work, limits, limits.memory.for_seat(seat))
   }) is not none
+}
+
+// The largest paused job may be the only one whose work can be saved, so it mustn't wait behind the
+// others. It needs no seat while it saves each slice, since the table then counts its memory.
+fn run_in_table(edit work: Job, edit last_saved: Job, limits: Limits, handle: Handle) {
+  claim work.continues(old work)
+  claim identical(last_saved, old last_saved) or last_saved.continues(old work)
+
+  if not Handles.is_largest(handle) { return }
+  _ = slots.run_when_free("table", () => 1, 0s, () => {
+    while can_go_on(work, limits) and save(work, handle) {
+      last_saved = copy work
+      work = after_slice("slice", work, limits, limits.memory.for_seat(:large)) else return
+    }
+  })
+}
+
+// Returns true if the handle now holds just this work.
+fn save(work: Job, handle: Handle) -> Bool {
+  Handles.update(handle, Snapshot.of(work), Clock.monotonic())?.snapshot?.steps == work.steps()
 }
 
 // A job that outgrows its seat keeps it while it waits for a larger one, since it still holds that

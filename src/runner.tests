@@ -1,5 +1,7 @@
 import ./samples
 
+with Handles = handles.new(16 << 20)
+
 test "a job that looks slow is tried in the doubtful lane until it has outgrown it" {
   memory = Budget { total: 64 << 20 }
   first = job.for_jones(samples.torus_knot(14, 15))
