@@ -34,6 +34,15 @@ pub fn answer(request: Request, memory: Budget) -> Reply fails Canceled {
   // A call that a shutdown cut short is never told that its time ran out.
   claim if succeeds and says_time_ran_out(result) { last listener.is_draining returned false }
 
+  // Progress is only called saved if the handle is as far on as every slice that the call ran.
+  claim if succeeds and result is :paused(reply) and reply.progress_saved {
+    last Handles.update returned some(entry)
+      and entry.snapshot is some(saved)
+      and every runner.after_slice(_, _, _, _) returned sliced {
+        sliced is none or (sliced is some(work) and work.steps_taken() <= saved.steps)
+      }
+  }
+
   {
     match request {
       :jones(call) =>

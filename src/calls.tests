@@ -1,6 +1,6 @@
 // These tests call `answer` while they hold seats themselves, as slow calls would.
 import server/slots
-import ./memory { Seat }
+import ./memory { Lane, Seat }
 import ./protocol { JonesCall, Paused, ResumeCall }
 import ./samples
 
@@ -39,5 +39,39 @@ test "the largest paused job goes on while others hold the seats, from wherever 
     while_taken(Seat.large.name, Seat.large.count, () => {
       expect send_again(handle, 1_000) == whole
     })
+  })
+}
+
+// Any of these may be full when a job moves on from a lane.
+const places: List<(Text, Int)> = [
+  (Lane.quicker.name, Lane.quicker.count),
+  (Seat.medium.name, Seat.medium.count),
+  (Seat.large.name, Seat.large.count),
+]
+
+fn while_all_taken(taken: [(Text, Int)], scenario: fn()) {
+  (place, count) = taken.first() else return scenario()
+  while_taken(place, count, () => while_all_taken(taken[1..], scenario))
+}
+
+test "a call that runs out of time waiting is paused no further back than its first lane got it" {
+  set_time_limit(120s)
+  knot = samples.torus_knot(8, 9)
+  var in_lane = job.for_jones(knot)
+  while in_lane.bytes() <= budget.for_lane(:quickest) { in_lane = in_lane.advanced(1) }
+
+  // This keeps the call's own handle from being the largest.
+  _ = send(samples.torus_knot(2, 2_001), 0)
+
+  (taken, is_resumed) = (places[each(0..places.size)..], each(false, true))
+  while_all_taken(taken, () => {
+    reply = as_paused(
+      if is_resumed {
+        send_again(as_paused(send(knot, 0)).handle, 1_000)
+      } else {
+        send(knot, 1_000)
+      }
+    )
+    expect reply.progress_saved and reply.crossings_done >= in_lane.crossings_done()
   })
 }
