@@ -4,7 +4,9 @@
 // the largest paused job, which can then always get further, and the rest share the other half.
 //
 // A panic in one of these methods would end the server, so they're proved not to have one.
+import tasks
 import ./job { Job }
+import ./parking { Parked, Parking }
 import ./protocol { CallId }
 
 // A handle expires once it has gone unused for this long, which covers a weekend.
@@ -22,6 +24,8 @@ pub shared port Handles = HandleTable {
   forget,
   expire,
   list,
+  park,
+  unpark,
 }
 
 pub type Handle = Text
@@ -66,7 +70,14 @@ pub fn Entry.is_paused(self) -> Bool { @snapshot is some(saved) and not saved.is
 // `count` includes the handles that were left out.
 pub data Listing { count: Size, largest: List<(Handle, Entry)> }
 
-pub type HandleTable { capacity: Size, used: Int = 0, entries: Map<Handle, Entry> = Map() }
+// `parking` borrows the room that no handle is using, and never keeps a handle from having it.
+pub type HandleTable {
+  capacity: Size,
+  used: Int = 0,
+  entries: Map<Handle, Entry> = Map(),
+  parking: Parking = parking.new(),
+}
+  claim @parking.bytes <= max(@capacity - @used, 0)
   claim @used == @entries.values().sum(entry => entry.bytes())
   claim every _, entry in @entries {
     (entry.snapshot?.peak_bytes else bare_handle_bytes) <= @capacity / 2
@@ -165,6 +176,7 @@ pub fn HandleTable.add(
   if @entries.has(handle) or not @has_room(0, snapshot, share: @capacity / 2) { return false }
   @entries[handle] = Entry { first_id, snapshot, last_used: now }
   @used += snapshot.bytes
+  @parking.shrink_to(max(@capacity - @used, 0))
   true
 }
 
@@ -220,6 +232,7 @@ pub fn HandleTable.update(
       and snapshot.steps > saved.steps
       and @has_room(saved.bytes, snapshot, share: @capacity / 4) {
     @used += snapshot.bytes - saved.bytes
+    @parking.shrink_to(max(@capacity - @used, 0))
     entry.snapshot = snapshot
   }
 
@@ -276,4 +289,18 @@ pub fn HandleTable.list(self, limit: Size) -> Listing {
     count: @entries.size,
     largest: order.first_items(limit).map(((_, handle)) => (handle, @entries[handle])),
   }
+}
+
+pub fn HandleTable.park(edit self, take parked: Parked) {
+  claim never panics
+  claim identical(@entries, old @entries)
+
+  @parking.add(parked, room: max(@capacity - @used, 0))
+}
+
+pub fn HandleTable.unpark(edit self, key: tasks.Notify) -> Frozen<Job>? {
+  claim never panics
+  claim identical(@entries, old @entries)
+
+  @parking.remove(key)
 }

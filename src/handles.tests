@@ -153,3 +153,31 @@ test "each round of resumes gets some job further, whatever new calls come" (
     expect has_advanced
   }
 }
+
+test "parked work gives way to handles, and to calls with less time left" {
+  stage = stages()
+  largest = stage.max_by(one => one.bytes) else panic("there are many")
+  var table = new(3 * largest.bytes + stage[0].bytes), now = Clock.monotonic()
+  expect table.add("a", "id", stage[0], now)
+
+  calls = [2h, 1s, 3h, 1m].map(time => {
+    Parked { key: tasks.Notify.new(), job: largest.job, bytes: largest.bytes, deadline: now + time }
+  })
+
+  for parked in calls { table.park(parked) }
+
+  kept = match each("nothing", "a new handle", "growth") {
+    "a new handle" => {
+      expect table.add("b", "id", stage[0], now)
+      [false, true, false, true]
+    }
+    "growth" => {
+      expect table.update("a", largest, now)?.snapshot?.steps == largest.steps
+      [false, true, false, true]
+    }
+    else => [true, true, false, true]
+  }
+
+  expect calls.map(parked => table.unpark(parked.key) is not none) == kept
+  expect table.parking.bytes == 0 and table.unpark(calls[1].key) is none
+}
