@@ -114,6 +114,19 @@ pub fn Calculation.advanced(self, work: Size) -> Calculation {
   Calculation { ..self, sweep: state, steps, peak_bytes }
 }
 
+// Takes over the work of a later stage that was kept elsewhere. It checks that the plan is the
+// same, so that the result is right whatever happened there.
+pub fn Calculation.caught_up_with(self, later: Calculation) -> Calculation {
+  claim result.has_same_start(self) and result.steps == later.steps >= @steps
+
+  if later.plan.value != @plan.value or later.batch_bytes != @batch_bytes or later.steps < @steps {
+    panic("it's a later stage of the same calculation")
+  }
+
+  proof keeps_total(@plan.value, @batch_bytes, @steps, later.steps)
+  Calculation { ..self, sweep: later.sweep, steps: later.steps, peak_bytes: later.peak_bytes }
+}
+
 // Returns none until the calculation has finished.
 pub fn Calculation.jones(self) -> Jones? {
   claim (result is not none) == @is_finished()
@@ -175,4 +188,15 @@ proof fn stays_finished(moves: Plan, batch_bytes: Size, steps: Int, later: Int) 
   )
 
   if later > steps { stays_finished(moves, batch_bytes, steps, later - 1) }
+}
+
+proof fn keeps_total(moves: Plan, batch_bytes: Size, steps: Int, later: Int) {
+  require 0 <= steps <= later
+
+  claim every power: Power {
+    uninterrupted(moves, batch_bytes, later).total(moves, power.value)
+      == uninterrupted(moves, batch_bytes, steps).total(moves, power.value)
+  }
+
+  if later > steps { keeps_total(moves, batch_bytes, steps, later - 1) }
 }

@@ -9,7 +9,7 @@ import ./jones { Jones }
 import ./memory { Budget }
 import ./protocol { CallId, Forgotten, Milliseconds, Reply, Request }
 import ./replies
-import ./runner { Canceled, Limits, TooLarge }
+import ./runner { Canceled, History, Limits, TooLarge }
 
 pub fn answer(request: Request, memory: Budget) -> Reply fails Canceled {
   // A call that finishes in time gets the Jones polynomials of the crossings that it sent.
@@ -81,47 +81,46 @@ fn limits_from_now(time_ms: Milliseconds, memory: Budget) -> Limits {
 
 fn start(id: CallId, limits: Limits, make: pure fn() -> Job fails BadDiagram) -> Reply {
   first = runner.begin(make) catch BadDiagram(bad) { return replies.bad_diagram(id, bad) }
-  var work = copy first, is_known_slow = false
-  runner.run(edit work, edit is_known_slow, limits)
+  var work = copy first, history = History {}
+  runner.run(edit work, edit history, limits)
   if work.is_finished() { return runner.finish(work, () => replies.finished(id, work)) }
   if tasks.is_canceled() { fail Canceled {} }  // Nobody would ever learn the handle.
   if listener.is_draining() { return shutting_down(id) }
 
   // The first slice is small, so the call gets a handle even if there's no room for the rest.
   handle = "{uuid.v4(Random.bytes(16))}"
-  if not Handles.add(handle, id, Snapshot.of(first, is_known_slow), Clock.monotonic()) {
+  if not Handles.add(handle, id, Snapshot.of(first, history.is_known_slow), Clock.monotonic()) {
     return replies.refused(id, :busy, "the time ran out, and there's no room for another handle")
   }
 
-  save_and_reply(id, handle, Snapshot.of(work, is_known_slow))
+  save_and_reply(id, handle, work, history)
 }
 
 fn resume(id: CallId, limits: Limits, handle: Handle) -> Reply {
   // The job that was saved is let go of here, so that it's freed as soon as the handle moves on.
-  var (work, is_known_slow) = {
+  var (work, history) = {
     saved = snapshot_in(Handles.get(handle, Clock.monotonic()) else return unknown_handle(id))
-    (runner.begin(() => copy saved.job.value), saved.is_known_slow)
+    (runner.begin(() => copy saved.job.value), History { is_known_slow: saved.is_known_slow })
   }
 
-  runner.run(edit work, edit is_known_slow, limits, handle) catch e {
+  runner.run(edit work, edit history, limits, handle) catch e {
     Handles.mark_too_large(handle, Clock.monotonic())
     fail e
   }
 
-  save_and_reply(id, handle, Snapshot.of(work, is_known_slow))
+  save_and_reply(id, handle, work, history)
 }
 
 // It also saves a job that has finished or was canceled, since the client may not get this reply.
-fn save_and_reply(id: CallId, handle: Handle, reached: Snapshot) -> Reply {
-  saved = Handles.update(handle, reached, Clock.monotonic())
-  work = reached.job.value
+fn save_and_reply(id: CallId, handle: Handle, work: Job, history: History) -> Reply {
+  saved = Handles.update(handle, Snapshot.of(work, history.is_known_slow), Clock.monotonic())
   if work.is_finished() { return runner.finish(work, () => replies.finished(id, work)) }
   if listener.is_draining() { return shutting_down(id) }
   replies.paused(
     id,
     handle,
     snapshot_in(saved else return unknown_handle(id)).job.value,
-    reached: work,
+    history.furthest_steps,
   )
 }
 

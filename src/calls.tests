@@ -1,7 +1,8 @@
 // These tests call `answer` while they hold seats themselves, as slow calls would.
 import server/slots
 import ./memory { Lane, Seat }
-import ./protocol { JonesCall, Paused, ResumeCall }
+import ./parking { Parked }
+import ./protocol { ForgetCall, JonesCall, Paused, ResumeCall }
 import ./samples
 
 // A job's first slice fits the lanes, and T(8,9) then needs a large seat.
@@ -73,5 +74,42 @@ test "a call that runs out of time waiting is paused no further back than its fi
       }
     )
     expect reply.progress_saved and reply.crossings_done >= in_lane.crossings_done()
+  })
+}
+
+// Stands in for waiting calls that have less time left than any other.
+fn park_others(bytes: Size) {
+  unknot = Frozen.of(job.for_jones([]))
+  Handles.park(Parked { key: tasks.Notify.new(), job: unknot, bytes, deadline: Clock.monotonic() })
+}
+
+test "calls whose work was dropped while they waited say so, and the rest have it saved" {
+  set_time_limit(120s)
+  knot = samples.torus_knot(8, 9)
+  while_all_taken(places[1..], () => {
+    alone = as_paused(send(knot, 1_000))
+    expect answer(:forget(ForgetCall { id: "gone", handle: alone.handle }), budget) is :forgotten(_)
+
+    // This leaves room for just one of the two calls below.
+    park_others(budget.for_handles() - budget.for_lane(:quick) * 3 / 2)
+    [sooner, later] = tasks.map([1_000, 3_000], time_ms => as_paused(send(knot, time_ms)))
+      else panic("there are two")
+    expect sooner.progress_saved and sooner.crossings_done == alone.crossings_done
+    expect not later.progress_saved and later.crossings_done < alone.crossings_done
+  })
+}
+
+test "a call that waited for its seat has the right answer, whether or not its work was dropped" {
+  set_time_limit(120s)
+  knot = samples.torus_knot(8, 9)
+  whole = send(knot, 10_000)
+  if each(false, true) { park_others(budget.for_handles()) }
+
+  tasks.each_index(3, n => {
+    if n == 0 {
+      while_all_taken(places, () => { _ = tasks.sleep(1s) })
+    } else {
+      expect send(knot, 10_000) == whole
+    }
   })
 }

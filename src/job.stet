@@ -71,6 +71,18 @@ pub fn Job.advanced(self, work: Size) -> Job {
   }
 }
 
+// `later` has to be a later stage of this job.
+pub fn Job.caught_up_with(self, later: Job) -> Job {
+  claim result.continues(self) and result.steps_taken() == later.steps_taken()
+
+  match (self, later) {
+    (:jones(only), :jones(later_only)) => :jones(only.caught_up_with(later_only))
+    (:compare(left, right), :compare(later_left, later_right)) =>
+      :compare(left.caught_up_with(later_left), right.caught_up_with(later_right))
+    else => panic("it's the same job")
+  }
+}
+
 pub fn Job.steps(self) -> Size {
   claim result == @steps_taken()
 

@@ -65,19 +65,19 @@ fn polynomial_of(calculation: Calculation) -> Jones {
   calculation.jones() else panic("the calculation has finished")
 }
 
-// `saved` is what the handle holds, which is behind the job that this call `reached` if there was
-// no room for that.
-pub fn paused(id: CallId, handle: Str, saved: Job, reached: Job) -> Reply {
+// `saved` is what the handle holds, which is behind the furthest point that this call reached if
+// there was no room for that.
+pub fn paused(id: CallId, handle: Str, saved: Job, furthest_steps: Size) -> Reply {
   claim result is :paused(reply)
     and reply.handle == handle
-    and reply.progress_saved == (saved.steps_taken() >= reached.steps_taken())
+    and reply.progress_saved == (saved.steps_taken() >= furthest_steps)
 
   :paused(Paused {
     id,
     handle,
     crossings_done: saved.crossings_done(),
     crossings_total: saved.crossings(),
-    progress_saved: saved.steps() >= reached.steps(),
+    progress_saved: saved.steps() >= furthest_steps,
   })
 }
 

@@ -6,6 +6,7 @@ import server/slots
 import ./handles { Handle, Handles, Snapshot }
 import ./job { Job }
 import ./memory { Budget, Lane }
+import ./parking { Parked }
 
 // How much a slice does, in the bytes that its steps read. A megabyte takes a few milliseconds.
 const first_slice_work = 128 << 10
@@ -14,6 +15,10 @@ const slice_work = 4 << 20
 pub data Limits { deadline: MonotonicTime, memory: Budget }
 
 fn Limits.time_left(self) -> Duration { @deadline - Clock.monotonic() }
+
+// What a call has learned about its job. A job `is_known_slow` once it has outgrown the doubtful
+// lane, and isn't tried there again. It's behind `furthest_steps` if work had to be dropped.
+pub data History { is_known_slow: Bool = false, furthest_steps: Size = 0 }
 
 // One of the job's calculations has outgrown the largest seat.
 pub data TooLarge {}
@@ -36,9 +41,8 @@ pub fn finish<R: Copy + Owned>(work: Job, write: pure fn() -> R) -> R fails Canc
 }
 
 // Advances the job until it finishes, the deadline passes, the call is canceled or the server shuts
-// down. A job `is_known_slow` once it has outgrown the doubtful lane, and isn't tried there again.
-// `handle` is the one that's being resumed, if any.
-pub fn run(edit work: Job, edit is_known_slow: Bool, limits: Limits, handle: Handle? = none)
+// down. `handle` is the one that's being resumed, if any.
+pub fn run(edit work: Job, edit history: History, limits: Limits, handle: Handle? = none)
     fails TooLarge {
   claim work.continues(old work)
 
@@ -46,44 +50,96 @@ pub fn run(edit work: Job, edit is_known_slow: Bool, limits: Limits, handle: Han
   claim succeeds == work.has_always_fit(limits.memory.total / 8)
 
   if can_go_on(work, limits) {
-    run_in_lanes_and_seats(edit work, edit is_known_slow, limits, handle)
+    run_in_lanes_and_seats(edit work, edit history, limits, handle)
   }
 
   if is_too_large(work, limits) { fail TooLarge {} }
+  history.furthest_steps = max(history.furthest_steps, work.steps())
 }
 
-fn run_in_lanes_and_seats(
-  edit work: Job,
-  edit is_known_slow: Bool,
-  limits: Limits,
-  handle: Handle?,
-) {
+fn run_in_lanes_and_seats(edit work: Job, edit history: History, limits: Limits, handle: Handle?) {
   claim work.continues(old work)
 
-  // A job mustn't wait in a lane, or hold memory without a seat. So what it did in a lane is
-  // dropped whenever it has to wait for its next place.
-  var reached = copy work
-  for lane in lanes_for(work, is_known_slow, limits.memory) {
-    if not run_in_lane(edit reached, limits, lane, max_wait: 0s) {
-      reached = copy work
-      _ = run_in_lane(edit reached, limits, lane, limits.time_left())
-    }
-
-    if not can_go_on(reached, limits) {
-      work = reached
-      return
-    }
-
-    if lane is :doubtful { is_known_slow = true }
+  // This is all that the call may hold without a place: a slice more than its handle does.
+  var fallback = copy work
+  for lane in lanes_for(work, history.is_known_slow, limits.memory) {
+    run_in_place(
+      lane.name,
+      lane.count,
+      edit work,
+      fallback,
+      edit history,
+      limits,
+      placed => run_in_lane(edit placed, limits, lane),
+    )
+    if not can_go_on(work, limits) { return }
+    if lane is :doubtful { history.is_known_slow = true }
   }
 
-  var fallback = replace(edit work, reached)
   if run_in_new_seat(edit work, limits, max_wait: 0s) { return }
   if handle is some(own) { run_in_table(edit work, edit fallback, limits, own) }
-  if can_go_on(work, limits) {
-    work = fallback
-    run_in_seat(edit work, limits, seat_bytes: 0)
+  if not can_go_on(work, limits) { return }
+
+  seat = limits.memory.seat_for(work.bytes())
+  run_in_place(
+    seat.name,
+    seat.count,
+    edit work,
+    fallback,
+    edit history,
+    limits,
+    placed => run_in_seat(edit placed, limits, limits.memory.for_seat(seat)),
+  )
+}
+
+// Calls `go_on` in one of a lane's or a seat's places, if one comes free in time. A job mustn't
+// wait in a lane, or hold memory without a place. So it's parked while it waits, and goes back to
+// `fallback` if there's no room for that.
+fn run_in_place(
+  name: Str,
+  count: Int,
+  edit work: Job,
+  fallback: Job,
+  edit history: History,
+  limits: Limits,
+  go_on: fn(edit Job),
+) {
+  if slots.run_when_free(name, () => count, 0s, () => go_on(edit work)) is not none { return }
+
+  history.furthest_steps = max(history.furthest_steps, work.steps())
+  ticket = park(edit work, fallback, limits)
+  _ = slots.run_when_free(name, () => count, limits.time_left(), () => {
+    ticket.take_back(edit work)
+    go_on(edit work)
+  })
+
+  ticket.take_back(edit work)
+}
+
+unique type Ticket { key: tasks.Notify } cleanup Handles.unpark(key)
+
+fn park(edit work: Job, fallback: Job, limits: Limits) -> Ticket {
+  claim identical(work, fallback)
+
+  ticket = Ticket { key: tasks.Notify.new() }
+  reached = replace(edit work, copy fallback)
+  if reached.steps() > fallback.steps() {
+    Handles.park(Parked {
+      key: ticket.key,
+      bytes: reached.bytes(),
+      job: Frozen.of(reached),
+      deadline: limits.deadline,
+    })
   }
+
+  ticket
+}
+
+// Does nothing if the work has been dropped, or taken back already.
+fn Ticket.take_back(self, edit work: Job) {
+  claim work.continues(old work)
+
+  if Handles.unpark(@key) is some(parked) { work = work.caught_up_with(parked.value) }
 }
 
 fn lanes_for(work: Job, is_known_slow: Bool, memory: Budget) -> List<Lane> {
@@ -105,19 +161,16 @@ fn can_go_on(work: Job, limits: Limits) -> Bool {
     and not listener.is_draining()
 }
 
-// Also stops if the job proves too slow or too large for the lane. Returns false if no place in the
-// lane comes free in time.
-fn run_in_lane(edit work: Job, limits: Limits, lane: Lane, max_wait: Duration) -> Bool {
+// Also stops if the job proves too slow or too large for the lane.
+fn run_in_lane(edit work: Job, limits: Limits, lane: Lane) {
   claim work.continues(old work)
 
   (seat_bytes, max_work_done) = (limits.memory.for_lane(lane), work.work_done() + lane.max_work)
-  slots.run_when_free(lane.name, () => lane.count, max_wait, () => {
-    while can_go_on(work, limits)
-        and work.bytes() <= seat_bytes
-        and work.work_done() < max_work_done {
-      work = after_slice("quick slice", work, limits, seat_bytes) else return
-    }
-  }) is not none
+  while can_go_on(work, limits)
+      and work.bytes() <= seat_bytes
+      and work.work_done() < max_work_done {
+    work = after_slice("quick slice", work, limits, seat_bytes) else return
+  }
 }
 
 // Returns false if no seat of the job's size comes free in time.
