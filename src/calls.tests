@@ -113,3 +113,26 @@ test "a call that waited for its seat has the right answer, whether or not its w
     }
   })
 }
+
+// Work takes no time here, so T(13,14) goes on until it's too large, unless it waits for the lane.
+fn is_tried_in_doubtful_lane(handle: Str) -> Bool {
+  var reply: Reply? = none
+  while_taken(Lane.doubtful.name, Lane.doubtful.count, () => { reply = send_again(handle, 1_000) })
+  if reply is some(:paused(_)) { return true }
+  expect reply is some(:refused(refusal)) and refusal.reason is :too_large
+  false
+}
+
+// The job's work in the lane is dropped, or its handle would hold too much for the lane anyway.
+test "a job that has outgrown the doubtful lane isn't tried there again when it's resumed" {
+  set_time_limit(120s)
+  knot = samples.torus_knot(13, 14)
+  var handle = as_paused(send(knot, 0)).handle
+  expect is_tried_in_doubtful_lane(handle)
+
+  park_others(budget.for_handles() - budget.for_lane(:doubtful))
+  while_all_taken(places, () => { handle = as_paused(send(knot, 1_000)).handle })
+  expect Handles.get(handle, Clock.monotonic()) is some(entry)
+    and entry.bytes() <= budget.for_lane(:doubtful)
+  expect not is_tried_in_doubtful_lane(handle)
+}
