@@ -55,15 +55,21 @@ fn while_all_taken(taken: [(Text, Int)], scenario: fn()) {
   while_taken(place, count, () => while_all_taken(taken[1..], scenario))
 }
 
+// With these in the table, the handle that's being tested has to wait for a seat like any other.
+fn add_larger_handles(bytes: Size) {
+  long = Snapshot.of(job.for_jones(samples.torus_knot(2, 2_001)))
+  for n in 0..bytes.ceil_div(long.bytes) {
+    expect Handles.add("other {n}", "other", long, Clock.monotonic())
+  }
+}
+
 test "a call that runs out of time waiting is paused no further back than its first lane got it" {
   set_time_limit(120s)
   knot = samples.torus_knot(8, 9)
   var in_lane = job.for_jones(knot)
   while in_lane.bytes() <= budget.for_lane(:quickest) { in_lane = in_lane.advanced(1) }
 
-  // This keeps the call's own handle from being the largest.
-  _ = send(samples.torus_knot(2, 2_001), 0)
-
+  add_larger_handles(bytes: 1)
   (taken, is_resumed) = (places[each(0..places.size)..], each(false, true))
   while_all_taken(taken, () => {
     reply = as_paused(
@@ -78,7 +84,9 @@ test "a call that runs out of time waiting is paused no further back than its fi
 }
 
 // Stands in for waiting calls that have less time left than any other.
-fn park_others(bytes: Size) {
+fn park_others(room_left: Size) {
+  used = Handles.list(1_000).largest.sum(((_, entry)) => entry.bytes())
+  bytes = budget.for_handles() - used - room_left
   unknot = Frozen.of(job.for_jones([]))
   Handles.park(Parked { key: tasks.Notify.new(), job: unknot, bytes, deadline: Clock.monotonic() })
 }
@@ -91,7 +99,7 @@ test "calls whose work was dropped while they waited say so, and the rest have i
     expect answer(:forget(ForgetCall { id: "gone", handle: alone.handle }), budget) is :forgotten(_)
 
     // This leaves room for just one of the two calls below.
-    park_others(budget.for_handles() - budget.for_lane(:quick) * 3 / 2)
+    park_others(room_left: budget.for_lane(:quick) * 3 / 2)
     [sooner, later] = tasks.map([1_000, 3_000], time_ms => as_paused(send(knot, time_ms)))
       else panic("there are two")
     expect sooner.progress_saved and sooner.crossings_done == alone.crossings_done
@@ -103,7 +111,7 @@ test "a call that waited for its seat has the right answer, whether or not its w
   set_time_limit(120s)
   knot = samples.torus_knot(8, 9)
   whole = send(knot, 10_000)
-  if each(false, true) { park_others(budget.for_handles()) }
+  if each(false, true) { park_others(room_left: 0) }
 
   tasks.each_index(3, n => {
     if n == 0 {
@@ -123,15 +131,30 @@ fn is_tried_in_doubtful_lane(handle: Str) -> Bool {
   false
 }
 
-// The job's work in the lane is dropped, or its handle would hold too much for the lane anyway.
+// What the job did in the lane is lost either way, or its handle would hold too much for the lane.
 test "a job that has outgrown the doubtful lane isn't tried there again when it's resumed" {
   set_time_limit(120s)
   knot = samples.torus_knot(13, 14)
-  var handle = as_paused(send(knot, 0)).handle
-  expect is_tried_in_doubtful_lane(handle)
+  for name in ["untried", "resumed"] {
+    expect Handles.add(name, "knot", Snapshot.of(job.for_jones(knot)), Clock.monotonic())
+  }
 
-  park_others(budget.for_handles() - budget.for_lane(:doubtful))
-  while_all_taken(places, () => { handle = as_paused(send(knot, 1_000)).handle })
+  expect is_tried_in_doubtful_lane("untried")
+
+  if each(false, true) {
+    add_larger_handles(budget.for_handles() / 3)  // So there's no room to save it.
+  } else {
+    add_larger_handles(bytes: 1)
+    park_others(room_left: 0)
+  }
+
+  is_resumed = each(false, true)
+  var handle = ""
+  while_all_taken(places, () => {
+    handle =
+      as_paused(if is_resumed { send_again("resumed", 1_000) } else { send(knot, 1_000) }).handle
+  })
+
   expect Handles.get(handle, Clock.monotonic()) is some(entry)
     and entry.bytes() <= budget.for_lane(:doubtful)
   expect not is_tried_in_doubtful_lane(handle)
