@@ -219,6 +219,11 @@ pub fn HandleTable.update(
         and not (old self).keeps_room_for(handle))
   }
 
+  // What any call has learned of the job is kept, even if its progress isn't.
+  claim if @saved(handle) is some(after) and (old self).saved(handle) is some(before) {
+    after.is_known_slow == (before.is_known_slow or snapshot.is_known_slow)
+  }
+
   // Two calls that resume the same handle can't set it back, or bring it back once it has gone.
   claim @entries.has(handle) == (old @entries).has(handle)
   claim (@saved(handle) is none) == ((old self).saved(handle) is none)
