@@ -89,7 +89,7 @@ fn start(id: CallId, limits: Limits, make: pure fn() -> Job fails BadDiagram) ->
 
   // The first slice is small, so the call gets a handle even if there's no room for the rest.
   handle = "{uuid.v4(Random.bytes(16))}"
-  if not Handles.add(handle, id, Snapshot.of(first, history.is_known_slow), Clock.monotonic()) {
+  if not Handles.add(handle, id, Snapshot.of(first), Clock.monotonic()) {
     return replies.refused(id, :busy, "the time ran out, and there's no room for another handle")
   }
 
@@ -99,8 +99,9 @@ fn start(id: CallId, limits: Limits, make: pure fn() -> Job fails BadDiagram) ->
 fn resume(id: CallId, limits: Limits, handle: Handle) -> Reply {
   // The job that was saved is let go of here, so that it's freed as soon as the handle moves on.
   var (work, history) = {
-    saved = snapshot_in(Handles.get(handle, Clock.monotonic()) else return unknown_handle(id))
-    (runner.begin(() => copy saved.job.value), History { is_known_slow: saved.is_known_slow })
+    saved = Handles.get(handle, Clock.monotonic()) else return unknown_handle(id)
+    snapshot = snapshot_in(saved)
+    (runner.begin(() => copy snapshot.job.value), History { is_known_slow: saved.is_known_slow })
   }
 
   runner.run(edit work, edit history, limits, handle) catch e {
@@ -113,7 +114,7 @@ fn resume(id: CallId, limits: Limits, handle: Handle) -> Reply {
 
 // It also saves a job that has finished or was canceled, since the client may not get this reply.
 fn save_and_reply(id: CallId, handle: Handle, work: Job, history: History) -> Reply {
-  saved = Handles.update(handle, Snapshot.of(work, history.is_known_slow), Clock.monotonic())
+  saved = Handles.update(handle, Snapshot.of(work), Clock.monotonic(), history.is_known_slow)
   if work.is_finished() { return runner.finish(work, () => replies.finished(id, work)) }
   if listener.is_draining() { return shutting_down(id) }
   replies.paused(

@@ -38,7 +38,6 @@ pub type Snapshot {
   pub readonly bytes: Size,
   pub readonly peak_bytes: Size,
   pub readonly is_finished: Bool,
-  pub readonly is_known_slow: Bool,  // see runner.run
 }
   claim @steps == @job.value.steps_taken() and @bytes == @job.value.bytes()
   claim @peak_bytes == @job.value.peak_bytes() and @is_finished == @job.value.is_finished()
@@ -46,7 +45,7 @@ pub type Snapshot {
     <= @bytes
     <= if @job.value is :compare(_, _) { 2 * @peak_bytes } else { @peak_bytes }
 
-pub fn Snapshot.of(work: Job, is_known_slow: Bool = false) -> Snapshot {
+pub fn Snapshot.of(work: Job) -> Snapshot {
   claim identical(result.job.value, work)
 
   Snapshot {
@@ -55,13 +54,17 @@ pub fn Snapshot.of(work: Job, is_known_slow: Bool = false) -> Snapshot {
     bytes: work.bytes(),
     peak_bytes: work.peak_bytes(),
     is_finished: work.is_finished(),
-    is_known_slow,
   }
 }
 
 // `first_id` is the id of the call that was first given the handle. There's no snapshot once the
 // job has been found to be too large.
-pub data Entry { first_id: CallId, snapshot: Snapshot?, last_used: MonotonicTime }
+pub data Entry {
+  first_id: CallId,
+  snapshot: Snapshot?,
+  last_used: MonotonicTime,
+  is_known_slow: Bool = false,  // see runner.History
+}
 
 pub fn Entry.bytes(self) -> Size { @snapshot?.bytes else bare_handle_bytes }
 
@@ -201,6 +204,7 @@ pub fn HandleTable.update(
   handle: Handle,
   snapshot: Snapshot,
   now: MonotonicTime,
+  is_known_slow: Bool = false,
 ) -> Entry? {
   claim never panics
   claim @differs_only_at(old self, handle)
@@ -220,8 +224,8 @@ pub fn HandleTable.update(
   }
 
   // What any call has learned of the job is kept, even if its progress isn't.
-  claim if @saved(handle) is some(after) and (old self).saved(handle) is some(before) {
-    after.is_known_slow == (before.is_known_slow or snapshot.is_known_slow)
+  claim if result is some(after) and (old @entries).get(handle) is some(before) {
+    after.is_known_slow == (before.is_known_slow or is_known_slow)
   }
 
   // Two calls that resume the same handle can't set it back, or bring it back once it has gone.
@@ -233,6 +237,7 @@ pub fn HandleTable.update(
 
   var entry = try @entries.get(handle)
   entry.last_used = now
+  if is_known_slow { entry.is_known_slow = true }
   if entry.snapshot is some(saved)
       and snapshot.steps > saved.steps
       and @has_room(saved.bytes, snapshot, share: @capacity / 4) {

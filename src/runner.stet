@@ -72,8 +72,11 @@ fn run_in_lanes_and_seats(edit work: Job, edit history: History, limits: Limits,
       limits,
       placed => run_in_lane(edit placed, limits, lane),
     )
+    if lane is :doubtful and has_outgrown(work, lane, fallback.work_done(), limits) {
+      history.is_known_slow = true
+    }
+
     if not can_go_on(work, limits) { return }
-    if lane is :doubtful { history.is_known_slow = true }
   }
 
   if run_in_new_seat(edit work, limits, max_wait: 0s) { return }
@@ -165,12 +168,15 @@ fn can_go_on(work: Job, limits: Limits) -> Bool {
 fn run_in_lane(edit work: Job, limits: Limits, lane: Lane) {
   claim work.continues(old work)
 
-  (seat_bytes, max_work_done) = (limits.memory.for_lane(lane), work.work_done() + lane.max_work)
-  while can_go_on(work, limits)
-      and work.bytes() <= seat_bytes
-      and work.work_done() < max_work_done {
-    work = after_slice("quick slice", work, limits, seat_bytes) else return
+  work_before = work.work_done()
+  while can_go_on(work, limits) and not has_outgrown(work, lane, work_before, limits) {
+    work = after_slice("quick slice", work, limits, limits.memory.for_lane(lane)) else return
   }
+}
+
+// `work_before` is what the job had done when it entered the lane.
+fn has_outgrown(work: Job, lane: Lane, work_before: Size, limits: Limits) -> Bool {
+  work.bytes() > limits.memory.for_lane(lane) or work.work_done() - work_before >= lane.max_work
 }
 
 // Returns false if no seat of the job's size comes free in time.
@@ -200,7 +206,8 @@ fn run_in_table(edit work: Job, edit last_saved: Job, limits: Limits, handle: Ha
 
 // Returns true if the handle now holds just this work.
 fn save(work: Job, handle: Handle) -> Bool {
-  Handles.update(handle, Snapshot.of(work), Clock.monotonic())?.snapshot?.steps == work.steps()
+  saved = Handles.update(handle, Snapshot.of(work), Clock.monotonic(), is_known_slow: false)
+  saved?.snapshot?.steps == work.steps()
 }
 
 // A job that outgrows its seat keeps it while it waits for a larger one, since it still holds that
