@@ -26,6 +26,7 @@ pub type Calculation {
   // What it has done and what it has left to do always add up to the diagram's state sum.
   claim @sweep.is_consistent(@plan.value)
   claim adds_up(@sweep, @plan.value, @diagram)
+  claim has_plans_total(@sweep, @plan.value)
   claim @peak_bytes == peak_of(@plan.value, @batch_bytes, @steps)
 
 spec fn adds_up(state: Sweep, moves: Plan, diagram: Diagram) -> Bool {
@@ -33,6 +34,13 @@ spec fn adds_up(state: Sweep, moves: Plan, diagram: Diagram) -> Bool {
     state_sum.coefficient(diagram, power.value)
       == (if moves.writhe % 2 == 0 { 1 } else { -1 })
         * state.total(moves, power.value + 3 * moves.writhe)
+  }
+}
+
+spec fn has_plans_total(state: Sweep, moves: Plan) -> Bool {
+  every power: Power {
+    state.total(moves, power.value)
+      == moves.sum_from(0, moves.empty_pairing(), moves.circles, power.value)
   }
 }
 
@@ -103,6 +111,7 @@ pub fn Calculation.advanced(self, work: Size) -> Calculation {
 
     // A step moves worth from what's left to what's done, and loses none.
     invariant state.is_consistent(@plan.value) and adds_up(state, @plan.value, @diagram)
+    invariant has_plans_total(state, @plan.value)
 
     invariant peak_bytes == peak_of(@plan.value, @batch_bytes, steps)
 
@@ -123,7 +132,6 @@ pub fn Calculation.caught_up_with(self, later: Calculation) -> Calculation {
     panic("it's a later stage of the same calculation")
   }
 
-  proof keeps_total(@plan.value, @batch_bytes, @steps, later.steps)
   Calculation { ..self, sweep: later.sweep, steps: later.steps, peak_bytes: later.peak_bytes }
 }
 
@@ -188,15 +196,4 @@ proof fn stays_finished(moves: Plan, batch_bytes: Size, steps: Int, later: Int) 
   )
 
   if later > steps { stays_finished(moves, batch_bytes, steps, later - 1) }
-}
-
-proof fn keeps_total(moves: Plan, batch_bytes: Size, steps: Int, later: Int) {
-  require 0 <= steps <= later
-
-  claim every power: Power {
-    uninterrupted(moves, batch_bytes, later).total(moves, power.value)
-      == uninterrupted(moves, batch_bytes, steps).total(moves, power.value)
-  }
-
-  if later > steps { keeps_total(moves, batch_bytes, steps, later - 1) }
 }

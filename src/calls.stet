@@ -38,9 +38,7 @@ pub fn answer(request: Request, memory: Budget) -> Reply fails Canceled {
   claim if succeeds and result is :paused(reply) and reply.progress_saved {
     last Handles.update returned some(entry)
       and entry.snapshot is some(saved)
-      and every runner.after_slice(_, _, _, _) returned sliced {
-        sliced is none or (sliced is some(work) and work.steps_taken() <= saved.steps)
-      }
+      and runner.no_slice_passed(saved.steps)
   }
 
   {

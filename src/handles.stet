@@ -252,6 +252,7 @@ pub fn HandleTable.update(
 
 // Says whether the handle's job is the one that the table keeps room for, or ties with it.
 pub fn HandleTable.is_largest(self, handle: Handle) -> Bool {
+  claim never panics
   claim if @keeps_room_for(handle) { result }
 
   @entries.get(handle) is some(entry) and entry.is_paused() and entry.bytes() == @largest_paused()
@@ -293,6 +294,10 @@ pub fn HandleTable.expire(edit self, now: MonotonicTime) {
 
 // Lists the handles that hold the most memory, largest first, with ties in order of handle.
 pub fn HandleTable.list(self, limit: Size) -> Listing {
+  claim never panics
+  claim result.count == @entries.size and result.largest.size == min(limit, @entries.size)
+  claim every (handle, entry) in result.largest { identical(@entries.get(handle), some(entry)) }
+
   var order = @entries.map((handle, entry) => (-entry.bytes(), handle))
   order.sort()
   Listing {

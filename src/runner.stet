@@ -49,6 +49,10 @@ pub fn run(edit work: Job, edit history: History, limits: Limits, handle: Handle
   // Whether a job is too large depends on all of its steps, and not on where its slices ended.
   claim succeeds == work.has_always_fit(limits.memory.total / 8)
 
+  claim if succeeds {
+    work.steps_taken() <= history.furthest_steps and no_slice_passed(history.furthest_steps)
+  }
+
   if can_go_on(work, limits) {
     run_in_lanes_and_seats(edit work, edit history, limits, handle)
   }
@@ -57,12 +61,22 @@ pub fn run(edit work: Job, edit history: History, limits: Limits, handle: Handle
   history.furthest_steps = max(history.furthest_steps, work.steps())
 }
 
+// No slice that this call ran took the job further than `steps`.
+pub spec fn no_slice_passed(steps: Int) -> Bool {
+  every after_slice(_, _, _, _) returned sliced {
+    if sliced is some(work) { work.steps_taken() <= steps }
+  }
+}
+
 fn run_in_lanes_and_seats(edit work: Job, edit history: History, limits: Limits, handle: Handle?) {
   claim work.continues(old work)
+  claim no_slice_passed(max(history.furthest_steps, work.steps_taken()))
 
   // This is all that the call may hold without a place: a slice more than its handle does.
   var fallback = copy work
   for lane in lanes_for(work, history.is_known_slow, limits.memory) {
+    invariant no_slice_passed(max(history.furthest_steps, work.steps_taken()))
+
     run_in_place(
       lane.name,
       lane.count,
@@ -80,7 +94,18 @@ fn run_in_lanes_and_seats(edit work: Job, edit history: History, limits: Limits,
   }
 
   if run_in_new_seat(edit work, limits, max_wait: 0s) { return }
-  if handle is some(own) { run_in_table(edit work, edit fallback, limits, own) }
+
+  // The largest paused job may be the only one whose work can be saved, so it mustn't wait behind
+  // the others.
+  if handle is some(own) and Handles.is_largest(own) {
+    _ = slots.run_when_free(
+      "table",
+      () => 1,
+      0s,
+      () => run_in_table(edit work, edit fallback, limits, own),
+    )
+  }
+
   if not can_go_on(work, limits) { return }
 
   seat = limits.memory.seat_for(work.bytes())
@@ -166,10 +191,12 @@ fn can_go_on(work: Job, limits: Limits) -> Bool {
 
 // Also stops if the job proves too slow or too large for the lane.
 fn run_in_lane(edit work: Job, limits: Limits, lane: Lane) {
-  claim work.continues(old work)
+  claim work.continues(old work) and no_slice_passed(work.steps_taken())
 
   work_before = work.work_done()
   while can_go_on(work, limits) and not has_outgrown(work, lane, work_before, limits) {
+    invariant no_slice_passed(work.steps_taken())
+
     work = after_slice("quick slice", work, limits, limits.memory.for_lane(lane)) else return
   }
 }
@@ -181,7 +208,7 @@ fn has_outgrown(work: Job, lane: Lane, work_before: Size, limits: Limits) -> Boo
 
 // Returns false if no seat of the job's size comes free in time.
 fn run_in_new_seat(edit work: Job, limits: Limits, max_wait: Duration) -> Bool {
-  claim work.continues(old work)
+  claim work.continues(old work) and no_slice_passed(work.steps_taken())
 
   seat = limits.memory.seat_for(work.bytes())
   slots.run_when_free(seat.name, () => seat.count, max_wait, () => {
@@ -189,19 +216,17 @@ fn run_in_new_seat(edit work: Job, limits: Limits, max_wait: Duration) -> Bool {
   }) is not none
 }
 
-// The largest paused job may be the only one whose work can be saved, so it mustn't wait behind the
-// others. It needs no seat while it saves each slice, since the table then counts its memory.
+// A job needs no seat for as long as each slice is saved, since the table then counts its memory.
 fn run_in_table(edit work: Job, edit last_saved: Job, limits: Limits, handle: Handle) {
-  claim work.continues(old work)
+  claim work.continues(old work) and no_slice_passed(work.steps_taken())
   claim identical(last_saved, old last_saved) or last_saved.continues(old work)
 
-  if not Handles.is_largest(handle) { return }
-  _ = slots.run_when_free("table", () => 1, 0s, () => {
-    while can_go_on(work, limits) and save(work, handle) {
-      last_saved = copy work
-      work = after_slice("slice", work, limits, limits.memory.for_seat(:large)) else return
-    }
-  })
+  while can_go_on(work, limits) and save(work, handle) {
+    invariant no_slice_passed(work.steps_taken())
+
+    last_saved = copy work
+    work = after_slice("slice", work, limits, limits.memory.for_seat(:large)) else return
+  }
 }
 
 // Returns true if the handle now holds just this work.
@@ -214,9 +239,11 @@ fn save(work: Job, handle: Handle) -> Bool {
 // memory. The largest seats never wait for another, so some job can always go on.
 // allow(may-not-terminate): each call inside another has a larger seat, and there are three sizes.
 fn run_in_seat(edit work: Job, limits: Limits, seat_bytes: Size) {
-  claim work.continues(old work)
+  claim work.continues(old work) and no_slice_passed(work.steps_taken())
 
   while can_go_on(work, limits) {
+    invariant no_slice_passed(work.steps_taken())
+
     needed = limits.memory.seat_for(work.bytes())
     if limits.memory.for_seat(needed) > seat_bytes {
       _ = run_in_new_seat(edit work, limits, limits.time_left())
