@@ -9,14 +9,17 @@ def finish_in_rounds(client, diagrams, time_ms, reorder=list.sort, max_seconds=6
         client.send("jones", id=str(n), crossings=crossings, time_ms=time_ms)
     open_calls = len(diagrams)
     while open_calls:
-        paused, is_saved = [], False
+        paused, has_advanced = [], False
         for reply in [client.receive() for _ in range(open_calls)]:
             if reply["status"] == "paused":
-                assert reply["crossings_done"] >= replies.get(reply["id"], reply)["crossings_done"]
+                gained = reply["crossings_done"] - replies.get(reply["id"], {}).get("crossings_done", 0)
+                assert gained >= 0
+                has_advanced |= reply["progress_saved"] or gained > 0
                 paused.append(reply["id"])
-            is_saved |= reply.get("progress_saved", True)
+            else:
+                has_advanced = True
             replies[reply["id"]] = reply
-        assert is_saved, "a whole round got nowhere"
+        assert has_advanced, "a whole round got nowhere"
         assert time.monotonic() - started < max_seconds, f"{len(paused)} are still paused"
         reorder(paused)
         for id in paused:
