@@ -41,6 +41,13 @@ pub fn answer(request: Request, memory: Budget) -> Reply fails Canceled {
       and runner.no_slice_passed(saved.steps)
   }
 
+  // A handle's work is only freed if its own job is too large, or it's given up.
+  claim before Handles.mark_too_large(handle, _) {
+    request is :resume(call) and handle == call.handle and runner.run failed _
+  }
+
+  claim before Handles.forget(handle) { request is :forget(call) and handle == call.handle }
+
   {
     match request {
       :jones(call) =>

@@ -1,5 +1,6 @@
 // Divides the server's memory. The shares add up to three quarters of it, which leaves the rest for
-// requests, replies and the slice by which a job can outgrow its seat.
+// requests, replies, the slice by which a job can outgrow its seat, and the side by which a
+// comparison can overfill its seat or the handles' share.
 
 pub data Budget { total: Size }
 
