@@ -220,7 +220,11 @@ pub fn HandleTable.update(
     identical(@saved(handle), some(snapshot))
       or (snapshot.bytes > before.bytes
         and old @used - before.bytes > @capacity / 4
-        and not (old self).keeps_room_for(handle))
+        and not (old self).keeps_room_for(handle)
+        and every _, other in old @entries {
+          not other.is_paused()
+            or old @used - before.bytes + snapshot.bytes - other.bytes() > @capacity / 4
+        })
   }
 
   // What any call has learned of the job is kept, even if its progress isn't.

@@ -5,7 +5,7 @@ import server/listener
 import server/slots
 import ./handles { Handle, Handles, Snapshot }
 import ./job { Job }
-import ./memory { Budget, Lane }
+import ./memory { Budget, Lane, Seat }
 import ./parking { Parked }
 
 // How much a slice does, in the bytes that its steps read. A megabyte takes a few milliseconds.
@@ -49,9 +49,8 @@ pub fn run(edit work: Job, edit history: History, limits: Limits, handle: Handle
   // Whether a job is too large depends on all of its steps, and not on where its slices ended.
   claim succeeds == work.has_always_fit(limits.memory.total / 8)
 
-  claim if succeeds {
-    work.steps_taken() <= history.furthest_steps and no_slice_passed(history.furthest_steps)
-  }
+  claim if succeeds { work.steps_taken() <= history.furthest_steps }
+  claim if succeeds { no_slice_passed(history.furthest_steps) }
 
   if can_go_on(work, limits) {
     run_in_lanes_and_seats(edit work, edit history, limits, handle)
@@ -75,17 +74,10 @@ fn run_in_lanes_and_seats(edit work: Job, edit history: History, limits: Limits,
   // This is all that the call may hold without a place: a slice more than its handle does.
   var fallback = copy work
   for lane in lanes_for(work, history.is_known_slow, limits.memory) {
+    invariant work.continues(fallback)
     invariant no_slice_passed(max(history.furthest_steps, work.steps_taken()))
 
-    run_in_place(
-      lane.name,
-      lane.count,
-      edit work,
-      fallback,
-      edit history,
-      limits,
-      placed => run_in_lane(edit placed, limits, lane),
-    )
+    run_in_place(:lane(lane), edit work, fallback, edit history, limits)
     if lane is :doubtful and has_outgrown(work, lane, fallback.work_done(), limits) {
       history.is_known_slow = true
     }
@@ -109,39 +101,52 @@ fn run_in_lanes_and_seats(edit work: Job, edit history: History, limits: Limits,
   if not can_go_on(work, limits) { return }
 
   seat = limits.memory.seat_for(work.bytes())
-  run_in_place(
-    seat.name,
-    seat.count,
-    edit work,
-    fallback,
-    edit history,
-    limits,
-    placed => run_in_seat(edit placed, limits, limits.memory.for_seat(seat)),
-  )
+  run_in_place(:seat(seat), edit work, fallback, edit history, limits)
 }
 
-// Calls `go_on` in one of a lane's or a seat's places, if one comes free in time. A job mustn't
-// wait in a lane, or hold memory without a place. So it's parked while it waits, and goes back to
-// `fallback` if there's no room for that.
+type Place = lane(Lane) | seat(Seat)
+
+// Runs the job there, if the place comes free in time. A job mustn't wait in a lane, or hold memory
+// without a place. So it's parked while it waits, and goes back to `fallback` if there's no room.
 fn run_in_place(
-  name: Str,
-  count: Int,
+  place: Place,
   edit work: Job,
   fallback: Job,
   edit history: History,
   limits: Limits,
-  go_on: fn(edit Job),
 ) {
-  if slots.run_when_free(name, () => count, 0s, () => go_on(edit work)) is not none { return }
+  proved require work.continues(fallback)
+
+  claim work.continues(fallback)
+  claim max(history.furthest_steps, work.steps_taken())
+    >= max(old history.furthest_steps, (old work).steps_taken())
+  claim no_slice_passed(work.steps_taken())
+
+  if place.enter(0s, () => place.run(edit work, limits)) { return }
 
   history.furthest_steps = max(history.furthest_steps, work.steps())
   ticket = park(edit work, fallback, limits)
-  _ = slots.run_when_free(name, () => count, limits.time_left(), () => {
+  _ = place.enter(limits.time_left(), () => {
     ticket.take_back(edit work)
-    go_on(edit work)
+    place.run(edit work, limits)
   })
 
   ticket.take_back(edit work)
+}
+
+// Returns false if the place doesn't come free in time.
+fn Place.enter(self, max_wait: Duration, inside: fn()) -> Bool {
+  match self {
+    :lane(lane) => slots.run_when_free(lane.name, () => lane.count, max_wait, inside) is not none
+    :seat(seat) => slots.run_when_free(seat.name, () => seat.count, max_wait, inside) is not none
+  }
+}
+
+fn Place.run(self, edit work: Job, limits: Limits) {
+  match self {
+    :lane(lane) => run_in_lane(edit work, limits, lane)
+    :seat(seat) => run_in_seat(edit work, limits, limits.memory.for_seat(seat))
+  }
 }
 
 unique type Ticket { key: tasks.Notify } cleanup Handles.unpark(key)
@@ -191,7 +196,8 @@ fn can_go_on(work: Job, limits: Limits) -> Bool {
 
 // Also stops if the job proves too slow or too large for the lane.
 fn run_in_lane(edit work: Job, limits: Limits, lane: Lane) {
-  claim work.continues(old work) and no_slice_passed(work.steps_taken())
+  claim work.continues(old work)
+  claim no_slice_passed(work.steps_taken())
 
   work_before = work.work_done()
   while can_go_on(work, limits) and not has_outgrown(work, lane, work_before, limits) {
@@ -208,18 +214,20 @@ fn has_outgrown(work: Job, lane: Lane, work_before: Size, limits: Limits) -> Boo
 
 // Returns false if no seat of the job's size comes free in time.
 fn run_in_new_seat(edit work: Job, limits: Limits, max_wait: Duration) -> Bool {
-  claim work.continues(old work) and no_slice_passed(work.steps_taken())
+  claim work.continues(old work)
+  claim no_slice_passed(work.steps_taken())
 
-  seat = limits.memory.seat_for(work.bytes())
-  slots.run_when_free(seat.name, () => seat.count, max_wait, () => {
-    run_in_seat(edit work, limits, limits.memory.for_seat(seat))
-  }) is not none
+  place = Place.seat(limits.memory.seat_for(work.bytes()))
+  place.enter(max_wait, () => place.run(edit work, limits))
 }
 
 // A job needs no seat for as long as each slice is saved, since the table then counts its memory.
 fn run_in_table(edit work: Job, edit last_saved: Job, limits: Limits, handle: Handle) {
-  claim work.continues(old work) and no_slice_passed(work.steps_taken())
-  claim identical(last_saved, old last_saved) or last_saved.continues(old work)
+  proved require work.continues(last_saved)
+
+  claim work.continues(old work)
+  claim no_slice_passed(work.steps_taken())
+  claim last_saved.continues(old last_saved) and work.continues(last_saved)
 
   while can_go_on(work, limits) and save(work, handle) {
     invariant no_slice_passed(work.steps_taken())
@@ -239,7 +247,8 @@ fn save(work: Job, handle: Handle) -> Bool {
 // memory. The largest seats never wait for another, so some job can always go on.
 // allow(may-not-terminate): each call inside another has a larger seat, and there are three sizes.
 fn run_in_seat(edit work: Job, limits: Limits, seat_bytes: Size) {
-  claim work.continues(old work) and no_slice_passed(work.steps_taken())
+  claim work.continues(old work)
+  claim no_slice_passed(work.steps_taken())
 
   while can_go_on(work, limits) {
     invariant no_slice_passed(work.steps_taken())
