@@ -27,7 +27,7 @@ None.
 - A calculation keeps one handle through all its pauses. Resuming doesn't use it up, even once the calculation has finished, so a lost reply can be asked for again.
 - If a connection drops, its calls stop. Those that were resuming a handle save their progress.
 - A quick calculation runs in a lane that slow ones can't hold. There it waits only for others that look about as quick, each of which gets at most about a second of a core. One that turns out to need more moves to a slower lane or joins the slow ones. One that looks slow is still tried once, in a lane for those that do, so it may wait for such a try of each that's ahead of it.
-- Slow calculations take turns on the cores, but only 3 large ones and 32 of medium size run at once (see src/memory.stet). The others wait, and get a handle if their time runs out first. The largest paused calculation doesn't have to wait when it's resumed, and its handle may then move on during the call.
+- Slow calculations take turns on the cores, but only 3 large ones and 32 of medium size run at once (see src/memory.stet). The others wait, and get a handle if their time runs out first. One more may run if it's the largest paused calculation and finds no seat when it's resumed. Its handle then moves on during the call.
 - While a call waits for a lane or to join the slow ones, its work so far is kept in the room that handles aren't using. If that runs out, the calls with the most time left lose theirs first. They do it again, or say `progress_saved: false` if their time runs out before they have.
 - A calculation that's over its share of memory after any step is refused as `too_large`, even if it has finished by the time that's seen. Each side of a comparison is judged by itself.
 - Handles have a quarter of the memory. Half of that is kept for the largest paused calculation, and all the other handles share the rest. They may only grow into half of it, so that there's room for new ones. If there's none, a call that runs out of time is refused as `busy`. Nobody's handle is dropped to make room.
