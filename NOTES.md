@@ -5,24 +5,29 @@ None.
 
 ## Rules that must always hold
 1. Every coefficient that I'm given is exact, however large it is.
-2. The polynomial is the Jones polynomial of the diagram that I sent. Removing twists and merging partial diagrams never change it.
-3. A calculation that I resume, however often, gives the same polynomial as one that was never interrupted.
+2. The polynomial is the Jones polynomial of the diagram that I sent, with its circles. Simplifying first, removing twists and merging partial diagrams never change it.
+3. A calculation that I resume, however often, gives the same polynomial or diagram as one that was never interrupted.
 4. A diagram with a loose strand is refused, and a sound one isn't.
 5. I'm never told that two knots are the same because their polynomials are equal.
-6. Each call gets exactly one reply, as soon as it's ready. Slow diagrams don't hold back a trivial one.
+6. Each call gets exactly one reply, as soon as it's ready. Slow diagrams don't hold back a trivial one, even a huge one that's only trivial once it's simplified.
 7. Until it expires or I give it up, my handle keeps its work, whatever other calls do, unless that calculation itself is too large.
 8. If I keep resuming all my handles, and forget those that end, every calculation ends, with the answer that it would have had alone.
 9. `progress_saved: true` means that the handle holds the furthest point that the call reached.
+10. A simplified diagram is the same oriented knot or link that I sent, never its mirror image, and the server accepts it.
+11. It has no more crossings than I sent, and no shortening is left in it. While it's being simplified, the crossings that remain never rise.
+12. The same diagram, written the same way, is always simplified to the same one, label for label.
 
 ## Other rules
 - Handles are kept in memory, and end when the server stops.
 - Simple twists are kinks, where a strand loops over itself (Reidemeister I).
+- Simplifying is part of a call's calculation, for every rule of time, memory and handles. Once it's over, the call waits for its turn as if it had been sent the simplified diagram.
 - For rule 6, a trivial diagram is one that needs up to about half a second alone and 1/256 of the memory, such as T(10,11), or 1/1,024 if its plan suggests over eight times that work. Any other can wait behind slow ones for as long as they run.
 - Whoever can reach the port is trusted to list and use any handle, and to read their replies. Each connection's unsent ones may take hundreds of megabytes, whatever the memory, and if that runs out, others' calls are refused as `failed`.
 - Listing the handles changes nothing, and doesn't count as using them.
 - A call's time is by the clock, from when its request is read, and includes waiting for its turn.
 - Every call does a little work, even with a `time_ms` of 0. So a flawed diagram is always refused, and one of a few crossings needs no handle.
-- If a diagram has several flaws, a loose strand is the one that's reported.
+- If a diagram has several flaws, a loose strand is the one that's reported. A wrong number of circles, or a null, is a `bad_request` whatever the crossings are.
+- While a comparison is being simplified, its `crossings_total` is what remains of both sides.
 - `different` is about oriented knots and links, so a knot may differ from its mirror image.
 - A calculation keeps one handle through all its pauses. Resuming doesn't use it up, even once the calculation has finished, so a lost reply can be asked for again.
 - If a connection drops, its calls stop. Those that were resuming a handle save their progress.
