@@ -15,15 +15,15 @@ pub fn answer(request: Request, memory: Budget) -> Reply fails Canceled {
   // A call that finishes in time gets the Jones polynomials of the crossings that it sent.
   claim if succeeds and request is :jones(call) and result is :done(reply) {
     reply.id == call.id and any polynomial: Jones {
-      is_answer(polynomial, call.crossings) and replies.reports(reply, polynomial)
+      is_answer(polynomial, call.crossings, call.circles) and replies.reports(reply, polynomial)
     }
   }
 
   claim if succeeds and request is :compare(call) and result is :compared(reply) {
     reply.id == call.id and any left: Jones {
       any right: Jones {
-        is_answer(left, call.left)
-          and is_answer(right, call.right)
+        is_answer(left, call.left, call.left_circles)
+          and is_answer(right, call.right, call.right_circles)
           and reply.left == jones.spelled(left.terms)
           and reply.right == jones.spelled(right.terms)
           and (reply.verdict is :different) == (left != right)
@@ -50,12 +50,15 @@ pub fn answer(request: Request, memory: Budget) -> Reply fails Canceled {
 
   {
     match request {
-      :jones(call) =>
-        start(call.id, limits_from_now(call.time_ms, memory), () => job.for_jones(call.crossings))
+      :jones(call) => start(
+        call.id,
+        limits_from_now(call.time_ms, memory),
+        () => job.for_jones(call.crossings, call.circles),
+      )
       :compare(call) => start(
         call.id,
         limits_from_now(call.time_ms, memory),
-        () => job.for_compare(call.left, call.right),
+        () => job.for_compare(call.left, call.right, call.left_circles, call.right_circles),
       )
       :resume(call) => resume(call.id, limits_from_now(call.time_ms, memory), call.handle)
       :forget(call) => forget(call.id, call.handle)
@@ -70,9 +73,9 @@ pub fn answer(request: Request, memory: Budget) -> Reply fails Canceled {
   }
 }
 
-spec fn is_answer(polynomial: Jones, crossings: [Crossing]) -> Bool {
+spec fn is_answer(polynomial: Jones, crossings: [Crossing], circles: Size?) -> Bool {
   any diagram: Diagram {
-    diagram.has_code(crossings) and polynomial.is_polynomial_of(diagram)
+    diagram.has_code(crossings, circles) and polynomial.is_polynomial_of(diagram)
   }
 }
 

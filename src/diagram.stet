@@ -69,18 +69,23 @@ spec fn are_links_of(links: [Size], labels: [Int]) -> Bool {
   }
 }
 
-// It's the diagram that the crossings describe. An empty list is the unknot.
-pub spec fn Diagram.has_code(self, crossings: [Crossing]) -> Bool {
+// It's the diagram that the crossings and circles describe. If no number of circles is given, an
+// empty list is the unknot.
+pub spec fn Diagram.has_code(self, crossings: [Crossing], circles: Size?) -> Bool {
   @is_directed()
     and @links.size == 4 * crossings.size
-    and @circles == (if crossings.size == 0 { 1 } else { 0 })
+    and @circles == (circles else if crossings.size == 0 { 1 } else { 0 })
     and every end, other in @links {
       crossings[end / 4][end % 4] == crossings[other / 4][other % 4]
     }
 }
 
-pub fn read(crossings: [Crossing]) -> Diagram fails Flaw {
-  claim if succeeds { result.has_code(crossings) }
+pub fn circle_count(crossings: [Crossing], given: Size?) -> Size {
+  given else if crossings.is_empty() { 1 } else { 0 }
+}
+
+pub fn read(crossings: [Crossing], given_circles: Size? = none) -> Diagram fails Flaw {
+  claim if succeeds { result.has_code(crossings, given_circles) }
   claim if succeeds {
     every label in labels_of(crossings) { ends_of(labels_of(crossings), label) == 2 }
   }
@@ -99,17 +104,14 @@ pub fn read(crossings: [Crossing]) -> Diagram fails Flaw {
 
   labels = labels_of(crossings)
   check_labels(labels)
-  if crossings.is_empty() {
-    return Diagram { links: [], signs: [], circles: 1, components: 1 }
-  }
-
   links = link_ends(labels)
   (signs, components) = orient(links) catch BackwardStrand { end } {
     fail :conflicting_directions(labels[end])
   }
 
   if not is_planar(links) { fail :not_planar }
-  Diagram { links, signs, circles: 0, components }
+  circles = circle_count(crossings, given_circles)
+  Diagram { links, signs, circles, components: components + circles }
 }
 
 fn labels_of(crossings: [Crossing]) -> List<Int> {

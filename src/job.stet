@@ -8,24 +8,31 @@ pub type Job = jones(Calculation) | compare(left: Calculation, right: Calculatio
 // `field` is the name that the request gave the diagram.
 pub data BadDiagram { field: Text, flaw: Flaw }
 
-pub fn for_jones(crossings: [Crossing]) -> Job fails BadDiagram {
-  claim if succeeds { result is :jones(only) and only.diagram.has_code(crossings) }
-
-  :jones(start("crossings", crossings))
-}
-
-pub fn for_compare(left: [Crossing], right: [Crossing]) -> Job fails BadDiagram {
+pub fn for_jones(crossings: [Crossing], circles: Size? = none) -> Job fails BadDiagram {
   claim if succeeds {
-    result is :compare(first, second)
-      and first.diagram.has_code(left)
-      and second.diagram.has_code(right)
+    result is :jones(only) and only.diagram.has_code(crossings, circles)
   }
 
-  :compare(start("left", left), start("right", right))
+  :jones(start("crossings", crossings, circles))
 }
 
-fn start(field: Str, crossings: [Crossing]) -> Calculation fails BadDiagram {
-  calculation.start(diagram.read(crossings) catch flaw { fail BadDiagram { field, flaw } })
+pub fn for_compare(
+  left: [Crossing],
+  right: [Crossing],
+  left_circles: Size? = none,
+  right_circles: Size? = none,
+) -> Job fails BadDiagram {
+  claim if succeeds {
+    result is :compare(first, second)
+      and first.diagram.has_code(left, left_circles)
+      and second.diagram.has_code(right, right_circles)
+  }
+
+  :compare(start("left", left, left_circles), start("right", right, right_circles))
+}
+
+fn start(field: Str, crossings: [Crossing], circles: Size?) -> Calculation fails BadDiagram {
+  calculation.start(diagram.read(crossings, circles) catch flaw { fail BadDiagram { field, flaw } })
 }
 
 pub spec fn Job.calculations(self) -> [Calculation] {

@@ -61,6 +61,9 @@ fn forget(handle: Str) -> Text {
   "\{\"op\":\"forget\",\"id\":\"gone\",\"handle\":\"{handle}\"}\n"
 }
 
+// Adds fields to a request.
+fn plus(request: Str, fields: Str) -> Text { "\{{fields},{request[1..]}" }
+
 fn list_handles(connection: Str = "a") -> Text {
   send(connection, `{"op":"handles","id":"all"}` + "\n").trim()
 }
@@ -102,6 +105,22 @@ test "a coefficient beyond 64 bits has all its digits, wherever a reply gives it
     expect reply.contains(`[-1,"109069992321755544170"],[0,"112186277816662845432"]`)
     expect field(send("a", compare(loops, [])), "left") == field(reply, "jones")
     expect field(send("a", compare([], loops)), "right") == field(reply, "jones")
+  })
+}
+
+test "circles count as components, and in the polynomial" {
+  hopf_link: List<Crossing> = [[1, 3, 2, 4], [3, 1, 4, 2]]
+  with_server(() => {
+    expect send("a", plus(jones("two", "[]"), `"circles":2`)).trim()
+      == `{"status":"done","id":"two","jones":"-t^(-1/2) - t^(1/2)","terms":[[-0.5,"-1"],[0.5,"-1"]],"components":2,"twists_removed":0}`
+    var reply = send("a", plus(jones("three", json.encode(hopf_link)), `"circles":1`))
+    expect field(reply, "jones") == "1 + t + t^2 + t^3" and reply.contains(`"components":3`)
+
+    reply = send("a", plus(compare([], hopf_link), `"left_circles":2`))
+    expect (field(reply, "left"), field(reply, "right"))
+      == ("-t^(-1/2) - t^(1/2)", "-t^(1/2) - t^(5/2)")
+    reply = send("a", plus(compare([], hopf_link), `"right_circles":1`))
+    expect (field(reply, "left"), field(reply, "right")) == ("1", "1 + t + t^2 + t^3")
   })
 }
 

@@ -19,19 +19,34 @@ pub type Request =
   | forget(ForgetCall)
   | handles(HandlesCall)
 
-pub data JonesCall { id: CallId, crossings: Crossings, time_ms: Milliseconds = default_time_ms }
+pub data JonesCall {
+  id: CallId,
+  crossings: Crossings,
+  circles: Size? = none,
+  time_ms: Milliseconds = default_time_ms,
+} where has_allowed_size(crossings, circles), "crossings and circles must add up to 1 to 5000"
 
 pub data CompareCall {
   id: CallId,
   left: Crossings,
   right: Crossings,
+  left_circles: Size? = none,
+  right_circles: Size? = none,
   time_ms: Milliseconds = default_time_ms,
 }
+  where has_allowed_size(left, left_circles) and has_allowed_size(right, right_circles),
+    "each side's crossings and circles must add up to 1 to 5000"
 
 pub data ResumeCall { id: CallId, handle: Text, time_ms: Milliseconds = default_time_ms }
 pub data ForgetCall { id: CallId, handle: Text }
 pub data HandlesCall { id: CallId }
 pub Request is Json { tag = :member("op") }
+pub JonesCall is Json { null_is_none = false }
+pub CompareCall is Json { null_is_none = false }
+
+fn has_allowed_size(crossings: [Crossing], circles: Size?) -> Bool {
+  1 <= crossings.size + diagram.circle_count(crossings, circles) <= max_crossings
+}
 
 pub type Reply =
   | done(Done)

@@ -1,3 +1,5 @@
+import ./samples
+
 fn time_ms_of(line: Str) -> Int? {
   match parse_request(line) catch _ { return none } {
     :jones(call) => call.time_ms
@@ -27,5 +29,32 @@ test "an id may have 200 bytes" {
     id: none,
     reason: :bad_request,
     ..,
+  }
+}
+
+fn is_accepted(fields: Str) -> Bool {
+  _ = parse_request("\{\"id\":\"a\",{fields}}") catch refusal {
+    expect refusal.id == "a" and refusal.reason is :bad_request
+    return false
+  }
+
+  true
+}
+
+test "a diagram's crossings and circles add up to between 1 and 5,000" {
+  (call, crossings, circles) = each(
+    (`"op":"jones"`, "crossings", "circles"),
+    (`"op":"compare","right":[]`, "left", "left_circles"),
+    (`"op":"compare","left":[]`, "right", "right_circles"),
+  )
+  for (count, accepted, refused) in [
+    (0, "1 2 5000", `0 -1 1.5 5001 9223372036854775807 null true "1"`),
+    (3, "0 1 4997", "-1 4998 null"),
+    (5_000, "0", "-1 1"),
+  ] {
+    start = "{call},\"{crossings}\":{json.encode(samples.torus_knot(2, count))}"
+    expect is_accepted(start)
+    for number in accepted.words() { expect is_accepted("{start},\"{circles}\":{number}") }
+    for number in refused.words() { expect not is_accepted("{start},\"{circles}\":{number}") }
   }
 }
