@@ -99,3 +99,42 @@ fn is_nested(ring: [Int]) -> Bool {
 
   open.is_empty()
 }
+
+// Returns each component's labels, in order along its direction. Each has to pass under somewhere.
+pub fn strands(crossings: [[Int; 4]]) -> List<List<Int>> {
+  var all = List<List<Int>>()
+  for start, [first, _, _, _] in crossings {
+    if all.any(labels => labels.has(first)) { continue }
+    var labels = List<Int>(), place = (start, 0)
+    while labels.is_empty() or place != (start, 0) {
+      labels.push(crossings[place.0][place.1])
+      place = other_end(crossings, (place.0, (place.1 + 2) % 4))
+    }
+
+    all.push(labels)
+  }
+
+  all
+}
+
+// A place is a crossing and one of its sides.
+fn other_end(crossings: [[Int; 4]], place: (Int, Int)) -> (Int, Int) {
+  for at, crossing in crossings {
+    for side, label in crossing {
+      if label == crossings[place.0][place.1] and (at, side) != place { return (at, side) }
+    }
+  }
+
+  panic("a strand has two ends")
+}
+
+// The labels are 1 to 2n, and each component has consecutive ones, which rise along its direction.
+pub fn has_rising_labels(crossings: [[Int; 4]]) -> Bool {
+  var in_order = List<Int>()
+  for labels in strands(crossings).sorted() {
+    lowest = labels.find_min_by(label => label) else panic("it has a label")
+    in_order += labels[lowest..] + labels[..lowest]
+  }
+
+  in_order == List.filled_by(2 * crossings.size, at => at + 1)
+}

@@ -15,6 +15,21 @@ pub const borromean_rings: List<Crossing> = [
   [2, 9, 3, 10],
 ]
 
+// A right-handed trefoil, with three crossings that it doesn't need.
+pub const tangled_trefoil: List<Crossing> = [
+  [6, 2, 7, 1],
+  [12, 4, 1, 3],
+  [9, 5, 10, 4],
+  [10, 5, 11, 6],
+  [2, 8, 3, 7],
+  [11, 9, 12, 8],
+]
+
+// Reflects the diagram in a line in its plane.
+pub fn mirrored(crossings: [Crossing]) -> List<Crossing> {
+  crossings.map(([a, b, c, d]) => [a, d, c, b])
+}
+
 // These two are different knots with the same Jones polynomial.
 pub const cinquefoil: List<Crossing> = [
   [1, 6, 2, 7],
