@@ -138,3 +138,47 @@ pub fn has_rising_labels(crossings: [[Int; 4]]) -> Bool {
 
   in_order == List.filled_by(2 * crossings.size, at => at + 1)
 }
+
+// Tries every run, in both directions. One that goes all the way around needs no crossings.
+pub fn has_shortening(crossings: [[Int; 4]]) -> Bool {
+  for at in 0..crossings.size {
+    for side in 0..4 {
+      var labels: List<Int> = [crossings[at][side]], place = (at, side)
+      while place.1 % 2 == side % 2 {
+        labels.push(crossings[place.0][(place.1 + 2) % 4])
+        if fewest_crossings(crossings, labels) < labels.size - 1 { return true }
+        place = other_end(crossings, (place.0, (place.1 + 2) % 4))
+      }
+    }
+  }
+
+  false
+}
+
+// Returns the fewest strands that a path from the first of the lifted ones to the last has to
+// cross. Each crossing has a corner after each of its sides, and costs spread among those.
+pub fn fewest_crossings(crossings: [[Int; 4]], lifted: [Int]) -> Int {
+  var costs = List.filled(crossings.size, [lifted.size; 4])
+  var steps = List<((Int, Int), (Int, Int), Int)>()
+  var goal = (0, 0)
+  for at, crossing in crossings {
+    for side, label in crossing {
+      if label == lifted.first() { costs[at][side] = 0 }
+      if label == lifted.last() { goal = (at, side) }
+      (other, other_side) = other_end(crossings, (at, side))
+      steps.push(((at, side), (other, (other_side + 3) % 4), 0))
+      steps.push(((at, side), (at, (side + 3) % 4), if lifted.has(label) { 0 } else { 1 }))
+    }
+  }
+
+  var before = List<[Int; 4]>()
+  while costs != before {
+    before = copy costs
+    for ((a, i), (b, j), cost) in steps {
+      costs[a][i] = min(costs[a][i], costs[b][j] + cost)
+      costs[b][j] = min(costs[b][j], costs[a][i] + cost)
+    }
+  }
+
+  costs[goal.0][goal.1]
+}

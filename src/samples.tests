@@ -25,6 +25,16 @@ pub const tangled_trefoil: List<Crossing> = [
   [11, 9, 12, 8],
 ]
 
+// It has no kink, and no two strands that can be pulled apart.
+pub const hard_unknot: List<Crossing> = [
+  [8, 2, 9, 1],
+  [10, 3, 11, 4],
+  [2, 5, 3, 6],
+  [9, 6, 10, 7],
+  [12, 8, 1, 7],
+  [4, 11, 5, 12],
+]
+
 // Reflects the diagram in a line in its plane.
 pub fn mirrored(crossings: [Crossing]) -> List<Crossing> {
   crossings.map(([a, b, c, d]) => [a, d, c, b])
