@@ -182,3 +182,16 @@ pub fn fewest_crossings(crossings: [[Int; 4]], lifted: [Int]) -> Int {
 
   costs[goal.0][goal.1]
 }
+
+// Two codes of knots have the same form just when they're the same diagram, in the same direction.
+pub fn standard_form(crossings: [[Int; 4]]) -> List<List<Int>> {
+  [labels] = strands(crossings) else panic("it's a knot")
+  forms = List.filled_by(labels.size, start => {
+    order = labels[start..] + labels[..start]
+    crossings
+      .map(crossing => crossing.map(label => order.find(label) else panic("it's there")))
+      .sorted()
+  })
+
+  forms.min() else panic("it has a label")
+}

@@ -1,5 +1,4 @@
 // Finds the runs of a tangle, and the shortest way to lay one down.
-import ./diagram { turned }
 import ./tangle { End, Face, Tangle, is_over }
 
 // Returns the longest run that has this entry. If part of a run can be shortened, so can the whole.
@@ -42,7 +41,7 @@ fn share_a_face(tangle: Tangle, first: End, second: End) -> Bool {
 data Search { reached: Map<Face, End?> = Map(), joined: Map<Face, List<Face>> = Map() }
 
 // Returns a route with as few crossings as possible, if that's fewer than the run has. It adds the
-// number of ends that it looked at to `visits`.
+// number of ends and faces that it looked at to `visits`.
 pub fn shorter_route(tangle: Tangle, run: [End], edit visits: Size) -> List<End>? {
   finish = tangle.next_entry(run[run.size - 1])
   var search = Search {}
@@ -66,6 +65,7 @@ pub fn shorter_route(tangle: Tangle, run: [End], edit visits: Size) -> List<End>
     }
   }
 
+  visits += search.reached.size
   var route = List<End>(), last_crossed = try search.reached.get(goal)
   while last_crossed is some(end) {
     route.push(end)

@@ -104,7 +104,30 @@ pub fn braid_closure(word: [Letter]) -> List<Crossing> {
 }
 
 pub fn torus_knot(strands: Size, turns: Size) -> List<Crossing> {
-  braid_closure(List.filled_by((strands - 1) * turns, at => {
+  braid_closure(torus_braid(strands, turns))
+}
+
+fn torus_braid(strands: Size, turns: Size) -> List<Letter> {
+  List.filled_by((strands - 1) * turns, at => {
     Letter { position: at % (strands - 1), is_positive: true }
-  }))
+  })
+}
+
+// The strands go over and under by turns, as in (σ1 σ2⁻¹ σ3 …)^rounds.
+pub fn weave(strands: Size, rounds: Size) -> List<Letter> {
+  List.filled_by((strands - 1) * rounds, at => {
+    Letter { position: at % (strands - 1), is_positive: at % (strands - 1) % 2 == 0 }
+  })
+}
+
+// Closes the braid w b w⁻¹, which is the same knot as closing b.
+pub fn disguised(braid: [Letter], wrapping: [Letter]) -> List<Crossing> {
+  inverse =
+    wrapping.reversed().map(letter => Letter { ..letter, is_positive: not letter.is_positive })
+  braid_closure(wrapping + braid + inverse)
+}
+
+// T(p,q) inside a weave, with 2(p - 1) more crossings for each round.
+pub fn disguised_torus_knot(strands: Size, turns: Size, rounds: Size) -> List<Crossing> {
+  disguised(torus_braid(strands, turns), weave(strands, rounds))
 }

@@ -100,7 +100,7 @@ fn Tangle.add_crossing(
   edit relinked: List<End>,
 ) -> End {
   crossing = @unused.pop() else u16(@links.size / 4)
-  size = max(@links.size, end_at(crossing + 1, 0))
+  size = end_at(crossing + 1, 0)
   @links.grow_to(size, 0)
   @faces.grow_to(size, unnamed)
   @is_entry.grow_to(size, false)
