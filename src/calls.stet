@@ -60,6 +60,11 @@ pub fn answer(request: Request, memory: Budget) -> Reply fails Canceled {
         limits_from_now(call.time_ms, memory),
         () => job.for_compare(call.left, call.right, call.left_circles, call.right_circles),
       )
+      :simplify(call) => start(
+        call.id,
+        limits_from_now(call.time_ms, memory),
+        () => job.for_simplify(call.crossings, call.circles),
+      )
       :resume(call) => resume(call.id, limits_from_now(call.time_ms, memory), call.handle)
       :forget(call) => forget(call.id, call.handle)
       :handles(call) => replies.listed(call.id, Handles.list(protocol.max_listed))

@@ -1,19 +1,18 @@
-// The work that one question needs: a calculation for each of its diagrams.
-import ./calculation { Calculation }
+// The work that one question needs: a pipeline for each of its diagrams.
 import ./diagram { Crossing, Flaw }
-import ./forecast
+import ./pipeline { Goal, Pipeline }
 
-pub type Job = jones(Calculation) | compare(left: Calculation, right: Calculation)
+pub type Job = jones(Pipeline) | compare(left: Pipeline, right: Pipeline) | simplify(Pipeline)
 
 // `field` is the name that the request gave the diagram.
 pub data BadDiagram { field: Text, flaw: Flaw }
 
 pub fn for_jones(crossings: [Crossing], circles: Size? = none) -> Job fails BadDiagram {
   claim if succeeds {
-    result is :jones(only) and only.diagram.has_code(crossings, circles)
+    result is :jones(only) and calculates_from(only, crossings, circles)
   }
 
-  :jones(start("crossings", crossings, circles))
+  :jones(start("crossings", crossings, circles, :polynomial))
 }
 
 pub fn for_compare(
@@ -24,43 +23,64 @@ pub fn for_compare(
 ) -> Job fails BadDiagram {
   claim if succeeds {
     result is :compare(first, second)
-      and first.diagram.has_code(left, left_circles)
-      and second.diagram.has_code(right, right_circles)
+      and calculates_from(first, left, left_circles)
+      and calculates_from(second, right, right_circles)
   }
 
-  :compare(start("left", left, left_circles), start("right", right, right_circles))
+  :compare(
+    start("left", left, left_circles, :polynomial),
+    start("right", right, right_circles, :polynomial),
+  )
 }
 
-fn start(field: Str, crossings: [Crossing], circles: Size?) -> Calculation fails BadDiagram {
-  calculation.start(diagram.read(crossings, circles) catch flaw { fail BadDiagram { field, flaw } })
+pub fn for_simplify(crossings: [Crossing], circles: Size? = none) -> Job fails BadDiagram {
+  :simplify(start("crossings", crossings, circles, :simplified_diagram))
 }
 
-pub spec fn Job.calculations(self) -> [Calculation] {
+fn start(field: Str, crossings: [Crossing], circles: Size?, goal: Goal) -> Pipeline
+    fails BadDiagram {
+  pipeline.start(
+    diagram.read(crossings, circles) catch flaw { fail BadDiagram { field, flaw } },
+    goal,
+  )
+}
+
+pub spec fn calculates_from(part: Pipeline, crossings: [Crossing], circles: Size?) -> Bool {
+  part.calculation is some(only) and only.diagram.has_code(crossings, circles)
+}
+
+pub spec fn Job.pipelines(self) -> [Pipeline] {
   match self {
-    :jones(only) => [only]
+    :jones(only) | :simplify(only) => [only]
     :compare(left, right) => [left, right]
   }
 }
 
-pub spec fn Job.steps_taken(self) -> Int { @calculations().sum(part => part.steps) }
+pub spec fn Job.steps_taken(self) -> Int { @pipelines().sum(part => part.steps_taken()) }
 
-// It's still the same question about the same diagrams, and no calculation has gone backward.
+// No pipeline has gone backward, and each calculation is still about the same diagram.
 pub spec fn Job.continues(self, before: Job) -> Bool {
-  @calculations().size == before.calculations().size and every at, part in before.calculations() {
-    @calculations()[at].has_same_start(part) and @calculations()[at].steps >= part.steps
-  }
+  @pipelines().size == before.pipelines().size
+    and every at, part in before.pipelines() { @pipelines()[at].continues(part) }
 }
 
 pub spec fn Job.has_always_fit(self, limit: Int) -> Bool {
-  every part in @calculations() { part.has_always_fit(limit) }
+  every part in @pipelines() { part.has_always_fit(limit) }
 }
 
 pub fn Job.is_finished(self) -> Bool {
-  claim result == every part in @calculations() { part.is_finished() }
+  claim result == every part in @pipelines() { part.is_finished() }
 
   match self {
-    :jones(only) => only.is_finished()
+    :jones(only) | :simplify(only) => only.is_finished()
     :compare(left, right) => left.is_finished() and right.is_finished()
+  }
+}
+
+pub fn Job.is_simplifying(self) -> Bool {
+  match self {
+    :jones(only) | :simplify(only) => only.is_simplifying()
+    :compare(left, right) => left.is_simplifying() or right.is_simplifying()
   }
 }
 
@@ -70,6 +90,7 @@ pub fn Job.advanced(self, work: Size) -> Job {
 
   match self {
     :jones(only) => :jones(only.advanced(work))
+    :simplify(only) => :simplify(only.advanced(work))
     :compare(left, right) => {
       // Two trivial diagrams finish in one call, and two slow ones never take up memory together.
       next = left.advanced(work)
@@ -84,6 +105,7 @@ pub fn Job.caught_up_with(self, later: Job) -> Job {
 
   match (self, later) {
     (:jones(only), :jones(later_only)) => :jones(only.caught_up_with(later_only))
+    (:simplify(only), :simplify(later_only)) => :simplify(only.caught_up_with(later_only))
     (:compare(left, right), :compare(later_left, later_right)) =>
       :compare(left.caught_up_with(later_left), right.caught_up_with(later_right))
     else => panic("it's the same job")
@@ -93,46 +115,42 @@ pub fn Job.caught_up_with(self, later: Job) -> Job {
 pub fn Job.steps(self) -> Size {
   claim result == @steps_taken()
 
-  @total(calculation => calculation.steps)
+  @total(part => part.steps())
 }
 
 pub fn Job.bytes(self) -> Size {
-  claim if self is :jones(only) { result == only.bytes() }
+  claim if self is :jones(only) | :simplify(only) { result == only.bytes() }
   claim if self is :compare(left, right) { result == left.bytes() + right.bytes() }
 
-  @total(calculation => calculation.bytes())
+  @total(part => part.bytes())
 }
 
-// The most that any one of its calculations has held.
+// The most that any one of its pipelines has held.
 pub fn Job.peak_bytes(self) -> Size {
   match self {
-    :jones(only) => only.peak_bytes
-    :compare(left, right) => max(left.peak_bytes, right.peak_bytes)
+    :jones(only) | :simplify(only) => only.peak_bytes()
+    :compare(left, right) => max(left.peak_bytes(), right.peak_bytes())
   }
 }
 
-pub fn Job.work_done(self) -> Size { @total(calculation => calculation.sweep.work) }
+pub fn Job.work_done(self) -> Size { @total(part => part.work_done()) }
 
 // This is only an estimate.
 pub fn Job.work_left(self) -> F64 {
   match self {
-    :jones(only) => work_left_in(only)
-    :compare(left, right) => work_left_in(left) + work_left_in(right)
+    :jones(only) | :simplify(only) => only.work_left()
+    :compare(left, right) => left.work_left() + right.work_left()
   }
 }
 
-fn work_left_in(calculation: Calculation) -> F64 {
-  forecast.work_left(calculation.plan.value, calculation.sweep.moves_done)
-}
+pub fn Job.crossings_done(self) -> Size { @total(part => part.crossings_done()) }
 
-pub fn Job.crossings_done(self) -> Size { @total(calculation => calculation.sweep.moves_done) }
+// Leaves out the crossings that have been removed.
+pub fn Job.crossings(self) -> Size { @total(part => part.crossings()) }
 
-// Leaves out the twists that were removed.
-pub fn Job.crossings(self) -> Size { @total(calculation => calculation.plan.moves.size) }
-
-fn Job.total(self, measure: fn(Calculation) -> Size) -> Size {
+fn Job.total(self, measure: fn(Pipeline) -> Size) -> Size {
   match self {
-    :jones(only) => measure(only)
+    :jones(only) | :simplify(only) => measure(only)
     :compare(left, right) => measure(left) + measure(right)
   }
 }

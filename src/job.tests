@@ -23,7 +23,7 @@ fn check_against_model(crossings: [Crossing]) -> Outcome {
   expect writhes.min() == writhes.max()  // so it doesn't matter which directions were chosen
 
   :jones(finished) = work.advanced(1 << 40) else panic("it's the same job")
-  expect finished.components == model.components(crossings)
+  expect finished.calculation?.components == model.components(crossings)
   expect finished.jones().map(polynomial => solving.small_terms(polynomial))
     == model.jones(crossings, writhes[0])
   :answered

@@ -6,6 +6,7 @@ import server/scenarios {
 }
 import ./diagram { Crossing }
 import ./job
+import ./model
 import ./samples
 
 with scenarios
@@ -53,6 +54,10 @@ fn compare(left: [Crossing], right: [Crossing], time_ms: Int = 10_000) -> Text {
   "\{\"op\":\"compare\",\"id\":\"pair\",\"time_ms\":{time_ms},\"left\":{json.encode(copy left)},\"right\":{json.encode(copy right)}}\n"
 }
 
+fn simplify(id: Str, crossings: Str, time_ms: Int = 10_000) -> Text {
+  "\{\"op\":\"simplify\",\"id\":\"{id}\",\"time_ms\":{time_ms},\"crossings\":{crossings}}\n"
+}
+
 fn resume(id: Str, handle: Str, time_ms: Int = 10_000) -> Text {
   "\{\"op\":\"resume\",\"id\":\"{id}\",\"time_ms\":{time_ms},\"handle\":\"{handle}\"}\n"
 }
@@ -85,6 +90,12 @@ fn resume_to_the_end(handle: Str) -> Text {
 }
 
 fn field(reply: Str, name: Str) -> Text { json.parse(reply).at(name).text() }
+
+fn number(reply: Str, name: Str) -> Int { json.parse(reply).at(name).int() }
+
+fn crossings_in(reply: Str) -> List<Crossing> {
+  json.parse(reply).at("crossings").decode<List<Crossing>>()
+}
 
 test "a diagram gets its polynomial" {
   with_server(() => {
@@ -165,6 +176,8 @@ test "a refusal says which diagram is flawed, and how" {
       expect field(send("a", compare(crossings, [])), "message") == "left: {problem}"
       expect field(send("a", compare([], crossings)), "message") == "right: {problem}"
       expect field(send("a", jones("one", json.encode(crossings))), "reason") == reason
+      expect send("a", simplify("one", json.encode(crossings)))
+        == send("a", jones("one", json.encode(crossings)))
     }
   })
 }
@@ -534,5 +547,87 @@ test "a shutdown doesn't wait for an idle client" {
     send_sigterm()
     expect since.exit_codes() == [0]
     expect checkpoint().at - since.at < 1000
+  })
+}
+
+const overlapping_rings: List<Crossing> = [[2, 4, 1, 3], [1, 4, 2, 3]]
+const hopf_link_and_ring: List<Crossing> = [[6, 2, 5, 1], [8, 3, 7, 2], [7, 3, 8, 4], [4, 6, 1, 5]]
+const one_circle = `{"status":"simplified","id":"knot","crossings":[],"circles":1,"components":1}`
+
+test "a simplified diagram can be sent back" {
+  set_time_limit(120s)
+  (crossings, sizes, polynomial): (List<Crossing>, (Int, Int, Int), Str) = each(
+    (copy samples.tangled_trefoil, (3, 0, 1), "t + t^3 - t^4"),
+    (copy samples.hard_unknot, (0, 1, 1), "1"),
+    ([], (0, 1, 1), "1"),
+    (copy overlapping_rings, (0, 2, 2), "-t^(-1/2) - t^(1/2)"),
+    (copy hopf_link_and_ring, (2, 1, 3), "1 + t + t^2 + t^3"),
+    (samples.torus_knot(9, 10), (80, 0, 1), jones_of_9_10),
+  )
+  with_server(() => {
+    reply = send("a", simplify("knot", json.encode(crossings)))
+    (code, circles) = (crossings_in(reply), number(reply, "circles"))
+    expect (code.size, circles, number(reply, "components")) == sizes
+    expect field(reply, "status") == "simplified" and model.has_rising_labels(code)
+
+    again = send("a", plus(jones("knot", json.encode(code)), "\"circles\":{circles}"))
+    expect (field(again, "jones"), number(again, "components")) == (polynomial, sizes.2)
+  })
+}
+
+test "a simplified link only compares equal if its circles are sent too" {
+  with_server(() => {
+    request = compare(
+      hopf_link_and_ring,
+      crossings_in(send("a", simplify("link", json.encode(hopf_link_and_ring)))),
+    )
+    expect field(send("a", plus(request, `"right_circles":1`)), "verdict") == "inconclusive"
+    expect field(send("a", request), "verdict") == "different"
+  })
+}
+
+test "the Borromean rings keep their crossings, and the circles that are sent with them" {
+  rings = "[[9,2,10,1],[11,3,12,4],[2,5,3,6],[4,8,1,7],[8,12,5,9],[6,11,7,10]]"
+  with_server(() => {
+    reply = send("a", simplify("rings", rings))
+    expect (number(reply, "circles"), number(reply, "components")) == (0, 3)
+    expect model.strands(crossings_in(reply)).map(labels => labels.sorted()).sorted()
+      == [[1, 2, 3, 4], [5, 6, 7, 8], [9, 10, 11, 12]]
+
+    more = send("a", plus(simplify("rings", rings), `"circles":2`))
+    expect (number(more, "circles"), number(more, "components")) == (2, 5)
+    expect field(send("a", simplify("cut", "[[1,2,3,4]]")), "reason") == "loose_strand"
+  })
+}
+
+test "a simplification that runs out of time says so, and goes on from any connection" {
+  set_time_limit(120s)
+  knot = json.encode(samples.disguised_torus_knot(16, 1, rounds: 166))
+  with_server(() => {
+    expect send("a", simplify("knot", knot)).trim() == one_circle
+
+    first = send("a", simplify("knot", knot, time_ms: 0))
+    counts = "\"crossings_done\":0,\"crossings_total\":{number(first, "crossings_total")}"
+    expect first.contains(counts + `,"progress_saved":true,"simplifying":true}`)
+    expect list_handles().contains(counts + `,"simplifying":true}`)
+    expect 0 < number(first, "crossings_total") <= 4_995
+
+    expect send("b", resume("knot", field(first, "handle"))).trim() == one_circle
+    expect list_handles().contains(`"state":"finished","bytes":1024}`)
+  })
+}
+
+test "a simplification that's resumed again and again gives the same labels" {
+  set_time_limit(120s)
+  knot = json.encode(samples.disguised_torus_knot(9, 10, rounds: each(30, 300)))
+  with_server(() => {
+    var reply = send("a", simplify("knot", knot, time_ms: 0)), remaining = List<Int>()
+    while field(reply, "status") == "paused" {
+      remaining.push(number(reply, "crossings_total"))
+      reply = send("a", resume("knot", field(reply, "handle"), time_ms: 0))
+    }
+
+    expect reply == send("a", simplify("knot", knot))
+    expect not remaining.is_empty() and remaining.reversed().is_sorted()
   })
 }

@@ -15,6 +15,7 @@ pub type Milliseconds = Int where 0 <= it <= 86_400_000  // a day
 pub type Request =
   | jones(JonesCall)
   | compare(CompareCall)
+  | simplify(SimplifyCall)
   | resume(ResumeCall)
   | forget(ForgetCall)
   | handles(HandlesCall)
@@ -37,12 +38,20 @@ pub data CompareCall {
   where has_allowed_size(left, left_circles) and has_allowed_size(right, right_circles),
     "each side's crossings and circles must add up to 1 to 5000"
 
+pub data SimplifyCall {
+  id: CallId,
+  crossings: Crossings,
+  circles: Size? = none,
+  time_ms: Milliseconds = default_time_ms,
+} where has_allowed_size(crossings, circles), "crossings and circles must add up to 1 to 5000"
+
 pub data ResumeCall { id: CallId, handle: Text, time_ms: Milliseconds = default_time_ms }
 pub data ForgetCall { id: CallId, handle: Text }
 pub data HandlesCall { id: CallId }
 pub Request is Json { tag = :member("op") }
 pub JonesCall is Json { null_is_none = false }
 pub CompareCall is Json { null_is_none = false }
+pub SimplifyCall is Json { null_is_none = false }
 
 fn has_allowed_size(crossings: [Crossing], circles: Size?) -> Bool {
   1 <= crossings.size + diagram.circle_count(crossings, circles) <= max_crossings
@@ -51,6 +60,7 @@ fn has_allowed_size(crossings: [Crossing], circles: Size?) -> Bool {
 pub type Reply =
   | done(Done)
   | compared(Compared)
+  | simplified(Untangled)
   | paused(Paused)
   | forgotten(Forgotten)
   | listed(Listed)
@@ -59,12 +69,16 @@ pub type Reply =
 pub data Done { id: CallId, jones: Text, terms: Terms, components: Size, twists_removed: Size }
 pub data Compared { id: CallId, verdict: Verdict, message: Text, left: Text, right: Text }
 
+pub data Untangled { id: CallId, crossings: List<Crossing>, circles: Size, components: Size }
+
+// `simplifying` is left out unless it's true.
 pub data Paused {
   id: CallId,
   handle: Text,
   crossings_done: Size,
   crossings_total: Size,
   progress_saved: Bool,
+  simplifying: Bool? = none,
 }
 
 pub data Forgotten { id: CallId }
@@ -72,7 +86,7 @@ pub data Listed { id: CallId, count: Size, handles: List<ListedHandle> }
 pub data Refusal { id: CallId?, reason: Reason, message: Text }
 pub Reply is Json { tag = :member("status") }
 
-// Only a paused one has the counts of crossings.
+// Only a paused one has the counts of crossings, or may be `simplifying`.
 pub data ListedHandle {
   handle: Text,
   first_id: CallId,
@@ -80,6 +94,7 @@ pub data ListedHandle {
   bytes: Size,
   crossings_done: Size? = none,
   crossings_total: Size? = none,
+  simplifying: Bool? = none,
 }
 
 pub type HandleState = paused | finished | too_large
@@ -111,6 +126,7 @@ pub fn Request.id(self) -> CallId {
   match self {
     :jones(call) => call.id
     :compare(call) => call.id
+    :simplify(call) => call.id
     :resume(call) => call.id
     :forget(call) => call.id
     :handles(call) => call.id

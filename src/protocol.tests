@@ -4,6 +4,7 @@ fn time_ms_of(line: Str) -> Int? {
   match parse_request(line) catch _ { return none } {
     :jones(call) => call.time_ms
     :compare(call) => call.time_ms
+    :simplify(call) => call.time_ms
     :resume(call) => call.time_ms
     :forget(_) | :handles(_) => panic("it has no time limit")
   }
@@ -13,6 +14,7 @@ test "a call has ten seconds unless it says otherwise, and at most a day" {
   call = each(
     `{"op":"jones","id":"a","crossings":[]`,
     `{"op":"compare","id":"a","left":[],"right":[]`,
+    `{"op":"simplify","id":"a","crossings":[]`,
     `{"op":"resume","id":"a","handle":"h"`,
   )
   expect time_ms_of(call + "}") == 10_000
@@ -44,6 +46,7 @@ fn is_accepted(fields: Str) -> Bool {
 test "a diagram's crossings and circles add up to between 1 and 5,000" {
   (call, crossings, circles) = each(
     (`"op":"jones"`, "crossings", "circles"),
+    (`"op":"simplify"`, "crossings", "circles"),
     (`"op":"compare","right":[]`, "left", "left_circles"),
     (`"op":"compare","left":[]`, "right", "right_circles"),
   )

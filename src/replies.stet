@@ -1,9 +1,11 @@
 // Puts the outcome of a job into the words of the protocol.
-import ./calculation { Calculation }
 import ./handles { Entry, Listing }
 import ./job { BadDiagram, Job }
 import ./jones { Jones }
-import ./protocol { CallId, Compared, Done, Listed, ListedHandle, Paused, Reason, Refusal, Reply }
+import ./pipeline { Pipeline }
+import ./protocol {
+  CallId, Compared, Done, Listed, ListedHandle, Paused, Reason, Refusal, Reply, Untangled,
+}
 
 pub fn finished(id: CallId, work: Job) -> Reply {
   claim if work is :jones(only) {
@@ -28,9 +30,19 @@ pub fn finished(id: CallId, work: Job) -> Reply {
       and (reply.verdict is :inconclusive) == (left.jones() == right.jones())
   }
 
+  claim if work is :simplify(only) {
+    result is :simplified(reply)
+      and reply.id == id
+      and only.simplification?.simplified() is some(simplified)
+      and reply.crossings == simplified.crossings
+      and reply.circles == simplified.circles
+      and reply.components == simplified.components
+  }
+
   match work {
     :jones(only) => :done(describe(id, only))
     :compare(left, right) => :compared(compare(id, polynomial_of(left), polynomial_of(right)))
+    :simplify(only) => :simplified(untangled(id, only))
   }
 }
 
@@ -44,8 +56,9 @@ pub spec fn reports(reply: Done, polynomial: Jones) -> Bool {
     }
 }
 
-fn describe(id: CallId, calculation: Calculation) -> Done {
-  polynomial = polynomial_of(calculation)
+fn describe(id: CallId, work: Pipeline) -> Done {
+  polynomial = polynomial_of(work)
+  calculation = work.calculation else panic("it has a polynomial")
   Done {
     id,
     jones: polynomial.text(),
@@ -61,8 +74,18 @@ fn compare(id: CallId, left: Jones, right: Jones) -> Compared {
   Compared { id, verdict, message: verdict.meaning, left: left.text(), right: right.text() }
 }
 
-fn polynomial_of(calculation: Calculation) -> Jones {
-  calculation.jones() else panic("the calculation has finished")
+fn polynomial_of(work: Pipeline) -> Jones {
+  work.jones() else panic("the calculation has finished")
+}
+
+fn untangled(id: CallId, work: Pipeline) -> Untangled {
+  simplified = work.simplification?.simplified() else panic("the simplification has finished")
+  Untangled {
+    id,
+    crossings: simplified.crossings,
+    circles: simplified.circles,
+    components: simplified.components,
+  }
 }
 
 // `saved` is what the handle holds, which is behind the furthest point that this call reached if
@@ -78,7 +101,12 @@ pub fn paused(id: CallId, handle: Str, saved: Job, furthest_steps: Size) -> Repl
     crossings_done: saved.crossings_done(),
     crossings_total: saved.crossings(),
     progress_saved: saved.steps() >= furthest_steps,
+    simplifying: simplifying_field(saved),
   })
+}
+
+fn simplifying_field(work: Job) -> Bool? {
+  if work.is_simplifying() { true } else { none }
 }
 
 pub fn listed(id: CallId, listing: Listing) -> Reply {
@@ -104,6 +132,7 @@ fn listed_handle(handle: Str, entry: Entry) -> ListedHandle {
     bytes,
     crossings_done: work.crossings_done(),
     crossings_total: work.crossings(),
+    simplifying: simplifying_field(work),
   }
 }
 

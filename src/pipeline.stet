@@ -1,0 +1,120 @@
+// The work on one diagram: simplifying it, or calculating its polynomial.
+import ./calculation { Calculation }
+import ./diagram { Diagram }
+import ./forecast
+import ./jones { Jones }
+import ./simplification { Simplification }
+
+pub table Goal       | simplifies: Bool | calculates: Bool {
+  polynomial         | false            | true
+  simplified_diagram | true             | false
+}
+
+pub type Pipeline {
+  pub readonly goal: Goal,
+  pub readonly simplification: Simplification?,
+  pub readonly calculation: Calculation?,
+}
+  claim (@simplification is not none) == @goal.simplifies
+  claim (@calculation is not none) == @goal.calculates
+
+pub fn start(diagram: Diagram, goal: Goal) -> Pipeline {
+  proved require diagram.is_directed()
+
+  claim result.goal == goal
+  claim if goal is :polynomial {
+    result.calculation is some(only) and identical(only.diagram, diagram)
+  }
+
+  if goal.simplifies {
+    Pipeline { goal, simplification: simplification.start(diagram), calculation: none }
+  } else {
+    Pipeline { goal, simplification: none, calculation: calculation.start(diagram) }
+  }
+}
+
+pub spec fn Pipeline.steps_taken(self) -> Int {
+  (@simplification?.steps else 0) + (@calculation?.steps else 0)
+}
+
+// It has the same goal, has gone no further back, and has the same calculation if it had one.
+pub spec fn Pipeline.continues(self, before: Pipeline) -> Bool {
+  @goal == before.goal
+    and @steps_taken() >= before.steps_taken()
+    and @crossings() <= before.crossings()
+    and if before.calculation is some(earlier) {
+      @calculation is some(later) and later.has_same_start(earlier) and later.steps >= earlier.steps
+    }
+}
+
+pub spec fn Pipeline.has_always_fit(self, limit: Int) -> Bool {
+  (if @simplification is some(first) { first.has_always_fit(limit) })
+    and if @calculation is some(second) { second.has_always_fit(limit) }
+}
+
+pub fn Pipeline.is_simplifying(self) -> Bool { @simplification?.is_finished() == false }
+
+pub fn Pipeline.is_finished(self) -> Bool {
+  not @is_simplifying() and @calculation?.is_finished() != false
+}
+
+pub fn Pipeline.advanced(self, work: Size) -> Pipeline {
+  claim result.continues(self)
+  claim @is_finished() or work == 0 or result.steps_taken() > @steps_taken()
+
+  Pipeline {
+    ..self,
+    simplification: @simplification?.advanced(work),
+    calculation: @calculation?.advanced(work),
+  }
+}
+
+// `later` has to be a later stage of this pipeline. A simplification doesn't keep the diagram that
+// it began with, so less can be checked of that than of a calculation.
+pub fn Pipeline.caught_up_with(self, later: Pipeline) -> Pipeline {
+  claim result.continues(self) and result.steps_taken() == later.steps_taken()
+
+  if later.goal != @goal or later.steps() < @steps() or later.crossings() > @crossings() {
+    panic("it's a later stage of the same pipeline")
+  }
+
+  own = @calculation else return later
+  Pipeline {
+    ..self,
+    calculation: own.caught_up_with(later.calculation else panic("it has begun calculating")),
+  }
+}
+
+// Returns none until it has been calculated.
+pub fn Pipeline.jones(self) -> Jones? { (try @calculation).jones() }
+
+pub fn Pipeline.steps(self) -> Size {
+  claim result == @steps_taken()
+
+  (@simplification?.steps else 0) + (@calculation?.steps else 0)
+}
+
+pub fn Pipeline.bytes(self) -> Size {
+  (@simplification?.bytes() else 0) + (@calculation?.bytes() else 0)
+}
+
+pub fn Pipeline.peak_bytes(self) -> Size {
+  max(@simplification?.peak_bytes else 0, @calculation?.peak_bytes else 0)
+}
+
+pub fn Pipeline.work_done(self) -> Size {
+  (@simplification?.work_done() else 0) + (@calculation?.sweep.work else 0)
+}
+
+// This is only an estimate. It leaves out simplifying, which can't be foreseen and is mostly quick.
+pub fn Pipeline.work_left(self) -> F64 {
+  current = @calculation else return 0.0
+  forecast.work_left(current.plan.value, current.sweep.moves_done)
+}
+
+pub fn Pipeline.crossings_done(self) -> Size { @calculation?.sweep.moves_done else 0 }
+
+// Leaves out the crossings that have been removed.
+pub fn Pipeline.crossings(self) -> Size {
+  @simplification?.crossing_count() else @calculation?.plan.moves.size else 0
+}
