@@ -12,14 +12,18 @@ import ./replies
 import ./runner { Canceled, History, Limits, TooLarge }
 
 pub fn answer(request: Request, memory: Budget) -> Reply fails Canceled {
-  // A call that finishes in time gets the Jones polynomials of the crossings that it sent.
-  claim if succeeds and request is :jones(call) and result is :done(reply) {
+  // A call that finishes in time gets the Jones polynomials of the crossings that it sent. That
+  // simplifying first doesn't change them is only tested.
+  claim if succeeds and request is :jones(call) and not call.simplify and result is :done(reply) {
     reply.id == call.id and any polynomial: Jones {
       is_answer(polynomial, call.crossings, call.circles) and replies.reports(reply, polynomial)
     }
   }
 
-  claim if succeeds and request is :compare(call) and result is :compared(reply) {
+  claim if succeeds
+      and request is :compare(call)
+      and not call.simplify
+      and result is :compared(reply) {
     reply.id == call.id and any left: Jones {
       any right: Jones {
         is_answer(left, call.left, call.left_circles)
@@ -53,12 +57,14 @@ pub fn answer(request: Request, memory: Budget) -> Reply fails Canceled {
       :jones(call) => start(
         call.id,
         limits_from_now(call.time_ms, memory),
-        () => job.for_jones(call.crossings, call.circles),
+        () => job.for_jones(call.crossings, call.circles, call.simplify),
       )
       :compare(call) => start(
         call.id,
         limits_from_now(call.time_ms, memory),
-        () => job.for_compare(call.left, call.right, call.left_circles, call.right_circles),
+        () => job.for_compare(
+          call.left, call.right, call.left_circles, call.right_circles, call.simplify,
+        ),
       )
       :simplify(call) => start(
         call.id,

@@ -7,12 +7,13 @@ pub type Job = jones(Pipeline) | compare(left: Pipeline, right: Pipeline) | simp
 // `field` is the name that the request gave the diagram.
 pub data BadDiagram { field: Text, flaw: Flaw }
 
-pub fn for_jones(crossings: [Crossing], circles: Size? = none) -> Job fails BadDiagram {
-  claim if succeeds {
+pub fn for_jones(crossings: [Crossing], circles: Size? = none, simplify: Bool = false) -> Job
+    fails BadDiagram {
+  claim if succeeds and not simplify {
     result is :jones(only) and calculates_from(only, crossings, circles)
   }
 
-  :jones(start("crossings", crossings, circles, :polynomial))
+  :jones(start("crossings", crossings, circles, polynomial_goal(simplify)))
 }
 
 pub fn for_compare(
@@ -20,21 +21,26 @@ pub fn for_compare(
   right: [Crossing],
   left_circles: Size? = none,
   right_circles: Size? = none,
+  simplify: Bool = false,
 ) -> Job fails BadDiagram {
-  claim if succeeds {
+  claim if succeeds and not simplify {
     result is :compare(first, second)
       and calculates_from(first, left, left_circles)
       and calculates_from(second, right, right_circles)
   }
 
   :compare(
-    start("left", left, left_circles, :polynomial),
-    start("right", right, right_circles, :polynomial),
+    start("left", left, left_circles, polynomial_goal(simplify)),
+    start("right", right, right_circles, polynomial_goal(simplify)),
   )
 }
 
 pub fn for_simplify(crossings: [Crossing], circles: Size? = none) -> Job fails BadDiagram {
   :simplify(start("crossings", crossings, circles, :simplified_diagram))
+}
+
+fn polynomial_goal(simplify: Bool) -> Goal {
+  if simplify { :polynomial_of_simplified } else { :polynomial }
 }
 
 fn start(field: Str, crossings: [Crossing], circles: Size?, goal: Goal) -> Pipeline
@@ -84,6 +90,7 @@ pub fn Job.is_simplifying(self) -> Bool {
   }
 }
 
+// Stops once every diagram has been simplified, and calculates none before that.
 pub fn Job.advanced(self, work: Size) -> Job {
   claim result.continues(self)
   claim @is_finished() or work == 0 or result.steps_taken() > @steps_taken()
@@ -91,6 +98,10 @@ pub fn Job.advanced(self, work: Size) -> Job {
   match self {
     :jones(only) => :jones(only.advanced(work))
     :simplify(only) => :simplify(only.advanced(work))
+    :compare(left, right) if @is_simplifying() => {
+      next = left.simplified_further(work)
+      :compare(next, if next.is_simplifying() { right } else { right.simplified_further(work) })
+    }
     :compare(left, right) => {
       // Two trivial diagrams finish in one call, and two slow ones never take up memory together.
       next = left.advanced(work)

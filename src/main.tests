@@ -69,6 +69,8 @@ fn forget(handle: Str) -> Text {
 // Adds fields to a request.
 fn plus(request: Str, fields: Str) -> Text { "\{{fields},{request[1..]}" }
 
+fn simplified_first(request: Str) -> Text { plus(request, `"simplify":true`) }
+
 fn list_handles(connection: Str = "a") -> Text {
   send(connection, `{"op":"handles","id":"all"}` + "\n").trim()
 }
@@ -629,5 +631,121 @@ test "a simplification that's resumed again and again gives the same labels" {
 
     expect reply == send("a", simplify("knot", knot))
     expect not remaining.is_empty() and remaining.reversed().is_sorted()
+  })
+}
+
+test "simplifying first changes a reply only by adding the crossings that are left" {
+  (crossings, left): (List<Crossing>, Int) = each(
+    (copy samples.tangled_trefoil, 3),
+    (copy samples.hard_unknot, 0),
+    (copy hopf_link_and_ring, 2),
+    (samples.torus_knot(8, 1), 0),
+    (samples.disguised_torus_knot(3, 1, rounds: 2) + [[90, 90, 91, 91]], 0),
+    ([], 0),
+  )
+  with_server(() => {
+    request = jones("knot", json.encode(crossings))
+    plain = send("a", request)
+    expect not plain.contains("crossings_left")
+    expect send("a", plus(request, `"simplify":false`)) == plain
+
+    // They need no time, either.
+    expect send("a", simplified_first(jones("knot", json.encode(crossings), time_ms: 0)))
+      == plain.replace("}", ",\"crossings_left\":{left}}")
+    for (first, second) in [
+      (crossings, List<Crossing>()),
+      (copy samples.tangled_trefoil, crossings),
+    ] {
+      expect send("a", simplified_first(compare(first, second, time_ms: 0)))
+        == send("a", compare(first, second))
+    }
+  })
+}
+
+test "only jones and compare take the simplify field, and only as true or false" {
+  with_server(() => {
+    for request in [
+      plus(jones("bad", trefoil), `"simplify":"yes"`),
+      plus(jones("bad", trefoil), `"simplify":null`),
+      plus(compare([], []), `"simplify":1`),
+      simplified_first(simplify("bad", trefoil)),
+      simplified_first(resume("bad", paused_handle(torus_knot(7, 8)))),
+    ] {
+      expect field(send("a", request), "reason") == "bad_request"
+    }
+  })
+}
+
+// Resumes a call with no time until it ends, and returns its last reply. It has to simplify down to
+// `left` crossings, and only then calculate.
+fn simplify_then_calculate(request: Str, left: Int) -> Text {
+  var reply = send("a", simplified_first(request)), totals = List<Int>(), has_calculated = false
+  while field(reply, "status") == "paused" {
+    is_simplifying = reply.contains("simplifying")
+    expect list_handles().contains("simplifying") == is_simplifying
+    if is_simplifying {
+      expect not has_calculated and number(reply, "crossings_done") == 0
+      totals.push(number(reply, "crossings_total"))
+    } else {
+      expect number(reply, "crossings_total") == left
+      has_calculated = true
+    }
+
+    reply = send("a", resume(field(reply, "id"), field(reply, "handle"), time_ms: 0))
+  }
+
+  expect has_calculated and not totals.is_empty() and (totals + [left]).reversed().is_sorted()
+  reply
+}
+
+test "a call that simplifies first gives the same reply, however often it's paused" {
+  set_time_limit(120s)
+  knot = json.encode(samples.disguised_torus_knot(9, 10, rounds: 30))
+  with_server(() => {
+    whole = send("a", simplified_first(jones("knot", knot)))
+    expect (field(whole, "jones"), number(whole, "crossings_left")) == (jones_of_9_10, 80)
+    expect simplify_then_calculate(jones("knot", knot, time_ms: 0), left: 80) == whole
+  })
+}
+
+test "a comparison simplifies both sides before it calculates either" {
+  set_time_limit(120s)
+  (plain, disguised) = (samples.torus_knot(6, 7), samples.disguised_torus_knot(6, 7, rounds: 200))
+  (left, right) = each((plain, disguised), (disguised, plain), (disguised, disguised))
+  with_server(() => {
+    expect simplify_then_calculate(compare(left, right, time_ms: 0), left: 70)
+      == send("a", compare(plain, plain))
+  })
+}
+
+test "whether a call is too large depends on the work that it really needs" {
+  set_time_limit(120s)
+  wide = json.encode(samples.disguised_torus_knot(16, 1, rounds: 20))
+  huge = json.encode(samples.disguised_torus_knot(16, 1, rounds: 166))
+  with_little_memory(1, () => {
+    expect field(send("a", jones("knot", wide)), "reason") == "too_large"
+    expect field(send("a", simplified_first(jones("knot", wide))), "jones") == "1"
+    expect field(send("a", simplified_first(jones("knot", torus_knot(8, 9)))), "reason")
+      == "too_large"
+
+    // Just holding this one takes more than its share.
+    expect field(send("a", simplify("knot", huge, each(0, 10_000))), "reason") == "too_large"
+  })
+}
+
+test "clients that resume the same simplifications at once all get the same replies" {
+  set_time_limit(120s)
+  knot = json.encode(samples.disguised_torus_knot(4, 5, rounds: 100))
+  with_server(() => {
+    requests = [
+      simplify("knot", knot, time_ms: 0),
+      simplified_first(jones("knot", knot, time_ms: 0)),
+    ]
+    expected = requests.map(request => send("a", request.replace(`"time_ms":0,`, "")))
+    held = requests.map(request => field(send("a", request), "handle"))
+    simulate(only: [], () => tasks.each_index(4, n => {
+      _ = send("client {n}", resume("knot", held[n % 2], time_ms: 0))
+      expect send("client {n}", resume("knot", held[n % 2])) == expected[n % 2]
+    }))
   })
 }

@@ -1,13 +1,14 @@
-// The work on one diagram: simplifying it, or calculating its polynomial.
+// The work on one diagram: simplifying it, calculating its polynomial, or one and then the other.
 import ./calculation { Calculation }
 import ./diagram { Diagram }
 import ./forecast
 import ./jones { Jones }
 import ./simplification { Simplification }
 
-pub table Goal       | simplifies: Bool | calculates: Bool {
-  polynomial         | false            | true
-  simplified_diagram | true             | false
+pub table Goal             | simplifies: Bool | calculates: Bool {
+  polynomial               | false            | true
+  simplified_diagram       | true             | false
+  polynomial_of_simplified | true             | true
 }
 
 pub type Pipeline {
@@ -16,7 +17,12 @@ pub type Pipeline {
   pub readonly calculation: Calculation?,
 }
   claim (@simplification is not none) == @goal.simplifies
-  claim (@calculation is not none) == @goal.calculates
+  claim (@calculation is not none) == (@goal.calculates and @simplification?.is_finished() != false)
+  // It calculates from the very diagram that simplifying gave.
+  claim if @simplification is some(first) and @calculation is some(second) {
+    first.simplified() is some(simplified)
+      and second.diagram.has_code(simplified.crossings, simplified.circles)
+  }
 
 pub fn start(diagram: Diagram, goal: Goal) -> Pipeline {
   proved require diagram.is_directed()
@@ -49,7 +55,9 @@ pub spec fn Pipeline.continues(self, before: Pipeline) -> Bool {
 
 pub spec fn Pipeline.has_always_fit(self, limit: Int) -> Bool {
   (if @simplification is some(first) { first.has_always_fit(limit) })
-    and if @calculation is some(second) { second.has_always_fit(limit) }
+    and if @calculation is some(second) {
+      second.has_always_fit(limit - (@simplification?.bytes() else 0))
+    }
 }
 
 pub fn Pipeline.is_simplifying(self) -> Bool { @simplification?.is_finished() == false }
@@ -58,15 +66,31 @@ pub fn Pipeline.is_finished(self) -> Bool {
   not @is_simplifying() and @calculation?.is_finished() != false
 }
 
+// Stops at the end of simplifying, where it first becomes known how much work is left.
 pub fn Pipeline.advanced(self, work: Size) -> Pipeline {
   claim result.continues(self)
   claim @is_finished() or work == 0 or result.steps_taken() > @steps_taken()
 
-  Pipeline {
-    ..self,
-    simplification: @simplification?.advanced(work),
-    calculation: @calculation?.advanced(work),
+  if @is_simplifying() { return @simplified_further(work) }
+  Pipeline { ..self, calculation: @calculation?.advanced(work) }
+}
+
+// Does nothing unless it's simplifying.
+pub fn Pipeline.simplified_further(self, work: Size) -> Pipeline {
+  claim result.continues(self)
+  claim not @is_simplifying() or work == 0 or result.steps_taken() > @steps_taken()
+
+  if not @is_simplifying() { return self }
+  next = @simplification?.advanced(work)
+  if @goal.calculates and next?.simplified() is some(simplified) {
+    return Pipeline {
+      ..self,
+      simplification: next,
+      calculation: calculation.start(simplified.diagram()),
+    }
   }
+
+  Pipeline { ..self, simplification: next }
 }
 
 // `later` has to be a later stage of this pipeline. A simplification doesn't keep the diagram that
@@ -79,6 +103,10 @@ pub fn Pipeline.caught_up_with(self, later: Pipeline) -> Pipeline {
   }
 
   own = @calculation else return later
+  if later.simplification?.steps != @simplification?.steps {
+    panic("it was simplified the same way")
+  }
+
   Pipeline {
     ..self,
     calculation: own.caught_up_with(later.calculation else panic("it has begun calculating")),
@@ -87,6 +115,11 @@ pub fn Pipeline.caught_up_with(self, later: Pipeline) -> Pipeline {
 
 // Returns none until it has been calculated.
 pub fn Pipeline.jones(self) -> Jones? { (try @calculation).jones() }
+
+// Simplifying takes the twists off first, so it's the one that knows how many were sent.
+pub fn Pipeline.twists_removed(self) -> Size {
+  @simplification?.twists_removed else @calculation?.twists_removed else 0
+}
 
 pub fn Pipeline.steps(self) -> Size {
   claim result == @steps_taken()
@@ -98,8 +131,12 @@ pub fn Pipeline.bytes(self) -> Size {
   (@simplification?.bytes() else 0) + (@calculation?.bytes() else 0)
 }
 
+// A calculation is held along with the simplified diagram that it began from.
 pub fn Pipeline.peak_bytes(self) -> Size {
-  max(@simplification?.peak_bytes else 0, @calculation?.peak_bytes else 0)
+  max(
+    @simplification?.peak_bytes else 0,
+    (@simplification?.bytes() else 0) + (@calculation?.peak_bytes else 0),
+  )
 }
 
 pub fn Pipeline.work_done(self) -> Size {

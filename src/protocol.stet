@@ -24,6 +24,7 @@ pub data JonesCall {
   id: CallId,
   crossings: Crossings,
   circles: Size? = none,
+  simplify: Bool = false,
   time_ms: Milliseconds = default_time_ms,
 } where has_allowed_size(crossings, circles), "crossings and circles must add up to 1 to 5000"
 
@@ -33,6 +34,7 @@ pub data CompareCall {
   right: Crossings,
   left_circles: Size? = none,
   right_circles: Size? = none,
+  simplify: Bool = false,
   time_ms: Milliseconds = default_time_ms,
 }
   where has_allowed_size(left, left_circles) and has_allowed_size(right, right_circles),
@@ -66,7 +68,16 @@ pub type Reply =
   | listed(Listed)
   | refused(Refusal)
 
-pub data Done { id: CallId, jones: Text, terms: Terms, components: Size, twists_removed: Size }
+// It only has `crossings_left` if the diagram was simplified first.
+pub data Done {
+  id: CallId,
+  jones: Text,
+  terms: Terms,
+  components: Size,
+  twists_removed: Size,
+  crossings_left: Size? = none,
+}
+
 pub data Compared { id: CallId, verdict: Verdict, message: Text, left: Text, right: Text }
 
 pub data Untangled { id: CallId, crossings: List<Crossing>, circles: Size, components: Size }

@@ -65,7 +65,8 @@ fn describe(id: CallId, work: Pipeline) -> Done {
     // A half is exact as a float.
     terms: polynomial.terms.map(term => (F64(term.half_powers) / 2.0, term.coefficient.decimal())),
     components: calculation.components,
-    twists_removed: calculation.twists_removed,
+    twists_removed: work.twists_removed(),
+    crossings_left: work.simplification?.crossing_count(),
   }
 }
 

@@ -30,7 +30,19 @@ pub data Canceled {}
 // progress, and a flawed diagram is refused however little time it was given. It has a line of its
 // own, so a trivial diagram never waits behind the slices of slow ones.
 pub fn begin<E: Copy>(make: pure fn() -> Job fails E) -> Job fails E | Canceled {
-  in_turn("prompt", forever, () => make().advanced(first_slice_work)) else fail Canceled {}
+  in_turn("prompt", forever, () => after_first_slice(make())) else fail Canceled {}
+}
+
+// A few crossings need no handle, even if they're simplified first.
+fn after_first_slice(work: Job) -> Job {
+  claim result.continues(work)
+
+  next = work.advanced(first_slice_work)
+  if work.is_simplifying() and not next.is_simplifying() {
+    next.advanced(first_slice_work)
+  } else {
+    next
+  }
 }
 
 // Runs the work of writing out a finished job's result. That's slow for a long polynomial, so only
