@@ -2,7 +2,7 @@
 import server/slots
 import ./memory { Lane, Seat }
 import ./parking { Parked }
-import ./protocol { ForgetCall, JonesCall, Paused, ResumeCall }
+import ./protocol { ForgetCall, JonesCall, Paused, ResumeCall, SimplifyCall }
 import ./samples
 
 // A job's first slice fits the lanes, and T(8,9) then needs a large seat.
@@ -158,4 +158,52 @@ test "a job that has outgrown the doubtful lane isn't tried there again when it'
   expect Handles.get(handle, Clock.monotonic()) is some(entry)
     and entry.bytes() <= budget.for_lane(:doubtful)
   expect not is_tried_in_doubtful_lane(handle)
+}
+
+fn send_to_simplify_first(crossings: [Crossing], time_ms: Milliseconds) -> Reply {
+  answer(
+    :jones(JonesCall { id: "knot", crossings: copy crossings, simplify: true, time_ms }),
+    budget,
+  )
+}
+
+test "a huge diagram that comes down to a few crossings needs no seat" {
+  set_time_limit(120s)
+  knot = samples.disguised_torus_knot(5, 6, rounds: 600)
+  while_all_taken(
+    Seat.all.filter(seat => seat is not :small).map(seat => (copy seat.name, seat.count)),
+    () => {
+      expect send_to_simplify_first(knot, 1_000) is :done(reply) and reply.crossings_left == 24
+      expect answer(:simplify(SimplifyCall { id: "knot", crossings: copy knot }), budget)
+        is :simplified(_)
+    },
+  )
+}
+
+test "a call that has to wait once it's simplified keeps the simplified diagram, with no room to park" {
+  set_time_limit(120s)
+  park_others(room_left: 0)
+  while_all_taken(places[1..], () => {
+    reply =
+      as_paused(send_to_simplify_first(samples.disguised_torus_knot(8, 9, rounds: 100), 1_000))
+    expect reply.simplifying is none and reply.crossings_total == 63
+  })
+}
+
+// This one is small enough for every lane, and takes more work than the first one allows.
+test "a call that waited partway through simplifying has the right answer, whether or not its work was dropped" {
+  set_time_limit(120s)
+  roomy = Budget { total: 1 << 30 }
+  call = Request.simplify(SimplifyCall { id: "knot", crossings: samples.torus_knot(1_200, 2) })
+  whole = answer(call, roomy)
+  expect whole is :simplified(reply) and reply.crossings.size == 1_200
+  if each(false, true) { park_others(room_left: 0) }
+
+  tasks.each_index(3, n => {
+    if n == 0 {
+      while_all_taken(places, () => { _ = tasks.sleep(1s) })
+    } else {
+      expect answer(call, roomy) == whole
+    }
+  })
 }

@@ -12,7 +12,7 @@ import ./parking { Parked }
 const first_slice_work = 128 << 10
 const slice_work = 4 << 20
 
-pub data Limits { deadline: MonotonicTime, memory: Budget }
+pub data Limits { deadline: MonotonicTime, memory: Budget, is_only_simplifying: Bool = false }
 
 fn Limits.time_left(self) -> Duration { @deadline - Clock.monotonic() }
 
@@ -64,8 +64,14 @@ pub fn run(edit work: Job, edit history: History, limits: Limits, handle: Handle
   claim if succeeds { work.steps_taken() <= history.furthest_steps }
   claim if succeeds { no_slice_passed(history.furthest_steps) }
 
-  if can_go_on(work, limits) {
-    run_in_lanes_and_seats(edit work, edit history, limits, handle)
+  // How slow a calculation looks is only known once it's simplified, so it then begins again at the
+  // lanes.
+  for stage_limits in [Limits { ..limits, is_only_simplifying: true }, limits] {
+    invariant work.continues(old work)
+    invariant no_slice_passed(max(history.furthest_steps, work.steps_taken()))
+
+    if not can_go_on(work, stage_limits) { continue }
+    run_in_lanes_and_seats(edit work, edit history, stage_limits, handle)
   }
 
   if is_too_large(work, limits) { fail TooLarge {} }
@@ -83,7 +89,8 @@ fn run_in_lanes_and_seats(edit work: Job, edit history: History, limits: Limits,
   claim work.continues(old work)
   claim no_slice_passed(max(history.furthest_steps, work.steps_taken()))
 
-  // This is all that the call may hold without a place: a slice more than its handle does.
+  // This is all that the call may hold without a place: a slice more than its handle does, or the
+  // start of the calculation that simplifying led to.
   var fallback = copy work
   for lane in lanes_for(work, history.is_known_slow, limits.memory) {
     invariant work.continues(fallback)
@@ -200,6 +207,7 @@ fn is_too_large(work: Job, limits: Limits) -> Bool {
 
 fn can_go_on(work: Job, limits: Limits) -> Bool {
   not work.is_finished()
+    and (work.is_simplifying() or not limits.is_only_simplifying)
     and not is_too_large(work, limits)
     and Clock.monotonic() < limits.deadline
     and not tasks.is_canceled()

@@ -16,3 +16,15 @@ test "a job that looks slow is tried in the doubtful lane until it has outgrown 
 
   expect lanes_for(first, history.is_known_slow, memory).is_empty()
 }
+
+test "once a job is simplified, it waits where the simplified diagram would" {
+  set_time_limit(120s)
+  var work = job.for_jones(samples.disguised_torus_knot(14, 15, rounds: 20), simplify: true)
+  var history = History {}
+  expect run(edit work, edit history, Limits {
+    deadline: Clock.monotonic() + 1s,
+    memory: Budget { total: 64 << 20 },
+  }) fails TooLarge {}
+
+  expect history.is_known_slow
+}
