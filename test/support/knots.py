@@ -1,5 +1,6 @@
 """A client for the built server, and diagrams to send it."""
 import contextlib
+import itertools
 import json
 import os
 import re
@@ -109,3 +110,17 @@ def projection(corners, axis):
         else [into[under], into[over], out[under], out[over]]
         for under, over, is_positive in found
     ]
+
+
+def random_walk(rng, length):
+    """Returns the corners of a closed walk with Gaussian steps."""
+    steps = [[rng.gauss(0, 1) for _ in range(length)] for _ in range(3)]
+    drifts = [sum(axis) / length for axis in steps]
+    axes = [itertools.accumulate(step - drift for step in axis) for axis, drift in zip(steps, drifts)]
+    return [list(corner) for corner in zip(*axes)]
+
+
+def disguised(word, rounds):
+    """Closes w word w^-1, where w is (1 -2 3 ...) * rounds."""
+    weave = [i if i % 2 else -i for i in range(1, max(map(abs, word)) + 1)] * rounds
+    return braid_closure(weave + word + [-letter for letter in reversed(weave)])

@@ -1,0 +1,80 @@
+#!/usr/bin/env python3
+"""Checks simplifying on diagrams of real size, and behind slow calls."""
+import random
+import select
+import time
+
+from support.knots import Client, braid_closure, disguised, projection, random_walk, running_server
+from support.knots import terms, torus_knot, torus_terms
+from support.shortenings import has_shortening
+
+AN_HOUR = 3_600_000
+rng = random.Random(1)
+WALKS = [projection(random_walk(rng, 1_000), 0) for _ in range(20)]
+
+
+def random_braid(strands, length):
+    return braid_closure([rng.choice([1, -1]) * rng.randrange(1, strands) for _ in range(length)])
+
+
+def simplified(client, crossings):
+    reply = client.call("simplify", crossings=crossings, time_ms=600_000)
+    labels = sorted(label for crossing in reply["crossings"] for label in crossing)
+    assert labels == sorted(2 * list(range(1, 2 * len(reply["crossings"]) + 1)))
+    assert len(reply["crossings"]) <= len(crossings) and not has_shortening(reply["crossings"])
+    return {"crossings": reply["crossings"], "circles": reply["circles"]}
+
+
+def simplifying_keeps_the_polynomial(client):
+    polygons = [projection(random_walk(rng, rng.randrange(20, 150)), 0) for _ in range(150)]
+    for crossings in polygons + [random_braid(rng.randrange(3, 8), 100) for _ in range(150)]:
+        plain, smaller = client.call("jones", crossings=crossings, time_ms=600_000), simplified(client, crossings)
+        again = client.call("jones", **smaller, time_ms=600_000)
+        assert (again["terms"], again["components"]) == (plain["terms"], plain["components"])
+        first = client.call("jones", crossings=crossings, simplify=True, time_ms=600_000)
+        assert first == {**plain, "crossings_left": len(smaller["crossings"])}
+
+
+def every_view_of_a_long_walk_has_the_same_polynomial(client):
+    for _ in range(5):
+        corners = random_walk(rng, 700)
+        views = [projection(corners, axis) for axis in range(3)]
+        assert len({client.call("jones", crossings=view, simplify=True)["jones"] for view in views}) == 1
+
+
+def the_largest_diagrams_are_simplified(client):
+    assert has_shortening(torus_knot(50, 10)) and has_shortening(WALKS[0])
+    for crossings in [random_braid(30, 5_000), torus_knot(70, 71), torus_knot(50, 102), *WALKS]:
+        smaller = simplified(client, crossings)
+        again = client.call("simplify", **smaller, time_ms=600_000)
+        assert (len(again["crossings"]), again["circles"]) == (len(smaller["crossings"]), smaller["circles"])
+    assert simplified(client, torus_knot(5_001, 1)) == {"crossings": [], "circles": 1}
+    assert simplified(client, braid_closure([1, -1] * 2_500)) == {"crossings": [], "circles": 2}
+    assert client.call("simplify", crossings=[], circles=5_000)["components"] == 5_000
+    assert sum(terms(client.call("jones", crossings=[], circles=5_000, time_ms=600_000)).values()) == (-2) ** 4999
+
+
+def huge_diagrams_that_come_down_are_quick(client):
+    for crossings in WALKS:
+        client.send("jones", crossings=crossings, simplify=True)
+    for reply in [client.receive() for _ in WALKS]:
+        assert reply["status"] == "done" and reply["crossings_left"] < 150, reply
+    unknot = disguised(list(range(1, 16)), 166)
+    assert client.call("simplify", crossings=unknot)["crossings"] == []
+    assert client.call("compare", left=unknot, right=unknot, simplify=True)["verdict"] == "inconclusive"
+    reply = client.call("jones", crossings=disguised(list(range(1, 9)) * 10, 30), simplify=True, time_ms=120_000)
+    assert terms(reply) == torus_terms(9, 10) and reply["crossings_left"] < 100
+
+
+with running_server("--memory-mb", "8192"):
+    simplifying_keeps_the_polynomial(Client())
+    every_view_of_a_long_walk_has_the_same_polynomial(Client())
+    the_largest_diagrams_are_simplified(Client())
+    huge_diagrams_that_come_down_are_quick(Client())
+
+    slow = Client()
+    for n in range(100):
+        slow.send("jones", crossings=torus_knot(13, 14), simplify=n % 2 == 0, time_ms=AN_HOUR)
+    time.sleep(4)  # so that they've taken their seats
+    huge_diagrams_that_come_down_are_quick(Client())
+    assert select.select([slow.socket], [], [], 0)[0] == [], "a slow call ended first"
