@@ -147,6 +147,8 @@ fn save_and_reply(id: CallId, handle: Handle, work: Job, history: History) -> Re
 fn snapshot_in(entry: Entry) -> Snapshot { entry.snapshot else fail TooLarge {} }
 
 fn forget(id: CallId, handle: Handle) -> Reply {
+  claim not says_time_ran_out(result)
+
   if Handles.forget(handle) { :forgotten(Forgotten { id }) } else { unknown_handle(id) }
 }
 

@@ -8,6 +8,8 @@ import ./protocol {
 }
 
 pub fn finished(id: CallId, work: Job) -> Reply {
+  claim result is :done(_) | :compared(_) | :simplified(_)
+
   claim if work is :jones(only) {
     result is :done(reply)
       and reply.id == id

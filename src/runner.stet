@@ -86,7 +86,7 @@ pub spec fn no_slice_passed(steps: Int) -> Bool {
 }
 
 fn run_in_lanes_and_seats(edit work: Job, edit history: History, limits: Limits, handle: Handle?) {
-  claim work.continues(old work)
+  claim work.continues(old work) and history.furthest_steps >= old history.furthest_steps
   claim no_slice_passed(max(history.furthest_steps, work.steps_taken()))
 
   // This is all that the call may hold without a place: a slice more than its handle does, or the
@@ -136,7 +136,7 @@ fn run_in_place(
 ) {
   proved require work.continues(fallback)
 
-  claim work.continues(fallback)
+  claim work.continues(fallback) and history.furthest_steps >= old history.furthest_steps
   claim max(history.furthest_steps, work.steps_taken())
     >= max(old history.furthest_steps, (old work).steps_taken())
   claim no_slice_passed(work.steps_taken())
