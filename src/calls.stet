@@ -35,6 +35,11 @@ pub fn answer(request: Request, memory: Budget) -> Reply fails Canceled {
     }
   }
 
+  // A diagram never comes back with more crossings than were sent.
+  claim if succeeds and request is :simplify(call) and result is :simplified(reply) {
+    reply.id == call.id and reply.crossings.size <= call.crossings.size
+  }
+
   // A call that a shutdown cut short is never told that its time ran out.
   claim if succeeds and says_time_ran_out(result) { last listener.is_draining returned false }
 

@@ -36,6 +36,10 @@ pub fn for_compare(
 }
 
 pub fn for_simplify(crossings: [Crossing], circles: Size? = none) -> Job fails BadDiagram {
+  claim if succeeds {
+    result is :simplify(only) and only.crossings() <= crossings.size
+  }
+
   :simplify(start("crossings", crossings, circles, :simplified_diagram))
 }
 

@@ -21,6 +21,7 @@ pub type Pipeline {
   // It calculates from the very diagram that simplifying gave.
   claim if @simplification is some(first) and @calculation is some(second) {
     first.simplified() is some(simplified)
+      and identical(second.diagram, simplified.diagram())
       and second.diagram.has_code(simplified.crossings, simplified.circles)
   }
 
@@ -28,6 +29,7 @@ pub fn start(diagram: Diagram, goal: Goal) -> Pipeline {
   proved require diagram.is_directed()
 
   claim result.goal == goal
+  claim if goal.simplifies { result.crossings() <= diagram.signs.size }
   claim if goal is :polynomial {
     result.calculation is some(only) and identical(only.diagram, diagram)
   }
@@ -154,4 +156,24 @@ pub fn Pipeline.crossings_done(self) -> Size { @calculation?.sweep.moves_done el
 // Leaves out the crossings that have been removed.
 pub fn Pipeline.crossings(self) -> Size {
   @simplification?.crossing_count() else @calculation?.plan.moves.size else 0
+}
+
+// However two runs that simplify first were paused and resumed, they end with the same polynomial.
+pub proof fn pauses_never_change_the_result(first: Pipeline, second: Pipeline) {
+  require first.simplification is some(one)
+    and second.simplification is some(other)
+    and identical(one.diagram, other.diagram)
+  require first.jones() is not none, second.jones() is not none
+
+  claim first.jones() == second.jones()
+
+  if first.simplification is some(one) and second.simplification is some(other) {
+    simplification.pauses_never_change_the_result(one, other)
+  }
+
+  if first.calculation is some(own)
+      and first.jones() is some(left)
+      and second.jones() is some(right) {
+    jones.is_unique(left, right, own.diagram)
+  }
 }

@@ -39,6 +39,7 @@ pub fn finished(id: CallId, work: Job) -> Reply {
       and reply.crossings == simplified.crossings
       and reply.circles == simplified.circles
       and reply.components == simplified.components
+      and reply.crossings.size == only.crossings()
   }
 
   match work {
