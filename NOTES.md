@@ -20,7 +20,7 @@ None.
 ## Other rules
 - Handles are kept in memory, and end when the server stops.
 - Simple twists are kinks, where a strand loops over itself (Reidemeister I).
-- Simplifying is part of a call's calculation, for every rule of time, memory and handles. Once it's over, the call waits for its turn as if it had been sent the simplified diagram.
+- Simplifying is part of a call's calculation, for every rule of time, memory and handles. It always starts in the quickest lane that has room for it, since its time can't be foreseen. Once it's over, the call waits for its turn as if it had been sent the simplified diagram.
 - For rule 6, a trivial diagram is one that needs up to about half a second alone and 1/256 of the memory, such as T(10,11), or 1/1,024 if its plan suggests over eight times that work. Any other can wait behind slow ones for as long as they run.
 - Whoever can reach the port is trusted to list and use any handle, and to read their replies. Each connection's unsent ones may take hundreds of megabytes, whatever the memory, and if that runs out, others' calls are refused as `failed`.
 - Listing the handles changes nothing, and doesn't count as using them.
