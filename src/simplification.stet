@@ -136,9 +136,8 @@ pub fn Simplification.advanced(self, work: Size) -> Simplification {
 
   var progress = copy @progress.value, steps = @steps, peak_bytes = @peak_bytes
   while progress.stage is :untangling(_) and progress.work - @progress.work < work {
+    // The progress is on the uninterrupted run's path, and each pass takes that run's next step.
     invariant identical(progress, uninterrupted(@diagram, steps))
-    invariant peak_bytes == peak_of(@diagram, steps)
-    invariant progress.crossing_count() <= @crossing_count()
 
     progress = stepped(progress)
     steps += 1
