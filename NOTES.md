@@ -1,12 +1,12 @@
 # Notes
 
 ## Open questions
-None.
+- **Do you want a hint for a knot that has a small knot's polynomial, but may be another knot?** The ticket "Name the small knots" says to find the name by the polynomial. That alone would call 10_132 a cinquefoil, against rule 5 and SPEC.md. So a name is only given if the simplified diagram is also too small to be any other knot (rule 13), and README.md has those sizes. The price is that a small knot which stays tangled beyond its size goes unnamed. A hint for those would need a field of its own, which doesn't say which knot you sent.
 
 ## Rules that must always hold
 1. Every coefficient that I'm given is exact, however large it is.
 2. The polynomial is the Jones polynomial of the diagram that I sent, with its circles. Simplifying first, removing twists and merging partial diagrams never change it.
-3. A calculation that I resume, however often, gives the same polynomial or diagram as one that was never interrupted.
+3. A calculation that I resume, however often, gives the same polynomial, name or diagram as one that was never interrupted.
 4. A diagram with a loose strand is refused, and a sound one isn't.
 5. I'm never told that two knots are the same because their polynomials are equal.
 6. Each call gets exactly one reply, as soon as it's ready. Slow diagrams don't hold back a trivial one, even a huge one that's only trivial once it's simplified.
@@ -16,6 +16,8 @@ None.
 10. A simplified diagram is the same oriented knot or link that I sent, never its mirror image, and the server accepts it.
 11. It has no more crossings than I sent, and no shortening is left in it. While it's being simplified, the crossings that remain never rise.
 12. The same diagram, written the same way, is always simplified to the same one, label for label.
+13. If I'm given a knot's name, it's the knot that I sent. It's never another knot with the same polynomial, and a link has no name.
+14. A knot and its mirror image are never mixed up.
 
 ## Other rules
 - Handles are kept in memory, and end when the server stops.
