@@ -77,6 +77,11 @@ pub fn writhe_of(word: [Letter]) -> Int {
   word.sum(letter => if letter.is_positive { 1 } else { -1 })
 }
 
+// Writes σ1 as 1, σ2⁻¹ as -2, and so on.
+pub fn sigmas(generators: [Int]) -> List<Letter> {
+  generators.map(n => Letter { position: n.abs() - 1, is_positive: n > 0 })
+}
+
 // Joins a braid's top to its bottom. Strands that cross nothing are left out.
 pub fn braid_closure(word: [Letter]) -> List<Crossing> {
   strands = (word.map(letter => letter.position).max() else 0) + 2
