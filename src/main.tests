@@ -634,14 +634,14 @@ test "a simplification that's resumed again and again gives the same labels" {
   })
 }
 
-test "simplifying first changes a reply only by adding the crossings that are left" {
-  (crossings, left): (List<Crossing>, Int) = each(
-    (copy samples.tangled_trefoil, 3),
-    (copy samples.hard_unknot, 0),
-    (copy hopf_link_and_ring, 2),
-    (samples.torus_knot(8, 1), 0),
-    (samples.disguised_torus_knot(3, 1, rounds: 2) + [[90, 90, 91, 91]], 0),
-    ([], 0),
+test "simplifying first changes a reply only by adding the crossings that are left, and a name" {
+  (crossings, added): (List<Crossing>, Str) = each(
+    (copy samples.tangled_trefoil, `"crossings_left":3,"knot":"3_1"`),
+    (copy samples.hard_unknot, `"crossings_left":0,"knot":"0_1"`),
+    (copy hopf_link_and_ring, `"crossings_left":2`),
+    (samples.torus_knot(8, 1), `"crossings_left":0,"knot":"0_1"`),
+    (samples.disguised_torus_knot(3, 1, rounds: 2) + [[90, 90, 91, 91]], `"crossings_left":0`),
+    ([], `"crossings_left":0,"knot":"0_1"`),
   )
   with_server(() => {
     request = jones("knot", json.encode(crossings))
@@ -651,7 +651,7 @@ test "simplifying first changes a reply only by adding the crossings that are le
 
     // They need no time, either.
     expect send("a", simplified_first(jones("knot", json.encode(crossings), time_ms: 0)))
-      == plain.replace("}", ",\"crossings_left\":{left}}")
+      == plain.replace("}", ",{added}}")
     for (first, second) in [
       (crossings, List<Crossing>()),
       (copy samples.tangled_trefoil, crossings),
@@ -747,5 +747,74 @@ test "clients that resume the same simplifications at once all get the same repl
       _ = send("client {n}", resume("knot", held[n % 2], time_ms: 0))
       expect send("client {n}", resume("knot", held[n % 2])) == expected[n % 2]
     }))
+  })
+}
+
+fn braid(generators: [Int]) -> Text {
+  json.encode(samples.braid_closure(samples.sigmas(generators)))
+}
+
+fn has_name(reply: Str) -> Bool { reply.contains(`"knot":`) }
+
+test "a small knot is named, and told from its mirror image" {
+  with_server(() => {
+    for (crossings, name) in [
+      (copy trefoil, "3_1"),
+      (json.encode(samples.left_trefoil), "m3_1"),
+      (json.encode(samples.figure_eight), "4_1"),
+      (json.encode(samples.cinquefoil), "m5_1"),
+    ] {
+      expect field(send("a", simplified_first(jones("small", crossings))), "knot") == name
+    }
+  })
+}
+
+test "links, larger knots and a knot that only shares a small one's polynomial have no name" {
+  with_server(() => {
+    for request in [
+      jones("7_1", braid([1, 1, 1, 1, 1, 1, 1])),
+      jones("granny", braid([1, 1, 1, 2, 2, 2])),
+      jones("hopf", braid([1, 1])),
+      plus(jones("two circles", "[]"), `"circles":2`),
+      plus(jones("3_1 and a circle", braid([1, 1, 1])), `"circles":1`),
+      jones("10_132", json.encode(samples.knot_10_132)),
+    ] {
+      reply = send("a", simplified_first(request))
+      expect field(reply, "status") == "done" and not has_name(reply)
+    }
+  })
+}
+
+test "only a jones call that simplifies first names its knot" {
+  (code, crossings) = (braid([1, 1, 1]), samples.torus_knot(2, 3))
+  with_server(() => {
+    for (request, status) in [
+      (jones("3_1", code), "done"),
+      (plus(jones("3_1", code), `"simplify":false`), "done"),
+      (simplify("3_1", code), "simplified"),
+    ] {
+      reply = send("a", request)
+      expect field(reply, "status") == status and not has_name(reply)
+    }
+
+    reply = send("a", simplified_first(compare(crossings, crossings)))
+    expect field(reply, "verdict") == "inconclusive" and not has_name(reply)
+  })
+}
+
+test "a call that's resumed gets the same name, however often it's asked for" {
+  set_time_limit(120s)
+  word = samples.sigmas([1, 1]) + samples.sigmas(List.filled_by(15, at => at + 1))
+  crossings = samples.disguised(word, samples.weave(16, rounds: 166))
+  expect crossings.size == 4_997
+  with_server(() => {
+    whole = send("a", simplified_first(jones("huge", json.encode(crossings))))
+    expect (field(whole, "knot"), number(whole, "crossings_left")) == ("3_1", 3)
+
+    first = send("a", simplified_first(jones("huge", json.encode(crossings), time_ms: 0)))
+    expect field(first, "status") == "paused" and not has_name(first)
+    for _ in 0..2 {
+      expect send("b", resume("huge", field(first, "handle"))) == whole
+    }
   })
 }

@@ -68,7 +68,7 @@ pub type Reply =
   | listed(Listed)
   | refused(Refusal)
 
-// It only has `crossings_left` if the diagram was simplified first.
+// It only has `crossings_left`, and perhaps `knot`, if the diagram was simplified first.
 pub data Done {
   id: CallId,
   jones: Text,
@@ -76,6 +76,7 @@ pub data Done {
   components: Size,
   twists_removed: Size,
   crossings_left: Size? = none,
+  knot: Text? = none,
 }
 
 pub data Compared { id: CallId, verdict: Verdict, message: Text, left: Text, right: Text }

@@ -2,6 +2,7 @@
 import ./handles { Entry, Listing }
 import ./job { BadDiagram, Job }
 import ./jones { Jones }
+import ./naming
 import ./pipeline { Pipeline }
 import ./protocol {
   CallId, Compared, Done, Listed, ListedHandle, Paused, Reason, Refusal, Reply, Untangled,
@@ -62,15 +63,22 @@ pub spec fn reports(reply: Done, polynomial: Jones) -> Bool {
 fn describe(id: CallId, work: Pipeline) -> Done {
   polynomial = polynomial_of(work)
   calculation = work.calculation else panic("it has a polynomial")
+  text = polynomial.text()
   Done {
     id,
-    jones: polynomial.text(),
+    jones: text,
     // A half is exact as a float.
     terms: polynomial.terms.map(term => (F64(term.half_powers) / 2.0, term.coefficient.decimal())),
     components: calculation.components,
     twists_removed: work.twists_removed(),
     crossings_left: work.simplification?.crossing_count(),
+    knot: knot_name(work, text),
   }
+}
+
+fn knot_name(work: Pipeline, polynomial: Str) -> Text? {
+  simplified = try work.simplification?.simplified()
+  (try naming.identify(simplified, polynomial)).label
 }
 
 fn compare(id: CallId, left: Jones, right: Jones) -> Compared {

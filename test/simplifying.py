@@ -6,6 +6,7 @@ import time
 
 from support.knots import Client, braid_closure, disguised, projection, random_walk, running_server
 from support.knots import terms, torus_knot, torus_terms
+from support.names import name_field
 from support.shortenings import has_shortening
 
 AN_HOUR = 3_600_000
@@ -32,7 +33,8 @@ def simplifying_keeps_the_polynomial(client):
         again = client.call("jones", **smaller, time_ms=600_000)
         assert (again["terms"], again["components"]) == (plain["terms"], plain["components"])
         first = client.call("jones", crossings=crossings, simplify=True, time_ms=600_000)
-        assert first == {**plain, "crossings_left": len(smaller["crossings"])}
+        left = len(smaller["crossings"])
+        assert first == {**plain, "crossings_left": left, **name_field(terms(plain), left)}
 
 
 def every_view_of_a_long_walk_has_the_same_polynomial(client):
@@ -61,6 +63,7 @@ def huge_diagrams_that_come_down_are_quick(client):
         assert reply["status"] == "done" and reply["crossings_left"] < 150, reply
     unknot = disguised(list(range(1, 16)), 166)
     assert client.call("simplify", crossings=unknot)["crossings"] == []
+    assert client.call("jones", crossings=disguised([-1, -1, -1, *range(2, 16)], 166), simplify=True)["knot"] == "m3_1"
     assert client.call("compare", left=unknot, right=unknot, simplify=True)["verdict"] == "inconclusive"
     reply = client.call("jones", crossings=disguised(list(range(1, 9)) * 10, 30), simplify=True, time_ms=120_000)
     assert terms(reply) == torus_terms(9, 10) and reply["crossings_left"] < 100
