@@ -28,6 +28,7 @@ pub type Calculation {
   claim adds_up(@sweep, @plan.value, @diagram)
   claim has_plans_total(@sweep, @plan.value)
   claim @peak_bytes == peak_of(@plan.value, @batch_bytes, @steps)
+  claim @components == @diagram.components
 
 spec fn adds_up(state: Sweep, moves: Plan, diagram: Diagram) -> Bool {
   every power: Power {

@@ -35,6 +35,9 @@ pub fn answer(request: Request, memory: Budget) -> Reply fails Canceled {
     }
   }
 
+  // Whether or not it was resumed, a knot is never named by its polynomial alone.
+  claim if succeeds and result is :done(reply) { replies.is_rightly_named(reply) }
+
   // A diagram never comes back with more crossings than were sent.
   claim if succeeds and request is :simplify(call) and result is :simplified(reply) {
     reply.id == call.id and reply.crossings.size <= call.crossings.size

@@ -2,9 +2,9 @@
 //
 // Different knots can share a polynomial, so that alone never gives a name. But a diagram with few
 // crossings can only be one of a few knots, and among those the polynomial does settle it.
-import ./simplification { Simplified }
 
-// No other knot with that polynomial can be drawn with `sure_up_to` crossings or fewer.
+// No other knot with that polynomial can be drawn with `sure_up_to` crossings or fewer. That's
+// checked by slow/naming.py.
 pub table SmallKnot | label: Str | sure_up_to: Size | jones: Str {
   k0_1              | "0_1"      | 12               | "1"
   k3_1              | "3_1"      | 12               | "t + t^3 - t^4"
@@ -21,8 +21,23 @@ pub table SmallKnot | label: Str | sure_up_to: Size | jones: Str {
   k6_3              | "6_3"      | 12               | "-t^-3 + 2*t^-2 - 2*t^-1 + 3 - 2*t + 2*t^2 - t^3"
 }
 
-// `jones` is the diagram's polynomial, as a reply spells it.
-pub fn identify(diagram: Simplified, jones: Str) -> SmallKnot? {
+// `jones` is a diagram's polynomial, as a reply spells it.
+pub fn identify(jones: Str, components: Size, crossings: Size) -> SmallKnot? {
+  claim every knot: SmallKnot { (result == knot) == knot.fits(jones, components, crossings) }
+
+  // 10_132 has this polynomial, or its mirror image does, and neither is a cinquefoil.
+  claim if crossings >= 10
+      and jones is "t^2 + t^4 - t^5 + t^6 - t^7" | "-t^-7 + t^-6 - t^-5 + t^-4 + t^-2" {
+    result is none
+  }
+
+  // Nothing has been checked about larger diagrams, whatever their polynomials are.
+  claim if crossings > 12 { result is none }
+
   knot = try SmallKnot.all.first_where(knot => knot.jones == jones)
-  if diagram.components == 1 and diagram.crossings.size <= knot.sure_up_to { knot } else { none }
+  if components == 1 and crossings <= knot.sure_up_to { knot } else { none }
+}
+
+pub spec fn SmallKnot.fits(self, jones: Str, components: Int, crossings: Int) -> Bool {
+  jones == @jones and components == 1 and crossings <= @sure_up_to
 }

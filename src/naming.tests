@@ -2,6 +2,7 @@ import json
 import ./diagram { Crossing }
 import ./samples { braid_closure, mirrored, sigmas }
 import ./solving
+import ./simplification
 
 // Other knots that have these knots' polynomials, with as few crossings as any such knot has.
 const like_4_1 = """
@@ -52,7 +53,8 @@ fn examine(crossings: [Crossing]) -> (Size, Text, Text?) {
   simplified = simplification.start(diagram.read(crossings)).advanced(1 << 40).simplified()
     else panic("it has finished")
   jones = solving.solve(simplified.diagram()).text()
-  (simplified.crossings.size, jones, identify(simplified, jones).map(knot => copy knot.label))
+  left = simplified.crossings.size
+  (left, jones, identify(jones, simplified.components, left).map(knot => copy knot.label))
 }
 
 fn name_of(crossings: [Crossing]) -> Text? { examine(crossings).2 }

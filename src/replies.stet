@@ -2,8 +2,9 @@
 import ./handles { Entry, Listing }
 import ./job { BadDiagram, Job }
 import ./jones { Jones }
-import ./naming
+import ./naming { SmallKnot }
 import ./pipeline { Pipeline }
+import ./simplification
 import ./protocol {
   CallId, Compared, Done, Listed, ListedHandle, Paused, Reason, Refusal, Reply, Untangled,
 }
@@ -17,6 +18,8 @@ pub fn finished(id: CallId, work: Job) -> Reply {
       and only.jones() is some(polynomial)
       and reports(reply, polynomial)
   }
+
+  claim if result is :done(reply) { is_rightly_named(reply) }
 
   claim if work is :compare(left, right) {
     result is :compared(reply)
@@ -60,10 +63,19 @@ pub spec fn reports(reply: Done, polynomial: Jones) -> Bool {
     }
 }
 
+// It has a name exactly when it was simplified, and its other fields leave only that knot.
+pub spec fn is_rightly_named(reply: Done) -> Bool {
+  left = reply.crossings_left else return reply.knot is none
+  (reply.knot is none or any knot: SmallKnot { reply.knot == knot.label })
+    and every knot: SmallKnot {
+      (reply.knot == knot.label) == knot.fits(reply.jones, reply.components, left)
+    }
+}
+
 fn describe(id: CallId, work: Pipeline) -> Done {
   polynomial = polynomial_of(work)
   calculation = work.calculation else panic("it has a polynomial")
-  text = polynomial.text()
+  (text, left) = (polynomial.text(), work.simplification?.crossing_count())
   Done {
     id,
     jones: text,
@@ -71,14 +83,36 @@ fn describe(id: CallId, work: Pipeline) -> Done {
     terms: polynomial.terms.map(term => (F64(term.half_powers) / 2.0, term.coefficient.decimal())),
     components: calculation.components,
     twists_removed: work.twists_removed(),
-    crossings_left: work.simplification?.crossing_count(),
-    knot: knot_name(work, text),
+    crossings_left: left,
+    knot: knot_name(text, calculation.components, left),
   }
 }
 
-fn knot_name(work: Pipeline, polynomial: Str) -> Text? {
-  simplified = try work.simplification?.simplified()
-  (try naming.identify(simplified, polynomial)).label
+fn knot_name(polynomial: Str, components: Size, crossings_left: Size?) -> Text? {
+  (try naming.identify(polynomial, components, try crossings_left)).label
+}
+
+// However two runs that simplify first were paused and resumed, they get the same name, or none.
+pub proof fn pauses_never_change_the_name(id: CallId, first: Pipeline, second: Pipeline) {
+  require first.simplification is some(one)
+    and second.simplification is some(other)
+    and identical(one.diagram, other.diagram)
+  require first.jones() is not none, second.jones() is not none
+
+  claim if describe(id, first) returns whole {
+    if describe(id, second) returns resumed { whole.knot == resumed.knot }
+  }
+
+  pipeline.pauses_never_change_the_result(first, second)
+  if first.simplification is some(one) and second.simplification is some(other) {
+    simplification.pauses_never_change_the_result(one, other)
+    prove one.crossing_count() == other.crossing_count()
+  }
+
+  prove first.calculation?.components == second.calculation?.components
+  if first.jones() is some(left) and second.jones() is some(right) {
+    jones.is_spelled_alike(left.terms, right.terms)
+  }
 }
 
 fn compare(id: CallId, left: Jones, right: Jones) -> Compared {
