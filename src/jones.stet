@@ -96,16 +96,6 @@ pub spec fn spelled(terms: [Term]) -> [u8] {
   spelled(terms[..terms.size - 1]) + sign + spelled_term(max(value, -value), last.half_powers)
 }
 
-pub proof fn is_spelled_alike(left: [Term], right: [Term]) {
-  require left == right
-
-  claim spelled(left) == spelled(right)
-
-  if left.size > 0 {
-    is_spelled_alike(left[..left.size - 1], right[..right.size - 1])
-  }
-}
-
 spec fn spelled_term(size: Int, halves: Int) -> [u8] {
   if halves == 0 { return decimal(size) }
   factor = if size == 1 { "" } else { decimal(size) + "*" }

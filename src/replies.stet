@@ -106,12 +106,6 @@ pub proof fn pauses_never_change_the_name(id: CallId, first: Pipeline, second: P
   pipeline.pauses_never_change_the_result(first, second)
   if first.simplification is some(one) and second.simplification is some(other) {
     simplification.pauses_never_change_the_result(one, other)
-    prove one.crossing_count() == other.crossing_count()
-  }
-
-  prove first.calculation?.components == second.calculation?.components
-  if first.jones() is some(left) and second.jones() is some(right) {
-    jones.is_spelled_alike(left.terms, right.terms)
   }
 }
 
