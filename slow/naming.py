@@ -1,5 +1,5 @@
 #!/usr/bin/env python3
-"""Checks every size up to which src/naming.stet is sure of a knot. It takes about ten minutes.
+"""Checks every size up to which src/naming.stet is sure of a knot. It takes about five minutes.
 
 From the project's top, after a build: PROGRAM=tmp/main PORT=9000 slow/naming.py
 """
