@@ -31,7 +31,7 @@ pub fn identify(jones: Str, components: Size, crossings: Size) -> SmallKnot? {
     result is none
   }
 
-  // Nothing has been checked about larger diagrams, whatever their polynomials are.
+  // No polynomial is enough by itself to name a large diagram.
   claim if crossings > 12 { result is none }
 
   knot = try SmallKnot.all.first_where(knot => knot.jones == jones)

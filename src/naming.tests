@@ -20,7 +20,17 @@ const like_6_2 = """
   [8,17,9,18],[18,9,19,10],[19,3,20,2],[15,20,16,21],[21,4,22,5],[3,17,4,16]]
   """
 
+const like_6_3 = """
+  [[0,17,1,18],[8,0,9,25],[23,17,24,16],[18,1,19,2],[6,10,7,9],[24,8,25,7],[15,11,16,10],
+  [11,22,12,23],[19,12,20,13],[2,13,3,14],[14,5,15,6],[21,4,22,5],[3,20,4,21]]
+  """
+
 // Small knots with crossings that they don't need, but no shortening.
+const tangled_0_1 = """
+  [[0,20,1,19],[6,25,7,0],[20,4,21,3],[1,13,2,12],[11,19,12,18],[24,5,25,6],[4,7,5,8],
+  [14,21,15,22],[13,3,14,2],[17,11,18,10],[23,16,24,17],[8,16,9,15],[22,9,23,10]]
+  """
+
 const tangled_m5_1 = """
   [[0,5,1,6],[10,15,11,0],[11,4,12,5],[6,1,7,2],[14,9,15,10],[3,8,4,9],
   [7,12,8,13],[13,3,14,2]]
@@ -91,6 +101,7 @@ test "a different knot with a small knot's polynomial isn't given its name" {
     (:m5_1, copy samples.knot_10_132, 10),
     (:k5_2, code(like_5_2), 11),
     (:k6_2, code(like_6_2), 12),
+    (:k6_3, code(like_6_3), 13),
   )
   expect examine(crossings) == (size, small.jones, none)
   expect name_of(mirrored(crossings)) is none
@@ -106,6 +117,10 @@ test "a small knot that stays tangled is still named, while it can't be any othe
   )
   expect examine(crossings) is (left, _, some(found)) and (left, found) == (size, name)
   expect name_of(mirrored(crossings)) == mirror_name(name)
+}
+
+test "a knot that stays tangled beyond its limit has no name, even if it's the unknot" {
+  expect examine(code(tangled_0_1)) == (13, "1", none)
 }
 
 test "a mirror image has the mirror image's name, or neither has one" (
