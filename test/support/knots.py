@@ -31,6 +31,20 @@ class Client:
     def send(self, op, id="call", **fields):
         self.socket.sendall(json.dumps({"op": op, "id": id, **fields}).encode() + b"\n")
 
+    def send_batch(self, op, ids, **fields):
+        """Sends the same call under each id, as fast as the server reads."""
+        rest = json.dumps({"op": op, **fields})[1:]
+        for id in ids:
+            self.socket.sendall(f'{{"id":"{id}",{rest}\n'.encode())
+
+    def receive_batch(self, ids):
+        """Yields the replies as they come, and checks that there's one for each id."""
+        owed = set(map(str, ids))
+        while owed:
+            reply = self.receive()
+            owed.remove(reply["id"])
+            yield reply
+
     def receive(self):
         return json.loads(self.replies.readline())
 
