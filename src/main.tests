@@ -200,6 +200,32 @@ test "more calls than may be open at once each get one reply" {
   })
 }
 
+// Each call has a reply of 20 KB, so a few are more than the network holds. The text `after` them
+// is sent before anything is read, too.
+fn send_unread(ids: [Text], after: Str = "") {
+  calls = ids.map(id => plus(jones(id, "[]"), `"circles":200`)).join("")
+  expect write_bytes_until("a", calls + after, 0s, _ => true).bytes().is_empty()
+}
+
+type CallCount = Int where 1 <= it <= 20
+type Minutes = Int where 0 <= it <= 59
+
+test "a client gets every reply, whenever in the hour it reads them" (
+  calls: CallCount,
+  has_bad_line: Bool,
+  silence: Minutes,
+) {
+  set_time_limit(120s)
+  with_server(() => {
+    ids = List.filled_by(calls, n => n.zero_pad(2))
+    send_unread(ids, after: if has_bad_line { "hello\n" } else { "" })
+    wait(minute * silence, jumps: 5)
+    received = send("a", "")
+    replies = received.lines().filter(reply => reply.contains(`"status":"done"`))
+    expect replies.map(reply => field(reply, "id")).sorted() == ids
+  })
+}
+
 test "clients that call at once each get their own replies" {
   with_server(() => {
     diagrams = [
