@@ -9,7 +9,7 @@
 3. A calculation that I resume, however often, gives the same polynomial, name or diagram as one that was never interrupted.
 4. A diagram with a loose strand is refused, and a sound one isn't.
 5. I'm never told that two knots are the same because their polynomials are equal.
-6. Each call gets exactly one reply, as soon as it's ready. Slow diagrams don't hold back a trivial one, even a huge one that's only trivial once it's simplified.
+6. Each call gets exactly one reply, as soon as it's ready, even if I send my whole batch before I read. Slow diagrams don't hold back a trivial one, even a huge one that's only trivial once it's simplified.
 7. Until it expires or I give it up, my handle keeps its work, whatever other calls do, unless that calculation itself is too large.
 8. If I keep resuming all my handles, and forget those that end, every calculation ends, with the answer that it would have had alone.
 9. `progress_saved: true` means that the handle holds the furthest point that the call reached.
@@ -40,8 +40,9 @@
 - Handles have a quarter of the memory. Half of that is kept for the largest paused calculation, and all the other handles share the rest. They may only grow into half of it, so that there's room for new ones. If there's none, a call that runs out of time is refused as `busy`. Nobody's handle is dropped to make room.
 - If the largest is a comparison, it may overfill that quarter by the side that's at rest, since each side may take an eighth of the memory.
 - If there's no room for a finished calculation's result, the reply still has it, and the handle stays `paused` where it was.
-- A connection may have 1,000 calls open. Further requests are read as those are answered.
+- A connection may have 1,000 calls open. Further requests are read as those are answered, whether or not the client has read the replies.
 - A client may close its sending side and still get its replies. While the server isn't reading from a client that's waiting, it sends a space every two seconds, to learn whether the client is still there.
 - A request with an unknown field is refused, and blank lines are skipped. After a line that's too long or has no valid `id`, the calls before it are answered and the connection is closed.
-- A connection with no open calls is closed after ten minutes. One that stalls for a minute partway through a line or while it's being sent a reply, or falls 256 MiB behind, is dropped.
+- A connection that has no open calls, and whose replies have all arrived, is closed after ten minutes. One that stalls for a minute partway through a line is dropped.
+- Once a client is over 256 MiB behind, no more of its calls are read until it catches up. It's then dropped if it reads nothing for ten seconds, or if its open calls put it 512 MiB behind.
 - At shutdown, unfinished calls are refused as `shutting_down`.

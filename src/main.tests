@@ -226,6 +226,26 @@ test "a client gets every reply, whenever in the hour it reads them" (
   })
 }
 
+test "a client that has read nothing for an hour is dropped" {
+  with_server(() => {
+    send_unread(List.filled_by(20, n => "{n}"))
+    wait(minute * 62, jumps: 100)
+    reply = write_bytes_until("a", "", 10s, _ => false)
+    expect reply.is_closed() and reply.bytes().count(byte => byte == '\n') < 20
+  })
+}
+
+test "a shutdown doesn't wait long for a client that isn't reading" {
+  with_server(() => {
+    send_unread(List.filled_by(20, n => "{n}"))
+    wait(minute)
+    since = checkpoint()
+    send_sigterm()
+    expect since.exit_codes() == [0]
+    expect checkpoint().at - since.at <= 4_000
+  })
+}
+
 test "clients that call at once each get their own replies" {
   with_server(() => {
     diagrams = [

@@ -1,20 +1,17 @@
-// Handles one connection. Each call runs in a task of its own, and only the connection's task uses
-// the socket, to read requests and to send each reply as soon as it's ready.
+// Handles one connection. Its own task reads the requests, each call runs in another, and one more
+// sends the replies. So reading goes on however long the client leaves its replies unread.
 import net
 import queue
 import tasks
 import server/listener { Connection, EndReason }
 import ./calls
 import ./memory { Budget }
-import ./outbox { Outbox }
+import ./outbox { Outbox, Status }
 import ./protocol { Reason, Refusal, Reply, Request, max_line_size }
 import ./replies
 
 // Further requests aren't read until some of these have been answered.
 const max_open_calls = 1_000
-
-// A client may send this much more while it isn't reading its replies.
-const max_unread_input = 16 << 20
 
 const idle_timeout = 10m
 const probe_interval = 2s
@@ -27,28 +24,37 @@ pub const options: listener.Options = listener.Options {
   memory_per_connection: 4 * max_line_size,
 }
 
-// `open_calls` counts the requests that have been read, and whose replies haven't been sent.
-type Session {
-  reply_added: tasks.Notify,
-  last_input: MonotonicTime,
-  has_input_ended: Bool = false,
-  open_calls: Size = 0,
-}
+// `changed` is the outbox's.
+type Session { changed: tasks.Notify, last_input: MonotonicTime, has_input_ended: Bool = false }
 
 pub fn handle_connection(edit connection: Connection, memory: Budget) fails EndReason {
-  var session = Session { reply_added: tasks.Notify.new(), last_input: Clock.monotonic() }
-  with Outbox = outbox.new(session.reply_added) {
-    queue.Queue<Request>.new(max_open_calls).feed_workers(
-      max_tasks: tasks.unlimited,
-      start => {
-        session.read_requests(edit connection, start)
-        while session.open_calls > 0 { session.wait_for_replies(edit connection) }
-      },
-      request => reply_to(request, memory),
-    ) catch queue.Unfinished(_) {
-      fail :aborted
+  (socket, changed) = (connection.socket, tasks.Notify.new())
+  var session = Session { changed, last_input: Clock.monotonic() }
+  with Outbox = outbox.new(changed) {
+    _ = tasks.all(
+      () => session.answer_calls(edit connection, memory),
+      () => outbox.send_replies(socket, changed),
+    ) catch reason {
+      // A goodbye mustn't land in the middle of a reply.
+      fail if Outbox.status().is_sending { EndReason.aborted } else { reason }
     }
   }
+}
+
+fn Session.answer_calls(edit self, edit connection: Connection, memory: Budget) fails EndReason {
+  queue.Queue<Request>.new(max_open_calls).feed_workers(
+    max_tasks: tasks.unlimited,
+    start => {
+      @read_requests(edit connection, start)
+      @discard_input(edit connection)
+      @wait_until(status => status.is_settled())
+    },
+    request => reply_to(request, memory),
+  ) catch queue.Unfinished(_) {
+    fail EndReason.aborted
+  }
+
+  Outbox.close()
 }
 
 unique type OwedReply {} cleanup Outbox.lose_reply()
@@ -69,11 +75,10 @@ fn reply_to(request: Request, memory: Budget) {
 // speaking some other protocol.
 fn Session.read_requests(edit self, edit connection: Connection, start: fn(take Request) -> Bool) {
   while not @has_input_ended {
-    @send_replies(edit connection)
-    while @open_calls >= max_open_calls { @wait_for_replies(edit connection) }
+    @wait_until(status => status.open_calls < max_open_calls and not status.is_behind())
 
     line = @next_line(edit connection) catch :too_long {
-      return @refuse(Refusal {
+      return refuse(Refusal {
         id: none,
         reason: :bad_request,
         message: "a line is over {max_line_size} bytes",
@@ -82,19 +87,21 @@ fn Session.read_requests(edit self, edit connection: Connection, start: fn(take 
 
     if line.trim().is_empty() { continue }
     request = protocol.parse_request(line) catch refusal {
-      @refuse(refusal)
+      refuse(refusal)
       if refusal.id is none { return }
       continue
     }
 
-    @open_calls += 1
+    Outbox.expect_reply()
     if not start(request) { fail EndReason.aborted }
   }
 }
 
-// Returns an empty line if a reply is ready first. The last line needn't end in a newline.
+// Returns an empty line if the client gets its last reply first. The last line needn't end in a
+// newline.
 fn Session.next_line(edit self, edit connection: Connection) -> List<u8> {
-  if @open_calls > 0 {
+  is_busy = not Outbox.status().is_settled()
+  if is_busy {
     connection.idle_timeout = forever
   } else {
     // The listener counts from the last input, but the client has only been idle since its last
@@ -105,8 +112,8 @@ fn Session.next_line(edit self, edit connection: Connection) -> List<u8> {
 
   line = connection.read_line_or(
     max_line_size,
-    @reply_added,
-    () => Outbox.has_news(),
+    @changed,
+    () => is_busy and Outbox.status().is_settled(),
   ) catch :closed {
     @has_input_ended = true
     return copy connection.buffered()
@@ -116,27 +123,33 @@ fn Session.next_line(edit self, edit connection: Connection) -> List<u8> {
   line else []
 }
 
-fn Session.refuse(edit self, refusal: Refusal) {
-  @open_calls += 1
+fn refuse(refusal: Refusal) {
+  Outbox.expect_reply()
   Outbox.add(Reply.refused(refusal).line())
 }
 
-// While nothing is being read, only a write can show that the client has gone, and that its calls
-// should stop. So it's sent a space now and then, which JSON readers skip.
-fn Session.wait_for_replies(edit self, edit connection: Connection) {
-  match connection.wait_for(@reply_added, probe_interval, () => Outbox.has_news()) {
-    :condition_met => @send_replies(edit connection)
-    :timed_out => connection.send_while_reading(" ", max_unread_input)
-    :peer_closed => {}
+// The client may not read the replies that it's owed until it has sent the rest of its batch.
+fn Session.discard_input(edit self, edit connection: Connection) {
+  connection.idle_timeout = forever
+  while not @has_input_ended and not Outbox.status().is_settled() {
+    connection.skip(connection.buffered_size())
+    _ = connection.wait_for_input_or(
+      @changed,
+      forever,
+      () => Outbox.status().is_settled(),
+    ) catch :closed {
+      return
+    }
   }
 }
 
-fn Session.send_replies(edit self, edit connection: Connection) {
-  if not Outbox.has_news() { return }
-  unsent = Outbox.take_all()
-  if unsent.has_lost_reply { fail EndReason.aborted }
-  connection.send_while_reading(unsent.lines, max_unread_input)
-  @open_calls -= unsent.count
+// While nothing is being read, only a write can show that the client has gone, and that its calls
+// should stop. So it's probed now and then.
+fn Session.wait_until(self, test: pure fn(Status) -> Bool) fails EndReason {
+  while not @changed.wait_until(probe_interval, () => test(Outbox.status())) {
+    if tasks.is_canceled() { fail EndReason.aborted }
+    Outbox.probe()
+  }
 }
 
 // The listener calls this whenever a connection ends, unless handle_connection returned normally.
