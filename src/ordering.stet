@@ -1,9 +1,13 @@
 // Chooses the order in which to split a diagram's crossings. The order can't change the result, but
 // the work doubles with each strand that runs between the split crossings and the rest.
+import arrays
 import ./diagram { Diagram, crossing_of, end_at }
 
-// The search visits about this many crossings at most, which takes a few milliseconds.
+// The search for a start visits about this many crossings at most, which takes a few milliseconds.
 const max_effort = 100_000
+
+// How many more starts it takes to find a long piece's ends.
+const turnarounds = 4
 
 // Among equally good crossings, the oldest keeps the split region round, which suits a dense
 // diagram. The newest finishes one branch at a time, which suits a sum of many knots.
@@ -18,61 +22,113 @@ pub spec fn has_each_once(order: [Size], count: Int) -> Bool {
   }) and every crossing in 0..count { order.has(crossing) }
 }
 
+// Finishes one piece before it begins another. The costliest goes first, while weights are short.
 pub fn choose(diagram: Diagram) -> List<Size> {
   claim has_each_once(result, diagram.signs.size)
 
   count = diagram.crossing_count()
   if count == 0 { return [] }
 
-  var best = greedy_order(diagram, 0, :oldest), effort = count
-  starts = min(count, max_effort.ceil_div(2 * count))
-  for at in 0..starts {
-    for tie_break in TieBreak.all {
-      // Searching would cost more than it saves.
-      if best.cost < F64(effort) { return best.crossings }
-      order = greedy_order(diagram, at * count / starts, tie_break)
-      if order.cost < best.cost { best = order }
-      effort += count
+  starts = max_effort.ceil_div(2 * count)
+  orders = pieces_of(diagram).map(piece => piece.best_order(starts))
+  var turns = List.filled(count, 0), next_turn = 0
+  for order in orders.sorted_by(order => -order.cost / F64(order.crossings.size)) {
+    for crossing in order.crossings {
+      turns[crossing] = next_turn
+      next_turn += 1
     }
   }
 
-  best.crossings
+  List<Size>.filled_by(count, crossing => crossing).sorted_by(crossing => turns[crossing])
 }
 
-// Always takes a crossing that has the most strands in common with those already taken.
-fn greedy_order(diagram: Diagram, first: Size, tie_break: TieBreak) -> Order {
-  claim has_each_once(result.crossings, diagram.signs.size)
+// A part of the diagram that no strand leaves. It numbers its crossings by their places in
+// `crossings`, and `neighbors` has the four that each one's strands lead to.
+data Piece { crossings: List<Size>, neighbors: List<[Size; 4]> }
 
+fn pieces_of(diagram: Diagram) -> List<Piece> {
   count = diagram.crossing_count()
-  var order = Order { crossings: [], cost: 0.0 }, open_strands = 0
+  var pieces = List<Piece>(), places = List<Size>.filled(count, 0)
+  var is_seen = List.filled(count, false)
+  for first in 0..count {
+    if replace(edit is_seen[first], true) { continue }
+    var crossings: List<Size> = [first], done = 0
+    while crossings.get(done) is some(crossing) {
+      for neighbor in neighbors_of(diagram, crossing) {
+        if not replace(edit is_seen[neighbor], true) { crossings.push(neighbor) }
+      }
+
+      done += 1
+    }
+
+    crossings.sort_by_int(crossing => crossing)
+    for place, crossing in crossings { places[crossing] = place }
+
+    neighbors = crossings.map(crossing => {
+      arrays.map(neighbors_of(diagram, crossing), neighbor => places[neighbor])
+    })
+
+    pieces.push(Piece { crossings, neighbors })
+  }
+
+  pieces
+}
+
+fn neighbors_of(diagram: Diagram, crossing: Size) -> [Size; 4] {
+  arrays.map([0, 1, 2, 3], side => crossing_of(diagram.links[end_at(crossing, side)]))
+}
+
+// The result has the diagram's own numbers.
+fn Piece.best_order(self, max_starts: Size) -> Order {
+  best = @search(min(max_starts, @crossings.size))
+  Order { ..best, crossings: best.crossings.map(place => @crossings[place]) }
+}
+
+// Tries starts from all over the list. But a long piece has to be swept from one end, or it's cut
+// in two places at once, and its ends may be listed anywhere. An order finishes at an end, so each
+// of the last few tries starts where the one before it finished.
+fn Piece.search(self, starts: Size) -> Order {
+  count = @crossings.size
+  var best = @greedy_order(0, :oldest), effort = count, finish: Size = 0
+  for at in 0..starts + turnarounds {
+    // Searching would cost more than it saves.
+    if best.cost < F64(effort) { break }
+    if at == starts { finish = best.finish() }
+
+    first = if at < starts { at * count / starts } else { finish }
+    (oldest, newest) = (@greedy_order(first, :oldest), @greedy_order(first, :newest))
+    order = if newest.cost < oldest.cost { newest } else { oldest }
+    finish = order.finish()
+    if order.cost < best.cost { best = order }
+    effort += 2 * count
+  }
+
+  best
+}
+
+fn Order.finish(self) -> Size { @crossings.last() else panic("a piece has a crossing") }
+
+// Always takes a crossing that has the most strands in common with those already taken.
+fn Piece.greedy_order(self, first: Size, tie_break: TieBreak) -> Order {
+  count = @crossings.size
+  var order = Order { crossings: [], cost: 0.0 }, partials = 1.0
   var is_taken = List.filled(count, false), contacts = List<Size>.filled(count, 0)
 
   // A crossing is added again whenever it gains a contact, and its older entries are skipped.
   var by_contacts = List.filled_by(5, _ => Deque<Size>())
-  by_contacts[0] = all_from(first, count)
+  by_contacts[0].push_back(first)
 
   while by_contacts.find_last_where(candidates => not candidates.is_empty()) is some(most) {
-    invariant every crossing in 0..count { is_taken[crossing] == order.crossings.has(crossing) }
-    invariant every crossing in 0..count {
-      is_taken[crossing] or by_contacts[0].items().has(crossing)
-    }
-
     edit candidates = by_contacts[most]
-    next = if most > 0 and tie_break is :newest {
-      candidates.pop_back()
-    } else {
-      candidates.pop_front()
-    }
-
+    next = if tie_break is :newest { candidates.pop_back() } else { candidates.pop_front() }
     crossing = next else panic("there is a candidate")
     if is_taken[crossing] { continue }
 
-    for side in 0..4 {
-      neighbor = crossing_of(diagram.links[end_at(crossing, side)])
+    for neighbor in @neighbors[crossing] {
       if is_taken[neighbor] {
-        open_strands -= 1
+        partials *= 0.5
       } else if neighbor != crossing {
-        open_strands += 1
+        partials *= 2.0
         contacts[neighbor] += 1
         by_contacts[contacts[neighbor]].push_back(neighbor)
       }
@@ -80,28 +136,8 @@ fn greedy_order(diagram: Diagram, first: Size, tie_break: TieBreak) -> Order {
 
     is_taken[crossing] = true
     order.crossings.push(crossing)
-    order.cost += F64(2).pow(F64(open_strands))
+    order.cost += partials
   }
 
   order
-}
-
-// Returns all the crossings, going around from `first`.
-fn all_from(first: Size, count: Size) -> Deque<Size> {
-  claim every crossing in 0..count { result.items().has(crossing) }
-
-  var all = Deque<Size>()
-  for crossing in first..count {
-    invariant every added in first..crossing { all.items().has(added) }
-
-    all.push_back(crossing)
-  }
-
-  for crossing in 0..first {
-    invariant every added in 0..count { crossing <= added < first or all.items().has(added) }
-
-    all.push_back(crossing)
-  }
-
-  all
 }

@@ -36,11 +36,11 @@ test "a wide, short braid is swept across" { expect width(samples.torus_knot(41,
 type Shape = few_strands | few_rounds | plat | necklace
 type Girth = Int where 4 <= it <= 7  // Any less, and a better order needn't repay the search.
 type Length = Int where 100 <= it <= 380
-data Piece { shape: Shape, girth: Girth, length: Length }
-type Pieces = List<Piece> where it.size <= 2
+data Strip { shape: Shape, girth: Girth, length: Length }
+type Strips = List<Strip> where it.size <= 2
 
 // No cut across it meets more than twice its girth in strands.
-fn Piece.crossings(self) -> List<Crossing> {
+fn Strip.crossings(self) -> List<Crossing> {
   match @shape {
     :few_strands => samples.torus_knot(@girth, @length)
     :few_rounds => samples.torus_knot(@length, @girth)
@@ -81,20 +81,20 @@ fn undirected(crossings: [Crossing]) -> Diagram {
 }
 
 test "long, narrow diagrams side by side are each swept along their length, however they're listed" (
-  first: Piece,
-  others: Pieces,
+  first: Strip,
+  others: Strips,
   seed: u32,
 ) {
   set_time_limit(120s)
-  pieces = [first] + others
+  strips = [first] + others
   var crossings = List<Crossing>(), rng = random.new(u64(seed))
-  for at, piece in pieces {
-    for crossing in piece.crossings() {
+  for at, strip in strips {
+    for crossing in strip.crossings() {
       crossings.push(arrays.map(crossing, label => label + at * 100_000))
     }
   }
 
   rng.shuffle(edit crossings)
-  girth = pieces.map(piece => piece.girth).max() else panic("there is one")
+  girth = strips.map(strip => strip.girth).max() else panic("there is one")
   expect width(crossings) <= 2 * girth + 2
 }
