@@ -9,7 +9,7 @@
 3. A calculation that I resume, however often, gives the same polynomial, name or diagram as one that was never interrupted.
 4. A diagram with a loose strand is refused, and a sound one isn't.
 5. I'm never told that two knots are the same because their polynomials are equal.
-6. Each call gets exactly one reply, as soon as it's ready, even if I send my whole batch before I read. Slow diagrams don't hold back a trivial one, even a huge one that's only trivial once it's simplified.
+6. Each call gets exactly one reply, as soon as it's ready, even if I send my whole batch before I read. Slow diagrams don't hold back a trivial one, even while they're being simplified, and even a huge one that's only trivial once it's simplified.
 7. Until it expires or I give it up, my handle keeps its work, whatever other calls do, unless that calculation itself is too large.
 8. If I keep resuming all my handles, and forget those that end, every calculation ends, with the answer that it would have had alone.
 9. `progress_saved: true` means that the handle holds the furthest point that the call reached.
@@ -22,7 +22,7 @@
 ## Other rules
 - Handles are kept in memory, and end when the server stops.
 - Simple twists are kinks, where a strand loops over itself (Reidemeister I).
-- Simplifying is part of a call's calculation, for every rule of time, memory and handles. It always starts in the quickest lane that has room for it, since its time can't be foreseen. Once it's over, the call waits for its turn as if it had been sent the simplified diagram.
+- Simplifying is part of a call's calculation, for every rule of time, memory and handles. Its time can't be foreseen, so it's done in ever longer stints, outside the lanes. A diagram only waits for those of about its size that have had as few stints, and one that's quickly losing crossings needs only the first. Once it's over, the call waits for its turn as if it had been sent the simplified diagram.
 - For rule 6, a trivial diagram is one that needs up to about half a second alone and 1/256 of the memory, such as T(10,11), or 1/1,024 if its plan suggests over eight times that work. Any other can wait behind slow ones for as long as they run.
 - Whoever can reach the port is trusted to list and use any handle, and to read their replies. Each connection's unsent ones may take hundreds of megabytes, whatever the memory, and if that runs out, others' calls are refused as `failed`.
 - Listing the handles changes nothing, and doesn't count as using them.
@@ -33,6 +33,7 @@
 - `different` is about oriented knots and links, so a knot may differ from its mirror image.
 - A calculation keeps one handle through all its pauses. Resuming doesn't use it up, even once the calculation has finished, so a lost reply can be asked for again.
 - If a connection drops, its calls stop. Those that were resuming a handle save their progress.
+- Wherever calls wait for their turn, connections take turns. So a diagram that takes long to simplify can wait for a whole batch of about its size on its own connection, but only for a few calls of each other connection.
 - A quick calculation runs in a lane that slow ones can't hold. There it waits only for others that look about as quick, each of which gets at most about a second of a core. One that turns out to need more moves to a slower lane or joins the slow ones. One that looks slow is still tried once, in a lane for those that do, so it may wait for such a try of each that's ahead of it.
 - Slow calculations take turns on the cores, but only 3 large ones and 32 of medium size run at once (see src/memory.stet). The others wait, and get a handle if their time runs out first. One more may run if it's the largest paused calculation and finds no seat when it's resumed. Its handle then moves on during the call.
 - While a call waits for a lane or to join the slow ones, its work so far is kept in the room that handles aren't using. If that runs out, the calls with the most time left lose theirs first. They do it again, or say `progress_saved: false` if their time runs out before they have.

@@ -63,19 +63,19 @@ pub fn answer(request: Request, memory: Budget) -> Reply fails Canceled {
   {
     match request {
       :jones(call) => start(
-        call.id,
+        request,
         limits_from_now(call.time_ms, memory),
         () => job.for_jones(call.crossings, call.circles, call.simplify),
       )
       :compare(call) => start(
-        call.id,
+        request,
         limits_from_now(call.time_ms, memory),
         () => job.for_compare(
           call.left, call.right, call.left_circles, call.right_circles, call.simplify,
         ),
       )
       :simplify(call) => start(
-        call.id,
+        request,
         limits_from_now(call.time_ms, memory),
         () => job.for_simplify(call.crossings, call.circles),
       )
@@ -106,8 +106,12 @@ fn limits_from_now(time_ms: Milliseconds, memory: Budget) -> Limits {
   Limits { deadline: Clock.monotonic() + Duration.from_ms(time_ms), memory }
 }
 
-fn start(id: CallId, limits: Limits, make: pure fn() -> Job fails BadDiagram) -> Reply {
-  first = runner.begin(make) catch BadDiagram(bad) { return replies.bad_diagram(id, bad) }
+fn start(request: Request, limits: Limits, make: pure fn() -> Job fails BadDiagram) -> Reply {
+  id = request.id()
+  first = runner.begin(request.crossings(), make) catch BadDiagram(bad) {
+    return replies.bad_diagram(id, bad)
+  }
+
   var work = copy first, history = History {}
   runner.run(edit work, edit history, limits)
   if work.is_finished() { return runner.finish(work, () => replies.finished(id, work)) }
@@ -128,7 +132,7 @@ fn resume(id: CallId, limits: Limits, handle: Handle) -> Reply {
   var (work, history) = {
     saved = Handles.get(handle, Clock.monotonic()) else return unknown_handle(id)
     snapshot = snapshot_in(saved)
-    (runner.begin(() => copy snapshot.job.value), History { is_known_slow: saved.is_known_slow })
+    (runner.begin(0, () => copy snapshot.job.value), History { is_known_slow: saved.is_known_slow })
   }
 
   runner.run(edit work, edit history, limits, handle) catch e {

@@ -1,4 +1,5 @@
 // These tests call `answer` while they hold seats themselves, as slow calls would.
+import cores
 import server/slots
 import ./memory { Lane, Seat }
 import ./parking { Parked }
@@ -190,20 +191,29 @@ test "a call that has to wait once it's simplified keeps the simplified diagram,
   })
 }
 
-// This one is small enough for every lane, and takes more work than the first one allows.
-test "a call that waited partway through simplifying has the right answer, whether or not its work was dropped" {
+// This one takes more work than the first two stints allow.
+test "a call that waited partway through simplifying has the right answer, with or without room to park" {
   set_time_limit(120s)
-  roomy = Budget { total: 1 << 30 }
   call = Request.simplify(SimplifyCall { id: "knot", crossings: samples.torus_knot(1_200, 2) })
-  whole = answer(call, roomy)
+  whole = answer(call, budget)
   expect whole is :simplified(reply) and reply.crossings.size == 1_200
   if each(false, true) { park_others(room_left: 0) }
 
+  started = Clock.monotonic()
   tasks.each_index(3, n => {
     if n == 0 {
-      while_all_taken(places, () => { _ = tasks.sleep(1s) })
+      stints = [2_048, 4_096].map(size => ("medium stint for under {size}", cores.count()))
+      while_all_taken(stints, () => { _ = tasks.sleep(1s) })
     } else {
-      expect answer(call, roomy) == whole
+      expect answer(call, budget) == whole and Clock.monotonic() - started >= 1s
     }
+  })
+}
+
+test "simplifying needs no lane or seat" {
+  set_time_limit(120s)
+  call = Request.simplify(SimplifyCall { id: "knot", crossings: samples.torus_knot(2, 999) })
+  while_all_taken(places + [(copy Lane.quickest.name, Lane.quickest.count)], () => {
+    expect answer(call, budget) is :simplified(_)
   })
 }

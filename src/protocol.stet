@@ -145,6 +145,16 @@ pub fn Request.id(self) -> CallId {
   }
 }
 
+// Counts the crossings that were sent.
+pub fn Request.crossings(self) -> Size {
+  match self {
+    :jones(call) => call.crossings.size
+    :compare(call) => call.left.size + call.right.size
+    :simplify(call) => call.crossings.size
+    :resume(_) | :forget(_) | :handles(_) => 0
+  }
+}
+
 pub fn Reply.line(self) -> Text { "{json.encode(self)}\n" }
 
 data Named is Json { id: CallId }

@@ -12,7 +12,9 @@ import ./parking { Parked }
 const first_slice_work = 128 << 10
 const slice_work = 4 << 20
 
-pub data Limits { deadline: MonotonicTime, memory: Budget, is_only_simplifying: Bool = false }
+const max_prompt_crossings = 500
+
+pub data Limits { deadline: MonotonicTime, memory: Budget }
 
 fn Limits.time_left(self) -> Duration { @deadline - Clock.monotonic() }
 
@@ -28,9 +30,11 @@ pub data Canceled {}
 
 // Makes a job and runs its first slice. That ignores the call's deadline, so that every call makes
 // progress, and a flawed diagram is refused however little time it was given. It has a line of its
-// own, so a trivial diagram never waits behind the slices of slow ones.
-pub fn begin<E: Copy>(make: pure fn() -> Job fails E) -> Job fails E | Canceled {
-  in_turn("prompt", forever, () => after_first_slice(make())) else fail Canceled {}
+// own, so a trivial diagram never waits behind the slices of slow ones. Requests with many
+// `crossings` take milliseconds to check, so they have another.
+pub fn begin<E: Copy>(crossings: Size, make: pure fn() -> Job fails E) -> Job fails E | Canceled {
+  line = if crossings <= max_prompt_crossings { "prompt" } else { "long request" }
+  in_turn(line, forever, () => after_first_slice(make())) else fail Canceled {}
 }
 
 // A few crossings need no handle, even if they're simplified first.
@@ -64,14 +68,9 @@ pub fn run(edit work: Job, edit history: History, limits: Limits, handle: Handle
   claim if succeeds { work.steps_taken() <= history.furthest_steps }
   claim if succeeds { no_slice_passed(history.furthest_steps) }
 
-  // How slow a calculation looks is only known once it's simplified, so it then begins again at the
-  // lanes.
-  for stage_limits in [Limits { ..limits, is_only_simplifying: true }, limits] {
-    invariant work.continues(old work)
-    invariant no_slice_passed(max(history.furthest_steps, work.steps_taken()))
-
-    if not can_go_on(work, stage_limits) { continue }
-    run_in_lanes_and_seats(edit work, edit history, stage_limits, handle)
+  simplify(edit work, limits)
+  if can_go_on(work, limits) {
+    run_in_lanes_and_seats(edit work, edit history, limits, handle)
   }
 
   if is_too_large(work, limits) { fail TooLarge {} }
@@ -82,6 +81,53 @@ pub fn run(edit work: Job, edit history: History, limits: Limits, handle: Handle
 pub spec fn no_slice_passed(steps: Int) -> Bool {
   every after_slice(_, _, _, _) returned sliced {
     if sliced is some(work) { work.steps_taken() <= steps }
+  }
+}
+
+// How long simplifying will take can't be foreseen, so it's done in ever longer stints. A job only
+// waits for others of about its size that have had as few, and keeps no calculation out of a lane.
+table Stint | max_work: Size? | line: Str      | slice_work: Size {
+  glance    | 256 << 10       | "glance slice" | 256 << 10
+  short     | 1 << 20         | "stint slice"  | 1 << 20
+  medium    | 4 << 20         | "stint slice"  | 1 << 20
+  long      | 16 << 20        | "stint slice"  | 1 << 20
+  last      | none            | "stint slice"  | 1 << 20
+}
+
+// A stint lasts this much longer for each crossing that it removes, so a huge diagram that's
+// quickly coming undone needs only the first.
+const work_per_removed_crossing = 2 << 10
+
+fn simplify(edit work: Job, limits: Limits) {
+  claim work.continues(old work)
+  claim no_slice_passed(work.steps_taken())
+
+  threads = cores.count()
+  for stint in Stint.all {
+    invariant work.continues(old work)
+    invariant no_slice_passed(work.steps_taken())
+
+    if not work.is_simplifying() or not can_go_on(work, limits) { return }
+    _ = slots.run_when_free(
+      "{stint.name} stint for under {1 << work.crossings().bit_width()}",
+      () => threads,
+      limits.time_left(),
+      () => run_stint(edit work, limits, stint),
+    )
+  }
+}
+
+fn run_stint(edit work: Job, limits: Limits, stint: Stint) {
+  claim work.continues(old work)
+  claim no_slice_passed(work.steps_taken())
+
+  (work_before, crossings_before) = (work.work_done(), work.crossings())
+  while work.is_simplifying() and can_go_on(work, limits) {
+    invariant no_slice_passed(work.steps_taken())
+
+    earned = work_per_removed_crossing * (crossings_before - work.crossings())
+    if stint.max_work is some(most) and work.work_done() - work_before >= most + earned { return }
+    work = after_slice(stint.line, work, limits, stint.slice_work) else return
   }
 }
 
@@ -207,7 +253,6 @@ fn is_too_large(work: Job, limits: Limits) -> Bool {
 
 fn can_go_on(work: Job, limits: Limits) -> Bool {
   not work.is_finished()
-    and (work.is_simplifying() or not limits.is_only_simplifying)
     and not is_too_large(work, limits)
     and Clock.monotonic() < limits.deadline
     and not tasks.is_canceled()
@@ -283,11 +328,11 @@ fn run_in_seat(edit work: Job, limits: Limits, seat_bytes: Size) {
   }
 }
 
-// A job can grow by about as much as it reads, so a small seat gets short slices.
-fn after_slice(line: Str, work: Job, limits: Limits, seat_bytes: Size) -> Job? {
+// A job can grow by about as much as it reads, so a small seat passes its size as `max_work`.
+fn after_slice(line: Str, work: Job, limits: Limits, max_work: Size) -> Job? {
   claim if result is some(after) { after.continues(work) }
 
-  in_turn(line, limits.time_left(), () => work.advanced(min(slice_work, seat_bytes)))
+  in_turn(line, limits.time_left(), () => work.advanced(min(slice_work, max_work)))
 }
 
 // Returns none if the turn doesn't come in time, or the call is canceled.

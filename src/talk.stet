@@ -2,6 +2,7 @@
 // sends the replies. So reading goes on however long the client leaves its replies unread.
 import net
 import queue
+import runtime
 import tasks
 import server/listener { Connection, EndReason }
 import ./calls
@@ -28,6 +29,10 @@ pub const options: listener.Options = listener.Options {
 type Session { changed: tasks.Notify, last_input: MonotonicTime, has_input_ended: Bool = false }
 
 pub fn handle_connection(edit connection: Connection, memory: Budget) fails EndReason {
+  // Wherever calls wait for their turn, connections take turns, so that none waits for another's
+  // whole batch.
+  runtime.set_tenant(1 + Random.below(1 << 62))
+
   (socket, changed) = (connection.socket, tasks.Notify.new())
   var session = Session { changed, last_input: Clock.monotonic() }
   with Outbox = outbox.new(changed) {

@@ -23,7 +23,7 @@ SLOW_CALLS = [
 ]
 TRIVIAL_CALLS = [
     {"op": "jones", "crossings": torus_knot(7, 8)},
-    {"op": "jones", "crossings": torus_knot(5, 21), "simplify": True},
+    {"op": "jones", "crossings": torus_knot(5, 101), "simplify": True},
     {"op": "simplify", "crossings": torus_knot(12, 13)},
     {"op": "compare", "left": torus_knot(6, 7), "right": torus_knot(7, 6), "simplify": True},
     {"op": "jones", "crossings": disguised(list(range(1, 16)), 166), "simplify": True},  # 4,995 crossings
