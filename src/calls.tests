@@ -1,5 +1,6 @@
 // These tests call `answer` while they hold seats themselves, as slow calls would.
 import cores
+import runtime
 import server/slots
 import ./memory { Lane, Seat }
 import ./parking { Parked }
@@ -159,6 +160,75 @@ test "a job that has outgrown the doubtful lane isn't tried there again when it'
   expect Handles.get(handle, Clock.monotonic()) is some(entry)
     and entry.bytes() <= budget.for_lane(:doubtful)
   expect not is_tried_in_doubtful_lane(handle)
+}
+
+// Work takes no time here, so it's measured in the steps that the test has run.
+fn steps_so_far() -> Int { runtime.read(:test_steps) else panic("this is a test") }
+
+fn wait_for_steps(steps: Int) {
+  while steps_so_far() < steps and tasks.yield_now() {}
+}
+
+type Tenths = Int where 0 <= it <= 8
+
+// The client comes back some way through the first call, which is seen to have dropped before that,
+// later, or never.
+test "no work is done twice, whenever a second call resumes a handle" (
+  comes_back: Tenths,
+  is_dropped: Tenths?,
+  is_simplifying: Bool,
+) {
+  set_time_limit(120s)
+  call = if is_simplifying {
+    Request.simplify(SimplifyCall { id: "knot", crossings: samples.torus_knot(5, 201), time_ms: 0 })
+  } else {
+    Request.jones(JonesCall { id: "knot", crossings: samples.torus_knot(7, 15), time_ms: 0 })
+  }
+
+  (spare, handle) = (as_paused(answer(call, budget)).handle, as_paused(answer(call, budget)).handle)
+  before = steps_so_far()
+  whole = send_again(spare, 10_000)
+  started = steps_so_far()
+  tenth = (started - before) / 10
+
+  _ = tasks.all(
+    () => {
+      wait_for_steps(started + comes_back * tenth)
+      expect send_again(handle, 10_000) == whole
+    },
+    () => {
+      if is_dropped is some(tenths) {
+        tasks.cancel_when(
+          () => {
+            _ = send_again(handle, 10_000) catch _ {}
+          },
+          () => wait_for_steps(started + tenths * tenth),
+        )
+      } else {
+        expect send_again(handle, 10_000) == whole
+      }
+    },
+  )
+
+  expect steps_so_far() - started < 13 * tenth
+}
+
+test "a call that resumes a handle which is in use is paused in its own time" {
+  set_time_limit(120s)
+  knot = samples.torus_knot(8, 9)
+  (whole, handle) = (send(knot, 10_000), as_paused(send(knot, 0)).handle)
+  add_larger_handles(bytes: 1)
+  started = Clock.monotonic()
+  tasks.each_index(3, n => match n {
+    0 => while_all_taken(places, () => { _ = tasks.sleep(5s) })
+    1 => { expect send_again(handle, 10_000) == whole }
+    else => {
+      _ = tasks.sleep(1s)
+      reply = as_paused(send_again(handle, 500))
+      expect reply.handle == handle and reply.progress_saved
+      expect 1.5s <= Clock.monotonic() - started < 1.6s
+    }
+  })
 }
 
 fn send_to_simplify_first(crossings: [Crossing], time_ms: Milliseconds) -> Reply {
