@@ -33,6 +33,7 @@
 - `different` is about oriented knots and links, so a knot may differ from its mirror image.
 - A calculation keeps one handle through all its pauses. Resuming doesn't use it up, even once the calculation has finished, so a lost reply can be asked for again.
 - If a connection drops, its calls stop. Those that were resuming a handle save their progress.
+- Calls that resume the same handle take turns, and each goes on from what the last one saved. One whose time runs out first does only a little work, and is `paused` where the handle was last saved. If the handle is forgotten before its turn, it gets `unknown_handle`.
 - Wherever calls wait for their turn, connections take turns. So a diagram that takes long to simplify can wait for a whole batch of about its size on its own connection, but only for a few calls of each other connection.
 - A quick calculation runs in a lane that slow ones can't hold. There it waits only for others that look about as quick, each of which gets at most about a second of a core. One that turns out to need more moves to a slower lane or joins the slow ones. One that looks slow is still tried once, in a lane for those that do, so it may wait for such a try of each that's ahead of it.
 - Slow calculations take turns on the cores, but only 3 large ones and 32 of medium size run at once (see src/memory.stet). The others wait, and get a handle if their time runs out first. One more may run if it's the largest paused calculation and finds no seat when it's resumed. Its handle then moves on during the call.
@@ -42,7 +43,7 @@
 - If the largest is a comparison, it may overfill that quarter by the side that's at rest, since each side may take an eighth of the memory.
 - If there's no room for a finished calculation's result, the reply still has it, and the handle stays `paused` where it was.
 - A connection may have 1,000 calls open. Further requests are read as those are answered, whether or not the client has read the replies.
-- A client may close its sending side and still get its replies. While the server isn't reading from a client that's waiting, it sends a space every two seconds, to learn whether the client is still there.
+- A client may close its sending side and still get its replies. While the server isn't reading from a client that's waiting, it sends a space every two seconds, and a tenth of a second after the input ends, to learn whether the client is still there.
 - A request with an unknown field is refused, and blank lines are skipped. After a line that's too long or has no valid `id`, the calls before it are answered and the connection is closed.
 - A connection that has no open calls, and whose replies have all arrived, is closed after ten minutes. One that stalls for a minute partway through a line is dropped.
 - Once a client is over 256 MiB behind, no more of its calls are read until it catches up. It's then dropped if it reads nothing for ten seconds, or if its open calls put it 512 MiB behind.

@@ -2,6 +2,7 @@
 import tasks
 import uuid
 import server/listener
+import server/slots
 import ./diagram { Crossing, Diagram }
 import ./handles { Entry, Handle, Handles, Snapshot }
 import ./job { BadDiagram, Job }
@@ -124,13 +125,31 @@ fn start(request: Request, limits: Limits, make: pure fn() -> Job fails BadDiagr
     return replies.refused(id, :busy, "the time ran out, and there's no room for another handle")
   }
 
-  save_and_reply(id, handle, work, history)
+  reply_with(id, handle, save(handle, work, history))
 }
 
+// Calls take turns with a handle, so each goes on from where the last one stopped, even if that
+// one's connection has dropped and nobody knows yet. One whose time runs out first still does its
+// first slice.
 fn resume(id: CallId, limits: Limits, handle: Handle) -> Reply {
+  outcome = slots.run_when_free(
+    "handle {handle}",
+    () => 1,
+    limits.time_left(),
+    () => advance(handle, limits),
+  ) else advance(handle, limits)
+
+  reply_with(id, handle, outcome else return unknown_handle(id))
+}
+
+// How far a call got, and what its handle held afterward.
+data Outcome { work: Job, furthest_steps: Size, saved: Entry? }
+
+// Returns none if there's no such handle.
+fn advance(handle: Handle, limits: Limits) -> Outcome? {
   // The job that was saved is let go of here, so that it's freed as soon as the handle moves on.
   var (work, history) = {
-    saved = Handles.get(handle, Clock.monotonic()) else return unknown_handle(id)
+    saved = try Handles.get(handle, Clock.monotonic())
     snapshot = snapshot_in(saved)
     (runner.begin(0, () => copy snapshot.job.value), History { is_known_slow: saved.is_known_slow })
   }
@@ -140,19 +159,24 @@ fn resume(id: CallId, limits: Limits, handle: Handle) -> Reply {
     fail e
   }
 
-  save_and_reply(id, handle, work, history)
+  save(handle, work, history)
 }
 
 // It also saves a job that has finished or was canceled, since the client may not get this reply.
-fn save_and_reply(id: CallId, handle: Handle, work: Job, history: History) -> Reply {
+fn save(handle: Handle, take work: Job, history: History) -> Outcome {
   saved = Handles.update(handle, Snapshot.of(work), Clock.monotonic(), history.is_known_slow)
+  Outcome { work, furthest_steps: history.furthest_steps, saved }
+}
+
+fn reply_with(id: CallId, handle: Handle, outcome: Outcome) -> Reply {
+  work = outcome.work
   if work.is_finished() { return runner.finish(work, () => replies.finished(id, work)) }
   if listener.is_draining() { return shutting_down(id) }
   replies.paused(
     id,
     handle,
-    snapshot_in(saved else return unknown_handle(id)).job.value,
-    history.furthest_steps,
+    snapshot_in(outcome.saved else return unknown_handle(id)).job.value,
+    outcome.furthest_steps,
   )
 }
 

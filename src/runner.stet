@@ -16,7 +16,7 @@ const max_prompt_crossings = 500
 
 pub data Limits { deadline: MonotonicTime, memory: Budget }
 
-fn Limits.time_left(self) -> Duration { @deadline - Clock.monotonic() }
+pub fn Limits.time_left(self) -> Duration { @deadline - Clock.monotonic() }
 
 // What a call has learned about its job. A job `is_known_slow` once it has outgrown the doubtful
 // lane, and isn't tried there again. It's behind `furthest_steps` if work had to be dropped.

@@ -17,6 +17,9 @@ const max_open_calls = 1_000
 const idle_timeout = 10m
 const probe_interval = 2s
 
+// The end of the input usually means that the client has gone, and it may be back at once.
+const first_probe_after_input = 100ms
+
 pub const options: listener.Options = listener.Options {
   idle_timeout,
   read_timeout: 60s,
@@ -52,7 +55,7 @@ fn Session.answer_calls(edit self, edit connection: Connection, memory: Budget) 
     start => {
       @read_requests(edit connection, start)
       @discard_input(edit connection)
-      @wait_until(status => status.is_settled())
+      @wait_until(first_probe_after_input, status => status.is_settled())
     },
     request => reply_to(request, memory),
   ) catch queue.Unfinished(_) {
@@ -80,7 +83,10 @@ fn reply_to(request: Request, memory: Budget) {
 // speaking some other protocol.
 fn Session.read_requests(edit self, edit connection: Connection, start: fn(take Request) -> Bool) {
   while not @has_input_ended {
-    @wait_until(status => status.open_calls < max_open_calls and not status.is_behind())
+    @wait_until(
+      probe_interval,
+      status => status.open_calls < max_open_calls and not status.is_behind(),
+    )
 
     line = @next_line(edit connection) catch :too_long {
       return refuse(Refusal {
@@ -150,10 +156,12 @@ fn Session.discard_input(edit self, edit connection: Connection) {
 
 // While nothing is being read, only a write can show that the client has gone, and that its calls
 // should stop. So it's probed now and then.
-fn Session.wait_until(self, test: pure fn(Status) -> Bool) fails EndReason {
-  while not @changed.wait_until(probe_interval, () => test(Outbox.status())) {
+fn Session.wait_until(self, first_probe: Duration, test: pure fn(Status) -> Bool) fails EndReason {
+  var pause = first_probe
+  while not @changed.wait_until(pause, () => test(Outbox.status())) {
     if tasks.is_canceled() { fail EndReason.aborted }
     Outbox.probe()
+    pause = probe_interval
   }
 }
 
