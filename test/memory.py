@@ -1,0 +1,75 @@
+#!/usr/bin/env python3
+"""Checks that nothing which clients can keep waiting takes the server beyond --memory-mb."""
+import contextlib
+import select
+import socket
+import time
+
+from support.floods import flood, server_within_its_memory, trivial_calls_are_answered
+from support.knots import Client, torus_knot
+
+LARGEST, SMALL = torus_knot(70, 71), torus_knot(13, 14)
+AN_HOUR = 3_600_000
+
+
+def send_what_fits(clients, text):
+    """Sends each the text, until none has taken any more of it for a second."""
+    left = {client.socket.fileno(): (client.socket, memoryview(text)) for client in clients}
+    poller = select.poll()
+    for number in left:
+        poller.register(number, select.POLLOUT)
+    while left and (ready := poller.poll(1_000)):
+        for number, _ in ready:
+            sock, rest = left.pop(number)
+            if rest := rest[sock.send(rest[: 1 << 16], socket.MSG_DONTWAIT) :]:
+                left[number] = sock, rest
+            else:
+                poller.unregister(number)
+
+
+def large_calls_on_one_connection():
+    flood(900, 1, op="jones", crossings=LARGEST, time_ms=3_000)
+
+
+def large_comparisons_on_hundreds():
+    flood(400, 400, op="compare", left=LARGEST, right=LARGEST, simplify=True, time_ms=3_000)
+
+
+def thousands_of_small_calls():
+    flood(3_000, 30, op="jones", crossings=SMALL, time_ms=3_000)
+
+
+def unfinished_lines():
+    clients = [Client() for _ in range(400)]
+    send_what_fits(clients, b'{"op":"jones",' + b" " * 1_000_000)
+    time.sleep(2)
+    trivial_calls_are_answered(Client())
+
+
+def resumes_of_forgotten_handles():
+    """Each holds on to megabytes of work, unless it puts that down while it waits."""
+    with contextlib.closing(Client()) as client, contextlib.closing(Client()) as waiter:
+        for crossings in [torus_knot(9, 501)] * 4 + [SMALL] * 20:  # The first few take the seats.
+            reply = client.call("jones", crossings=crossings, time_ms=0)
+            while client.call("handles")["handles"][0]["bytes"] < (12 << 20 if crossings is SMALL else 2 << 20):
+                client.call("resume", handle=reply["handle"], time_ms=0)
+            waiter.send("resume", handle=reply["handle"], time_ms=AN_HOUR)
+            time.sleep(0.1)
+            client.call("forget", handle=reply["handle"])
+
+
+def resumes_of_one_handle():
+    handle = Client().call("jones", crossings=torus_knot(9, 301), time_ms=0)["handle"]
+    flood(3_000, 30, op="resume", handle=handle, time_ms=3_000)
+
+
+for load in [
+    large_calls_on_one_connection,
+    large_comparisons_on_hundreds,
+    thousands_of_small_calls,
+    unfinished_lines,
+    resumes_of_forgotten_handles,
+    resumes_of_one_handle,
+]:
+    with server_within_its_memory(load.__name__):
+        load()
