@@ -36,13 +36,15 @@
 - Calls that resume the same handle take turns, and each goes on from what the last one saved. One whose time runs out first does only a little work, and is `paused` where the handle was last saved. If the handle is forgotten before its turn, it gets `unknown_handle`.
 - Wherever calls wait for their turn, connections take turns. So a diagram that takes long to simplify can wait for a whole batch of about its size on its own connection, but only for a few calls of each other connection.
 - A quick calculation runs in a lane that slow ones can't hold. There it waits only for others that look about as quick, each of which gets at most about a second of a core. One that turns out to need more moves to a slower lane or joins the slow ones. One that looks slow is still tried once, in a lane for those that do, so it may wait for such a try of each that's ahead of it.
-- Slow calculations take turns on the cores, but only 3 large ones and 32 of medium size run at once (see src/memory.stet). The others wait, and get a handle if their time runs out first. One more may run if it's the largest paused calculation and finds no seat when it's resumed. Its handle then moves on during the call.
+- Slow calculations take turns on the cores, but only 3 large ones (2 with under 1,024 MB) and 32 of medium size run at once (see src/memory.stet). The others wait, and get a handle if their time runs out first. One more may run if it's the largest paused calculation and finds no seat when it's resumed. Its handle then moves on during the call.
 - While a call waits for a lane or to join the slow ones, its work so far is kept in the room that handles aren't using. If that runs out, the calls with the most time left lose theirs first. They do it again, or say `progress_saved: false` if their time runs out before they have.
 - A calculation that's over its share of memory after any step is refused as `too_large`, even if it has finished by the time that's seen. Each side of a comparison is judged by itself.
 - Handles have a quarter of the memory. Half of that is kept for the largest paused calculation, and all the other handles share the rest. They may only grow into half of it, so that there's room for new ones. If there's none, a call that runs out of time is refused as `busy`. Nobody's handle is dropped to make room.
 - If the largest is a comparison, it may overfill that quarter by the side that's at rest, since each side may take an eighth of the memory.
 - If there's no room for a finished calculation's result, the reply still has it, and the handle stays `paused` where it was.
 - A connection may have 1,000 calls open. Further requests are read as those are answered, whether or not the client has read the replies.
+- Open calls have an eighth of the memory, or 32 MB if that's more. Each is counted as 128 KB, and 128 bytes for each crossing. A request that doesn't fit is read later, and its time starts then. An eighth of the room is kept for requests of up to 500 crossings.
+- Slow calls may fill three quarters of that room. One more is refused as `busy` once it turns out to be slow, and if it was resuming a handle, that keeps its work. A connection that holds over a third of the room isn't read until its next call is sure to fit, or until it has held that much for the call's `time_ms`.
 - A client may close its sending side and still get its replies. While the server isn't reading from a client that's waiting, it sends a space every two seconds, and a tenth of a second after the input ends, to learn whether the client is still there.
 - A request with an unknown field is refused, and blank lines are skipped. After a line that's too long or has no valid `id`, the calls before it are answered and the connection is closed.
 - A connection that has no open calls, and whose replies have all arrived, is closed after ten minutes. One that stalls for a minute partway through a line is dropped.

@@ -8,7 +8,7 @@ import ./handles { Entry, Handle, Handles, Snapshot }
 import ./job { BadDiagram, Job }
 import ./jones { Jones }
 import ./memory { Budget }
-import ./protocol { CallId, Forgotten, Milliseconds, Reply, Request }
+import ./protocol { CallId, Forgotten, Reply, Request }
 import ./replies
 import ./runner { Canceled, History, Limits, TooLarge }
 
@@ -61,26 +61,26 @@ pub fn answer(request: Request, memory: Budget) -> Reply fails Canceled {
 
   claim before Handles.forget(handle) { request is :forget(call) and handle == call.handle }
 
+  limits = Limits {
+    deadline: Clock.monotonic() + request.time(),
+    memory,
+    call_bytes: room_needed(request),
+  }
+
   {
     match request {
-      :jones(call) => start(
-        request,
-        limits_from_now(call.time_ms, memory),
-        () => job.for_jones(call.crossings, call.circles, call.simplify),
-      )
+      :jones(call) =>
+        start(request, limits, () => job.for_jones(call.crossings, call.circles, call.simplify))
       :compare(call) => start(
         request,
-        limits_from_now(call.time_ms, memory),
+        limits,
         () => job.for_compare(
           call.left, call.right, call.left_circles, call.right_circles, call.simplify,
         ),
       )
-      :simplify(call) => start(
-        request,
-        limits_from_now(call.time_ms, memory),
-        () => job.for_simplify(call.crossings, call.circles),
-      )
-      :resume(call) => resume(call.id, limits_from_now(call.time_ms, memory), call.handle)
+      :simplify(call) =>
+        start(request, limits, () => job.for_simplify(call.crossings, call.circles))
+      :resume(call) => resume(call.id, limits, call.handle)
       :forget(call) => forget(call.id, call.handle)
       :handles(call) => replies.listed(call.id, Handles.list(protocol.max_listed))
     }
@@ -103,13 +103,21 @@ spec fn says_time_ran_out(reply: Reply) -> Bool {
   reply is :paused(_) or (reply is :refused(refusal) and refusal.reason is :busy)
 }
 
-fn limits_from_now(time_ms: Milliseconds, memory: Budget) -> Limits {
-  Limits { deadline: Clock.monotonic() + Duration.from_ms(time_ms), memory }
+// Estimates what a call holds apart from any seat, which is its tasks and its first slice, and a
+// few copies of its diagrams.
+pub fn room_needed(request: Request) -> Size {
+  crossings = if request is :resume(call) {
+    Handles.get(call.handle, Clock.monotonic())?.snapshot?.job.value.crossings() else 0
+  } else {
+    request.crossings()
+  }
+
+  (128 << 10) + 128 * crossings
 }
 
 fn start(request: Request, limits: Limits, make: pure fn() -> Job fails BadDiagram) -> Reply {
   id = request.id()
-  first = runner.begin(request.crossings(), make) catch BadDiagram(bad) {
+  first = runner.begin(request.is_short(), make) catch BadDiagram(bad) {
     return replies.bad_diagram(id, bad)
   }
 
@@ -118,6 +126,7 @@ fn start(request: Request, limits: Limits, make: pure fn() -> Job fails BadDiagr
   if work.is_finished() { return runner.finish(work, () => replies.finished(id, work)) }
   if tasks.is_canceled() { fail Canceled {} }  // Nobody would ever learn the handle.
   if listener.is_draining() { return shutting_down(id) }
+  if history.was_turned_away { return no_room_to_wait(id) }
 
   // The first slice is small, so the call gets a handle even if there's no room for the rest.
   handle = "{uuid.v4(Random.bytes(16))}"
@@ -132,18 +141,22 @@ fn start(request: Request, limits: Limits, make: pure fn() -> Job fails BadDiagr
 // one's connection has dropped and nobody knows yet. One whose time runs out first still does its
 // first slice.
 fn resume(id: CallId, limits: Limits, handle: Handle) -> Reply {
-  outcome = slots.run_when_free(
-    "handle {handle}",
-    () => 1,
-    limits.time_left(),
-    () => advance(handle, limits),
-  ) else advance(handle, limits)
+  outcome = advance_in_turn(handle, limits, max_wait: 0s)
+    else runner.as_slow_call(limits, () => {
+      advance_in_turn(handle, limits, limits.time_left()) else advance(handle, limits)
+    })
+    else return if listener.is_draining() { shutting_down(id) } else { no_room_to_wait(id) }
 
   reply_with(id, handle, outcome else return unknown_handle(id))
 }
 
+// Returns none if the turn doesn't come in time.
+fn advance_in_turn(handle: Handle, limits: Limits, max_wait: Duration) -> Outcome?? {
+  slots.run_when_free("handle {handle}", () => 1, max_wait, () => advance(handle, limits))
+}
+
 // How far a call got, and what its handle held afterward.
-data Outcome { work: Job, furthest_steps: Size, saved: Entry? }
+data Outcome { work: Job, history: History, saved: Entry? }
 
 // Returns none if there's no such handle.
 fn advance(handle: Handle, limits: Limits) -> Outcome? {
@@ -151,7 +164,10 @@ fn advance(handle: Handle, limits: Limits) -> Outcome? {
   var (work, history) = {
     saved = try Handles.get(handle, Clock.monotonic())
     snapshot = snapshot_in(saved)
-    (runner.begin(0, () => copy snapshot.job.value), History { is_known_slow: saved.is_known_slow })
+    (
+      runner.begin(is_short: true, () => copy snapshot.job.value),
+      History { is_known_slow: saved.is_known_slow },
+    )
   }
 
   runner.run(edit work, edit history, limits, handle) catch e {
@@ -165,18 +181,19 @@ fn advance(handle: Handle, limits: Limits) -> Outcome? {
 // It also saves a job that has finished or was canceled, since the client may not get this reply.
 fn save(handle: Handle, take work: Job, history: History) -> Outcome {
   saved = Handles.update(handle, Snapshot.of(work), Clock.monotonic(), history.is_known_slow)
-  Outcome { work, furthest_steps: history.furthest_steps, saved }
+  Outcome { work, history, saved }
 }
 
 fn reply_with(id: CallId, handle: Handle, outcome: Outcome) -> Reply {
   work = outcome.work
   if work.is_finished() { return runner.finish(work, () => replies.finished(id, work)) }
   if listener.is_draining() { return shutting_down(id) }
+  if outcome.history.was_turned_away { return no_room_to_wait(id) }
   replies.paused(
     id,
     handle,
     snapshot_in(outcome.saved else return unknown_handle(id)).job.value,
-    outcome.furthest_steps,
+    outcome.history.furthest_steps,
   )
 }
 
@@ -191,6 +208,10 @@ fn forget(id: CallId, handle: Handle) -> Reply {
 // A handle would be no use, since it ends with the server.
 fn shutting_down(id: CallId) -> Reply {
   replies.refused(id, :shutting_down, "the server is shutting down")
+}
+
+fn no_room_to_wait(id: CallId) -> Reply {
+  replies.refused(id, :busy, "there's no room for another slow call")
 }
 
 fn unknown_handle(id: CallId) -> Reply {

@@ -4,7 +4,8 @@ import runtime
 import server/slots
 import ./memory { Lane, Seat }
 import ./parking { Parked }
-import ./protocol { ForgetCall, JonesCall, Paused, ResumeCall, SimplifyCall }
+import ./protocol { ForgetCall, JonesCall, Milliseconds, Paused, ResumeCall, SimplifyCall }
+import ./room
 import ./samples
 
 // A job's first slice fits the lanes, and T(8,9) then needs a large seat.
@@ -160,6 +161,28 @@ test "a job that has outgrown the doubtful lane isn't tried there again when it'
   expect Handles.get(handle, Clock.monotonic()) is some(entry)
     and entry.bytes() <= budget.for_lane(:doubtful)
   expect not is_tried_in_doubtful_lane(handle)
+}
+
+fn while_slow_calls_fill_their_room(scenario: fn()) {
+  all = room.for_slow_calls(budget.for_share(:calls))
+  expect slots.run_when_free_by_size("slow calls", all, all, 0s, scenario) is not none
+}
+
+fn is_busy(reply: Reply) -> Bool { reply is :refused(refusal) and refusal.reason is :busy }
+
+test "with no room for another slow call, one is refused, but quick ones and handles go on" {
+  set_time_limit(120s)
+  knot = samples.torus_knot(8, 9)
+  (whole, handle) = (send(knot, 10_000), as_paused(send(knot, 0)).handle)
+  add_larger_handles(bytes: 1)
+  while_slow_calls_fill_their_room(() => {
+    expect is_busy(send(knot, 10_000))
+    expect send(samples.torus_knot(6, 7), 10_000) is :done(_)
+
+    // It keeps what it did in the lanes, and ends once it's the largest.
+    expect is_busy(send_again(handle, 10_000))
+    expect send_again(handle, 10_000) == whole
+  })
 }
 
 // Work takes no time here, so it's measured in the steps that the test has run.

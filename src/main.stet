@@ -9,6 +9,7 @@ import tasks
 import server/listener
 import ./handles { Handles }
 import ./memory { Budget }
+import ./room { Room }
 import ./talk
 
 const assumed_memory = 8 << 30  // for when the process's limit isn't known
@@ -27,7 +28,7 @@ fn main() {
     total: memory_mb.map(mb => mb << 20) else runtime.read(:memory_limit) else assumed_memory,
   }
 
-  with Handles = handles.new(budget.for_handles()) {
+  with Handles = handles.new(budget.for_handles()), Room = room.new(budget.for_share(:calls)) {
     has_listened = listener.serve(
       address.host,
       address.port,

@@ -200,6 +200,16 @@ test "more calls than may be open at once each get one reply" {
   })
 }
 
+test "clients whose calls overfill the room for them wait their turns, and none is refused" {
+  set_time_limit(120s)
+  with_little_memory(256, () => tasks.each_index(3, n => {
+    ids = List.filled_by(300, at => at.zero_pad(3))
+    replies = exchange("client {n}", ids.map(id => jones(id, trefoil)).join(""), ids.size)
+    expect replies.map(reply => field(reply, "id")).sorted() == ids
+    expect replies.all(reply => field(reply, "status") == "done")
+  }))
+}
+
 // Each call has a reply of 20 KB, so a few are more than the network holds. The text `after` them
 // is sent before anything is read, too.
 fn send_unread(ids: [Text], after: Str = "") {

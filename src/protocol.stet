@@ -155,6 +155,19 @@ pub fn Request.crossings(self) -> Size {
   }
 }
 
+// A short request has room and turns of its own, so it never waits for long ones.
+pub fn Request.is_short(self) -> Bool { @crossings() <= 500 }
+
+pub fn Request.time(self) -> Duration {
+  Duration.from_ms(match self {
+    :jones(call) => call.time_ms
+    :compare(call) => call.time_ms
+    :simplify(call) => call.time_ms
+    :resume(call) => call.time_ms
+    :forget(_) | :handles(_) => 0
+  })
+}
+
 pub fn Reply.line(self) -> Text { "{json.encode(self)}\n" }
 
 data Named is Json { id: CallId }

@@ -7,20 +7,25 @@ import ./handles { Handle, Handles, Snapshot }
 import ./job { Job }
 import ./memory { Budget, Lane, Seat }
 import ./parking { Parked }
+import ./room
 
 // How much a slice does, in the bytes that its steps read. A megabyte takes a few milliseconds.
 const first_slice_work = 128 << 10
 const slice_work = 4 << 20
 
-const max_prompt_crossings = 500
-
-pub data Limits { deadline: MonotonicTime, memory: Budget }
+// `call_bytes` is what the call is counted as holding, apart from any seat.
+pub data Limits { deadline: MonotonicTime, memory: Budget, call_bytes: Size = 0 }
 
 pub fn Limits.time_left(self) -> Duration { @deadline - Clock.monotonic() }
 
 // What a call has learned about its job. A job `is_known_slow` once it has outgrown the doubtful
-// lane, and isn't tried there again. It's behind `furthest_steps` if work had to be dropped.
-pub data History { is_known_slow: Bool = false, furthest_steps: Size = 0 }
+// lane, and isn't tried there again. It's behind `furthest_steps` if work had to be dropped. The
+// call `was_turned_away` if it stopped early because there was no room for another slow one.
+pub data History {
+  is_known_slow: Bool = false,
+  furthest_steps: Size = 0,
+  was_turned_away: Bool = false,
+}
 
 // One of the job's calculations has outgrown the largest seat.
 pub data TooLarge {}
@@ -30,10 +35,10 @@ pub data Canceled {}
 
 // Makes a job and runs its first slice. That ignores the call's deadline, so that every call makes
 // progress, and a flawed diagram is refused however little time it was given. It has a line of its
-// own, so a trivial diagram never waits behind the slices of slow ones. Requests with many
-// `crossings` take milliseconds to check, so they have another.
-pub fn begin<E: Copy>(crossings: Size, make: pure fn() -> Job fails E) -> Job fails E | Canceled {
-  line = if crossings <= max_prompt_crossings { "prompt" } else { "long request" }
+// own, so a trivial diagram never waits behind the slices of slow ones. Long requests take
+// milliseconds to check, so they have another.
+pub fn begin<E: Copy>(is_short: Bool, make: pure fn() -> Job fails E) -> Job fails E | Canceled {
+  line = if is_short { "prompt" } else { "long request" }
   in_turn(line, forever, () => after_first_slice(make())) else fail Canceled {}
 }
 
@@ -150,7 +155,7 @@ fn run_in_lanes_and_seats(edit work: Job, edit history: History, limits: Limits,
     if not can_go_on(work, limits) { return }
   }
 
-  if run_in_new_seat(edit work, limits, max_wait: 0s) { return }
+  if as_slow_call(limits, () => run_in_new_seat(edit work, limits, max_wait: 0s)) == true { return }
 
   // The largest paused job may be the only one whose work can be saved, so it mustn't wait behind
   // the others.
@@ -166,7 +171,17 @@ fn run_in_lanes_and_seats(edit work: Job, edit history: History, limits: Limits,
   if not can_go_on(work, limits) { return }
 
   seat = limits.memory.seat_for(work.bytes())
-  run_in_place(:seat(seat), edit work, fallback, edit history, limits)
+  has_stayed = as_slow_call(limits, () => {
+    run_in_place(:seat(seat), edit work, fallback, edit history, limits)
+  }) is not none
+
+  history.was_turned_away = not has_stayed
+}
+
+// Runs a part of a call that may take hours. Returns none at once if there's no room for that.
+pub fn as_slow_call<R, E>(limits: Limits, stay: fn() -> R fails E) -> R? fails E {
+  capacity = room.for_slow_calls(limits.memory.for_share(:calls))
+  slots.run_when_free_by_size("slow calls", limits.call_bytes, capacity, 0s, stay)
 }
 
 type Place = lane(Lane) | seat(Seat)
@@ -187,11 +202,11 @@ fn run_in_place(
     >= max(old history.furthest_steps, (old work).steps_taken())
   claim no_slice_passed(work.steps_taken())
 
-  if place.enter(0s, () => place.run(edit work, limits)) { return }
+  if place.enter(limits.memory, 0s, () => place.run(edit work, limits)) { return }
 
   history.furthest_steps = max(history.furthest_steps, work.steps())
   ticket = park(edit work, fallback, limits)
-  _ = place.enter(limits.time_left(), () => {
+  _ = place.enter(limits.memory, limits.time_left(), () => {
     ticket.take_back(edit work)
     place.run(edit work, limits)
   })
@@ -200,11 +215,13 @@ fn run_in_place(
 }
 
 // Returns false if the place doesn't come free in time.
-fn Place.enter(self, max_wait: Duration, inside: fn()) -> Bool {
-  match self {
-    :lane(lane) => slots.run_when_free(lane.name, () => lane.count, max_wait, inside) is not none
-    :seat(seat) => slots.run_when_free(seat.name, () => seat.count, max_wait, inside) is not none
+fn Place.enter(self, memory: Budget, max_wait: Duration, inside: fn()) -> Bool {
+  (name, count) = match self {
+    :lane(lane) => (lane.name, lane.count)
+    :seat(seat) => (seat.name, memory.seat_count(seat))
   }
+
+  slots.run_when_free(name, () => count, max_wait, inside) is not none
 }
 
 fn Place.run(self, edit work: Job, limits: Limits) {
@@ -283,7 +300,7 @@ fn run_in_new_seat(edit work: Job, limits: Limits, max_wait: Duration) -> Bool {
   claim no_slice_passed(work.steps_taken())
 
   place = Place.seat(limits.memory.seat_for(work.bytes()))
-  place.enter(max_wait, () => place.run(edit work, limits))
+  place.enter(limits.memory, max_wait, () => place.run(edit work, limits))
 }
 
 // A job needs no seat for as long as each slice is saved, since the table then counts its memory.

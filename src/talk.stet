@@ -5,11 +5,13 @@ import queue
 import runtime
 import tasks
 import server/listener { Connection, EndReason }
+import server/slots
 import ./calls
 import ./memory { Budget }
 import ./outbox { Outbox, Status }
 import ./protocol { Reason, Refusal, Reply, Request, max_line_size }
 import ./replies
+import ./room { ConnectionId, Room }
 
 // Further requests aren't read until some of these have been answered.
 const max_open_calls = 1_000
@@ -28,16 +30,30 @@ pub const options: listener.Options = listener.Options {
   memory_per_connection: 4 * max_line_size,
 }
 
-// `changed` is the outbox's.
-type Session { changed: tasks.Notify, last_input: MonotonicTime, has_input_ended: Bool = false }
+// `changed` is the outbox's. `crowding_since` is when the connection's calls came to crowd the
+// room.
+type Session {
+  id: ConnectionId,
+  changed: tasks.Notify,
+  last_input: MonotonicTime,
+  has_input_ended: Bool = false,
+  crowding_since: MonotonicTime? = none,
+}
+
+unique type Visit { id: ConnectionId } cleanup Room.leave(id)
+
+// A request that has been let in, with the room that it holds.
+data Call { request: Request, bytes: Size }
 
 pub fn handle_connection(edit connection: Connection, memory: Budget) fails EndReason {
+  visit = Visit { id: 1 + Random.below(1 << 62) }
+
   // Wherever calls wait for their turn, connections take turns, so that none waits for another's
   // whole batch.
-  runtime.set_tenant(1 + Random.below(1 << 62))
+  runtime.set_tenant(visit.id)
 
   (socket, changed) = (connection.socket, tasks.Notify.new())
-  var session = Session { changed, last_input: Clock.monotonic() }
+  var session = Session { id: visit.id, changed, last_input: Clock.monotonic() }
   with Outbox = outbox.new(changed) {
     _ = tasks.all(
       () => session.answer_calls(edit connection, memory),
@@ -50,14 +66,18 @@ pub fn handle_connection(edit connection: Connection, memory: Budget) fails EndR
 }
 
 fn Session.answer_calls(edit self, edit connection: Connection, memory: Budget) fails EndReason {
-  queue.Queue<Request>.new(max_open_calls).feed_workers(
+  id = @id
+  queue.Queue<Call>.new(max_open_calls).feed_workers(
     max_tasks: tasks.unlimited,
     start => {
       @read_requests(edit connection, start)
       @discard_input(edit connection)
       @wait_until(first_probe_after_input, status => status.is_settled())
     },
-    request => reply_to(request, memory),
+    call => {
+      reply_to(call.request, memory)
+      Room.let_out(id, call.bytes)
+    },
   ) catch queue.Unfinished(_) {
     fail EndReason.aborted
   }
@@ -81,7 +101,7 @@ fn reply_to(request: Request, memory: Budget) {
 
 // Returns at the end of the input, or after a line that isn't a call, since the client may then be
 // speaking some other protocol.
-fn Session.read_requests(edit self, edit connection: Connection, start: fn(take Request) -> Bool) {
+fn Session.read_requests(edit self, edit connection: Connection, start: fn(take Call) -> Bool) {
   while not @has_input_ended {
     @wait_until(
       probe_interval,
@@ -103,9 +123,38 @@ fn Session.read_requests(edit self, edit connection: Connection, start: fn(take 
       continue
     }
 
+    bytes = @wait_for_room(request)
     Outbox.expect_reply()
-    if not start(request) { fail EndReason.aborted }
+    if not start(Call { request, bytes }) { fail EndReason.aborted }
   }
+}
+
+// Takes room for the call, and returns how much.
+fn Session.wait_for_room(edit self, request: Request) -> Size fails EndReason {
+  (id, bytes, is_short) = (@id, calls.room_needed(request), request.is_short())
+
+  // Rather than have its slow calls refused, a batch that crowds the room waits for its own to end.
+  // That lasts until this one's time would have run out, had there been room for them all.
+  @crowding_since = if Room.is_crowded_by(id) {
+    @crowding_since else Clock.monotonic()
+  } else {
+    none
+  }
+
+  if @crowding_since is some(since) {
+    give_up = since + request.time()
+    probe_until(room.freed, probe_interval, () => {
+      Room.could_stay(bytes) or not Room.is_crowded_by(id) or Clock.monotonic() >= give_up
+    })
+  }
+
+  door = if is_short { "short call's door" } else { "long call's door" }
+  is_in = slots.run_when_free(door, () => 1, forever, () => {
+    room.freed.wait_until(() => Room.let_in(id, bytes, is_short))
+  })
+
+  if is_in != true { fail EndReason.aborted }
+  bytes
 }
 
 // Returns an empty line if the client gets its last reply first. The last line needn't end in a
@@ -154,11 +203,16 @@ fn Session.discard_input(edit self, edit connection: Connection) {
   }
 }
 
+fn Session.wait_until(self, first_probe: Duration, test: pure fn(Status) -> Bool) fails EndReason {
+  probe_until(@changed, first_probe, () => test(Outbox.status()))
+}
+
 // While nothing is being read, only a write can show that the client has gone, and that its calls
 // should stop. So it's probed now and then.
-fn Session.wait_until(self, first_probe: Duration, test: pure fn(Status) -> Bool) fails EndReason {
+fn probe_until(key: tasks.Notify, first_probe: Duration, test: nonblocking fn() -> Bool)
+    fails EndReason {
   var pause = first_probe
-  while not @changed.wait_until(pause, () => test(Outbox.status())) {
+  while not key.wait_until(pause, test) {
     if tasks.is_canceled() { fail EndReason.aborted }
     Outbox.probe()
     pause = probe_interval

@@ -1,0 +1,13 @@
+test "a long request leaves room for short ones, and a connection that leaves frees all of its own" {
+  var calls = new(800)
+  expect calls.let_in(1, 700, is_short: false) and calls.is_crowded_by(1)
+  expect not calls.let_in(2, 50, is_short: false) and calls.let_in(2, 100, is_short: true)
+  expect not calls.let_in(2, 1, is_short: true) and not calls.is_crowded_by(2)
+
+  calls.let_out(1, 300)
+  expect calls.could_stay(100) and not calls.could_stay(101)
+
+  calls.leave(1)
+  calls.let_out(1, 400)
+  expect calls.used == 100
+}
