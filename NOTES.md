@@ -45,6 +45,8 @@
 - A connection may have 1,000 calls open. Further requests are read as those are answered, whether or not the client has read the replies.
 - Open calls have an eighth of the memory, or 32 MB if that's more. Each is counted as 128 KB, and 128 bytes for each crossing. A request that doesn't fit is read later, and its time starts then. An eighth of the room is kept for requests of up to 500 crossings.
 - Slow calls may fill three quarters of that room. One more is refused as `busy` once it turns out to be slow, and if it was resuming a handle, that keeps its work. A connection that holds over a third of the room isn't read until its next call is sure to fit, or until it has held that much for the call's `time_ms`.
+- There may be 1,024 connections, or one for each 2.5 MB if that's more. A new one then takes the place of one that has had nothing to do for five seconds, or is refused as `busy`.
+- Only 4 lines of over 4 KB are read at once, or one for each 128 MB if that's more. Others wait, even for senders that have stalled.
 - A client may close its sending side and still get its replies. While the server isn't reading from a client that's waiting, it sends a space every two seconds, and a tenth of a second after the input ends, to learn whether the client is still there.
 - A request with an unknown field is refused, and blank lines are skipped. After a line that's too long or has no valid `id`, the calls before it are answered and the connection is closed.
 - A connection that has no open calls, and whose replies have all arrived, is closed after ten minutes. One that stalls for a minute partway through a line is dropped.

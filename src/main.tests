@@ -578,6 +578,35 @@ test "a line that's too long is refused, and closes the connection" {
   })
 }
 
+test "a line of any allowed size is read, in pieces or whole, and so is the next" {
+  set_time_limit(120s)
+  request = jones("3_1", trefoil).trim()
+  size = each(4_095, 4_096, 4_097, 8_192, 1 << 20)
+  line = request.pad_start(size) + each("\n", "\r\n")
+  with_server(() => {
+    whole = send("a", request + "\n").trim()
+    expect exchange("a", line + request + "\n", 2).map(reply => reply == whole) == [true, true]
+    expect send("a", line[..line.size - 1]) == ""
+    expect send("a", "\n").trim() == whole
+    expect field(exchange("a", request.pad_start((1 << 20) + 1) + "\n", 1)[0], "reason")
+      == "bad_request"
+  })
+}
+
+test "long lines wait for those that have stalled to be dropped, and short ones don't" {
+  set_time_limit(120s)
+  with_little_memory(256, () => {
+    long = jones("3_1", trefoil).pad_start(10_000)
+    for n in 0..4 { expect send("staller {n}", long[..9_000]) == "" }
+
+    expect send("a", long) == ""
+    expect field(send("b", jones("3_1", trefoil)), "status") == "done"
+    wait(minute)
+    expect field(send("a", ""), "status") == "done"
+    expect field(send("staller 0", ""), "reason") == "idle"
+  })
+}
+
 test "blank lines are skipped, and a request may come in pieces" {
   with_server(() => {
     request = jones("3_1", trefoil)

@@ -30,6 +30,8 @@ pub table Lane | max_estimate: Size? | max_work: Size | count: Int | parts: Int 
 // What clients hold apart from their jobs' seats.
 pub table Share | least: Size | parts: Int {
   calls         | 32 << 20    | 8
+  connections   | 40 << 20    | 64
+  long_lines    | 8 << 20     | 64
 }
 
 pub fn Budget.for_share(self, share: Share) -> Size { max(share.least, @total / share.parts) }

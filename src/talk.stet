@@ -22,12 +22,21 @@ const probe_interval = 2s
 // The end of the input usually means that the client has gone, and it may be back at once.
 const first_probe_after_input = 100ms
 
-pub const options: listener.Options = listener.Options {
-  idle_timeout,
-  read_timeout: 60s,
-  shutdown_timeout: 4s,
-  files_per_connection: 0,
-  memory_per_connection: 4 * max_line_size,
+// A connection needs a slot to read a line that's any longer. Its memory covers a short one.
+const max_short_line = 4 << 10
+const memory_per_connection = 40 << 10
+const memory_per_long_line = 2 * max_line_size
+
+pub fn options(memory: Budget) -> listener.Options {
+  listener.Options {
+    max_connections: memory.for_share(:connections) / memory_per_connection,
+    evict_when_full: :any_idle,
+    idle_timeout,
+    read_timeout: 60s,
+    shutdown_timeout: 4s,
+    files_per_connection: 0,
+    memory_per_connection,
+  }
 }
 
 // `changed` is the outbox's. `crowding_since` is when the connection's calls came to crowd the
@@ -70,7 +79,7 @@ fn Session.answer_calls(edit self, edit connection: Connection, memory: Budget) 
   queue.Queue<Call>.new(max_open_calls).feed_workers(
     max_tasks: tasks.unlimited,
     start => {
-      @read_requests(edit connection, start)
+      @read_requests(edit connection, memory, start)
       @discard_input(edit connection)
       @wait_until(first_probe_after_input, status => status.is_settled())
     },
@@ -101,32 +110,47 @@ fn reply_to(request: Request, memory: Budget) {
 
 // Returns at the end of the input, or after a line that isn't a call, since the client may then be
 // speaking some other protocol.
-fn Session.read_requests(edit self, edit connection: Connection, start: fn(take Call) -> Bool) {
-  while not @has_input_ended {
+fn Session.read_requests(
+  edit self,
+  edit connection: Connection,
+  memory: Budget,
+  start: fn(take Call) -> Bool,
+) {
+  long_lines = memory.for_share(:long_lines) / memory_per_long_line
+  var is_speaking_calls = true
+  while is_speaking_calls and not @has_input_ended {
     @wait_until(
       probe_interval,
       status => status.open_calls < max_open_calls and not status.is_behind(),
     )
 
-    line = @next_line(edit connection) catch :too_long {
-      return refuse(Refusal {
-        id: none,
-        reason: :bad_request,
-        message: "a line is over {max_line_size} bytes",
-      })
+    var line = List<u8>()
+    @wait_for_input(edit connection)
+    is_speaking_calls = if @read_line(edit connection, edit line, max_short_line) {
+      @take_line(line, start)
+    } else {
+      slots.run_when_free("long line", () => long_lines, forever, () => {
+        if @read_line(edit connection, edit line, max_line_size) { return @take_line(line, start) }
+        message = "a line is over {max_line_size} bytes"
+        refuse(Refusal { id: none, reason: :bad_request, message })
+        false
+      }) else fail EndReason.aborted
     }
-
-    if line.trim().is_empty() { continue }
-    request = protocol.parse_request(line) catch refusal {
-      refuse(refusal)
-      if refusal.id is none { return }
-      continue
-    }
-
-    bytes = @wait_for_room(request)
-    Outbox.expect_reply()
-    if not start(Call { request, bytes }) { fail EndReason.aborted }
   }
+}
+
+// Starts the line's call, or refuses it. Returns false for a line that's neither blank nor a call.
+fn Session.take_line(edit self, line: [u8], start: fn(take Call) -> Bool) -> Bool {
+  if line.trim().is_empty() { return true }
+  request = protocol.parse_request(without_ending(line)) catch refusal {
+    refuse(refusal)
+    return refusal.id is not none
+  }
+
+  bytes = @wait_for_room(request)
+  Outbox.expect_reply()
+  if not start(Call { request, bytes }) { fail EndReason.aborted }
+  true
 }
 
 // Takes room for the call, and returns how much.
@@ -157,30 +181,45 @@ fn Session.wait_for_room(edit self, request: Request) -> Size fails EndReason {
   bytes
 }
 
-// Returns an empty line if the client gets its last reply first. The last line needn't end in a
-// newline.
-fn Session.next_line(edit self, edit connection: Connection) -> List<u8> {
-  is_busy = not Outbox.status().is_settled()
-  if is_busy {
-    connection.idle_timeout = forever
-  } else {
+// Waits for the start of a line, or the end of the input.
+fn Session.wait_for_input(edit self, edit connection: Connection) {
+  {
+    _ = connection.wait_for_input_or(@changed, forever, () => Outbox.status().is_settled())
+    if connection.buffered_size() > 0 { return }
+
     // The listener counts from the last input, but the client has only been idle since its last
     // reply.
     connection.idle_timeout = (Clock.monotonic() - @last_input) + idle_timeout
     connection.mark_idle()
-  }
-
-  line = connection.read_line_or(
-    max_line_size,
-    @changed,
-    () => is_busy and Outbox.status().is_settled(),
-  ) catch :closed {
+    _ = connection.peek(1)
+  } catch :closed {
     @has_input_ended = true
-    return copy connection.buffered()
+  }
+}
+
+// Adds the rest of a line to `line`, or returns false once that's over `max_size` without its
+// ending. The last line needn't have one. The listener's `read_line` and `fill_buffer` read 64 KB
+// ahead, which is too much for every connection to hold, whereas `peek` reads 4 KB.
+fn Session.read_line(
+  edit self,
+  edit connection: Connection,
+  edit line: List<u8>,
+  max_size: Size,
+) -> Bool {
+  while line.last() != '\n' and not @has_input_ended and without_ending(line).size <= max_size {
+    _ = connection.peek(1) catch :closed { @has_input_ended = true }
+    size = connection.buffered().find('\n').map(at => at + 1) else connection.buffered_size()
+    line.extend(connection.buffered()[..size])
+    connection.skip(size)
   }
 
-  if line is not none { @last_input = Clock.monotonic() }
-  line else []
+  @last_input = Clock.monotonic()
+  without_ending(line).size <= max_size
+}
+
+fn without_ending(line: [u8]) -> [u8] {
+  before_newline = line.strip_suffix("\n") else line
+  before_newline.strip_suffix("\r") else before_newline
 }
 
 fn refuse(refusal: Refusal) {
@@ -190,7 +229,6 @@ fn refuse(refusal: Refusal) {
 
 // The client may not read the replies that it's owed until it has sent the rest of its batch.
 fn Session.discard_input(edit self, edit connection: Connection) {
-  connection.idle_timeout = forever
   while not @has_input_ended and not Outbox.status().is_settled() {
     connection.skip(connection.buffered_size())
     _ = connection.wait_for_input_or(

@@ -1,6 +1,8 @@
 #!/usr/bin/env python3
 """Checks that nothing which clients can keep waiting takes the server beyond --memory-mb."""
 import contextlib
+import json
+import resource
 import select
 import socket
 import time
@@ -10,6 +12,9 @@ from support.knots import Client, torus_knot
 
 LARGEST, SMALL = torus_knot(70, 71), torus_knot(13, 14)
 AN_HOUR = 3_600_000
+
+_, most_files = resource.getrlimit(resource.RLIMIT_NOFILE)
+resource.setrlimit(resource.RLIMIT_NOFILE, (most_files, most_files))
 
 
 def send_what_fits(clients, text):
@@ -46,6 +51,23 @@ def unfinished_lines():
     trivial_calls_are_answered(Client())
 
 
+def a_thousand_connections_with_batches():
+    clients = [Client() for _ in range(1_000)]
+    call = json.dumps({"op": "jones", "id": "call", "crossings": SMALL, "time_ms": AN_HOUR}).encode() + b"\n"
+    send_what_fits(clients, call * 30)
+    trivial_calls_are_answered(Client())
+
+
+def more_connections_than_fit():
+    clients = [Client() for _ in range(1_024)]
+    for client in clients:
+        assert client.call("jones", crossings=[])["jones"] == "1"
+    time.sleep(6)
+    for _ in range(200):
+        clients.append(Client())
+        assert clients[-1].call("jones", crossings=[])["jones"] == "1"
+
+
 def resumes_of_forgotten_handles():
     """Each holds on to megabytes of work, unless it puts that down while it waits."""
     with contextlib.closing(Client()) as client, contextlib.closing(Client()) as waiter:
@@ -68,6 +90,8 @@ for load in [
     large_comparisons_on_hundreds,
     thousands_of_small_calls,
     unfinished_lines,
+    a_thousand_connections_with_batches,
+    more_connections_than_fit,
     resumes_of_forgotten_handles,
     resumes_of_one_handle,
 ]:
