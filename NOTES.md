@@ -37,7 +37,7 @@
 - Wherever calls wait for their turn, connections take turns. So a diagram that takes long to simplify can wait for a whole batch of about its size on its own connection, but only for a few calls of each other connection.
 - A quick calculation runs in a lane that slow ones can't hold. There it waits only for others that look about as quick, each of which gets at most about a second of a core. One that turns out to need more moves to a slower lane or joins the slow ones. One that looks slow is still tried once, in a lane for those that do, so it may wait for such a try of each that's ahead of it.
 - Slow calculations take turns on the cores, but only 3 large ones (2 with under 1,024 MB) and 32 of medium size run at once (see src/memory.stet). The others wait, and get a handle if their time runs out first. One more may run if it's the largest paused calculation and finds no seat when it's resumed. Its handle then moves on during the call.
-- While a call waits for a lane or to join the slow ones, its work so far is kept in the room that handles aren't using. If that runs out, the calls with the most time left lose theirs first. They do it again, or say `progress_saved: false` if their time runs out before they have.
+- While a call waits for a lane or to join the slow ones, its work so far is kept in the room that handles aren't using. If that runs out, the calls with the most time left lose theirs first. They do it again, or say `progress_saved: false` if their time runs out before they have. A call that's resuming a handle saves its first steps there, and leaves that work with the handle while it waits. So if the handle is forgotten meanwhile, the call may have to calculate from the start.
 - A calculation that's over its share of memory after any step is refused as `too_large`, even if it has finished by the time that's seen. Each side of a comparison is judged by itself.
 - Handles have a quarter of the memory. Half of that is kept for the largest paused calculation, and all the other handles share the rest. They may only grow into half of it, so that there's room for new ones. If there's none, a call that runs out of time is refused as `busy`. Nobody's handle is dropped to make room.
 - If the largest is a comparison, it may overfill that quarter by the side that's at rest, since each side may take an eighth of the memory.

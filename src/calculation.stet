@@ -124,6 +124,14 @@ pub fn Calculation.advanced(self, work: Size) -> Calculation {
   Calculation { ..self, sweep: state, steps, peak_bytes }
 }
 
+// Returns it as it was before its first step.
+pub fn Calculation.restarted(self) -> Calculation {
+  claim result.has_same_start(self) and result.steps == 0
+
+  state = sweep.start(@plan.value, @batch_bytes)
+  Calculation { ..self, peak_bytes: bytes_of(@plan.value, state), sweep: state, steps: 0 }
+}
+
 // Takes over the work of a later stage that was kept elsewhere. It checks that the plan is the
 // same, so that the result is right whatever happened there.
 pub fn Calculation.caught_up_with(self, later: Calculation) -> Calculation {

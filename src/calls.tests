@@ -125,6 +125,27 @@ test "a call that waited for its seat has the right answer, whether or not its w
   })
 }
 
+test "a resumed call that waited has the right answer, even if its handle was forgotten meanwhile" {
+  set_time_limit(120s)
+  knot = samples.torus_knot(8, 9)
+  (whole, handle) = (send(knot, 10_000), as_paused(send(knot, 0)).handle)
+  for _ in 0..each(0, 20) { expect as_paused(send_again(handle, 0)).progress_saved }
+
+  add_larger_handles(bytes: 1)
+  (is_dropped, is_forgotten) = (each(false, true), each(false, true))
+  tasks.each_index(2, n => {
+    if n == 0 {
+      while_all_taken(places, () => {
+        _ = tasks.sleep(1s)
+        if is_dropped { park_others(room_left: 0) }
+        if is_forgotten { expect Handles.forget(handle) }
+      })
+    } else {
+      expect send_again(handle, 10_000) == whole
+    }
+  })
+}
+
 // Work takes no time here, so T(13,14) goes on until it's too large, unless it waits for the lane.
 fn is_tried_in_doubtful_lane(handle: Str) -> Bool {
   var reply: Reply? = none
@@ -148,7 +169,7 @@ test "a job that has outgrown the doubtful lane isn't tried there again when it'
     add_larger_handles(budget.for_handles() / 3)  // So there's no room to save it.
   } else {
     add_larger_handles(bytes: 1)
-    park_others(room_left: 0)
+    park_others(room_left: budget.for_lane(:doubtful))  // The first slice is saved in this.
   }
 
   is_resumed = each(false, true)

@@ -114,6 +114,17 @@ pub fn Job.advanced(self, work: Size) -> Job {
   }
 }
 
+// Undoes any calculating, so that it holds little more than its diagrams.
+pub fn Job.restarted(self) -> Job {
+  claim @continues(result)
+
+  match self {
+    :jones(only) => :jones(only.restarted())
+    :simplify(only) => :simplify(only.restarted())
+    :compare(left, right) => :compare(left.restarted(), right.restarted())
+  }
+}
+
 // `later` has to be a later stage of this job.
 pub fn Job.caught_up_with(self, later: Job) -> Job {
   claim result.continues(self) and result.steps_taken() == later.steps_taken()

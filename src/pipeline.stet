@@ -95,6 +95,13 @@ pub fn Pipeline.simplified_further(self, work: Size) -> Pipeline {
   Pipeline { ..self, simplification: next }
 }
 
+// Undoes any calculating, but keeps the simplifying.
+pub fn Pipeline.restarted(self) -> Pipeline {
+  claim @continues(result)
+
+  Pipeline { ..self, calculation: @calculation?.restarted() }
+}
+
 // `later` has to be a later stage of this pipeline. A simplification doesn't keep the diagram that
 // it began with, so less can be checked of that than of a calculation.
 pub fn Pipeline.caught_up_with(self, later: Pipeline) -> Pipeline {

@@ -65,7 +65,9 @@ pub fn finish<R: Copy + Owned>(work: Job, write: pure fn() -> R) -> R fails Canc
 // down. `handle` is the one that's being resumed, if any.
 pub fn run(edit work: Job, edit history: History, limits: Limits, handle: Handle? = none)
     fails TooLarge {
-  claim work.continues(old work)
+  // A job only goes back if it's being resumed, and its handle can't give it back after a wait.
+  claim goes_on_from(work, old work, handle)
+  claim if succeeds { (old work).steps_taken() <= history.furthest_steps }
 
   // Whether a job is too large depends on all of its steps, and not on where its slices ended.
   claim succeeds == work.has_always_fit(limits.memory.total / 8)
@@ -80,6 +82,10 @@ pub fn run(edit work: Job, edit history: History, limits: Limits, handle: Handle
 
   if is_too_large(work, limits) { fail TooLarge {} }
   history.furthest_steps = max(history.furthest_steps, work.steps())
+}
+
+pub spec fn goes_on_from(work: Job, before: Job, handle: Handle?) -> Bool {
+  work.continues(if handle is none { before } else { before.restarted() })
 }
 
 // No slice that this call ran took the job further than `steps`.
@@ -137,18 +143,27 @@ fn run_stint(edit work: Job, limits: Limits, stint: Stint) {
 }
 
 fn run_in_lanes_and_seats(edit work: Job, edit history: History, limits: Limits, handle: Handle?) {
-  claim work.continues(old work) and history.furthest_steps >= old history.furthest_steps
+  claim goes_on_from(work, old work, handle)
+  claim max(history.furthest_steps, work.steps_taken())
+    >= max(old history.furthest_steps, (old work).steps_taken())
   claim no_slice_passed(max(history.furthest_steps, work.steps_taken()))
 
-  // This is all that the call may hold without a place: a slice more than its handle does, or the
-  // start of the calculation that simplifying led to.
-  var fallback = copy work
+  // This is all that the call may hold without a place. The work that it resumed is left with the
+  // handle, where it's counted, and freed if the handle is forgotten.
+  fallback = if handle is some(own) {
+    _ = save(work, own)
+    work.restarted()
+  } else {
+    copy work
+  }
+
+  work_before = work.work_done()
   for lane in lanes_for(work, history.is_known_slow, limits.memory) {
     invariant work.continues(fallback)
     invariant no_slice_passed(max(history.furthest_steps, work.steps_taken()))
 
-    run_in_place(:lane(lane), edit work, fallback, edit history, limits)
-    if lane is :doubtful and has_outgrown(work, lane, fallback.work_done(), limits) {
+    run_in_place(:lane(lane), edit work, fallback, edit history, limits, handle)
+    if lane is :doubtful and has_outgrown(work, lane, work_before, limits) {
       history.is_known_slow = true
     }
 
@@ -160,19 +175,14 @@ fn run_in_lanes_and_seats(edit work: Job, edit history: History, limits: Limits,
   // The largest paused job may be the only one whose work can be saved, so it mustn't wait behind
   // the others.
   if handle is some(own) and Handles.is_largest(own) {
-    _ = slots.run_when_free(
-      "table",
-      () => 1,
-      0s,
-      () => run_in_table(edit work, edit fallback, limits, own),
-    )
+    _ = slots.run_when_free("table", () => 1, 0s, () => run_in_table(edit work, limits, own))
   }
 
   if not can_go_on(work, limits) { return }
 
   seat = limits.memory.seat_for(work.bytes())
   has_stayed = as_slow_call(limits, () => {
-    run_in_place(:seat(seat), edit work, fallback, edit history, limits)
+    run_in_place(:seat(seat), edit work, fallback, edit history, limits, handle)
   }) is not none
 
   history.was_turned_away = not has_stayed
@@ -194,6 +204,7 @@ fn run_in_place(
   fallback: Job,
   edit history: History,
   limits: Limits,
+  handle: Handle?,
 ) {
   proved require work.continues(fallback)
 
@@ -205,7 +216,7 @@ fn run_in_place(
   if place.enter(limits.memory, 0s, () => place.run(edit work, limits)) { return }
 
   history.furthest_steps = max(history.furthest_steps, work.steps())
-  ticket = park(edit work, fallback, limits)
+  ticket = park(edit work, fallback, limits, handle)
   _ = place.enter(limits.memory, limits.time_left(), () => {
     ticket.take_back(edit work)
     place.run(edit work, limits)
@@ -231,14 +242,14 @@ fn Place.run(self, edit work: Job, limits: Limits) {
   }
 }
 
-unique type Ticket { key: tasks.Notify } cleanup Handles.unpark(key)
+unique type Ticket { key: tasks.Notify, handle: Handle? } cleanup Handles.unpark(key)
 
-fn park(edit work: Job, fallback: Job, limits: Limits) -> Ticket {
+fn park(edit work: Job, fallback: Job, limits: Limits, handle: Handle?) -> Ticket {
   claim identical(work, fallback)
 
-  ticket = Ticket { key: tasks.Notify.new() }
+  ticket = Ticket { key: tasks.Notify.new(), handle }
   reached = replace(edit work, copy fallback)
-  if reached.steps() > fallback.steps() {
+  if reached.steps() > max(fallback.steps(), saved_under(handle)?.steps else 0) {
     Handles.park(Parked {
       key: ticket.key,
       bytes: reached.bytes(),
@@ -250,11 +261,18 @@ fn park(edit work: Job, fallback: Job, limits: Limits) -> Ticket {
   ticket
 }
 
-// Does nothing if the work has been dropped, or taken back already.
+// Takes whatever is furthest, of the work that's still parked and the handle's.
 fn Ticket.take_back(self, edit work: Job) {
   claim work.continues(old work)
 
   if Handles.unpark(@key) is some(parked) { work = work.caught_up_with(parked.value) }
+  if saved_under(@handle) is some(saved) and saved.steps > work.steps() {
+    work = work.caught_up_with(saved.job.value)
+  }
+}
+
+fn saved_under(handle: Handle?) -> Snapshot? {
+  (try Handles.get(try handle, Clock.monotonic())).snapshot
 }
 
 fn lanes_for(work: Job, is_known_slow: Bool, memory: Budget) -> List<Lane> {
@@ -304,17 +322,13 @@ fn run_in_new_seat(edit work: Job, limits: Limits, max_wait: Duration) -> Bool {
 }
 
 // A job needs no seat for as long as each slice is saved, since the table then counts its memory.
-fn run_in_table(edit work: Job, edit last_saved: Job, limits: Limits, handle: Handle) {
-  proved require work.continues(last_saved)
-
+fn run_in_table(edit work: Job, limits: Limits, handle: Handle) {
   claim work.continues(old work)
   claim no_slice_passed(work.steps_taken())
-  claim last_saved.continues(old last_saved) and work.continues(last_saved)
 
   while can_go_on(work, limits) and save(work, handle) {
     invariant no_slice_passed(work.steps_taken())
 
-    last_saved = copy work
     work = after_slice("slice", work, limits, limits.memory.for_seat(:large)) else return
   }
 }
