@@ -8,8 +8,9 @@ import ./handles { Entry, Handle, Handles, Snapshot }
 import ./job { BadDiagram, Job }
 import ./jones { Jones }
 import ./memory { Budget }
-import ./protocol { CallId, Forgotten, Reply, Request }
+import ./protocol { CallId, Compared, Done, Forgotten, Reply, Request }
 import ./replies
+import ./room { Room }
 import ./runner { Canceled, History, Limits, TooLarge }
 
 pub fn answer(request: Request, memory: Budget) -> Reply fails Canceled {
@@ -121,6 +122,28 @@ fn start(request: Request, limits: Limits, make: pure fn() -> Job fails BadDiagr
     return replies.bad_diagram(id, bad)
   }
 
+  go_on(id, first, limits)
+}
+
+// `first` is a new call's work after its first slice.
+fn go_on(id: CallId, first: Job, limits: Limits) -> Reply {
+  claim if succeeds and result is :done(reply) { reply.id == id and is_done_from(reply, first) }
+  claim if succeeds and result is :compared(reply) {
+    reply.id == id and is_compared_from(reply, first)
+  }
+
+  claim if succeeds and result is :simplified(reply) {
+    reply.id == id and reply.crossings.size <= first.pipelines()[0].crossings()
+  }
+
+  claim if succeeds and result is :done(reply) { replies.is_rightly_named(reply) }
+  claim if succeeds and says_time_ran_out(result) { last listener.is_draining returned false }
+  claim if succeeds and result is :paused(reply) and reply.progress_saved {
+    last Handles.update returned some(entry)
+      and entry.snapshot is some(saved)
+      and runner.no_slice_passed(saved.steps)
+  }
+
   var work = copy first, history = History {}
   runner.run(edit work, edit history, limits)
   if work.is_finished() { return runner.finish(work, () => replies.finished(id, work)) }
@@ -137,22 +160,48 @@ fn start(request: Request, limits: Limits, make: pure fn() -> Job fails BadDiagr
   reply_with(id, handle, save(handle, work, history))
 }
 
+spec fn is_done_from(reply: Done, first: Job) -> Bool {
+  if first.pipelines()[0].calculation is some(sent) {
+    any polynomial: Jones {
+      polynomial.is_polynomial_of(sent.diagram) and replies.reports(reply, polynomial)
+    }
+  }
+}
+
+spec fn is_compared_from(reply: Compared, first: Job) -> Bool {
+  if first.pipelines() is [one, other]
+      and one.calculation is some(sent_left)
+      and other.calculation is some(sent_right) {
+    any left: Jones {
+      any right: Jones {
+        left.is_polynomial_of(sent_left.diagram)
+          and right.is_polynomial_of(sent_right.diagram)
+          and reply.left == jones.spelled(left.terms)
+          and reply.right == jones.spelled(right.terms)
+          and (reply.verdict is :different) == (left != right)
+      }
+    }
+  }
+}
+
 // Calls take turns with a handle, so each goes on from where the last one stopped, even if that
 // one's connection has dropped and nobody knows yet. One whose time runs out first still does its
 // first slice.
 fn resume(id: CallId, limits: Limits, handle: Handle) -> Reply {
-  outcome = advance_in_turn(handle, limits, max_wait: 0s)
-    else runner.as_slow_call(limits, () => {
-      advance_in_turn(handle, limits, limits.time_left()) else advance(handle, limits)
-    })
-    else return if listener.is_draining() { shutting_down(id) } else { no_room_to_wait(id) }
+  turn = "handle {handle}"
+  outcome = slots.run_when_free(turn, () => 1, 0s, () => advance(handle, limits)) else {
+    var stay = Room.stay(limits.call_bytes)
+    if stay is none {
+      return if listener.is_draining() { shutting_down(id) } else { no_room_to_wait(id) }
+    }
+
+    slots.run_when_free(turn, () => 1, limits.time_left(), () => {
+      stay = none
+      advance(handle, limits)
+    }) else advance(handle, limits)
+  }
 
   reply_with(id, handle, outcome else return unknown_handle(id))
-}
-
-// Returns none if the turn doesn't come in time.
-fn advance_in_turn(handle: Handle, limits: Limits, max_wait: Duration) -> Outcome?? {
-  slots.run_when_free("handle {handle}", () => 1, max_wait, () => advance(handle, limits))
 }
 
 // How far a call got, and what its handle held afterward.
@@ -185,6 +234,13 @@ fn save(handle: Handle, take work: Job, history: History) -> Outcome {
 }
 
 fn reply_with(id: CallId, handle: Handle, outcome: Outcome) -> Reply {
+  claim if succeeds and not outcome.work.is_finished() { result is :paused(_) | :refused(_) }
+  claim if succeeds and result is :done(reply) { replies.is_rightly_named(reply) }
+  claim if succeeds and says_time_ran_out(result) { last listener.is_draining returned false }
+  claim if succeeds and result is :paused(reply) and reply.progress_saved {
+    outcome.saved?.snapshot is some(saved) and saved.steps >= outcome.history.furthest_steps
+  }
+
   work = outcome.work
   if work.is_finished() { return runner.finish(work, () => replies.finished(id, work)) }
   if listener.is_draining() { return shutting_down(id) }
@@ -200,7 +256,7 @@ fn reply_with(id: CallId, handle: Handle, outcome: Outcome) -> Reply {
 fn snapshot_in(entry: Entry) -> Snapshot { entry.snapshot else fail TooLarge {} }
 
 fn forget(id: CallId, handle: Handle) -> Reply {
-  claim not says_time_ran_out(result)
+  claim not says_time_ran_out(result) and result is not :done(_)
 
   if Handles.forget(handle) { :forgotten(Forgotten { id }) } else { unknown_handle(id) }
 }

@@ -5,13 +5,12 @@ import server/slots
 import ./memory { Lane, Seat }
 import ./parking { Parked }
 import ./protocol { ForgetCall, JonesCall, Milliseconds, Paused, ResumeCall, SimplifyCall }
-import ./room
 import ./samples
 
 // A job's first slice fits the lanes, and T(8,9) then needs a large seat.
 const budget = Budget { total: 64 << 20 }
 
-with Handles = handles.new(budget.for_handles())
+with Handles = handles.new(budget.for_handles()), Room = room.new(budget.for_share(:calls))
 
 fn while_taken(place: Str, count: Int, scenario: fn()) {
   if count == 0 { return scenario() }
@@ -185,8 +184,9 @@ test "a job that has outgrown the doubtful lane isn't tried there again when it'
 }
 
 fn while_slow_calls_fill_their_room(scenario: fn()) {
-  all = room.for_slow_calls(budget.for_share(:calls))
-  expect slots.run_when_free_by_size("slow calls", all, all, 0s, scenario) is not none
+  stay = Room.stay(budget.for_share(:calls) * 3 / 4)
+  scenario()
+  expect stay is not none
 }
 
 fn is_busy(reply: Reply) -> Bool { reply is :refused(refusal) and refusal.reason is :busy }

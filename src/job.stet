@@ -74,6 +74,12 @@ pub spec fn Job.continues(self, before: Job) -> Bool {
     and every at, part in before.pipelines() { @pipelines()[at].continues(part) }
 }
 
+// The same, but it may have gone back.
+pub spec fn Job.keeps_plans_of(self, before: Job) -> Bool {
+  @pipelines().size == before.pipelines().size
+    and every at, part in before.pipelines() { @pipelines()[at].keeps_plan_of(part) }
+}
+
 pub spec fn Job.has_always_fit(self, limit: Int) -> Bool {
   every part in @pipelines() { part.has_always_fit(limit) }
 }
@@ -116,7 +122,7 @@ pub fn Job.advanced(self, work: Size) -> Job {
 
 // Undoes any calculating, so that it holds little more than its diagrams.
 pub fn Job.restarted(self) -> Job {
-  claim @continues(result)
+  claim @continues(result) and result.keeps_plans_of(self)
 
   match self {
     :jones(only) => :jones(only.restarted())

@@ -55,6 +55,15 @@ pub spec fn Pipeline.continues(self, before: Pipeline) -> Bool {
     }
 }
 
+// The same, but it may have gone back.
+pub spec fn Pipeline.keeps_plan_of(self, before: Pipeline) -> Bool {
+  @goal == before.goal
+    and @crossings() <= before.crossings()
+    and if before.calculation is some(earlier) {
+      @calculation is some(later) and later.has_same_start(earlier)
+    }
+}
+
 pub spec fn Pipeline.has_always_fit(self, limit: Int) -> Bool {
   (if @simplification is some(first) { first.has_always_fit(limit) })
     and if @calculation is some(second) {
@@ -97,7 +106,7 @@ pub fn Pipeline.simplified_further(self, work: Size) -> Pipeline {
 
 // Undoes any calculating, but keeps the simplifying.
 pub fn Pipeline.restarted(self) -> Pipeline {
-  claim @continues(result)
+  claim @continues(result) and result.keeps_plan_of(self)
 
   Pipeline { ..self, calculation: @calculation?.restarted() }
 }

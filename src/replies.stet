@@ -177,6 +177,8 @@ fn listed_handle(handle: Str, entry: Entry) -> ListedHandle {
 }
 
 pub fn bad_diagram(id: CallId, bad: BadDiagram) -> Reply {
+  claim result is :refused(refusal) and refusal.reason is not :busy
+
   (reason, problem) = match bad.flaw {
     :loose_strand(label) => (Reason.loose_strand, "strand {label} has only one end")
     :overused_label(label) => (Reason.overused_label, "strand {label} has more than two ends")

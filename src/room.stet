@@ -4,20 +4,35 @@
 // A panic in one of these methods would end the server, so they're proved not to have one.
 import tasks
 
-pub shared port Room = CallRoom { let_in, let_out, leave, is_crowded_by, could_stay }
+pub shared port Room = CallRoom {
+  let_in,
+  let_out,
+  leave,
+  is_crowded_by,
+  could_stay,
+  stay,
+  end_stay,
+}
 
 pub type ConnectionId = Int
 
 // `freed` is woken whenever room comes free.
 pub const freed = tasks.Notify.new()
 
-pub type CallRoom { capacity: Size, used: Int = 0, held: Map<ConnectionId, Size> = Map() }
+// `slow` is the part of `used` that slow calls hold.
+pub type CallRoom {
+  capacity: Size,
+  used: Int = 0,
+  slow: Size = 0,
+  held: Map<ConnectionId, Size> = Map(),
+}
   claim @used == @held.values().sum() and @used <= @capacity
+  claim @slow <= for_slow_calls(@capacity)
 
 pub fn new(capacity: Size) -> CallRoom { CallRoom { capacity } }
 
 // Slow calls may stay for a day, so they only get this much. The rest keeps coming free.
-pub fn for_slow_calls(capacity: Size) -> Size { capacity - capacity / 4 }
+fn for_slow_calls(capacity: Size) -> Size { capacity - capacity / 4 }
 
 // Returns false if there's no room. The last eighth is kept for short requests.
 pub fn CallRoom.let_in(edit self, connection: ConnectionId, bytes: Size, is_short: Bool) -> Bool {
@@ -64,4 +79,23 @@ pub fn CallRoom.could_stay(self, bytes: Size) -> Bool {
   claim never panics
 
   @used + bytes <= for_slow_calls(@capacity)
+}
+
+// A call holds one of these for any part of it that may take hours.
+pub unique type Stay { bytes: Size } cleanup Room.end_stay(bytes)
+
+// Returns none if there's no room for another slow call.
+pub fn CallRoom.stay(edit self, bytes: Size) -> Stay? {
+  claim never panics
+  claim (result is none) == (old @slow + bytes > for_slow_calls(@capacity))
+
+  if @slow + bytes > for_slow_calls(@capacity) { return none }
+  @slow += bytes
+  Stay { bytes }
+}
+
+pub fn CallRoom.end_stay(edit self, bytes: Size) {
+  claim never panics
+
+  if bytes <= @slow { @slow -= bytes }
 }

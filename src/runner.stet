@@ -7,7 +7,7 @@ import ./handles { Handle, Handles, Snapshot }
 import ./job { Job }
 import ./memory { Budget, Lane, Seat }
 import ./parking { Parked }
-import ./room
+import ./room { Room }
 
 // How much a slice does, in the bytes that its steps read. A megabyte takes a few milliseconds.
 const first_slice_work = 128 << 10
@@ -66,7 +66,7 @@ pub fn finish<R: Copy + Owned>(work: Job, write: pure fn() -> R) -> R fails Canc
 pub fn run(edit work: Job, edit history: History, limits: Limits, handle: Handle? = none)
     fails TooLarge {
   // A job only goes back if it's being resumed, and its handle can't give it back after a wait.
-  claim goes_on_from(work, old work, handle)
+  claim if handle is none { work.continues(old work) } else { work.keeps_plans_of(old work) }
   claim if succeeds { (old work).steps_taken() <= history.furthest_steps }
 
   // Whether a job is too large depends on all of its steps, and not on where its slices ended.
@@ -77,15 +77,15 @@ pub fn run(edit work: Job, edit history: History, limits: Limits, handle: Handle
 
   simplify(edit work, limits)
   if can_go_on(work, limits) {
-    run_in_lanes_and_seats(edit work, edit history, limits, handle)
+    // Work that was resumed is left with its handle while the call waits. It's counted there, and
+    // freed if the handle is forgotten.
+    if handle is some(own) { _ = save(work, own) }
+    fallback = if handle is none { copy work } else { work.restarted() }
+    run_in_lanes_and_seats(edit work, fallback, edit history, limits, handle)
   }
 
   if is_too_large(work, limits) { fail TooLarge {} }
   history.furthest_steps = max(history.furthest_steps, work.steps())
-}
-
-pub spec fn goes_on_from(work: Job, before: Job, handle: Handle?) -> Bool {
-  work.continues(if handle is none { before } else { before.restarted() })
 }
 
 // No slice that this call ran took the job further than `steps`.
@@ -142,25 +142,27 @@ fn run_stint(edit work: Job, limits: Limits, stint: Stint) {
   }
 }
 
-fn run_in_lanes_and_seats(edit work: Job, edit history: History, limits: Limits, handle: Handle?) {
-  claim goes_on_from(work, old work, handle)
+// `fallback` is all that the call may hold without a place.
+fn run_in_lanes_and_seats(
+  edit work: Job,
+  fallback: Job,
+  edit history: History,
+  limits: Limits,
+  handle: Handle?,
+) {
+  proved require work.continues(fallback)
+
+  claim work.continues(fallback)
   claim max(history.furthest_steps, work.steps_taken())
     >= max(old history.furthest_steps, (old work).steps_taken())
   claim no_slice_passed(max(history.furthest_steps, work.steps_taken()))
-
-  // This is all that the call may hold without a place. The work that it resumed is left with the
-  // handle, where it's counted, and freed if the handle is forgotten.
-  fallback = if handle is some(own) {
-    _ = save(work, own)
-    work.restarted()
-  } else {
-    copy work
-  }
 
   work_before = work.work_done()
   for lane in lanes_for(work, history.is_known_slow, limits.memory) {
     invariant work.continues(fallback)
     invariant no_slice_passed(max(history.furthest_steps, work.steps_taken()))
+    invariant max(history.furthest_steps, work.steps_taken())
+      >= max(old history.furthest_steps, (old work).steps_taken())
 
     run_in_place(:lane(lane), edit work, fallback, edit history, limits, handle)
     if lane is :doubtful and has_outgrown(work, lane, work_before, limits) {
@@ -170,7 +172,8 @@ fn run_in_lanes_and_seats(edit work: Job, edit history: History, limits: Limits,
     if not can_go_on(work, limits) { return }
   }
 
-  if as_slow_call(limits, () => run_in_new_seat(edit work, limits, max_wait: 0s)) == true { return }
+  stay = Room.stay(limits.call_bytes)
+  if stay is not none and run_in_new_seat(edit work, limits, max_wait: 0s) { return }
 
   // The largest paused job may be the only one whose work can be saved, so it mustn't wait behind
   // the others.
@@ -180,18 +183,13 @@ fn run_in_lanes_and_seats(edit work: Job, edit history: History, limits: Limits,
 
   if not can_go_on(work, limits) { return }
 
+  if stay is none {
+    history.was_turned_away = true
+    return
+  }
+
   seat = limits.memory.seat_for(work.bytes())
-  has_stayed = as_slow_call(limits, () => {
-    run_in_place(:seat(seat), edit work, fallback, edit history, limits, handle)
-  }) is not none
-
-  history.was_turned_away = not has_stayed
-}
-
-// Runs a part of a call that may take hours. Returns none at once if there's no room for that.
-pub fn as_slow_call<R, E>(limits: Limits, stay: fn() -> R fails E) -> R? fails E {
-  capacity = room.for_slow_calls(limits.memory.for_share(:calls))
-  slots.run_when_free_by_size("slow calls", limits.call_bytes, capacity, 0s, stay)
+  run_in_place(:seat(seat), edit work, fallback, edit history, limits, handle)
 }
 
 type Place = lane(Lane) | seat(Seat)

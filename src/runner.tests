@@ -1,6 +1,6 @@
 import ./samples
 
-with Handles = handles.new(16 << 20)
+with Handles = handles.new(16 << 20), Room = room.new(32 << 20)
 
 test "a job that looks slow is tried in the doubtful lane until it has outgrown it" {
   memory = Budget { total: 64 << 20 }
