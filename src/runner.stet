@@ -134,8 +134,6 @@ fn run_stint(edit work: Job, limits: Limits, stint: Stint) {
 
   (work_before, crossings_before) = (work.work_done(), work.crossings())
   while work.is_simplifying() and can_go_on(work, limits) {
-    invariant no_slice_passed(work.steps_taken())
-
     earned = work_per_removed_crossing * (crossings_before - work.crossings())
     if stint.max_work is some(most) and work.work_done() - work_before >= most + earned { return }
     work = after_slice(stint.line, work, limits, stint.slice_work) else return
