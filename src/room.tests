@@ -11,3 +11,13 @@ test "a long request leaves room for short ones, and a connection that leaves fr
   calls.let_out(1, 400)
   expect calls.used == 100
 }
+
+test "slow calls get three quarters of the room, for as long as they stay" {
+  with Room = new(800) {
+    first = Room.stay(500)
+    expect first is not none and Room.stay(101) is none and Room.stay(100) is not none
+
+    _ = take first
+    expect Room.stay(600) is not none
+  }
+}

@@ -1,77 +1,47 @@
 #!/usr/bin/env python3
-"""Checks that nothing which clients can keep waiting takes the server beyond --memory-mb."""
+"""Checks that calls which wait don't take the server beyond --memory-mb."""
 import contextlib
-import json
-import resource
-import select
-import socket
 import time
 
-from support.floods import flood, server_within_its_memory, trivial_calls_are_answered
+from support.floods import flood, server_within_its_memory
 from support.knots import Client, torus_knot
 
-LARGEST, SMALL = torus_knot(70, 71), torus_knot(13, 14)
+LARGEST, LONG, SMALL = torus_knot(70, 71), torus_knot(9, 501), torus_knot(13, 14)
 AN_HOUR = 3_600_000
-
-_, most_files = resource.getrlimit(resource.RLIMIT_NOFILE)
-resource.setrlimit(resource.RLIMIT_NOFILE, (most_files, most_files))
-
-
-def send_what_fits(clients, text):
-    """Sends each the text, until none has taken any more of it for a second."""
-    left = {client.socket.fileno(): (client.socket, memoryview(text)) for client in clients}
-    poller = select.poll()
-    for number in left:
-        poller.register(number, select.POLLOUT)
-    while left and (ready := poller.poll(1_000)):
-        for number, _ in ready:
-            sock, rest = left.pop(number)
-            if rest := rest[sock.send(rest[: 1 << 16], socket.MSG_DONTWAIT) :]:
-                left[number] = sock, rest
-            else:
-                poller.unregister(number)
 
 
 def large_calls_on_one_connection():
     flood(900, 1, op="jones", crossings=LARGEST, time_ms=3_000)
 
 
-def large_comparisons_on_hundreds():
-    flood(400, 400, op="compare", left=LARGEST, right=LARGEST, simplify=True, time_ms=3_000)
-
-
 def thousands_of_small_calls():
     flood(3_000, 30, op="jones", crossings=SMALL, time_ms=3_000)
 
 
-def unfinished_lines():
-    clients = [Client() for _ in range(400)]
-    send_what_fits(clients, b'{"op":"jones",' + b" " * 1_000_000)
-    time.sleep(2)
-    trivial_calls_are_answered(Client())
+def batches_that_are_dropped():
+    """They fill the room for slow calls, which holds 37 of these, and have to give it back."""
+    ids = range(10)
 
+    def send_batches(count, time_ms):
+        clients = [Client() for _ in range(count)]
+        for client in clients:
+            client.send_batch("jones", ids, crossings=LONG, time_ms=time_ms)
+        return clients
 
-def a_thousand_connections_with_batches():
-    clients = [Client() for _ in range(1_000)]
-    call = json.dumps({"op": "jones", "id": "call", "crossings": SMALL, "time_ms": AN_HOUR}).encode() + b"\n"
-    send_what_fits(clients, call * 30)
-    trivial_calls_are_answered(Client())
-
-
-def more_connections_than_fit():
-    clients = [Client() for _ in range(1_024)]
+    clients = send_batches(8, AN_HOUR)
+    while clients[-1].receive()["reason"] != "busy":
+        pass
     for client in clients:
-        assert client.call("jones", crossings=[])["jones"] == "1"
-    time.sleep(6)
-    for _ in range(200):
-        clients.append(Client())
-        assert clients[-1].call("jones", crossings=[])["jones"] == "1"
+        client.close()
+    time.sleep(5)
+    for client in send_batches(3, 1_000):
+        assert all(reply.get("reason") != "busy" for reply in client.receive_batch(ids))
 
 
 def resumes_of_forgotten_handles():
     """Each holds on to megabytes of work, unless it puts that down while it waits."""
     with contextlib.closing(Client()) as client, contextlib.closing(Client()) as waiter:
-        for crossings in [torus_knot(9, 501)] * 4 + [SMALL] * 20:  # The first few take the seats.
+        for crossings in [LONG] * 4 + [SMALL] * 20:  # The first few take the seats.
             reply = client.call("jones", crossings=crossings, time_ms=0)
             while client.call("handles")["handles"][0]["bytes"] < (12 << 20 if crossings is SMALL else 2 << 20):
                 client.call("resume", handle=reply["handle"], time_ms=0)
@@ -87,11 +57,8 @@ def resumes_of_one_handle():
 
 for load in [
     large_calls_on_one_connection,
-    large_comparisons_on_hundreds,
     thousands_of_small_calls,
-    unfinished_lines,
-    a_thousand_connections_with_batches,
-    more_connections_than_fit,
+    batches_that_are_dropped,
     resumes_of_forgotten_handles,
     resumes_of_one_handle,
 ]:

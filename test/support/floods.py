@@ -39,10 +39,3 @@ def flood(calls, connections, **call):
                 trivial_calls_are_answered(other)
     for batch in batches:
         assert batch.result() <= {"paused", "too_large", "busy"}, batch.result()
-
-
-def flood_with_the_largest(time_ms):
-    for simplify in [False, True]:
-        for connections in [1, 9]:
-            with server_within_its_memory(f"simplify={simplify} on {connections} connections"):
-                flood(900, connections, op="jones", crossings=torus_knot(70, 71), simplify=simplify, time_ms=time_ms)
