@@ -1,7 +1,7 @@
 # Notes
 
 ## Open questions
-- **Do you want a hint for a knot that has a small knot's polynomial, but may be another knot?** The ticket "Name the small knots" says to find the name by the polynomial. That alone would call 10_132 a cinquefoil, against rule 5 and SPEC.md. So a name is only given if the simplified diagram is also too small to be any other knot (rule 13), and README.md has those sizes. The price is that a small knot which stays tangled beyond its size goes unnamed. A hint for those would need a field of its own, which doesn't say which knot you sent.
+None.
 
 ## Rules that must always hold
 1. Every coefficient that I'm given is exact, however large it is.
@@ -18,6 +18,7 @@
 12. The same diagram, written the same way, is always simplified to the same one, label for label.
 13. If I'm given a knot's name, it's the knot that I sent. It's never another knot with the same polynomial, and a link has no name.
 14. A knot and its mirror image are never mixed up.
+15. With at least 256 MB, the server stays within the memory that I set, apart from unsent replies, on any number of connections.
 
 ## Other rules
 - Handles are kept in memory, and end when the server stops.
