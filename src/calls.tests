@@ -254,7 +254,9 @@ test "no work is done twice, whenever a second call resumes a handle" (
     },
   )
 
-  expect steps_so_far() - started < 13 * tenth
+  // Waiting takes steps too, so leave out the stretch when neither call is open.
+  idle = max(0, comes_back - (is_dropped else comes_back))
+  expect steps_so_far() - started - idle * tenth < 13 * tenth
 }
 
 test "a call that resumes a handle which is in use is paused in its own time" {
