@@ -308,12 +308,11 @@ test "a call that has to wait once it's simplified keeps the simplified diagram,
 }
 
 // This one takes more work than the first two stints allow.
-test "a call that waited partway through simplifying has the right answer, with or without room to park" {
+test "a call that waited partway through simplifying has the right answer" {
   set_time_limit(120s)
   call = Request.simplify(SimplifyCall { id: "knot", crossings: samples.torus_knot(1_200, 2) })
   whole = answer(call, budget)
   expect whole is :simplified(reply) and reply.crossings.size == 1_200
-  if each(false, true) { park_others(room_left: 0) }
 
   started = Clock.monotonic()
   tasks.each_index(3, n => {

@@ -13,7 +13,7 @@ test "crossings get their signs, and components are counted" {
   expect read(samples.left_trefoil).signs == [-1, -1, -1]
   expect read(samples.figure_eight).signs == [1, 1, -1, -1]
   expect read(samples.figure_eight).components == 1
-  expect read(samples.hopf_link).components == 2
+  expect read(samples.left_hopf_link).components == 2
   expect read(samples.torus_knot(6, 9)).components == 3
   expect read([]).components == 1
 }

@@ -1,6 +1,7 @@
 import random
 import ./diagram { Crossing }
 import ./samples
+import ./solving { to_the_end }
 
 // Returns a job as it is after each of its steps. It grows at first, and ends up small.
 fn stages() -> List<Snapshot> { stages_of(job.for_jones(samples.torus_knot(5, 6))) }
@@ -56,7 +57,7 @@ test "growing jobs leave room for new handles, and can always shrink" {
 test "a finished job isn't kept room for, even if it's the largest" {
   stage = stages()
   largest = stage.max_by(one => one.bytes) else panic("there are many")
-  result = Snapshot.of(job_for(:jones(:loops)).advanced(1 << 40))
+  result = Snapshot.of(job_for(:jones(:loops)).advanced(to_the_end))
   expect stage[0].bytes < result.bytes < largest.bytes
 
   var table = new(2 * largest.bytes), now = Clock.monotonic()

@@ -2,7 +2,7 @@
 import random
 import ./model
 import ./samples { SmallLetter, braid_closure, word_of }
-import ./solving
+import ./solving { to_the_end }
 
 type Outcome = answered | conflicting_directions | not_planar
 
@@ -22,7 +22,7 @@ fn check_against_model(crossings: [Crossing]) -> Outcome {
   expect not writhes.is_empty() and model.can_be_drawn(crossings)
   expect writhes.min() == writhes.max()  // so it doesn't matter which directions were chosen
 
-  :jones(finished) = work.advanced(1 << 40) else panic("it's the same job")
+  :jones(finished) = work.advanced(to_the_end) else panic("it's the same job")
   expect finished.calculation?.components == model.components(crossings)
   expect finished.jones().map(polynomial => solving.small_terms(polynomial))
     == model.jones(crossings, writhes[0])
@@ -80,7 +80,7 @@ test "a changed link is answered or refused as the model says" (
 
 test "a backward strand is refused in whichever component it is" {
   three_rings = samples.torus_knot(3, 3).map(([a, b, c, d]) => [a + 10, b + 10, c + 10, d + 10])
-  link = each(copy samples.borromean_rings, samples.hopf_link + three_rings)
+  link = each(copy samples.borromean_rings, samples.left_hopf_link + three_rings)
   for at, [a, b, c, d] in link {
     var changed = copy link
     changed[at] = [c, d, a, b]

@@ -8,6 +8,7 @@ import ./diagram { Crossing }
 import ./job
 import ./model
 import ./samples
+import ./solving { to_the_end }
 
 with scenarios
 
@@ -122,17 +123,16 @@ test "a coefficient beyond 64 bits has all its digits, wherever a reply gives it
 }
 
 test "circles count as components, and in the polynomial" {
-  hopf_link: List<Crossing> = [[1, 3, 2, 4], [3, 1, 4, 2]]
   with_server(() => {
     expect send("a", plus(jones("two", "[]"), `"circles":2`)).trim()
       == `{"status":"done","id":"two","jones":"-t^(-1/2) - t^(1/2)","terms":[[-0.5,"-1"],[0.5,"-1"]],"components":2,"twists_removed":0}`
-    var reply = send("a", plus(jones("three", json.encode(hopf_link)), `"circles":1`))
+    var reply = send("a", plus(jones("three", json.encode(samples.right_hopf_link)), `"circles":1`))
     expect field(reply, "jones") == "1 + t + t^2 + t^3" and reply.contains(`"components":3`)
 
-    reply = send("a", plus(compare([], hopf_link), `"left_circles":2`))
+    reply = send("a", plus(compare([], samples.right_hopf_link), `"left_circles":2`))
     expect (field(reply, "left"), field(reply, "right"))
       == ("-t^(-1/2) - t^(1/2)", "-t^(1/2) - t^(5/2)")
-    reply = send("a", plus(compare([], hopf_link), `"right_circles":1`))
+    reply = send("a", plus(compare([], samples.right_hopf_link), `"right_circles":1`))
     expect (field(reply, "left"), field(reply, "right")) == ("1", "1 + t + t^2 + t^3")
   })
 }
@@ -259,9 +259,9 @@ test "a shutdown doesn't wait long for a client that isn't reading" {
 test "clients that call at once each get their own replies" {
   with_server(() => {
     diagrams = [
-      (trefoil, "t + t^3 - t^4"),
+      (copy trefoil, "t + t^3 - t^4"),
       ("[]", "1"),
-      ("[[4,1,3,2],[2,3,1,4]]", "-t^(-5/2) - t^(-1/2)"),
+      (json.encode(samples.left_hopf_link), "-t^(-5/2) - t^(-1/2)"),
     ]
     simulate(only: [], () => tasks.each_index(3, n => {
       (crossings, polynomial) = diagrams[n]
@@ -395,7 +395,7 @@ test "a handle that was lost can be found, and is listed as it was last saved" {
 
     expect field(send("b", resume("b", handle)), "jones") == jones_of_9_10
     expect list_handles("b")
-      == start + "\"state\":\"finished\",\"bytes\":{work.advanced(1 << 40).bytes()}}]}"
+      == start + "\"state\":\"finished\",\"bytes\":{work.advanced(to_the_end).bytes()}}]}"
 
     _ = send("b", forget(handle))
     expect list_handles("b") == nothing
@@ -637,8 +637,6 @@ test "a shutdown doesn't wait for an idle client" {
   })
 }
 
-const overlapping_rings: List<Crossing> = [[2, 4, 1, 3], [1, 4, 2, 3]]
-const hopf_link_and_ring: List<Crossing> = [[6, 2, 5, 1], [8, 3, 7, 2], [7, 3, 8, 4], [4, 6, 1, 5]]
 const one_circle = `{"status":"simplified","id":"knot","crossings":[],"circles":1,"components":1}`
 
 test "a simplified diagram can be sent back" {
@@ -647,8 +645,8 @@ test "a simplified diagram can be sent back" {
     (copy samples.tangled_trefoil, (3, 0, 1), "t + t^3 - t^4"),
     (copy samples.hard_unknot, (0, 1, 1), "1"),
     ([], (0, 1, 1), "1"),
-    (copy overlapping_rings, (0, 2, 2), "-t^(-1/2) - t^(1/2)"),
-    (copy hopf_link_and_ring, (2, 1, 3), "1 + t + t^2 + t^3"),
+    (copy samples.overlapping_rings, (0, 2, 2), "-t^(-1/2) - t^(1/2)"),
+    (copy samples.hopf_link_and_ring, (2, 1, 3), "1 + t + t^2 + t^3"),
     (samples.torus_knot(9, 10), (80, 0, 1), jones_of_9_10),
   )
   with_server(() => {
@@ -665,8 +663,8 @@ test "a simplified diagram can be sent back" {
 test "a simplified link only compares equal if its circles are sent too" {
   with_server(() => {
     request = compare(
-      hopf_link_and_ring,
-      crossings_in(send("a", simplify("link", json.encode(hopf_link_and_ring)))),
+      samples.hopf_link_and_ring,
+      crossings_in(send("a", simplify("link", json.encode(samples.hopf_link_and_ring)))),
     )
     expect field(send("a", plus(request, `"right_circles":1`)), "verdict") == "inconclusive"
     expect field(send("a", request), "verdict") == "different"
@@ -723,7 +721,7 @@ test "simplifying first changes a reply only by adding the crossings that are le
   (crossings, added): (List<Crossing>, Str) = each(
     (copy samples.tangled_trefoil, `"crossings_left":3,"knot":"3_1"`),
     (copy samples.hard_unknot, `"crossings_left":0,"knot":"0_1"`),
-    (copy hopf_link_and_ring, `"crossings_left":2`),
+    (copy samples.hopf_link_and_ring, `"crossings_left":2`),
     (samples.torus_knot(8, 1), `"crossings_left":0,"knot":"0_1"`),
     (samples.disguised_torus_knot(3, 1, rounds: 2) + [[90, 90, 91, 91]], `"crossings_left":0`),
     ([], `"crossings_left":0,"knot":"0_1"`),

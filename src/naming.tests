@@ -1,7 +1,7 @@
 import json
 import ./diagram { Crossing }
 import ./samples { braid_closure, mirrored, sigmas }
-import ./solving
+import ./solving { to_the_end }
 import ./simplification
 
 // Other knots that have these knots' polynomials, with as few crossings as any such knot has.
@@ -60,7 +60,7 @@ fn code(text: Str) -> List<Crossing> { json.decode<List<Crossing>>(text) }
 
 // Returns the crossings that are left, the polynomial and the name.
 fn examine(crossings: [Crossing]) -> (Size, Text, Text?) {
-  simplified = simplification.start(diagram.read(crossings)).advanced(1 << 40).simplified()
+  simplified = simplification.start(diagram.read(crossings)).advanced(to_the_end).simplified()
     else panic("it has finished")
   jones = solving.solve(simplified.diagram()).text()
   left = simplified.crossings.size

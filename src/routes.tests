@@ -42,8 +42,8 @@ test "lifting a needless run keeps the polynomial" (letters: List<SmallLetter>) 
 test "a kink and an overlap are needless, and a clasp isn't" {
   (crossings, sizes): (List<Crossing>, List<Int>) = each(
     ([[1, 1, 2, 2]], [1, 1]),
-    ([[2, 4, 1, 3], [1, 4, 2, 3]], [2, 2, 2, 2]),
-    (copy samples.hopf_link, []),
+    (copy samples.overlapping_rings, [2, 2, 2, 2]),
+    (copy samples.left_hopf_link, []),
   )
   link = tangle.of(diagram.read(crossings))
   expect link.entries().filter_map(entry => needless_run(link, entry)?.size) == sizes
@@ -51,7 +51,7 @@ test "a kink and an overlap are needless, and a clasp isn't" {
 
 test "the model finds a shortening just where there is one" {
   expect model.has_shortening(
-    each([[1, 1, 2, 2]], [[2, 4, 1, 3], [1, 4, 2, 3]], copy samples.hard_unknot)
+    each([[1, 1, 2, 2]], copy samples.overlapping_rings, copy samples.hard_unknot)
   )
   expect not model.has_shortening(each(copy samples.borromean_rings, samples.torus_knot(4, 5)))
 }

@@ -4,7 +4,19 @@ import ./diagram { Crossing }
 pub const right_trefoil: List<Crossing> = [[1, 5, 2, 4], [3, 1, 4, 6], [5, 3, 6, 2]]
 pub const left_trefoil: List<Crossing> = [[1, 4, 2, 5], [3, 6, 4, 1], [5, 2, 6, 3]]
 pub const figure_eight: List<Crossing> = [[4, 2, 5, 1], [8, 6, 1, 5], [6, 3, 7, 4], [2, 7, 3, 8]]
-pub const hopf_link: List<Crossing> = [[4, 1, 3, 2], [2, 3, 1, 4]]
+pub const right_hopf_link: List<Crossing> = [[1, 3, 2, 4], [3, 1, 4, 2]]
+pub const left_hopf_link: List<Crossing> = [[4, 1, 3, 2], [2, 3, 1, 4]]
+
+// One ring lies on top of the other, so they come apart.
+pub const overlapping_rings: List<Crossing> = [[2, 4, 1, 3], [1, 4, 2, 3]]
+
+// A right-handed Hopf link, and a third ring that only overlaps it.
+pub const hopf_link_and_ring: List<Crossing> = [
+  [6, 2, 5, 1],
+  [8, 3, 7, 2],
+  [7, 3, 8, 4],
+  [4, 6, 1, 5],
+]
 
 pub const borromean_rings: List<Crossing> = [
   [6, 1, 7, 2],

@@ -1,5 +1,6 @@
 import ./calculation
 import ./samples { SmallLetter, braid_closure, word_of }
+import ./solving { to_the_end }
 
 test "a simplification can be paused anywhere, and its crossings never rise" (
   letters: List<SmallLetter>,
@@ -13,7 +14,7 @@ test "a simplification can be paused anywhere, and its crossings never rise" (
     expect paused.crossing_count() <= replace(edit remaining, paused.crossing_count())
   }
 
-  (whole, resumed) = (first.advanced(1 << 40), paused.advanced(1 << 40))
+  (whole, resumed) = (first.advanced(to_the_end), paused.advanced(to_the_end))
   expect whole.simplified() is not none and resumed.simplified() == whole.simplified()
   expect resumed.peak_bytes == whole.peak_bytes
 }
@@ -27,7 +28,7 @@ test "a huge diagram is counted as holding its links, until it has come down to 
   first = start(diagram.read(samples.disguised_torus_knot(16, 1, rounds: 166)))
   expect first.simplified() is none and first.bytes() > 16 * 4_995
 
-  last = first.advanced(1 << 40)
+  last = first.advanced(to_the_end)
   expect last.simplified() == Simplified { crossings: [], circles: 1, components: 1 }
   expect last.bytes() == 1_024 and first.bytes() <= last.peak_bytes < 2 * first.bytes()
 }

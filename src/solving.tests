@@ -4,6 +4,9 @@ import ./jones { Jones }
 import ./plan
 import ./sweep
 
+// More work than any test's diagram needs, for `advanced`.
+pub const to_the_end = 1 << 40
+
 pub fn solve(diagram: Diagram, batch_bytes: Size = 1 << 20) -> Jones {
   moves = plan.of(diagram)
   var state = sweep.start(moves, batch_bytes)

@@ -16,7 +16,7 @@ test "the polynomials match the knot tables" {
   expect jones_of(samples.figure_eight).text() == "t^-2 - t^-1 + 1 - t + t^2"
   expect jones_of(samples.cinquefoil).text() == "-t^-7 + t^-6 - t^-5 + t^-4 + t^-2"
   expect jones_of(samples.knot_10_132).text() == "-t^-7 + t^-6 - t^-5 + t^-4 + t^-2"
-  expect jones_of(samples.hopf_link).text() == "-t^(-5/2) - t^(-1/2)"
+  expect jones_of(samples.left_hopf_link).text() == "-t^(-5/2) - t^(-1/2)"
   expect jones_of(samples.borromean_rings).text()
     == "-t^-3 + 3*t^-2 - 2*t^-1 + 4 - 2*t + 3*t^2 - t^3"
 }

@@ -23,7 +23,7 @@ test "lifting a kink leaves a circle" {
 }
 
 test "a component that's all over or all under comes away, and frees the other" {
-  var tangle = tangle_of([[2, 4, 1, 3], [1, 4, 2, 3]])
+  var tangle = tangle_of(samples.overlapping_rings)
   entry = tangle.entries()[each(0..4)]
   _ = tangle.shorten([entry, tangle.next_entry(entry)], [])
   expect (tangle.code(), tangle.crossing_count, tangle.circles) == ([], 0, 2)

@@ -62,8 +62,8 @@ test "diagrams come down to the crossings and circles that they should" {
     ([], 0, 1),
     (copy samples.tangled_trefoil, 3, 0),
     (copy samples.hard_unknot, 0, 1),
-    ([[2, 4, 1, 3], [1, 4, 2, 3]], 0, 2),
-    ([[6, 2, 5, 1], [8, 3, 7, 2], [7, 3, 8, 4], [4, 6, 1, 5]], 2, 1),
+    (copy samples.overlapping_rings, 0, 2),
+    (copy samples.hopf_link_and_ring, 2, 1),
     (copy samples.borromean_rings, 6, 0),
     (samples.torus_knot(9, 10), 80, 0),
     (samples.disguised_torus_knot(9, 10, rounds: 30), 80, 0),
