@@ -81,16 +81,27 @@ fn paused_handle(crossings: Str) -> Text {
   field(send("a", jones("first", crossings, time_ms: 0)), "handle")
 }
 
-// Returns the first reply that isn't `paused`, or gives up after many.
-fn resume_to_the_end(handle: Str) -> Text {
-  var reply = ""
-  for _ in 0..100 {
-    reply = send("a", resume("knot", handle, time_ms: 0))
-    if field(reply, "status") != "paused" { break }
+fn is_paused(reply: Str) -> Bool { field(reply, "status") == "paused" }
+
+// Sends the request, and resumes it with no time until it ends or has been resumed `max_resumes`
+// times. Returns the last reply, and passes each one before that to `at_pause`.
+fn send_and_keep_resuming(request: Str, max_resumes: Int? = none, at_pause: fn(Str)) -> Text {
+  var reply = send("a", request), resumes = 0
+  while is_paused(reply) and resumes != max_resumes {
+    at_pause(reply)
+    reply = send("a", resume(field(reply, "id"), field(reply, "handle"), time_ms: 0))
+    resumes += 1
   }
 
   reply
 }
+
+// Returns the first reply that isn't `paused`, or gives up after a hundred.
+fn resume_to_the_end(handle: Str) -> Text {
+  send_and_keep_resuming(resume("knot", handle, time_ms: 0), max_resumes: 99, _ => {})
+}
+
+fn is_progress_saved(reply: Str) -> Bool { json.parse(reply).at("progress_saved").bool() }
 
 fn field(reply: Str, name: Str) -> Text { json.parse(reply).at(name).text() }
 
@@ -274,16 +285,14 @@ test "clients that call at once each get their own replies" {
 test "a call that is resumed again and again gives the uninterrupted polynomial" {
   with_server(() => {
     whole = send("a", jones("knot", torus_knot(7, 8)))
-    var reply = send("a", jones("knot", torus_knot(7, 8), time_ms: 0)), progress = List<Int>()
-    handle = field(reply, "handle")
-    while field(reply, "status") == "paused" {
-      expect field(reply, "handle") == handle and json.parse(reply).at("progress_saved").bool()
-      expect json.parse(reply).at("crossings_total").int() == 48
-      progress.push(json.parse(reply).at("crossings_done").int())
-      reply = send("a", resume("knot", handle, time_ms: 0))
-    }
+    var progress = List<Int>(), held = Set<Text>()
+    reply = send_and_keep_resuming(jones("knot", torus_knot(7, 8), time_ms: 0), paused => {
+      expect is_progress_saved(paused) and number(paused, "crossings_total") == 48
+      progress.push(number(paused, "crossings_done"))
+      held.add(field(paused, "handle"))
+    })
 
-    expect reply == whole
+    expect reply == whole and held.size == 1
     expect progress.size > 10 and progress.is_sorted() and progress.any(done => done > 40)
   })
 }
@@ -312,13 +321,11 @@ test "a comparison that's given no time gets further with each call, whichever s
   (quick, slow) = (copy samples.right_trefoil, samples.torus_knot(7, 8))
   (left, right) = each((quick, slow), (slow, quick))
   with_server(() => {
-    var reply = send("a", compare(left, right, time_ms: 0)), progress = List<Int>()
-    while field(reply, "status") == "paused" and progress.size < 200 {
-      expect json.parse(reply).at("progress_saved").bool()
-      expect json.parse(reply).at("crossings_total").int() == 3 + 48
-      progress.push(json.parse(reply).at("crossings_done").int())
-      reply = send("a", resume("pair", field(reply, "handle"), time_ms: 0))
-    }
+    var progress = List<Int>()
+    reply = send_and_keep_resuming(compare(left, right, time_ms: 0), max_resumes: 200, paused => {
+      expect is_progress_saved(paused) and number(paused, "crossings_total") == 3 + 48
+      progress.push(number(paused, "crossings_done"))
+    })
 
     expect reply == send("a", compare(left, right))
     expect progress.size > 10 and progress.is_sorted() and progress.any(done => done > 40)
@@ -382,7 +389,7 @@ test "a handle that was lost can be found, and is listed as it was last saved" {
     nothing = `{"status":"listed","id":"all","count":0,"handles":[]}`
     expect list_handles() == nothing
     first = send("a", jones("a", torus_knot(9, 10), time_ms: 0))
-    (handle, done) = (field(first, "handle"), json.parse(first).at("crossings_done").int())
+    (handle, done) = (field(first, "handle"), number(first, "crossings_done"))
     close("a")
 
     work = job.for_jones(samples.torus_knot(9, 10)).advanced(128 << 10)
@@ -518,12 +525,9 @@ test "pauses don't decide whether a calculation is too large" {
   (megabytes, turns, pauses) = each((19, 12, 50), (16, 10, 1_000))
   with_little_memory(megabytes, () => {
     knot = torus_knot(9, turns)
-    var reply = send("a", jones("knot", knot, time_ms: 0)), calls = 1
-    while field(reply, "status") == "paused" {
-      time_ms = if calls < pauses { 0 } else { 10_000 }
-      reply = send("a", resume("knot", field(reply, "handle"), time_ms))
-      calls += 1
-    }
+    var reply =
+      send_and_keep_resuming(jones("knot", knot, time_ms: 0), max_resumes: pauses - 1, _ => {})
+    if is_paused(reply) { reply = send("a", resume("knot", field(reply, "handle"))) }
 
     expect reply == send("a", jones("knot", knot))
   })
@@ -706,11 +710,10 @@ test "a simplification that's resumed again and again gives the same labels" {
   set_time_limit(120s)
   knot = json.encode(samples.disguised_torus_knot(9, 10, rounds: each(30, 300)))
   with_server(() => {
-    var reply = send("a", simplify("knot", knot, time_ms: 0)), remaining = List<Int>()
-    while field(reply, "status") == "paused" {
-      remaining.push(number(reply, "crossings_total"))
-      reply = send("a", resume("knot", field(reply, "handle"), time_ms: 0))
-    }
+    var remaining = List<Int>()
+    reply = send_and_keep_resuming(simplify("knot", knot, time_ms: 0), paused => {
+      remaining.push(number(paused, "crossings_total"))
+    })
 
     expect reply == send("a", simplify("knot", knot))
     expect not remaining.is_empty() and remaining.reversed().is_sorted()
@@ -762,20 +765,18 @@ test "only jones and compare take the simplify field, and only as true or false"
 // Resumes a call with no time until it ends, and returns its last reply. It has to simplify down to
 // `left` crossings, and only then calculate.
 fn simplify_then_calculate(request: Str, left: Int) -> Text {
-  var reply = send("a", simplified_first(request)), totals = List<Int>(), has_calculated = false
-  while field(reply, "status") == "paused" {
-    is_simplifying = reply.contains("simplifying")
+  var totals = List<Int>(), has_calculated = false
+  reply = send_and_keep_resuming(simplified_first(request), paused => {
+    is_simplifying = paused.contains("simplifying")
     expect list_handles().contains("simplifying") == is_simplifying
     if is_simplifying {
-      expect not has_calculated and number(reply, "crossings_done") == 0
-      totals.push(number(reply, "crossings_total"))
+      expect not has_calculated and number(paused, "crossings_done") == 0
+      totals.push(number(paused, "crossings_total"))
     } else {
-      expect number(reply, "crossings_total") == left
+      expect number(paused, "crossings_total") == left
       has_calculated = true
     }
-
-    reply = send("a", resume(field(reply, "id"), field(reply, "handle"), time_ms: 0))
-  }
+  })
 
   expect has_calculated and not totals.is_empty() and (totals + [left]).reversed().is_sorted()
   reply
