@@ -9,11 +9,13 @@ import ./job
 import ./model
 import ./samples
 import ./solving { to_the_end }
+import ./scenes/client {
+  braid, compare, crossings_in, exchange, field, forget, is_paused, is_progress_saved, jones,
+  jones_of_9_10, list_handles, number, paused_handle, plus, resume, send, send_and_keep_resuming,
+  simplified_first, simplify, torus_knot, trefoil,
+}
 
 with scenarios
-
-const trefoil = "[[1,5,2,4],[3,1,4,6],[5,3,6,2]]"
-const jones_of_9_10 = "t^36 + t^38 + t^40 + t^42 + t^44 - t^47 - t^49 - t^51 - t^53"
 
 fn with_server(scenario: fn()) {
   scenarios.run(main, settings: ["--listen", "127.0.0.1:8090"], scenario)
@@ -27,88 +29,9 @@ fn with_little_memory(megabytes: Int = 16, scenario: fn()) {
   )
 }
 
-// Sends text on the named connection, which stays open, and returns what arrives within a second.
-fn send(connection: Str, text: Str) -> Text {
-  write_bytes(connection, text, 1s).bytes().utf8_lossy()
-}
-
-// Sends text, and returns the next `count` replies.
-fn exchange(connection: Str, text: Str, count: Int) -> List<Text> {
-  reply = write_bytes_until(
-    connection,
-    text,
-    20s,
-    so_far => so_far.bytes().count(byte => byte == '\n') >= count,
-  )
-  reply.bytes().utf8_lossy().lines().map(line => copy line)
-}
-
-fn torus_knot(strands: Size, turns: Size) -> Text {
-  json.encode(samples.torus_knot(strands, turns))
-}
-
-fn jones(id: Str, crossings: Str, time_ms: Int = 10_000) -> Text {
-  "\{\"op\":\"jones\",\"id\":\"{id}\",\"time_ms\":{time_ms},\"crossings\":{crossings}}\n"
-}
-
-fn compare(left: [Crossing], right: [Crossing], time_ms: Int = 10_000) -> Text {
-  "\{\"op\":\"compare\",\"id\":\"pair\",\"time_ms\":{time_ms},\"left\":{json.encode(copy left)},\"right\":{json.encode(copy right)}}\n"
-}
-
-fn simplify(id: Str, crossings: Str, time_ms: Int = 10_000) -> Text {
-  "\{\"op\":\"simplify\",\"id\":\"{id}\",\"time_ms\":{time_ms},\"crossings\":{crossings}}\n"
-}
-
-fn resume(id: Str, handle: Str, time_ms: Int = 10_000) -> Text {
-  "\{\"op\":\"resume\",\"id\":\"{id}\",\"time_ms\":{time_ms},\"handle\":\"{handle}\"}\n"
-}
-
-fn forget(handle: Str) -> Text {
-  "\{\"op\":\"forget\",\"id\":\"gone\",\"handle\":\"{handle}\"}\n"
-}
-
-// Adds fields to a request.
-fn plus(request: Str, fields: Str) -> Text { "\{{fields},{request[1..]}" }
-
-fn simplified_first(request: Str) -> Text { plus(request, `"simplify":true`) }
-
-fn list_handles(connection: Str = "a") -> Text {
-  send(connection, `{"op":"handles","id":"all"}` + "\n").trim()
-}
-
-// Work takes no time here, so the only calls that expire are those that are given none.
-fn paused_handle(crossings: Str) -> Text {
-  field(send("a", jones("first", crossings, time_ms: 0)), "handle")
-}
-
-fn is_paused(reply: Str) -> Bool { field(reply, "status") == "paused" }
-
-// Sends the request, and resumes it with no time until it ends or has been resumed `max_resumes`
-// times. Returns the last reply, and passes each one before that to `at_pause`.
-fn send_and_keep_resuming(request: Str, max_resumes: Int? = none, at_pause: fn(Str)) -> Text {
-  var reply = send("a", request), resumes = 0
-  while is_paused(reply) and resumes != max_resumes {
-    at_pause(reply)
-    reply = send("a", resume(field(reply, "id"), field(reply, "handle"), time_ms: 0))
-    resumes += 1
-  }
-
-  reply
-}
-
 // Returns the first reply that isn't `paused`, or gives up after a hundred.
 fn resume_to_the_end(handle: Str) -> Text {
   send_and_keep_resuming(resume("knot", handle, time_ms: 0), max_resumes: 99, _ => {})
-}
-
-fn is_progress_saved(reply: Str) -> Bool { json.parse(reply).at("progress_saved").bool() }
-
-fn field(reply: Str, name: Str) -> Text { json.parse(reply).at(name).text() }
-
-fn number(reply: Str, name: Str) -> Int { json.parse(reply).at(name).int() }
-
-fn crossings_in(reply: Str) -> List<Crossing> {
-  json.parse(reply).at("crossings").decode<List<Crossing>>()
 }
 
 test "a diagram gets its polynomial" {
@@ -832,10 +755,6 @@ test "clients that resume the same simplifications at once all get the same repl
       expect send("client {n}", resume("knot", held[n % 2])) == expected[n % 2]
     }))
   })
-}
-
-fn braid(generators: [Int]) -> Text {
-  json.encode(samples.braid_closure(samples.sigmas(generators)))
 }
 
 fn has_name(reply: Str) -> Bool { reply.contains(`"knot":`) }
