@@ -1,27 +1,23 @@
-// These tests run the real main on a simulated network and clock.
+// Starts the real main on a simulated network and clock. The scenes that use it are in scenes/.
 import json
 import tasks
-import server/scenarios {
-  checkpoint, close, hour, minute, send_sigterm, wait, write_bytes, write_bytes_until,
-}
-import ./diagram { Crossing }
+import server/scenarios { checkpoint, close, hour, minute, send_sigterm, wait, write_bytes_until }
 import ./job
-import ./model
 import ./samples
 import ./solving { to_the_end }
 import ./scenes/client {
-  braid, compare, crossings_in, exchange, field, forget, is_paused, is_progress_saved, jones,
-  jones_of_9_10, list_handles, number, paused_handle, plus, resume, send, send_and_keep_resuming,
-  simplified_first, simplify, torus_knot, trefoil,
+  compare, exchange, field, forget, is_paused, is_progress_saved, jones, jones_of_9_10,
+  list_handles, number, paused_handle, plus, resume, send, send_and_keep_resuming, simplified_first,
+  simplify, torus_knot, trefoil,
 }
 
 with scenarios
 
-fn with_server(scenario: fn()) {
+pub fn with_server(scenario: fn()) {
   scenarios.run(main, settings: ["--listen", "127.0.0.1:8090"], scenario)
 }
 
-fn with_little_memory(megabytes: Int = 16, scenario: fn()) {
+pub fn with_little_memory(megabytes: Int = 16, scenario: fn()) {
   scenarios.run(
     main,
     settings: ["--listen", "127.0.0.1:8090", "--memory-mb", "{megabytes}"],
@@ -32,90 +28,6 @@ fn with_little_memory(megabytes: Int = 16, scenario: fn()) {
 // Returns the first reply that isn't `paused`, or gives up after a hundred.
 fn resume_to_the_end(handle: Str) -> Text {
   send_and_keep_resuming(resume("knot", handle, time_ms: 0), max_resumes: 99, _ => {})
-}
-
-test "a diagram gets its polynomial" {
-  with_server(() => {
-    expect send("a", jones("3_1", trefoil)).trim()
-      == `{"status":"done","id":"3_1","jones":"t + t^3 - t^4","terms":[[1,"1"],[3,"1"],[4,"-1"]],"components":1,"twists_removed":0}`
-    expect send("a", jones("two loops", "[[1,1,2,2],[3,4,4,3]]")).trim()
-      == `{"status":"done","id":"two loops","jones":"-t^(-1/2) - t^(1/2)","terms":[[-0.5,"-1"],[0.5,"-1"]],"components":2,"twists_removed":2}`
-  })
-}
-
-// The polynomial of 71 separate loops is (-t^(-1/2) - t^(1/2))^70.
-test "a coefficient beyond 64 bits has all its digits, wherever a reply gives it" {
-  loops: List<Crossing> = List.filled_by(71, n => [2 * n, 2 * n, 2 * n + 1, 2 * n + 1])
-  middle = " + 109069992321755544170*t^-1 + 112186277816662845432 + 109069992321755544170*t + "
-  with_server(() => {
-    reply = send("a", jones("loops", json.encode(loops)))
-    expect field(reply, "jones").contains(middle)
-    expect reply.contains(`[-1,"109069992321755544170"],[0,"112186277816662845432"]`)
-    expect field(send("a", compare(loops, [])), "left") == field(reply, "jones")
-    expect field(send("a", compare([], loops)), "right") == field(reply, "jones")
-  })
-}
-
-test "circles count as components, and in the polynomial" {
-  with_server(() => {
-    expect send("a", plus(jones("two", "[]"), `"circles":2`)).trim()
-      == `{"status":"done","id":"two","jones":"-t^(-1/2) - t^(1/2)","terms":[[-0.5,"-1"],[0.5,"-1"]],"components":2,"twists_removed":0}`
-    var reply = send("a", plus(jones("three", json.encode(samples.right_hopf_link)), `"circles":1`))
-    expect field(reply, "jones") == "1 + t + t^2 + t^3" and reply.contains(`"components":3`)
-
-    reply = send("a", plus(compare([], samples.right_hopf_link), `"left_circles":2`))
-    expect (field(reply, "left"), field(reply, "right"))
-      == ("-t^(-1/2) - t^(1/2)", "-t^(1/2) - t^(5/2)")
-    reply = send("a", plus(compare([], samples.right_hopf_link), `"right_circles":1`))
-    expect (field(reply, "left"), field(reply, "right")) == ("1", "1 + t + t^2 + t^3")
-  })
-}
-
-test "a diagram with a loose strand is refused, and the connection goes on" {
-  with_server(() => {
-    expect send("a", jones("cut", "[[1,5,2,4],[3,1,4,6],[5,3,6,7]]")).trim()
-      == `{"status":"refused","id":"cut","reason":"loose_strand","message":"crossings: strand 2 has only one end"}`
-    expect field(send("a", jones("whole", trefoil)), "status") == "done"
-  })
-}
-
-test "equal polynomials are inconclusive, for different knots and for the same one" {
-  with_server(() => {
-    reply = send("a", compare(samples.cinquefoil, samples.knot_10_132))
-    expect field(reply, "left") == field(reply, "right")
-    expect field(reply, "verdict") == "inconclusive"
-    expect field(reply, "message") == "the polynomials are equal, but the knots may still differ"
-    expect field(send("a", compare([], [])), "verdict") == "inconclusive"
-  })
-}
-
-test "different polynomials tell a trefoil from its mirror image" {
-  with_server(() => {
-    expect send("a", compare(samples.right_trefoil, samples.left_trefoil)).trim()
-      == `{"status":"compared","id":"pair","verdict":"different","message":"the polynomials differ, so the knots do","left":"t + t^3 - t^4","right":"-t^-4 + t^-3 + t^-1"}`
-  })
-}
-
-test "a refusal says which diagram is flawed, and how" {
-  with_server(() => {
-    flawed: List<(List<Crossing>, Text, Text)> = [
-      ([[1, 1, 2, 3]], "loose_strand", "strand 2 has only one end"),
-      ([[1, 1, 1, 1]], "overused_label", "strand 1 has more than two ends"),
-      (
-        [[1, 5, 2, 4], [4, 6, 3, 1], [5, 3, 6, 2]],
-        "conflicting_directions",
-        "strand 3 runs both ways",
-      ),
-      ([[1, 2, 1, 2]], "not_planar", "the diagram can't be drawn in the plane"),
-    ]
-    for (crossings, reason, problem) in flawed {
-      expect field(send("a", compare(crossings, [])), "message") == "left: {problem}"
-      expect field(send("a", compare([], crossings)), "message") == "right: {problem}"
-      expect field(send("a", jones("one", json.encode(crossings))), "reason") == reason
-      expect send("a", simplify("one", json.encode(crossings)))
-        == send("a", jones("one", json.encode(crossings)))
-    }
-  })
 }
 
 test "a trivial diagram overtakes the slow ones before it" {
@@ -564,113 +476,6 @@ test "a shutdown doesn't wait for an idle client" {
   })
 }
 
-const one_circle = `{"status":"simplified","id":"knot","crossings":[],"circles":1,"components":1}`
-
-test "a simplified diagram can be sent back" {
-  set_time_limit(120s)
-  (crossings, sizes, polynomial): (List<Crossing>, (Int, Int, Int), Str) = each(
-    (copy samples.tangled_trefoil, (3, 0, 1), "t + t^3 - t^4"),
-    (copy samples.hard_unknot, (0, 1, 1), "1"),
-    ([], (0, 1, 1), "1"),
-    (copy samples.overlapping_rings, (0, 2, 2), "-t^(-1/2) - t^(1/2)"),
-    (copy samples.hopf_link_and_ring, (2, 1, 3), "1 + t + t^2 + t^3"),
-    (samples.torus_knot(9, 10), (80, 0, 1), jones_of_9_10),
-  )
-  with_server(() => {
-    reply = send("a", simplify("knot", json.encode(crossings)))
-    (code, circles) = (crossings_in(reply), number(reply, "circles"))
-    expect (code.size, circles, number(reply, "components")) == sizes
-    expect field(reply, "status") == "simplified" and model.has_rising_labels(code)
-
-    again = send("a", plus(jones("knot", json.encode(code)), "\"circles\":{circles}"))
-    expect (field(again, "jones"), number(again, "components")) == (polynomial, sizes.2)
-  })
-}
-
-test "a simplified link only compares equal if its circles are sent too" {
-  with_server(() => {
-    request = compare(
-      samples.hopf_link_and_ring,
-      crossings_in(send("a", simplify("link", json.encode(samples.hopf_link_and_ring)))),
-    )
-    expect field(send("a", plus(request, `"right_circles":1`)), "verdict") == "inconclusive"
-    expect field(send("a", request), "verdict") == "different"
-  })
-}
-
-test "the Borromean rings keep their crossings, and the circles that are sent with them" {
-  rings = "[[9,2,10,1],[11,3,12,4],[2,5,3,6],[4,8,1,7],[8,12,5,9],[6,11,7,10]]"
-  with_server(() => {
-    reply = send("a", simplify("rings", rings))
-    expect (number(reply, "circles"), number(reply, "components")) == (0, 3)
-    expect model.strands(crossings_in(reply)).map(labels => labels.sorted()).sorted()
-      == [[1, 2, 3, 4], [5, 6, 7, 8], [9, 10, 11, 12]]
-
-    more = send("a", plus(simplify("rings", rings), `"circles":2`))
-    expect (number(more, "circles"), number(more, "components")) == (2, 5)
-    expect field(send("a", simplify("cut", "[[1,2,3,4]]")), "reason") == "loose_strand"
-  })
-}
-
-test "a simplification that runs out of time says so, and goes on from any connection" {
-  set_time_limit(120s)
-  knot = json.encode(samples.disguised_torus_knot(16, 1, rounds: 166))
-  with_server(() => {
-    expect send("a", simplify("knot", knot)).trim() == one_circle
-
-    first = send("a", simplify("knot", knot, time_ms: 0))
-    counts = "\"crossings_done\":0,\"crossings_total\":{number(first, "crossings_total")}"
-    expect first.contains(counts + `,"progress_saved":true,"simplifying":true}`)
-    expect list_handles().contains(counts + `,"simplifying":true}`)
-    expect 0 < number(first, "crossings_total") <= 4_995
-
-    expect send("b", resume("knot", field(first, "handle"))).trim() == one_circle
-    expect list_handles().contains(`"state":"finished","bytes":1024}`)
-  })
-}
-
-test "a simplification that's resumed again and again gives the same labels" {
-  set_time_limit(120s)
-  knot = json.encode(samples.disguised_torus_knot(9, 10, rounds: each(30, 300)))
-  with_server(() => {
-    var remaining = List<Int>()
-    reply = send_and_keep_resuming(simplify("knot", knot, time_ms: 0), paused => {
-      remaining.push(number(paused, "crossings_total"))
-    })
-
-    expect reply == send("a", simplify("knot", knot))
-    expect not remaining.is_empty() and remaining.reversed().is_sorted()
-  })
-}
-
-test "simplifying first changes a reply only by adding the crossings that are left, and a name" {
-  (crossings, added): (List<Crossing>, Str) = each(
-    (copy samples.tangled_trefoil, `"crossings_left":3,"knot":"3_1"`),
-    (copy samples.hard_unknot, `"crossings_left":0,"knot":"0_1"`),
-    (copy samples.hopf_link_and_ring, `"crossings_left":2`),
-    (samples.torus_knot(8, 1), `"crossings_left":0,"knot":"0_1"`),
-    (samples.disguised_torus_knot(3, 1, rounds: 2) + [[90, 90, 91, 91]], `"crossings_left":0`),
-    ([], `"crossings_left":0,"knot":"0_1"`),
-  )
-  with_server(() => {
-    request = jones("knot", json.encode(crossings))
-    plain = send("a", request)
-    expect not plain.contains("crossings_left")
-    expect send("a", plus(request, `"simplify":false`)) == plain
-
-    // They need no time, either.
-    expect send("a", simplified_first(jones("knot", json.encode(crossings), time_ms: 0)))
-      == plain.replace("}", ",{added}}")
-    for (first, second) in [
-      (crossings, List<Crossing>()),
-      (copy samples.tangled_trefoil, crossings),
-    ] {
-      expect send("a", simplified_first(compare(first, second, time_ms: 0)))
-        == send("a", compare(first, second))
-    }
-  })
-}
-
 test "only jones and compare take the simplify field, and only as true or false" {
   with_server(() => {
     for request in [
@@ -682,46 +487,6 @@ test "only jones and compare take the simplify field, and only as true or false"
     ] {
       expect field(send("a", request), "reason") == "bad_request"
     }
-  })
-}
-
-// Resumes a call with no time until it ends, and returns its last reply. It has to simplify down to
-// `left` crossings, and only then calculate.
-fn simplify_then_calculate(request: Str, left: Int) -> Text {
-  var totals = List<Int>(), has_calculated = false
-  reply = send_and_keep_resuming(simplified_first(request), paused => {
-    is_simplifying = paused.contains("simplifying")
-    expect list_handles().contains("simplifying") == is_simplifying
-    if is_simplifying {
-      expect not has_calculated and number(paused, "crossings_done") == 0
-      totals.push(number(paused, "crossings_total"))
-    } else {
-      expect number(paused, "crossings_total") == left
-      has_calculated = true
-    }
-  })
-
-  expect has_calculated and not totals.is_empty() and (totals + [left]).reversed().is_sorted()
-  reply
-}
-
-test "a call that simplifies first gives the same reply, however often it's paused" {
-  set_time_limit(120s)
-  knot = json.encode(samples.disguised_torus_knot(9, 10, rounds: 30))
-  with_server(() => {
-    whole = send("a", simplified_first(jones("knot", knot)))
-    expect (field(whole, "jones"), number(whole, "crossings_left")) == (jones_of_9_10, 80)
-    expect simplify_then_calculate(jones("knot", knot, time_ms: 0), left: 80) == whole
-  })
-}
-
-test "a comparison simplifies both sides before it calculates either" {
-  set_time_limit(120s)
-  (plain, disguised) = (samples.torus_knot(6, 7), samples.disguised_torus_knot(6, 7, rounds: 200))
-  (left, right) = each((plain, disguised), (disguised, plain), (disguised, disguised))
-  with_server(() => {
-    expect simplify_then_calculate(compare(left, right, time_ms: 0), left: 70)
-      == send("a", compare(plain, plain))
   })
 }
 
@@ -737,87 +502,5 @@ test "whether a call is too large depends on the work that it really needs" {
 
     // Just holding this one takes more than its share.
     expect field(send("a", simplify("knot", huge, each(0, 10_000))), "reason") == "too_large"
-  })
-}
-
-test "clients that resume the same simplifications at once all get the same replies" {
-  set_time_limit(120s)
-  knot = json.encode(samples.disguised_torus_knot(4, 5, rounds: 100))
-  with_server(() => {
-    requests = [
-      simplify("knot", knot, time_ms: 0),
-      simplified_first(jones("knot", knot, time_ms: 0)),
-    ]
-    expected = requests.map(request => send("a", request.replace(`"time_ms":0,`, "")))
-    held = requests.map(request => field(send("a", request), "handle"))
-    simulate(only: [], () => tasks.each_index(4, n => {
-      _ = send("client {n}", resume("knot", held[n % 2], time_ms: 0))
-      expect send("client {n}", resume("knot", held[n % 2])) == expected[n % 2]
-    }))
-  })
-}
-
-fn has_name(reply: Str) -> Bool { reply.contains(`"knot":`) }
-
-test "a small knot is named, and told from its mirror image" {
-  with_server(() => {
-    for (crossings, name) in [
-      (copy trefoil, "3_1"),
-      (json.encode(samples.left_trefoil), "m3_1"),
-      (json.encode(samples.figure_eight), "4_1"),
-      (json.encode(samples.cinquefoil), "m5_1"),
-    ] {
-      expect field(send("a", simplified_first(jones("small", crossings))), "knot") == name
-    }
-  })
-}
-
-test "links, larger knots and a knot that only shares a small one's polynomial have no name" {
-  with_server(() => {
-    for request in [
-      jones("7_1", braid([1, 1, 1, 1, 1, 1, 1])),
-      jones("granny", braid([1, 1, 1, 2, 2, 2])),
-      jones("hopf", braid([1, 1])),
-      plus(jones("two circles", "[]"), `"circles":2`),
-      plus(jones("3_1 and a circle", braid([1, 1, 1])), `"circles":1`),
-      jones("10_132", json.encode(samples.knot_10_132)),
-    ] {
-      reply = send("a", simplified_first(request))
-      expect field(reply, "status") == "done" and not has_name(reply)
-    }
-  })
-}
-
-test "only a jones call that simplifies first names its knot" {
-  (code, crossings) = (braid([1, 1, 1]), samples.torus_knot(2, 3))
-  with_server(() => {
-    for (request, status) in [
-      (jones("3_1", code), "done"),
-      (plus(jones("3_1", code), `"simplify":false`), "done"),
-      (simplify("3_1", code), "simplified"),
-    ] {
-      reply = send("a", request)
-      expect field(reply, "status") == status and not has_name(reply)
-    }
-
-    reply = send("a", simplified_first(compare(crossings, crossings)))
-    expect field(reply, "verdict") == "inconclusive" and not has_name(reply)
-  })
-}
-
-test "a call that's resumed gets the same name, however often it's asked for" {
-  set_time_limit(120s)
-  word = samples.sigmas([1, 1]) + samples.sigmas(List.filled_by(15, at => at + 1))
-  crossings = samples.disguised(word, samples.weave(16, rounds: 166))
-  expect crossings.size == 4_997
-  with_server(() => {
-    whole = send("a", simplified_first(jones("huge", json.encode(crossings))))
-    expect (field(whole, "knot"), number(whole, "crossings_left")) == ("3_1", 3)
-
-    first = send("a", simplified_first(jones("huge", json.encode(crossings), time_ms: 0)))
-    expect field(first, "status") == "paused" and not has_name(first)
-    for _ in 0..2 {
-      expect send("b", resume("huge", field(first, "handle"))) == whole
-    }
   })
 }
