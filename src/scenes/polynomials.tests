@@ -18,6 +18,18 @@ test "a diagram gets its polynomial" {
 }
 
 // The polynomial of 71 separate loops is (-t^(-1/2) - t^(1/2))^70.
+test "labels may be any signed 64-bit integers, and no larger" {
+  low = "-9223372036854775808"
+  with_server(() => {
+    [largest, beyond] = ["9223372036854775807", "9223372036854775808"].map(high => {
+      send("a", jones("3_1", "[[{low},5,{high},4],[3,{low},4,6],[5,3,6,{high}]]"))
+    }) else panic("there are two")
+
+    expect field(largest, "jones") == "t + t^3 - t^4"
+    expect (field(beyond, "id"), field(beyond, "reason")) == ("3_1", "bad_request")
+  })
+}
+
 test "a coefficient beyond 64 bits has all its digits, wherever a reply gives it" {
   loops: List<Crossing> = List.filled_by(71, n => [2 * n, 2 * n, 2 * n + 1, 2 * n + 1])
   middle = " + 109069992321755544170*t^-1 + 112186277816662845432 + 109069992321755544170*t + "
@@ -67,6 +79,14 @@ test "a diagram with a loose strand is refused, and the connection goes on" {
     expect send("a", jones("cut", "[[1,5,2,4],[3,1,4,6],[5,3,6,7]]")).trim()
       == `{"status":"refused","id":"cut","reason":"loose_strand","message":"crossings: strand 2 has only one end"}`
     expect field(send("a", jones("whole", trefoil)), "status") == "done"
+  })
+}
+
+test "too many circles are a bad request, even with a loose strand" {
+  with_server(() => {
+    request = jones("cut", "[[1,1,2,3]]")
+    expect field(send("a", plus(request, `"circles":4999`)), "reason") == "loose_strand"
+    expect field(send("a", plus(request, `"circles":5000`)), "reason") == "bad_request"
   })
 }
 

@@ -62,6 +62,16 @@ test "a bad request that has an id is refused by that id" {
   })
 }
 
+test "an unknown op is refused by its id, and the connection goes on" {
+  with_server(() => {
+    refusal = send("a", `{"op":"alexander","id":"a"}` + "\n")
+    expect (field(refusal, "id"), field(refusal, "reason")) == ("a", "bad_request")
+
+    reply = send("a", jones("0_1", "[]"))
+    expect (field(reply, "status"), field(reply, "jones")) == ("done", "1")
+  })
+}
+
 test "only jones and compare take the simplify field, and only as true or false" {
   with_server(() => {
     for request in [
@@ -73,6 +83,17 @@ test "only jones and compare take the simplify field, and only as true or false"
     ] {
       expect field(send("a", request), "reason") == "bad_request"
     }
+  })
+}
+
+test "an id of 200 bytes comes back unchanged, and a longer one closes the connection" {
+  id = "é".repeat(100)
+  with_server(() => {
+    expect field(send("a", jones(id, trefoil)), "id") == id
+
+    reply = write_bytes_until("a", jones(id + "é", trefoil), 10s, _ => false)
+    expect reply.bytes().starts_with(`{"status":"refused","reason":"bad_request",`)
+    expect not reply.bytes().contains(`"id":`) and reply.is_closed()
   })
 }
 

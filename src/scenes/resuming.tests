@@ -6,8 +6,8 @@ import ../main { with_server }
 import ../samples
 import ../solving { to_the_end }
 import ./client {
-  compare, field, forget, is_progress_saved, jones, jones_of_9_10, list_handles, number,
-  paused_handle, resume, send, send_and_keep_resuming, torus_knot, trefoil,
+  braid, compare, field, forget, is_paused, is_progress_saved, jones, jones_of_9_10, list_handles,
+  number, paused_handle, resume, send, send_and_keep_resuming, torus_knot, trefoil,
 }
 
 with scenarios
@@ -32,6 +32,18 @@ test "a call that is resumed again and again gives the uninterrupted polynomial"
 
     expect reply == whole and held.size == 1
     expect progress.size > 10 and progress.is_sorted() and progress.any(done => done > 40)
+  })
+}
+
+test "twists are left out of a paused call's crossings, and counted once it's done" {
+  set_time_limit(120s)
+  knot = braid(List.filled_by(80, at => at % 8 + 1) + [9, 10, 11])
+  with_server(() => {
+    first = send("a", jones("knot", knot, time_ms: 0))
+    expect is_paused(first) and number(first, "crossings_total") == 80
+
+    reply = send("a", resume("knot", field(first, "handle")))
+    expect (field(reply, "jones"), number(reply, "twists_removed")) == (jones_of_9_10, 3)
   })
 }
 
