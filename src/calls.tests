@@ -6,6 +6,7 @@ import ./memory { Lane, Seat }
 import ./parking { Parked }
 import ./protocol { ForgetCall, JonesCall, Milliseconds, Paused, ResumeCall, SimplifyCall }
 import ./samples
+import ./solving { to_the_end }
 
 // A job's first slice fits the lanes, and T(8,9) then needs a large seat.
 const budget = Budget { total: 64 << 20 }
@@ -211,6 +212,49 @@ fn steps_so_far() -> Int { runtime.read(:test_steps) else panic("this is a test"
 
 fn wait_for_steps(steps: Int) {
   while steps_so_far() < steps and tasks.yield_now() {}
+}
+
+// Gives the job a handle, after as many steps as it takes to be `far_enough`.
+fn add_handle(handle: Str, take work: Job, far_enough: fn(Job) -> Bool) -> Job {
+  while not far_enough(work) { work = work.advanced(1) }
+
+  expect not work.is_finished()
+  expect Handles.add(handle, "knot", Snapshot.of(work), Clock.monotonic())
+  work
+}
+
+// The first knot waits for a seat, and the second for a lane.
+test "a resume that had to wait goes on from its handle, and doesn't begin again" {
+  set_time_limit(120s)
+  knot = each(samples.torus_knot(8, 9), samples.torus_knot(5, 51))
+  before = steps_so_far()
+  whole = send(knot, 10_000)
+  steps_for_all = steps_so_far() - before
+
+  first = job.for_jones(knot)
+  all_work = first.advanced(to_the_end).work_done()
+  paused = add_handle("paused", first, work => work.work_done() >= all_work * 3 / 4)
+  _ = add_handle(
+    "larger",
+    job.for_jones(samples.torus_knot(9, 10)),
+    work => work.bytes() > 2 * paused.bytes(),
+  )
+
+  started = Clock.monotonic()
+  var end_of_wait = 0
+  (_, (reply, finish)) = tasks.all(
+    () => while_all_taken(places + [(copy Lane.quickest.name, Lane.quickest.count)], () => {
+      _ = tasks.sleep(1s)
+      end_of_wait = steps_so_far()
+    }),
+    () => {
+      reply = send_again("paused", 10_000)
+      expect Clock.monotonic() - started >= 1s
+      (reply, steps_so_far())
+    },
+  )
+
+  expect reply == whole and finish - end_of_wait < steps_for_all / 2
 }
 
 type Tenths = Int where 0 <= it <= 8
