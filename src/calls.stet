@@ -65,7 +65,7 @@ pub fn answer(request: Request, memory: Budget) -> Reply fails Canceled {
   limits = Limits {
     deadline: Clock.monotonic() + request.time(),
     memory,
-    call_bytes: room_needed(request),
+    call_bytes: room.needed_for(request),
   }
 
   {
@@ -104,21 +104,9 @@ spec fn says_time_ran_out(reply: Reply) -> Bool {
   reply is :paused(_) or (reply is :refused(refusal) and refusal.reason is :busy)
 }
 
-// Estimates what a call holds apart from any seat, which is its tasks and its first slice, and a
-// few copies of its diagrams.
-pub fn room_needed(request: Request) -> Size {
-  crossings = if request is :resume(call) {
-    Handles.get(call.handle, Clock.monotonic())?.snapshot?.job.value.crossings() else 0
-  } else {
-    request.crossings()
-  }
-
-  (128 << 10) + 128 * crossings
-}
-
 fn start(request: Request, limits: Limits, make: pure fn() -> Job fails BadDiagram) -> Reply {
   id = request.id()
-  first = runner.begin(request.is_short(), make) catch BadDiagram(bad) {
+  first = runner.begin(room.bulk_of(request), make) catch BadDiagram(bad) {
     return replies.bad_diagram(id, bad)
   }
 
@@ -214,7 +202,7 @@ fn advance(handle: Handle, limits: Limits) -> Outcome? {
     saved = try Handles.get(handle, Clock.monotonic())
     snapshot = snapshot_in(saved)
     (
-      runner.begin(is_short: true, () => copy snapshot.job.value),
+      runner.begin(:light, () => copy snapshot.job.value),
       History { is_known_slow: saved.is_known_slow },
     )
   }

@@ -10,6 +10,8 @@ const max_unsent = 256 << 20
 const patience = 1h
 const patience_when_behind = 10s
 
+pub const probe_interval = 2s
+
 // Short replies are joined into pieces of about this size, which are each one write.
 const piece_size = 64 << 10
 
@@ -93,6 +95,21 @@ pub fn Replies.take_piece(edit self) -> Text? {
 pub fn Replies.mark_received(edit self) {
   @now.is_sending = not @pieces.is_empty()
   @changed.wake_all()
+}
+
+// Waits on `key` until `test` passes. While nothing is being read, only a write can show that the
+// client has gone, and that its calls should stop. So it's probed now and then.
+pub fn probe_until(
+  key: tasks.Notify,
+  first_probe: Duration = probe_interval,
+  test: nonblocking fn() -> Bool,
+) fails EndReason {
+  var pause = first_probe
+  while not key.wait_until(pause, test) {
+    if tasks.is_canceled() { fail EndReason.aborted }
+    Outbox.probe()
+    pause = probe_interval
+  }
 }
 
 // Sends each reply as soon as the client will take it, until the outbox is closed.

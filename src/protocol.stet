@@ -155,9 +155,6 @@ pub fn Request.crossings(self) -> Size {
   }
 }
 
-// A short request has room and turns of its own, so it never waits for long ones.
-pub fn Request.is_short(self) -> Bool { @crossings() <= 500 }
-
 pub fn Request.time(self) -> Duration {
   Duration.from_ms(match self {
     :jones(call) => call.time_ms

@@ -1,8 +1,8 @@
-test "a long request leaves room for short ones, and a connection that leaves frees all of its own" {
+test "a heavy request leaves room for light ones, and a connection that leaves frees all of its own" {
   var calls = new(800)
-  expect calls.let_in(1, 700, is_short: false) and calls.is_crowded_by(1)
-  expect not calls.let_in(2, 50, is_short: false) and calls.let_in(2, 100, is_short: true)
-  expect not calls.let_in(2, 1, is_short: true) and not calls.is_crowded_by(2)
+  expect calls.let_in(1, 700, :heavy) and calls.is_crowded_by(1)
+  expect not calls.let_in(2, 50, :heavy) and calls.let_in(2, 100, :light)
+  expect not calls.let_in(2, 1, :light) and not calls.is_crowded_by(2)
 
   calls.let_out(1, 300)
   expect calls.could_stay(100) and not calls.could_stay(101)

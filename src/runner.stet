@@ -7,7 +7,7 @@ import ./handles { Handle, Handles, Snapshot }
 import ./job { Job }
 import ./memory { Budget, Lane, Seat }
 import ./parking { Parked }
-import ./room { Room }
+import ./room { Bulk, Room }
 
 // How much a slice does, in the bytes that its steps read. A megabyte takes a few milliseconds.
 const first_slice_work = 128 << 10
@@ -35,10 +35,10 @@ pub data Canceled {}
 
 // Makes a job and runs its first slice. That ignores the call's deadline, so that every call makes
 // progress, and a flawed diagram is refused however little time it was given. It has a line of its
-// own, so a trivial diagram never waits behind the slices of slow ones. Long requests take
+// own, so a trivial diagram never waits behind the slices of slow ones. Heavy requests take
 // milliseconds to check, so they have another.
-pub fn begin<E: Copy>(is_short: Bool, make: pure fn() -> Job fails E) -> Job fails E | Canceled {
-  line = if is_short { "prompt" } else { "long request" }
+pub fn begin<E: Copy>(bulk: Bulk, make: pure fn() -> Job fails E) -> Job fails E | Canceled {
+  line = if bulk is :light { "prompt" } else { "heavy request" }
   in_turn(line, forever, () => after_first_slice(make())) else fail Canceled {}
 }
 

@@ -8,16 +8,15 @@ import server/listener { Connection, EndReason }
 import server/slots
 import ./calls
 import ./memory { Budget }
-import ./outbox { Outbox, Status }
+import ./outbox { Outbox, Status, probe_interval }
 import ./protocol { Reason, Refusal, Reply, Request, max_line_size }
 import ./replies
-import ./room { ConnectionId, Room }
+import ./room { Caller, ConnectionId, Room }
 
 // Further requests aren't read until some of these have been answered.
 const max_open_calls = 1_000
 
 const idle_timeout = 10m
-const probe_interval = 2s
 
 // The end of the input usually means that the client has gone, and it may be back at once.
 const first_probe_after_input = 100ms
@@ -39,14 +38,12 @@ pub fn options(memory: Budget) -> listener.Options {
   }
 }
 
-// `changed` is the outbox's. `crowding_since` is when the connection's calls came to crowd the
-// room.
+// `changed` is the outbox's.
 type Session {
-  id: ConnectionId,
+  caller: Caller,
   changed: tasks.Notify,
   last_input: MonotonicTime,
   has_input_ended: Bool = false,
-  crowding_since: MonotonicTime? = none,
 }
 
 unique type Visit { id: ConnectionId } cleanup Room.leave(id)
@@ -62,7 +59,7 @@ pub fn handle_connection(edit connection: Connection, memory: Budget) fails EndR
   runtime.set_tenant(visit.id)
 
   (socket, changed) = (connection.socket, tasks.Notify.new())
-  var session = Session { id: visit.id, changed, last_input: Clock.monotonic() }
+  var session = Session { caller: Caller { id: visit.id }, changed, last_input: Clock.monotonic() }
   with Outbox = outbox.new(changed) {
     _ = tasks.all(
       () => session.answer_calls(edit connection, memory),
@@ -75,7 +72,7 @@ pub fn handle_connection(edit connection: Connection, memory: Budget) fails EndR
 }
 
 fn Session.answer_calls(edit self, edit connection: Connection, memory: Budget) fails EndReason {
-  id = @id
+  id = @caller.id
   queue.Queue<Call>.new(max_open_calls).feed_workers(
     max_tasks: tasks.unlimited,
     start => {
@@ -147,38 +144,10 @@ fn Session.take_line(edit self, line: [u8], start: fn(take Call) -> Bool) -> Boo
     return refusal.id is not none
   }
 
-  bytes = @wait_for_room(request)
+  bytes = @caller.wait_for_room(request)
   Outbox.expect_reply()
   if not start(Call { request, bytes }) { fail EndReason.aborted }
   true
-}
-
-// Takes room for the call, and returns how much.
-fn Session.wait_for_room(edit self, request: Request) -> Size fails EndReason {
-  (id, bytes, is_short) = (@id, calls.room_needed(request), request.is_short())
-
-  // Rather than have its slow calls refused, a batch that crowds the room waits for its own to end.
-  // That lasts until this one's time would have run out, had there been room for them all.
-  @crowding_since = if Room.is_crowded_by(id) {
-    @crowding_since else Clock.monotonic()
-  } else {
-    none
-  }
-
-  if @crowding_since is some(since) {
-    give_up = since + request.time()
-    probe_until(room.freed, probe_interval, () => {
-      Room.could_stay(bytes) or not Room.is_crowded_by(id) or Clock.monotonic() >= give_up
-    })
-  }
-
-  door = if is_short { "short call's door" } else { "long call's door" }
-  is_in = slots.run_when_free(door, () => 1, forever, () => {
-    room.freed.wait_until(() => Room.let_in(id, bytes, is_short))
-  })
-
-  if is_in != true { fail EndReason.aborted }
-  bytes
 }
 
 // Waits for the start of a line, or the end of the input.
@@ -242,19 +211,7 @@ fn Session.discard_input(edit self, edit connection: Connection) {
 }
 
 fn Session.wait_until(self, first_probe: Duration, test: pure fn(Status) -> Bool) fails EndReason {
-  probe_until(@changed, first_probe, () => test(Outbox.status()))
-}
-
-// While nothing is being read, only a write can show that the client has gone, and that its calls
-// should stop. So it's probed now and then.
-fn probe_until(key: tasks.Notify, first_probe: Duration, test: nonblocking fn() -> Bool)
-    fails EndReason {
-  var pause = first_probe
-  while not key.wait_until(pause, test) {
-    if tasks.is_canceled() { fail EndReason.aborted }
-    Outbox.probe()
-    pause = probe_interval
-  }
+  outbox.probe_until(@changed, first_probe, () => test(Outbox.status()))
 }
 
 // The listener calls this whenever a connection ends, unless handle_connection returned normally.
