@@ -2,13 +2,13 @@
 import tasks
 import uuid
 import server/listener
-import server/slots
 import ./diagram { Crossing, Diagram }
 import ./handles { Entry, Handle, Handles, Snapshot }
 import ./job { BadDiagram, Job }
 import ./jones { Jones }
 import ./memory { Budget }
 import ./protocol { CallId, Compared, Done, Forgotten, Reply, Request }
+import ./queues { Queue }
 import ./replies
 import ./room { Room }
 import ./runner { Canceled, History, Limits, TooLarge }
@@ -176,14 +176,14 @@ spec fn is_compared_from(reply: Compared, first: Job) -> Bool {
 // one's connection has dropped and nobody knows yet. One whose time runs out first still does its
 // first slice.
 fn resume(id: CallId, limits: Limits, handle: Handle) -> Reply {
-  turn = "handle {handle}"
-  outcome = slots.run_when_free(turn, () => 1, 0s, () => advance(handle, limits)) else {
+  turn = Queue.handle(handle)
+  outcome = turn.run(limits.memory, 0s, () => advance(handle, limits)) else {
     var stay = Room.stay(limits.call_bytes)
     if stay is none {
       return if listener.is_draining() { shutting_down(id) } else { no_room_to_wait(id) }
     }
 
-    slots.run_when_free(turn, () => 1, limits.time_left(), () => {
+    turn.run(limits.memory, limits.time_left(), () => {
       stay = none
       advance(handle, limits)
     }) else advance(handle, limits)

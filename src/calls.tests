@@ -1,10 +1,8 @@
 // These tests call `answer` while they hold seats themselves, as slow calls would.
-import cores
 import runtime
-import server/slots
-import ./memory { Lane, Seat }
 import ./parking { Parked }
 import ./protocol { ForgetCall, JonesCall, Milliseconds, Paused, ResumeCall, SimplifyCall }
+import ./queues { Queue }
 import ./samples
 import ./solving { to_the_end }
 
@@ -13,11 +11,12 @@ const budget = Budget { total: 64 << 20 }
 
 with Handles = handles.new(budget.for_handles()), Room = room.new(budget.for_share(:calls))
 
-fn while_taken(place: Str, count: Int, scenario: fn()) {
-  if count == 0 { return scenario() }
-  expect slots.run_when_free(place, () => 1_000, 0s, () => while_taken(place, count - 1, scenario))
-    is not none
-}
+// Any of these may be full when a job moves on from a lane.
+fn later_places() -> List<Queue> { [:lane(:quicker), :seat(:medium), :seat(:large)] }
+
+fn larger_seats() -> List<Queue> { [:seat(:medium), :seat(:large)] }
+
+fn while_full(full: [Queue], scenario: fn()) { queues.while_full(full, budget, scenario) }
 
 fn send(crossings: [Crossing], time_ms: Milliseconds) -> Reply {
   answer(:jones(JonesCall { id: "knot", crossings: copy crossings, time_ms }), budget)
@@ -39,23 +38,7 @@ test "the largest paused job goes on while others hold the seats, from wherever 
   handle = as_paused(send(knot, 0)).handle
   for _ in 0..pauses { expect as_paused(send_again(handle, 0)).progress_saved }
 
-  while_taken(Seat.medium.name, Seat.medium.count, () => {
-    while_taken(Seat.large.name, Seat.large.count, () => {
-      expect send_again(handle, 1_000) == whole
-    })
-  })
-}
-
-// Any of these may be full when a job moves on from a lane.
-const places: List<(Text, Int)> = [
-  (Lane.quicker.name, Lane.quicker.count),
-  (Seat.medium.name, Seat.medium.count),
-  (Seat.large.name, Seat.large.count),
-]
-
-fn while_all_taken(taken: [(Text, Int)], scenario: fn()) {
-  (place, count) = taken.first() else return scenario()
-  while_taken(place, count, () => while_all_taken(taken[1..], scenario))
+  while_full(larger_seats(), () => { expect send_again(handle, 1_000) == whole })
 }
 
 // With these in the table, the handle that's being tested has to wait for a seat like any other.
@@ -73,8 +56,8 @@ test "a call that runs out of time waiting is paused no further back than its fi
   while in_lane.bytes() <= budget.for_lane(:quickest) { in_lane = in_lane.advanced(1) }
 
   add_larger_handles(bytes: 1)
-  (taken, is_resumed) = (places[each(0..places.size)..], each(false, true))
-  while_all_taken(taken, () => {
+  (places, is_resumed) = (later_places(), each(false, true))
+  while_full(places[each(0..places.size)..], () => {
     reply = as_paused(
       if is_resumed {
         send_again(as_paused(send(knot, 0)).handle, 1_000)
@@ -97,7 +80,7 @@ fn park_others(room_left: Size) {
 test "calls whose work was dropped while they waited say so, and the rest have it saved" {
   set_time_limit(120s)
   knot = samples.torus_knot(8, 9)
-  while_all_taken(places[1..], () => {
+  while_full(larger_seats(), () => {
     alone = as_paused(send(knot, 1_000))
     expect answer(:forget(ForgetCall { id: "gone", handle: alone.handle }), budget) is :forgotten(_)
 
@@ -118,7 +101,7 @@ test "a call that waited for its seat has the right answer, whether or not its w
 
   tasks.each_index(3, n => {
     if n == 0 {
-      while_all_taken(places, () => { _ = tasks.sleep(1s) })
+      while_full(later_places(), () => { _ = tasks.sleep(1s) })
     } else {
       expect send(knot, 10_000) == whole
     }
@@ -135,7 +118,7 @@ test "a resumed call that waited has the right answer, even if its handle was fo
   (is_dropped, is_forgotten) = (each(false, true), each(false, true))
   tasks.each_index(2, n => {
     if n == 0 {
-      while_all_taken(places, () => {
+      while_full(later_places(), () => {
         _ = tasks.sleep(1s)
         if is_dropped { park_others(room_left: 0) }
         if is_forgotten { expect Handles.forget(handle) }
@@ -149,7 +132,7 @@ test "a resumed call that waited has the right answer, even if its handle was fo
 // Work takes no time here, so T(13,14) goes on until it's too large, unless it waits for the lane.
 fn is_tried_in_doubtful_lane(handle: Str) -> Bool {
   var reply: Reply? = none
-  while_taken(Lane.doubtful.name, Lane.doubtful.count, () => { reply = send_again(handle, 1_000) })
+  while_full([:lane(:doubtful)], () => { reply = send_again(handle, 1_000) })
   if reply is some(:paused(_)) { return true }
   expect reply is some(:refused(refusal)) and refusal.reason is :too_large
   false
@@ -174,7 +157,7 @@ test "a job that has outgrown the doubtful lane isn't tried there again when it'
 
   is_resumed = each(false, true)
   var handle = ""
-  while_all_taken(places, () => {
+  while_full(later_places(), () => {
     handle =
       as_paused(if is_resumed { send_again("resumed", 1_000) } else { send(knot, 1_000) }).handle
   })
@@ -243,7 +226,7 @@ test "a resume that had to wait goes on from its handle, and doesn't begin again
   started = Clock.monotonic()
   var end_of_wait = 0
   (_, (reply, finish)) = tasks.all(
-    () => while_all_taken(places + [(copy Lane.quickest.name, Lane.quickest.count)], () => {
+    () => while_full(later_places() + [Queue.lane(:quickest)], () => {
       _ = tasks.sleep(1s)
       end_of_wait = steps_so_far()
     }),
@@ -310,7 +293,7 @@ test "a call that resumes a handle which is in use is paused in its own time" {
   add_larger_handles(bytes: 1)
   started = Clock.monotonic()
   tasks.each_index(3, n => match n {
-    0 => while_all_taken(places, () => { _ = tasks.sleep(5s) })
+    0 => while_full(later_places(), () => { _ = tasks.sleep(5s) })
     1 => { expect send_again(handle, 10_000) == whole }
     else => {
       _ = tasks.sleep(1s)
@@ -331,20 +314,17 @@ fn send_to_simplify_first(crossings: [Crossing], time_ms: Milliseconds) -> Reply
 test "a huge diagram that comes down to a few crossings needs no seat" {
   set_time_limit(120s)
   knot = samples.disguised_torus_knot(5, 6, rounds: 600)
-  while_all_taken(
-    Seat.all.filter(seat => seat is not :small).map(seat => (copy seat.name, seat.count)),
-    () => {
-      expect send_to_simplify_first(knot, 1_000) is :done(reply) and reply.crossings_left == 24
-      expect answer(:simplify(SimplifyCall { id: "knot", crossings: copy knot }), budget)
-        is :simplified(_)
-    },
-  )
+  while_full(larger_seats(), () => {
+    expect send_to_simplify_first(knot, 1_000) is :done(reply) and reply.crossings_left == 24
+    expect answer(:simplify(SimplifyCall { id: "knot", crossings: copy knot }), budget)
+      is :simplified(_)
+  })
 }
 
 test "a call that has to wait once it's simplified keeps the simplified diagram, with no room to park" {
   set_time_limit(120s)
   park_others(room_left: 0)
-  while_all_taken(places[1..], () => {
+  while_full(larger_seats(), () => {
     reply =
       as_paused(send_to_simplify_first(samples.disguised_torus_knot(8, 9, rounds: 100), 1_000))
     expect reply.simplifying is none and reply.crossings_total == 63
@@ -361,8 +341,8 @@ test "a call that waited partway through simplifying has the right answer" {
   started = Clock.monotonic()
   tasks.each_index(3, n => {
     if n == 0 {
-      stints = [2_048, 4_096].map(size => ("medium stint for under {size}", cores.count()))
-      while_all_taken(stints, () => { _ = tasks.sleep(1s) })
+      stints = [1_200, 2_400].map(size => Queue.stint(:medium, size_class: size.bit_width()))
+      while_full(stints, () => { _ = tasks.sleep(1s) })
     } else {
       expect answer(call, budget) == whole and Clock.monotonic() - started >= 1s
     }
@@ -372,7 +352,7 @@ test "a call that waited partway through simplifying has the right answer" {
 test "simplifying needs no lane or seat" {
   set_time_limit(120s)
   call = Request.simplify(SimplifyCall { id: "knot", crossings: samples.torus_knot(2, 999) })
-  while_all_taken(places + [(copy Lane.quickest.name, Lane.quickest.count)], () => {
+  while_full(later_places() + [Queue.lane(:quickest)], () => {
     expect answer(call, budget) is :simplified(_)
   })
 }

@@ -5,10 +5,11 @@
 // needs a Stay as well, and is refused if there's none.
 import tasks
 import server/listener { EndReason }
-import server/slots
 import ./handles { Handles }
+import ./memory { Budget }
 import ./outbox
 import ./protocol { Request }
+import ./queues { Queue }
 
 // A light request has room and queues of its own, so it never waits for heavy ones.
 pub type Bulk = light | heavy
@@ -48,14 +49,12 @@ pub type ConnectionId = Int
 pub data Caller { id: ConnectionId, crowding_since: MonotonicTime? = none }
 
 // Waits until the call is let in, and returns how much room it has taken.
-pub fn Caller.wait_for_room(edit self, request: Request) -> Size fails EndReason {
+pub fn Caller.wait_for_room(edit self, request: Request, memory: Budget) -> Size fails EndReason {
   (id, bytes, bulk) = (@id, needed_for(request), bulk_of(request))
   @wait_while_crowding(bytes, request.time())
 
-  door = if bulk is :light { "light call's door" } else { "heavy call's door" }
-  is_in = slots.run_when_free(door, () => 1, forever, () => {
-    freed.wait_until(() => Room.let_in(id, bytes, bulk))
-  })
+  is_in = Queue.door(bulk)
+    .run(memory, forever, () => { freed.wait_until(() => Room.let_in(id, bytes, bulk)) })
 
   if is_in != true { fail EndReason.aborted }
   bytes

@@ -1,12 +1,11 @@
 // Runs jobs on helper threads, a slice at a time, so that they take turns and can stop on time.
-import cores
 import tasks
 import server/listener
-import server/slots
 import ./handles { Handle, Handles, Snapshot }
 import ./job { Job }
 import ./memory { Budget, Lane, Seat }
 import ./parking { Parked }
+import ./queues { Queue, SliceQueue }
 import ./room { Bulk, Room }
 
 // How much a slice does, in the bytes that its steps read. A megabyte takes a few milliseconds.
@@ -34,12 +33,10 @@ pub data TooLarge {}
 pub data Canceled {}
 
 // Makes a job and runs its first slice. That ignores the call's deadline, so that every call makes
-// progress, and a flawed diagram is refused however little time it was given. It has a line of its
-// own, so a trivial diagram never waits behind the slices of slow ones. Heavy requests take
-// milliseconds to check, so they have another.
+// progress, and a flawed diagram is refused however little time it was given.
 pub fn begin<E: Copy>(bulk: Bulk, make: pure fn() -> Job fails E) -> Job fails E | Canceled {
-  line = if bulk is :light { "prompt" } else { "heavy request" }
-  in_turn(line, forever, () => after_first_slice(make())) else fail Canceled {}
+  queue: SliceQueue = if bulk is :light { :prompt } else { :heavy_request }
+  queue.compute(forever, () => after_first_slice(make())) else fail Canceled {}
 }
 
 // A few crossings need no handle, even if they're simplified first.
@@ -55,10 +52,10 @@ fn after_first_slice(work: Job) -> Job {
 }
 
 // Runs the work of writing out a finished job's result. That's slow for a long polynomial, so only
-// a job that a first slice could read shares their line.
+// a job that a first slice could read shares their queue.
 pub fn finish<R: Copy + Owned>(work: Job, write: pure fn() -> R) -> R fails Canceled {
-  line = if work.bytes() <= first_slice_work { "prompt" } else { "long result" }
-  in_turn(line, forever, write) else fail Canceled {}
+  queue: SliceQueue = if work.bytes() <= first_slice_work { :prompt } else { :large_result }
+  queue.compute(forever, write) else fail Canceled {}
 }
 
 // Advances the job until it finishes, the deadline passes, the call is canceled or the server shuts
@@ -97,12 +94,12 @@ pub spec fn no_slice_passed(steps: Int) -> Bool {
 
 // How long simplifying will take can't be foreseen, so it's done in ever longer stints. A job only
 // waits for others of about its size that have had as few, and keeps no calculation out of a lane.
-table Stint | max_work: Size? | line: Str      | slice_work: Size {
-  glance    | 256 << 10       | "glance slice" | 256 << 10
-  short     | 1 << 20         | "stint slice"  | 1 << 20
-  medium    | 4 << 20         | "stint slice"  | 1 << 20
-  long      | 16 << 20        | "stint slice"  | 1 << 20
-  last      | none            | "stint slice"  | 1 << 20
+pub table Stint | max_work: Size? | queue: SliceQueue | slice_work: Size {
+  glance        | 256 << 10       | :first_stint      | 256 << 10
+  brief         | 1 << 20         | :later_stint      | 1 << 20
+  medium        | 4 << 20         | :later_stint      | 1 << 20
+  long          | 16 << 20        | :later_stint      | 1 << 20
+  last          | none            | :later_stint      | 1 << 20
 }
 
 // A stint lasts this much longer for each crossing that it removes, so a huge diagram that's
@@ -113,18 +110,13 @@ fn simplify(edit work: Job, limits: Limits) {
   claim work.continues(old work)
   claim no_slice_passed(work.steps_taken())
 
-  threads = cores.count()
   for stint in Stint.all {
     invariant work.continues(old work)
     invariant no_slice_passed(work.steps_taken())
 
     if not work.is_simplifying() or not can_go_on(work, limits) { return }
-    _ = slots.run_when_free(
-      "{stint.name} stint for under {1 << work.crossings().bit_width()}",
-      () => threads,
-      limits.time_left(),
-      () => run_stint(edit work, limits, stint),
-    )
+    queue = Queue.stint(stint, size_class: work.crossings().bit_width())
+    _ = queue.run(limits.memory, limits.time_left(), () => run_stint(edit work, limits, stint))
   }
 }
 
@@ -136,7 +128,7 @@ fn run_stint(edit work: Job, limits: Limits, stint: Stint) {
   while work.is_simplifying() and can_go_on(work, limits) {
     earned = work_per_removed_crossing * (crossings_before - work.crossings())
     if stint.max_work is some(most) and work.work_done() - work_before >= most + earned { return }
-    work = after_slice(stint.line, work, limits, stint.slice_work) else return
+    work = after_slice(stint.queue, work, limits, stint.slice_work) else return
   }
 }
 
@@ -176,7 +168,7 @@ fn run_in_lanes_and_seats(
   // The largest paused job may be the only one whose work can be saved, so it mustn't wait behind
   // the others.
   if handle is some(own) and Handles.is_largest(own) {
-    _ = slots.run_when_free("table", () => 1, 0s, () => run_in_table(edit work, limits, own))
+    _ = Queue.no_seat.run(limits.memory, 0s, () => run_in_table(edit work, limits, own))
   }
 
   if not can_go_on(work, limits) { return }
@@ -223,12 +215,12 @@ fn run_in_place(
 
 // Returns false if the place doesn't come free in time.
 fn Place.enter(self, memory: Budget, max_wait: Duration, inside: fn()) -> Bool {
-  (name, count) = match self {
-    :lane(lane) => (lane.name, lane.count)
-    :seat(seat) => (seat.name, memory.seat_count(seat))
+  queue: Queue = match self {
+    :lane(lane) => :lane(lane)
+    :seat(seat) => :seat(seat)
   }
 
-  slots.run_when_free(name, () => count, max_wait, inside) is not none
+  queue.run(memory, max_wait, inside) is not none
 }
 
 fn Place.run(self, edit work: Job, limits: Limits) {
@@ -299,7 +291,7 @@ fn run_in_lane(edit work: Job, limits: Limits, lane: Lane) {
   while can_go_on(work, limits) and not has_outgrown(work, lane, work_before, limits) {
     invariant no_slice_passed(work.steps_taken())
 
-    work = after_slice("quick slice", work, limits, limits.memory.for_lane(lane)) else return
+    work = after_slice(:in_lane, work, limits, limits.memory.for_lane(lane)) else return
   }
 }
 
@@ -325,7 +317,7 @@ fn run_in_table(edit work: Job, limits: Limits, handle: Handle) {
   while can_go_on(work, limits) and save(work, handle) {
     invariant no_slice_passed(work.steps_taken())
 
-    work = after_slice("slice", work, limits, limits.memory.for_seat(:large)) else return
+    work = after_slice(:slow, work, limits, limits.memory.for_seat(:large)) else return
   }
 }
 
@@ -351,23 +343,13 @@ fn run_in_seat(edit work: Job, limits: Limits, seat_bytes: Size) {
       return
     }
 
-    work = after_slice("slice", work, limits, seat_bytes) else return
+    work = after_slice(:slow, work, limits, seat_bytes) else return
   }
 }
 
 // A job can grow by about as much as it reads, so a small seat passes its size as `max_work`.
-fn after_slice(line: Str, work: Job, limits: Limits, max_work: Size) -> Job? {
+fn after_slice(queue: SliceQueue, work: Job, limits: Limits, max_work: Size) -> Job? {
   claim if result is some(after) { after.continues(work) }
 
-  in_turn(line, limits.time_left(), () => work.advanced(min(slice_work, max_work)))
-}
-
-// Returns none if the turn doesn't come in time, or the call is canceled.
-fn in_turn<R: Copy + Owned, E: Copy>(
-  line: Str,
-  timeout: Duration,
-  work: pure fn() -> R fails E,
-) -> R? fails E {
-  threads = cores.count()
-  try slots.run_when_free(line, () => threads, timeout, () => cores.compute(work))
+  queue.compute(limits.time_left(), () => work.advanced(min(slice_work, max_work)))
 }

@@ -5,11 +5,11 @@ import queue
 import runtime
 import tasks
 import server/listener { Connection, EndReason }
-import server/slots
 import ./calls
 import ./memory { Budget }
 import ./outbox { Outbox, Status, probe_interval }
 import ./protocol { Reason, Refusal, Reply, Request, max_line_size }
+import ./queues { Queue }
 import ./replies
 import ./room { Caller, ConnectionId, Room }
 
@@ -21,10 +21,9 @@ const idle_timeout = 10m
 // The end of the input usually means that the client has gone, and it may be back at once.
 const first_probe_after_input = 100ms
 
-// A connection needs a slot to read a line that's any longer. Its memory covers a short one.
+// A connection has to queue to read a line that's any longer. Its memory covers a short one.
 const max_short_line = 4 << 10
 const memory_per_connection = 40 << 10
-const memory_per_long_line = 2 * max_line_size
 
 pub fn options(memory: Budget) -> listener.Options {
   listener.Options {
@@ -113,7 +112,6 @@ fn Session.read_requests(
   memory: Budget,
   start: fn(take Call) -> Bool,
 ) {
-  long_lines = memory.for_share(:long_lines) / memory_per_long_line
   var is_speaking_calls = true
   while is_speaking_calls and not @has_input_ended {
     @wait_until(
@@ -124,10 +122,13 @@ fn Session.read_requests(
     var line = List<u8>()
     @wait_for_input(edit connection)
     is_speaking_calls = if @read_line(edit connection, edit line, max_short_line) {
-      @take_line(line, start)
+      @take_line(line, memory, start)
     } else {
-      slots.run_when_free("long line", () => long_lines, forever, () => {
-        if @read_line(edit connection, edit line, max_line_size) { return @take_line(line, start) }
+      Queue.long_line.run(memory, forever, () => {
+        if @read_line(edit connection, edit line, max_line_size) {
+          return @take_line(line, memory, start)
+        }
+
         message = "a line is over {max_line_size} bytes"
         refuse(Refusal { id: none, reason: :bad_request, message })
         false
@@ -137,14 +138,14 @@ fn Session.read_requests(
 }
 
 // Starts the line's call, or refuses it. Returns false for a line that's neither blank nor a call.
-fn Session.take_line(edit self, line: [u8], start: fn(take Call) -> Bool) -> Bool {
+fn Session.take_line(edit self, line: [u8], memory: Budget, start: fn(take Call) -> Bool) -> Bool {
   if line.trim().is_empty() { return true }
   request = protocol.parse_request(without_ending(line)) catch refusal {
     refuse(refusal)
     return refusal.id is not none
   }
 
-  bytes = @caller.wait_for_room(request)
+  bytes = @caller.wait_for_room(request, memory)
   Outbox.expect_reply()
   if not start(Call { request, bytes }) { fail EndReason.aborted }
   true
