@@ -2,6 +2,7 @@
 import tasks
 import uuid
 import server/listener
+import ./attempt { Attempt, Limits }
 import ./diagram { Crossing, Diagram }
 import ./handles { Entry, Handle, Handles, Snapshot }
 import ./job { BadDiagram, Job }
@@ -11,7 +12,7 @@ import ./protocol { CallId, Compared, Done, Forgotten, Reply, Request }
 import ./queues { Queue }
 import ./replies
 import ./room { Room }
-import ./runner { Canceled, History, Limits, TooLarge }
+import ./runner { Canceled, TooLarge }
 
 pub fn answer(request: Request, memory: Budget) -> Reply fails Canceled {
   // A call that finishes in time gets the Jones polynomials of the crossings that it sent. That
@@ -132,12 +133,13 @@ fn go_on(id: CallId, first: Job, limits: Limits) -> Reply {
       and runner.no_slice_passed(saved.steps)
   }
 
-  var work = copy first, history = History {}
-  runner.run(edit work, edit history, limits)
+  var attempt = Attempt(:new_call, copy first, limits)
+  runner.run(edit attempt)
+  work = attempt.work
   if work.is_finished() { return runner.finish(work, () => replies.finished(id, work)) }
   if tasks.is_canceled() { fail Canceled {} }  // Nobody would ever learn the handle.
   if listener.is_draining() { return shutting_down(id) }
-  if history.was_turned_away { return no_room_to_wait(id) }
+  if attempt.was_turned_away { return no_room_to_wait(id) }
 
   // The first slice is small, so the call gets a handle even if there's no room for the rest.
   handle = "{uuid.v4(Random.bytes(16))}"
@@ -145,7 +147,7 @@ fn go_on(id: CallId, first: Job, limits: Limits) -> Reply {
     return replies.refused(id, :busy, "the time ran out, and there's no room for another handle")
   }
 
-  reply_with(id, handle, save(handle, work, history))
+  reply_with(id, handle, Outcome { saved: attempt.save_to(handle), attempt })
 }
 
 spec fn is_done_from(reply: Done, first: Job) -> Bool {
@@ -193,51 +195,47 @@ fn resume(id: CallId, limits: Limits, handle: Handle) -> Reply {
 }
 
 // How far a call got, and what its handle held afterward.
-data Outcome { work: Job, history: History, saved: Entry? }
+data Outcome { attempt: Attempt, saved: Entry? }
 
 // Returns none if there's no such handle.
 fn advance(handle: Handle, limits: Limits) -> Outcome? {
   // The job that was saved is let go of here, so that it's freed as soon as the handle moves on.
-  var (work, history) = {
+  var attempt = {
     saved = try Handles.get(handle, Clock.monotonic())
     snapshot = snapshot_in(saved)
-    (
-      runner.begin(:light, () => copy snapshot.job.value),
-      History { is_known_slow: saved.is_known_slow },
-    )
+    first = runner.begin(:light, () => copy snapshot.job.value)
+    Attempt(:resume(handle), first, limits, saved.is_known_slow)
   }
 
-  runner.run(edit work, edit history, limits, handle) catch e {
+  runner.run(edit attempt) catch e {
     Handles.mark_too_large(handle, Clock.monotonic())
     fail e
   }
 
-  save(handle, work, history)
-}
-
-// It also saves a job that has finished or was canceled, since the client may not get this reply.
-fn save(handle: Handle, take work: Job, history: History) -> Outcome {
-  saved = Handles.update(handle, Snapshot.of(work), Clock.monotonic(), history.is_known_slow)
-  Outcome { work, history, saved }
+  // Even a job that has finished or was canceled is saved, since the client may not get this reply.
+  Outcome { saved: attempt.save_to(handle), attempt }
 }
 
 fn reply_with(id: CallId, handle: Handle, outcome: Outcome) -> Reply {
-  claim if succeeds and not outcome.work.is_finished() { result is :paused(_) | :refused(_) }
+  claim if succeeds and not outcome.attempt.work.is_finished() {
+    result is :paused(_) | :refused(_)
+  }
+
   claim if succeeds and result is :done(reply) { replies.is_rightly_named(reply) }
   claim if succeeds and says_time_ran_out(result) { last listener.is_draining returned false }
   claim if succeeds and result is :paused(reply) and reply.progress_saved {
-    outcome.saved?.snapshot is some(saved) and saved.steps >= outcome.history.furthest_steps
+    outcome.saved?.snapshot is some(saved) and saved.steps >= outcome.attempt.furthest_steps
   }
 
-  work = outcome.work
+  work = outcome.attempt.work
   if work.is_finished() { return runner.finish(work, () => replies.finished(id, work)) }
   if listener.is_draining() { return shutting_down(id) }
-  if outcome.history.was_turned_away { return no_room_to_wait(id) }
+  if outcome.attempt.was_turned_away { return no_room_to_wait(id) }
   replies.paused(
     id,
     handle,
     snapshot_in(outcome.saved else return unknown_handle(id)).job.value,
-    outcome.history.furthest_steps,
+    outcome.attempt.furthest_steps,
   )
 }
 

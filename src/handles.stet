@@ -63,7 +63,7 @@ pub data Entry {
   first_id: CallId,
   snapshot: Snapshot?,
   last_used: MonotonicTime,
-  is_known_slow: Bool = false,  // see runner.History
+  is_known_slow: Bool = false,  // see Attempt
 }
 
 pub fn Entry.bytes(self) -> Size { @snapshot?.bytes else bare_handle_bytes }

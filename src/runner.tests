@@ -1,30 +1,30 @@
+import ./attempt { Limits }
 import ./samples
+
+const budget = Budget { total: 64 << 20 }
 
 with Handles = handles.new(16 << 20), Room = room.new(32 << 20)
 
+fn new_attempt(work: Job, time: Duration) -> Attempt {
+  limits = Limits { deadline: Clock.monotonic() + time, memory: budget, call_bytes: 0 }
+  Attempt(:new_call, work, limits)
+}
+
 test "a job that looks slow is tried in the doubtful lane until it has outgrown it" {
-  memory = Budget { total: 64 << 20 }
   first = job.for_jones(samples.torus_knot(14, 15))
-  var work = copy first, history = History {}
-  run(edit work, edit history, Limits { deadline: Clock.monotonic(), memory })
-  expect lanes_for(first, history.is_known_slow, memory) == [Lane.doubtful]
+  var untried = new_attempt(first, time: 0s)
+  run(edit untried)
+  expect lanes_for(first, untried.is_known_slow, budget) == [Lane.doubtful]
 
-  expect run(edit work, edit history, Limits {
-    deadline: Clock.monotonic() + 1s,
-    memory,
-  }) fails TooLarge {}
-
-  expect lanes_for(first, history.is_known_slow, memory).is_empty()
+  var tried = new_attempt(first, time: 1s)
+  expect run(edit tried) fails TooLarge {}
+  expect lanes_for(first, tried.is_known_slow, budget).is_empty()
 }
 
 test "once a job is simplified, it waits where the simplified diagram would" {
   set_time_limit(120s)
-  var work = job.for_jones(samples.disguised_torus_knot(14, 15, rounds: 20), simplify: true)
-  var history = History {}
-  expect run(edit work, edit history, Limits {
-    deadline: Clock.monotonic() + 1s,
-    memory: Budget { total: 64 << 20 },
-  }) fails TooLarge {}
-
-  expect history.is_known_slow
+  work = job.for_jones(samples.disguised_torus_knot(14, 15, rounds: 20), simplify: true)
+  var attempt = new_attempt(work, time: 1s)
+  expect run(edit attempt) fails TooLarge {}
+  expect attempt.is_known_slow
 }
