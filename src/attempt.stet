@@ -7,6 +7,7 @@ import ./memory { Budget }
 import ./origin { Origin }
 import ./queues { SliceQueue }
 import ./runner
+import ./slices
 
 // `call_bytes` is the room that the call takes, apart from any seat.
 pub data Limits { deadline: MonotonicTime, memory: Budget, call_bytes: Size }
@@ -37,7 +38,7 @@ pub fn Attempt.new(
 
 // Its furthest point is no less than it was, or than any slice has reached since.
 pub spec fn Attempt.keeps_furthest_of(self, before: Attempt) -> Bool {
-  @furthest_steps >= before.furthest_steps and runner.no_slice_passed(@furthest_steps)
+  @furthest_steps >= before.furthest_steps and slices.no_slice_passed(@furthest_steps)
 }
 
 // The same, and its work hasn't gone back.
@@ -60,7 +61,7 @@ pub fn Attempt.catch_up_with(edit self, later: Job) {
 pub fn Attempt.run_slice(edit self, queue: SliceQueue, max_work: Size) -> Bool {
   claim @continues(old self)
 
-  next = runner.after_slice(queue, @work, @limits.time_left(), max_work) else return false
+  next = slices.after_slice(queue, @work, @limits.time_left(), max_work) else return false
   _ = @replace_work(next)
   true
 }

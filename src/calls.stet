@@ -12,7 +12,8 @@ import ./protocol { CallId, Compared, Done, Forgotten, Reply, Request }
 import ./queues { Queue }
 import ./replies
 import ./room { Room }
-import ./runner { Canceled, TooLarge }
+import ./runner { TooLarge }
+import ./slices { Canceled }
 
 pub fn answer(request: Request, memory: Budget) -> Reply fails Canceled {
   // A call that finishes in time gets the Jones polynomials of the crossings that it sent. That
@@ -53,7 +54,7 @@ pub fn answer(request: Request, memory: Budget) -> Reply fails Canceled {
   claim if succeeds and result is :paused(reply) and reply.progress_saved {
     last Handles.update returned some(entry)
       and entry.snapshot is some(saved)
-      and runner.no_slice_passed(saved.steps)
+      and slices.no_slice_passed(saved.steps)
   }
 
   // A handle's work is only freed if its own job is too large, or it's given up.
@@ -107,7 +108,7 @@ spec fn says_time_ran_out(reply: Reply) -> Bool {
 
 fn start(request: Request, limits: Limits, make: pure fn() -> Job fails BadDiagram) -> Reply {
   id = request.id()
-  first = runner.begin(room.bulk_of(request), make) catch BadDiagram(bad) {
+  first = slices.begin(room.bulk_of(request), make) catch BadDiagram(bad) {
     return replies.bad_diagram(id, bad)
   }
 
@@ -130,13 +131,13 @@ fn go_on(id: CallId, first: Job, limits: Limits) -> Reply {
   claim if succeeds and result is :paused(reply) and reply.progress_saved {
     last Handles.update returned some(entry)
       and entry.snapshot is some(saved)
-      and runner.no_slice_passed(saved.steps)
+      and slices.no_slice_passed(saved.steps)
   }
 
   var attempt = Attempt(:new_call, copy first, limits)
   runner.run(edit attempt)
   work = attempt.work
-  if work.is_finished() { return runner.finish(work, () => replies.finished(id, work)) }
+  if work.is_finished() { return slices.finish(work, () => replies.finished(id, work)) }
   if tasks.is_canceled() { fail Canceled {} }  // Nobody would ever learn the handle.
   if listener.is_draining() { return shutting_down(id) }
   if attempt.was_turned_away { return no_room_to_wait(id) }
@@ -203,7 +204,7 @@ fn advance(handle: Handle, limits: Limits) -> Outcome? {
   var attempt = {
     saved = try Handles.get(handle, Clock.monotonic())
     snapshot = snapshot_in(saved)
-    first = runner.begin(:light, () => copy snapshot.job.value)
+    first = slices.begin(:light, () => copy snapshot.job.value)
     Attempt(:resume(handle), first, limits, saved.is_known_slow)
   }
 
@@ -228,7 +229,7 @@ fn reply_with(id: CallId, handle: Handle, outcome: Outcome) -> Reply {
   }
 
   work = outcome.attempt.work
-  if work.is_finished() { return runner.finish(work, () => replies.finished(id, work)) }
+  if work.is_finished() { return slices.finish(work, () => replies.finished(id, work)) }
   if listener.is_draining() { return shutting_down(id) }
   if outcome.attempt.was_turned_away { return no_room_to_wait(id) }
   replies.paused(

@@ -1,4 +1,4 @@
-// Runs jobs on helper threads, a slice at a time, so that they take turns and can stop on time.
+// Takes a job through its stages: stints of simplifying, the lanes for quick jobs, and a seat.
 import tasks
 import ./attempt { Attempt }
 import ./handles { Handle, Handles }
@@ -8,42 +8,10 @@ import ./origin
 import ./parking { Parked }
 import ./queues { Queue, SliceQueue }
 import ./room { Bulk, Room }
-
-// How much a slice does, in the bytes that its steps read. A megabyte takes a few milliseconds.
-const first_slice_work = 128 << 10
-const slice_work = 4 << 20
+import ./stints
 
 // One of the job's calculations has outgrown the largest seat.
 pub data TooLarge {}
-
-// The connection has ended, so there's nobody to reply to.
-pub data Canceled {}
-
-// Makes a job and runs its first slice. That ignores the call's deadline, so that every call makes
-// progress, and a flawed diagram is refused however little time it was given.
-pub fn begin<E: Copy>(bulk: Bulk, make: pure fn() -> Job fails E) -> Job fails E | Canceled {
-  queue: SliceQueue = if bulk is :light { :prompt } else { :heavy_request }
-  queue.compute(forever, () => after_first_slice(make())) else fail Canceled {}
-}
-
-// A few crossings need no handle, even if they're simplified first.
-fn after_first_slice(work: Job) -> Job {
-  claim result.continues(work)
-
-  next = work.advanced(first_slice_work)
-  if work.is_simplifying() and not next.is_simplifying() {
-    next.advanced(first_slice_work)
-  } else {
-    next
-  }
-}
-
-// Runs the work of writing out a finished job's result. That's slow for a long polynomial, so only
-// a job that a first slice could read shares their queue.
-pub fn finish<R: Copy + Owned>(work: Job, write: pure fn() -> R) -> R fails Canceled {
-  queue: SliceQueue = if work.bytes() <= first_slice_work { :prompt } else { :large_result }
-  queue.compute(forever, write) else fail Canceled {}
-}
 
 // Advances the job until it finishes, the deadline passes, the call is canceled or turned away, or
 // the server shuts down.
@@ -60,7 +28,7 @@ pub fn run(edit attempt: Attempt) fails TooLarge {
   // Whether a job is too large depends on all of its steps, and not on where its slices ended.
   claim succeeds == attempt.work.has_always_fit(attempt.limits.memory.total / 8)
 
-  simplify(edit attempt)
+  stints.simplify(edit attempt)
   if attempt.can_go_on() {
     fallback = origin.prepare_fallback(attempt)
     run_in_lanes(edit attempt, fallback)
@@ -88,61 +56,6 @@ fn run_as_slow_call(edit attempt: Attempt, fallback: Job) {
     attempt.was_turned_away = true
   } else {
     seat_for(attempt).enter_or_park(edit attempt, fallback)
-  }
-}
-
-// No slice that this call ran took the job further than `steps`.
-pub spec fn no_slice_passed(steps: Int) -> Bool {
-  every after_slice(_, _, _, _) returned sliced {
-    if sliced is some(work) { work.steps_taken() <= steps }
-  }
-}
-
-// A job can grow by about as much as it reads, so a small seat passes its size as `max_work`.
-pub fn after_slice(queue: SliceQueue, work: Job, max_wait: Duration, max_work: Size) -> Job? {
-  claim if result is some(after) { after.continues(work) }
-
-  queue.compute(max_wait, () => work.advanced(min(slice_work, max_work)))
-}
-
-// How long simplifying will take can't be foreseen, so it's done in ever longer stints. A job only
-// waits for others of about its size that have had as few, and keeps no calculation out of a lane.
-pub table Stint | max_work: Size? | queue: SliceQueue | slice_work: Size {
-  glance        | 256 << 10       | :first_stint      | 256 << 10
-  brief         | 1 << 20         | :later_stint      | 1 << 20
-  medium        | 4 << 20         | :later_stint      | 1 << 20
-  long          | 16 << 20        | :later_stint      | 1 << 20
-  last          | none            | :later_stint      | 1 << 20
-}
-
-// A stint lasts this much longer for each crossing that it removes, so a huge diagram that's
-// quickly coming undone needs only the first.
-const work_per_removed_crossing = 2 << 10
-
-fn simplify(edit attempt: Attempt) {
-  claim attempt.continues(old attempt)
-
-  limits = attempt.limits
-  for stint in Stint.all {
-    invariant attempt.continues(old attempt)
-
-    if not attempt.work.is_simplifying() or not attempt.can_go_on() { return }
-    queue = Queue.stint(stint, size_class: attempt.work.crossings().bit_width())
-    _ = queue.run(limits.memory, limits.time_left(), () => run_stint(edit attempt, stint))
-  }
-}
-
-fn run_stint(edit attempt: Attempt, stint: Stint) {
-  claim attempt.continues(old attempt)
-
-  (work_before, crossings_before) = (attempt.work.work_done(), attempt.work.crossings())
-  while attempt.work.is_simplifying() and attempt.can_go_on() {
-    invariant attempt.continues(old attempt)
-
-    spent = attempt.work.work_done() - work_before
-    earned = work_per_removed_crossing * (crossings_before - attempt.work.crossings())
-    if stint.max_work is some(most) and spent >= most + earned { return }
-    if not attempt.run_slice(stint.queue, stint.slice_work) { return }
   }
 }
 
