@@ -6,7 +6,6 @@ import ./job { Job }
 import ./memory { Budget }
 import ./origin { Origin }
 import ./queues { SliceQueue }
-import ./runner
 import ./slices
 
 // `call_bytes` is the room that the call takes, apart from any seat.

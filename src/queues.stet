@@ -5,7 +5,6 @@ import server/slots
 import ./memory { Budget, Lane, Seat }
 import ./protocol { max_line_size }
 import ./room { Bulk }
-import ./runner
 import ./stints { Stint }
 
 // A call holds a place in one of these for a whole stage of its work. They're listed in the order

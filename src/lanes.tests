@@ -1,4 +1,7 @@
 import ./attempt { Limits }
+import ./handles { Handles }
+import ./room { Room }
+import ./runner { TooLarge }
 import ./samples
 
 const budget = Budget { total: 64 << 20 }
@@ -13,11 +16,11 @@ fn new_attempt(work: Job, time: Duration) -> Attempt {
 test "a job that looks slow is tried in the doubtful lane until it has outgrown it" {
   first = job.for_jones(samples.torus_knot(14, 15))
   var untried = new_attempt(first, time: 0s)
-  run(edit untried)
+  runner.run(edit untried)
   expect lanes_for(first, untried.is_known_slow, budget) == [Lane.doubtful]
 
   var tried = new_attempt(first, time: 1s)
-  expect run(edit tried) fails TooLarge {}
+  expect runner.run(edit tried) fails TooLarge {}
   expect lanes_for(first, tried.is_known_slow, budget).is_empty()
 }
 
@@ -25,6 +28,6 @@ test "once a job is simplified, it waits where the simplified diagram would" {
   set_time_limit(120s)
   work = job.for_jones(samples.disguised_torus_knot(14, 15, rounds: 20), simplify: true)
   var attempt = new_attempt(work, time: 1s)
-  expect run(edit attempt) fails TooLarge {}
+  expect runner.run(edit attempt) fails TooLarge {}
   expect attempt.is_known_slow
 }
