@@ -136,11 +136,8 @@ fn go_on(id: CallId, first: Job, limits: Limits) -> Reply {
 
   var attempt = Attempt(:new_call, copy first, limits)
   runner.run(edit attempt)
-  work = attempt.work
-  if work.is_finished() { return slices.finish(work, () => replies.finished(id, work)) }
   if tasks.is_canceled() { fail Canceled {} }  // Nobody would ever learn the handle.
-  if listener.is_draining() { return shutting_down(id) }
-  if attempt.was_turned_away { return no_room_to_wait(id) }
+  if reply_unless_paused(id, attempt) is some(reply) { return reply }
 
   // The first slice is small, so the call gets a handle even if there's no room for the rest.
   handle = "{uuid.v4(Random.bytes(16))}"
@@ -148,7 +145,7 @@ fn go_on(id: CallId, first: Job, limits: Limits) -> Reply {
     return replies.refused(id, :busy, "the time ran out, and there's no room for another handle")
   }
 
-  reply_with(id, handle, Outcome { saved: attempt.save_to(handle), attempt })
+  paused(id, handle, attempt.save_to(handle), attempt.furthest_steps)
 }
 
 spec fn is_done_from(reply: Done, first: Job) -> Bool {
@@ -175,24 +172,26 @@ spec fn is_compared_from(reply: Compared, first: Job) -> Bool {
   }
 }
 
-// Calls take turns with a handle, so each goes on from where the last one stopped, even if that
-// one's connection has dropped and nobody knows yet. One whose time runs out first still does its
-// first slice.
 fn resume(id: CallId, limits: Limits, handle: Handle) -> Reply {
-  turn = Queue.handle(handle)
-  outcome = turn.run(limits.memory, 0s, () => advance(handle, limits)) else {
-    var stay = Room.stay(limits.call_bytes)
-    if stay is none {
-      return if listener.is_draining() { shutting_down(id) } else { no_room_to_wait(id) }
-    }
+  turn = take_turn(handle, limits, () => advance(handle, limits)) else return cut_short(id)
+  Outcome { attempt, saved } = turn else return unknown_handle(id)
+  reply_unless_paused(id, attempt) else paused(id, handle, saved, attempt.furthest_steps)
+}
 
-    turn.run(limits.memory, limits.time_left(), () => {
-      stay = none
-      advance(handle, limits)
-    }) else advance(handle, limits)
-  }
+// Calls take turns with a handle, so each goes on from where the last one stopped, even if that
+// one's connection has dropped and nobody knows yet. Returns none if the call would have to wait,
+// and there's no room for that.
+fn take_turn<R, E>(handle: Handle, limits: Limits, work: fn() -> R fails E) -> R? fails E {
+  // The wait may take hours, so it counts as a slow call.
+  var stay = Room.stay(limits.call_bytes)
+  max_wait = if stay is none { 0s } else { limits.time_left() }
+  in_turn = Queue.handle(handle).run(limits.memory, max_wait, () => {
+    stay = none  // The runner takes its own if the job is slow, and one call mustn't hold two.
+    work()
+  })
 
-  reply_with(id, handle, outcome else return unknown_handle(id))
+  // A call whose time ran out while it waited still does its first slice, out of turn.
+  if in_turn is none and stay is not none { some(work()) } else { in_turn }
 }
 
 // How far a call got, and what its handle held afterward.
@@ -217,27 +216,43 @@ fn advance(handle: Handle, limits: Limits) -> Outcome? {
   Outcome { saved: attempt.save_to(handle), attempt }
 }
 
-fn reply_with(id: CallId, handle: Handle, outcome: Outcome) -> Reply {
-  claim if succeeds and not outcome.attempt.work.is_finished() {
-    result is :paused(_) | :refused(_)
+// Decides how a call ends, once its attempt has stopped. Returns none if its time just ran out.
+fn reply_unless_paused(id: CallId, attempt: Attempt) -> Reply? {
+  claim if succeeds and result is some(reply) and not attempt.work.is_finished() {
+    reply is :refused(_)
   }
 
-  claim if succeeds and result is :done(reply) { replies.is_rightly_named(reply) }
-  claim if succeeds and says_time_ran_out(result) { last listener.is_draining returned false }
-  claim if succeeds and result is :paused(reply) and reply.progress_saved {
-    outcome.saved?.snapshot is some(saved) and saved.steps >= outcome.attempt.furthest_steps
+  claim if succeeds and result is some(:done(reply)) { replies.is_rightly_named(reply) }
+  claim if succeeds { result is not some(:paused(_)) }
+  claim if succeeds and (result is none or (result is some(reply) and says_time_ran_out(reply))) {
+    last listener.is_draining returned false
   }
 
-  work = outcome.attempt.work
+  work = attempt.work
   if work.is_finished() { return slices.finish(work, () => replies.finished(id, work)) }
-  if listener.is_draining() { return shutting_down(id) }
-  if outcome.attempt.was_turned_away { return no_room_to_wait(id) }
-  replies.paused(
-    id,
-    handle,
-    snapshot_in(outcome.saved else return unknown_handle(id)).job.value,
-    outcome.attempt.furthest_steps,
-  )
+  if attempt.was_turned_away or listener.is_draining() { return cut_short(id) }
+  none
+}
+
+// Refuses a call that had to stop before its time ran out. At shutdown a handle would be no use,
+// since it ends with the server, and nor would trying again.
+fn cut_short(id: CallId) -> Reply {
+  if listener.is_draining() {
+    replies.refused(id, :shutting_down, "the server is shutting down")
+  } else {
+    replies.refused(id, :busy, "there's no room for another slow call")
+  }
+}
+
+// `saved` is what the handle holds, which is none if it was forgotten during the call.
+fn paused(id: CallId, handle: Handle, saved: Entry?, furthest_steps: Size) -> Reply {
+  claim if succeeds { result is :paused(_) | :refused(_) }
+  claim if succeeds and result is :paused(reply) and reply.progress_saved {
+    saved?.snapshot is some(snapshot) and snapshot.steps >= furthest_steps
+  }
+
+  entry = saved else return unknown_handle(id)
+  replies.paused(id, handle, snapshot_in(entry).job.value, furthest_steps)
 }
 
 fn snapshot_in(entry: Entry) -> Snapshot { entry.snapshot else fail TooLarge {} }
@@ -246,15 +261,6 @@ fn forget(id: CallId, handle: Handle) -> Reply {
   claim not says_time_ran_out(result) and result is not :done(_)
 
   if Handles.forget(handle) { :forgotten(Forgotten { id }) } else { unknown_handle(id) }
-}
-
-// A handle would be no use, since it ends with the server.
-fn shutting_down(id: CallId) -> Reply {
-  replies.refused(id, :shutting_down, "the server is shutting down")
-}
-
-fn no_room_to_wait(id: CallId) -> Reply {
-  replies.refused(id, :busy, "there's no room for another slow call")
 }
 
 fn unknown_handle(id: CallId) -> Reply {

@@ -27,8 +27,8 @@ fn send_again(handle: Str, time_ms: Milliseconds) -> Reply {
 }
 
 fn as_paused(reply: Reply) -> Paused {
-  :paused(paused) = reply else panic("it should have paused")
-  paused
+  :paused(pause) = reply else panic("it should have paused")
+  pause
 }
 
 test "the largest paused job goes on while others hold the seats, from wherever it paused" {
@@ -216,11 +216,11 @@ test "a resume that had to wait goes on from its handle, and doesn't begin again
 
   first = job.for_jones(knot)
   all_work = first.advanced(to_the_end).work_done()
-  paused = add_handle("paused", first, work => work.work_done() >= all_work * 3 / 4)
+  partway = add_handle("paused", first, work => work.work_done() >= all_work * 3 / 4)
   _ = add_handle(
     "larger",
     job.for_jones(samples.torus_knot(9, 10)),
-    work => work.bytes() > 2 * paused.bytes(),
+    work => work.bytes() > 2 * partway.bytes(),
   )
 
   started = Clock.monotonic()
@@ -302,6 +302,31 @@ test "a call that resumes a handle which is in use is paused in its own time" {
       expect 1.5s <= Clock.monotonic() - started < 1.6s
     }
   })
+}
+
+test "a resume only needs room for a slow call while it waits, and never needs it twice" {
+  set_time_limit(120s)
+  knot = samples.torus_knot(8, 9)
+  (whole, handle) = (send(knot, 10_000), as_paused(send(knot, 0)).handle)
+  while_slow_calls_fill_their_room(() => {
+    while_full([:handle(handle)], () => { expect is_busy(send_again(handle, 10_000)) })
+    expect as_paused(send_again(handle, 0)).progress_saved
+  })
+
+  // With room for just this call, it waits for the handle and then takes a seat.
+  add_larger_handles(bytes: 1)
+  call_bytes = room.needed_for(:resume(ResumeCall { id: "knot", handle }))
+  others = Room.stay(budget.for_share(:calls) * 3 / 4 - call_bytes)
+  started = Clock.monotonic()
+  tasks.each_index(2, n => {
+    if n == 0 {
+      while_full([:handle(handle)], () => { _ = tasks.sleep(1s) })
+    } else {
+      expect send_again(handle, 10_000) == whole and Clock.monotonic() - started >= 1s
+    }
+  })
+
+  expect others is not none
 }
 
 fn send_to_simplify_first(crossings: [Crossing], time_ms: Milliseconds) -> Reply {
