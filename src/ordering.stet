@@ -31,13 +31,18 @@ pub fn choose(diagram: Diagram) -> List<Size> {
 
   starts = max_effort.ceil_div(2 * count)
   orders = pieces_of(diagram).map(piece => piece.best_order(starts))
-  var turns = List.filled(count, 0), next_turn = 0
-  for order in orders.sorted_by(order => -order.cost / F64(order.crossings.size)) {
-    for crossing in order.crossings {
-      turns[crossing] = next_turn
-      next_turn += 1
-    }
-  }
+  costliest_first = orders.sorted_by(order => -order.cost / F64(order.crossings.size))
+  as_permutation(costliest_first.flat_map(order => order.crossings), count)
+}
+
+// Returns `proposed` unchanged if it has each crossing once, as the search's orders do. The proof
+// of the polynomial relies on that, but the search isn't proved. So this sorts all the crossings by
+// their turns in `proposed`, which gives each one once whatever the search did.
+fn as_permutation(proposed: [Size], count: Size) -> List<Size> {
+  claim has_each_once(result, count)
+
+  var turns = List.filled(count, 0)
+  for turn, crossing in proposed { turns[crossing] = turn }
 
   List<Size>.filled_by(count, crossing => crossing).sorted_by(crossing => turns[crossing])
 }
@@ -80,30 +85,43 @@ fn neighbors_of(diagram: Diagram, crossing: Size) -> [Size; 4] {
 
 // The result has the diagram's own numbers.
 fn Piece.best_order(self, max_starts: Size) -> Order {
-  best = @search(min(max_starts, @crossings.size))
-  Order { ..best, crossings: best.crossings.map(place => @crossings[place]) }
+  var search = Search { best: @greedy_order(0, :oldest), effort: @crossings.size }
+  search.try_spread_starts(self, min(max_starts, @crossings.size))
+  search.try_ends(self)
+  Order { ..search.best, crossings: search.best.crossings.map(place => @crossings[place]) }
 }
 
-// Tries starts from all over the list. But a long piece has to be swept from one end, or it's cut
-// in two places at once, and its ends may be listed anywhere. An order finishes at an end, so each
-// of the last few tries starts where the one before it finished.
-fn Piece.search(self, starts: Size) -> Order {
-  count = @crossings.size
-  var best = @greedy_order(0, :oldest), effort = count, finish: Size = 0
-  for at in 0..starts + turnarounds {
-    // Searching would cost more than it saves.
-    if best.cost < F64(effort) { break }
-    if at == starts { finish = best.finish() }
+// `effort` counts the crossings that have been visited.
+data Search { best: Order, effort: Size }
 
-    first = if at < starts { at * count / starts } else { finish }
-    (oldest, newest) = (@greedy_order(first, :oldest), @greedy_order(first, :newest))
-    order = if newest.cost < oldest.cost { newest } else { oldest }
-    finish = order.finish()
-    if order.cost < best.cost { best = order }
-    effort += 2 * count
+// Tries starts from all over the piece's list.
+fn Search.try_spread_starts(edit self, piece: Piece, starts: Size) {
+  for at in 0..starts {
+    if @costs_more_than_it_saves() { return }
+    _ = @try_start(piece, at * piece.crossings.size / starts)
   }
+}
 
-  best
+// A long piece has to be swept from one end, or it's cut in two places at once, and its ends may be
+// listed anywhere. An order finishes at an end, so each try starts where the one before finished.
+fn Search.try_ends(edit self, piece: Piece) {
+  var end = @best.finish()
+  for _ in 0..turnarounds {
+    if @costs_more_than_it_saves() { return }
+    end = @try_start(piece, end)
+  }
+}
+
+fn Search.costs_more_than_it_saves(self) -> Bool { @best.cost < F64(@effort) }
+
+// Tries both ways of breaking ties from `first`, and returns where the better one finishes.
+fn Search.try_start(edit self, piece: Piece, first: Size) -> Size {
+  (oldest, newest) = (piece.greedy_order(first, :oldest), piece.greedy_order(first, :newest))
+  order = if newest.cost < oldest.cost { newest } else { oldest }
+  finish = order.finish()
+  if order.cost < @best.cost { @best = order }
+  @effort += 2 * piece.crossings.size
+  finish
 }
 
 fn Order.finish(self) -> Size { @crossings.last() else panic("a piece has a crossing") }
