@@ -40,11 +40,6 @@ pub spec fn Attempt.keeps_furthest_of(self, before: Attempt) -> Bool {
   @furthest_steps >= before.furthest_steps and slices.no_slice_passed(@furthest_steps)
 }
 
-// The same, and its work hasn't gone back.
-pub spec fn Attempt.continues(self, before: Attempt) -> Bool {
-  @work.continues(before.work) and @keeps_furthest_of(before)
-}
-
 // Returns the work that it had. Nothing else changes `work`, so the furthest point can't be missed.
 pub fn Attempt.replace_work(edit self, take next: Job) -> Job {
   @furthest_steps = max(@furthest_steps, next.steps())
@@ -53,12 +48,16 @@ pub fn Attempt.replace_work(edit self, take next: Job) -> Job {
 
 // `later` has to be a later stage of the same job.
 pub fn Attempt.catch_up_with(edit self, later: Job) {
+  claim @work.continues(old @work) and @work.steps_taken() == later.steps_taken()
+  claim @furthest_steps >= old @furthest_steps
+
   _ = @replace_work(@work.caught_up_with(later))
 }
 
 // Returns false if the slice's turn doesn't come in time, or the call is canceled.
 pub fn Attempt.run_slice(edit self, queue: SliceQueue, max_work: Size) -> Bool {
-  claim @continues(old self)
+  claim @work.continues(old @work)
+  claim @keeps_furthest_of(old self)
 
   next = slices.after_slice(queue, @work, @limits.time_left(), max_work) else return false
   _ = @replace_work(next)

@@ -8,11 +8,13 @@ import ./places { Place }
 pub fn run_in_lanes(edit attempt: Attempt, fallback: Job) {
   proved require attempt.work.continues(fallback)
 
-  claim attempt.work.continues(fallback) and attempt.keeps_furthest_of(old attempt)
+  claim attempt.work.continues(fallback)
+  claim attempt.keeps_furthest_of(old attempt)
 
   work_before = attempt.work.work_done()
   for lane in lanes_for(attempt.work, attempt.is_known_slow, attempt.limits.memory) {
-    invariant attempt.work.continues(fallback) and attempt.keeps_furthest_of(old attempt)
+    invariant attempt.work.continues(fallback)
+    invariant attempt.keeps_furthest_of(old attempt)
 
     Place.lane(lane).enter_or_park(edit attempt, fallback)
     if lane is :doubtful and has_outgrown(attempt, lane, work_before) {
@@ -32,11 +34,13 @@ fn lanes_for(work: Job, is_known_slow: Bool, memory: Budget) -> List<Lane> {
 
 // Also stops if the job proves too slow or too large for the lane.
 pub fn run_in_lane(edit attempt: Attempt, lane: Lane) {
-  claim attempt.continues(old attempt)
+  claim attempt.work.continues(old attempt.work)
+  claim attempt.keeps_furthest_of(old attempt)
 
   work_before = attempt.work.work_done()
   while attempt.can_go_on() and not has_outgrown(attempt, lane, work_before) {
-    invariant attempt.continues(old attempt)
+    invariant attempt.work.continues(old attempt.work)
+    invariant attempt.keeps_furthest_of(old attempt)
 
     if not attempt.run_slice(:in_lane, attempt.limits.memory.for_lane(lane)) { return }
   }

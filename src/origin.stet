@@ -29,6 +29,15 @@ pub fn Origin.saved(self) -> Snapshot? {
   }
 }
 
+// If the call is a resume, it has looked at its handle, and its work is at least as far on as that.
+pub spec fn is_not_behind_handle(attempt: Attempt) -> Bool {
+  if attempt.origin is :resume(own) {
+    last Handles.get(handle, _) returned entry
+      and handle == own
+      and attempt.work.steps_taken() >= (entry?.snapshot?.steps else 0)
+  }
+}
+
 // Returns the call's handle if that holds the largest paused job.
 pub fn Origin.handle_if_largest(self) -> Handle? {
   match self {

@@ -5,6 +5,7 @@ import ./handles { Handles }
 import ./job { Job }
 import ./lanes
 import ./memory { Lane, Seat }
+import ./origin
 import ./parking { Parked }
 import ./queues { Queue }
 import ./seats
@@ -13,7 +14,8 @@ pub type Place = lane(Lane) | seat(Seat)
 
 // Runs the job there. Returns false if the place doesn't come free in time.
 pub fn Place.enter(self, edit attempt: Attempt, max_wait: Duration) -> Bool {
-  claim attempt.continues(old attempt)
+  claim attempt.work.continues(old attempt.work)
+  claim attempt.keeps_furthest_of(old attempt)
 
   memory = attempt.limits.memory
   @queue().run(memory, max_wait, () => @run(edit attempt)) is not none
@@ -24,7 +26,8 @@ pub fn Place.enter(self, edit attempt: Attempt, max_wait: Duration) -> Bool {
 pub fn Place.enter_or_park(self, edit attempt: Attempt, fallback: Job) {
   proved require attempt.work.continues(fallback)
 
-  claim attempt.work.continues(fallback) and attempt.keeps_furthest_of(old attempt)
+  claim attempt.work.continues(fallback)
+  claim attempt.keeps_furthest_of(old attempt)
 
   if @enter(edit attempt, max_wait: 0s) { return }
 
@@ -46,6 +49,9 @@ fn Place.queue(self) -> Queue {
 }
 
 fn Place.run(self, edit attempt: Attempt) {
+  claim attempt.work.continues(old attempt.work)
+  claim attempt.keeps_furthest_of(old attempt)
+
   match self {
     :lane(lane) => lanes.run_in_lane(edit attempt, lane)
     :seat(seat) => seats.run_in_seat(edit attempt, seat)
@@ -74,7 +80,9 @@ fn park(edit attempt: Attempt, fallback: Job) -> Ticket {
 
 // Takes whatever is furthest, of the work that's still parked and the handle's.
 fn Ticket.take_back(self, edit attempt: Attempt) {
-  claim attempt.continues(old attempt)
+  claim attempt.work.continues(old attempt.work)
+  claim attempt.keeps_furthest_of(old attempt)
+  claim origin.is_not_behind_handle(attempt)
 
   if Handles.unpark(@key) is some(parked) { attempt.catch_up_with(parked.value) }
   if attempt.origin.saved() is some(saved) and saved.steps > attempt.work.steps() {

@@ -14,6 +14,7 @@ pub data TooLarge {}
 // the server shuts down.
 pub fn run(edit attempt: Attempt) fails TooLarge {
   // A job only goes back if it's being resumed, and its handle can't give it back after a wait.
+  // That it takes back all that the handle does have is claimed of `Ticket.take_back`.
   claim if attempt.origin is :new_call {
     attempt.work.continues(old attempt.work)
   } else {
@@ -39,7 +40,8 @@ pub fn run(edit attempt: Attempt) fails TooLarge {
 fn run_as_slow_call(edit attempt: Attempt, fallback: Job) {
   proved require attempt.work.continues(fallback)
 
-  claim attempt.work.continues(fallback) and attempt.keeps_furthest_of(old attempt)
+  claim attempt.work.continues(fallback)
+  claim attempt.keeps_furthest_of(old attempt)
 
   stay = Room.stay(attempt.limits.call_bytes)
   if stay is not none and seats.place_for(attempt).enter(edit attempt, max_wait: 0s) { return }

@@ -17,11 +17,13 @@ pub table Stint | max_work: Size? | queue: SliceQueue | slice_work: Size {
 const work_per_removed_crossing = 2 << 10
 
 pub fn simplify(edit attempt: Attempt) {
-  claim attempt.continues(old attempt)
+  claim attempt.work.continues(old attempt.work)
+  claim attempt.keeps_furthest_of(old attempt)
 
   limits = attempt.limits
   for stint in Stint.all {
-    invariant attempt.continues(old attempt)
+    invariant attempt.work.continues(old attempt.work)
+    invariant attempt.keeps_furthest_of(old attempt)
 
     if not attempt.work.is_simplifying() or not attempt.can_go_on() { return }
     queue = Queue.stint(stint, size_class: attempt.work.crossings().bit_width())
@@ -30,11 +32,13 @@ pub fn simplify(edit attempt: Attempt) {
 }
 
 fn run_stint(edit attempt: Attempt, stint: Stint) {
-  claim attempt.continues(old attempt)
+  claim attempt.work.continues(old attempt.work)
+  claim attempt.keeps_furthest_of(old attempt)
 
   (work_before, crossings_before) = (attempt.work.work_done(), attempt.work.crossings())
   while attempt.work.is_simplifying() and attempt.can_go_on() {
-    invariant attempt.continues(old attempt)
+    invariant attempt.work.continues(old attempt.work)
+    invariant attempt.keeps_furthest_of(old attempt)
 
     spent = attempt.work.work_done() - work_before
     earned = work_per_removed_crossing * (crossings_before - attempt.work.crossings())
