@@ -9,7 +9,8 @@ import sys
 
 sys.path.insert(0, str(pathlib.Path(__file__).parent.parent / "test"))
 from support.batches import finish_in_rounds
-from support.knots import Client, running_server, terms, torus_knot, torus_terms
+from support.client import Client, running_server, terms
+from support.diagrams import torus_knot, torus_terms
 
 for reorder in [list.sort, random.Random(1).shuffle]:
     with running_server("--memory-mb", "330"):

@@ -8,7 +8,8 @@ import sys
 import time
 
 sys.path.insert(0, str(pathlib.Path(__file__).parent.parent / "test"))
-from support.knots import Client, braid_closure, running_server
+from support.client import Client, running_server
+from support.diagrams import braid_closure
 
 with running_server():
     client = Client()

@@ -7,7 +7,7 @@ import pathlib
 import sys
 
 sys.path.insert(0, str(pathlib.Path(__file__).parent.parent / "test"))
-from support.knots import Client, running_server
+from support.client import Client, running_server
 from support.lookalikes import check_names
 from support.names import SMALL_KNOTS
 

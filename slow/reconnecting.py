@@ -8,13 +8,12 @@ import sys
 import time
 
 sys.path.insert(0, str(pathlib.Path(__file__).parent.parent / "test"))
-from support.knots import Client, running_server, terms, torus_knot, torus_terms
-
-AN_HOUR = 3_600_000
+from support.client import AN_HOUR, Client, running_server, terms
+from support.diagrams import SLOW_KNOT, torus_terms
 
 
 def start(client):
-    handle = client.call("jones", crossings=torus_knot(13, 14), time_ms=0)["handle"]
+    handle = client.call("jones", crossings=SLOW_KNOT, time_ms=0)["handle"]
     client.send("resume", handle=handle, time_ms=AN_HOUR)
     return handle
 

@@ -7,10 +7,10 @@ import pathlib
 import sys
 
 sys.path.insert(0, str(pathlib.Path(__file__).parent.parent / "test"))
+from support.diagrams import LARGEST_KNOT
 from support.floods import flood, server_within_its_memory
-from support.knots import torus_knot
 
 for simplify in [False, True]:
     for connections in [1, 9]:
         with server_within_its_memory(f"simplify={simplify} on {connections} connections"):
-            flood(900, connections, op="jones", crossings=torus_knot(70, 71), simplify=simplify, time_ms=25_000)
+            flood(900, connections, op="jones", crossings=LARGEST_KNOT, simplify=simplify, time_ms=25_000)

@@ -2,8 +2,8 @@
 """Checks the built server's polynomials for diagrams too large for the plain model."""
 import random
 
-from support.knots import Client, braid_closure, projection, running_server, terms
-from support.knots import terms_in_text, torus_knot, torus_terms
+from support.client import Client, running_server, terms, terms_in_text
+from support.diagrams import braid_closure, projection, torus_knot, torus_terms
 
 
 def every_view_of_a_knot_has_the_same_polynomial(client):

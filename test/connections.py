@@ -6,11 +6,9 @@ import select
 import socket
 import time
 
+from support.client import AN_HOUR, Client
+from support.diagrams import LARGEST_KNOT, SLOW_KNOT
 from support.floods import flood, server_within_its_memory, trivial_calls_are_answered
-from support.knots import Client, torus_knot
-
-LARGEST, SMALL = torus_knot(70, 71), torus_knot(13, 14)
-AN_HOUR = 3_600_000
 
 _, most_files = resource.getrlimit(resource.RLIMIT_NOFILE)
 resource.setrlimit(resource.RLIMIT_NOFILE, (most_files, most_files))
@@ -32,7 +30,7 @@ def send_what_fits(clients, text):
 
 
 def large_comparisons_on_hundreds():
-    flood(400, 400, op="compare", left=LARGEST, right=LARGEST, simplify=True, time_ms=3_000)
+    flood(400, 400, op="compare", left=LARGEST_KNOT, right=LARGEST_KNOT, simplify=True, time_ms=3_000)
 
 
 def unfinished_lines():
@@ -44,7 +42,7 @@ def unfinished_lines():
 
 def a_thousand_connections_with_batches():
     clients = [Client() for _ in range(1_000)]
-    call = json.dumps({"op": "jones", "id": "call", "crossings": SMALL, "time_ms": AN_HOUR}).encode() + b"\n"
+    call = json.dumps({"op": "jones", "id": "call", "crossings": SLOW_KNOT, "time_ms": AN_HOUR}).encode() + b"\n"
     send_what_fits(clients, call * 30)
     trivial_calls_are_answered(Client())
 

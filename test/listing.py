@@ -1,6 +1,7 @@
 #!/usr/bin/env python3
 """Checks a listing of more handles than one reply may have."""
-from support.knots import Client, running_server, torus_knot
+from support.client import Client, running_server
+from support.diagrams import torus_knot
 
 KNOTS = [torus_knot(6, turns) for turns in range(7, 17)]
 

@@ -4,16 +4,14 @@ import json
 import socket
 import time
 
-from support.knots import Client, running_server, terms, torus_knot, torus_terms
-
-VERY_SLOW = torus_knot(14, 15)
-AN_HOUR = 3_600_000
+from support.client import AN_HOUR, Client, running_server, terms
+from support.diagrams import VERY_SLOW_KNOT, torus_knot, torus_terms
 
 
 def trivial_diagrams_overtake_hundreds_of_slow_ones(client):
     started = time.monotonic()
     for n in range(400):
-        crossings = torus_knot(2, 3) if n % 2 else VERY_SLOW
+        crossings = torus_knot(2, 3) if n % 2 else VERY_SLOW_KNOT
         client.send("jones", id=str(n), crossings=crossings, time_ms=10_000)
     replies = [client.receive() for _ in range(400)]
     assert [reply["status"] for reply in replies] == ["done"] * 200 + ["paused"] * 200
@@ -24,10 +22,10 @@ def trivial_diagrams_overtake_hundreds_of_slow_ones(client):
 
 
 def each_kind_of_call_stops_when_its_time_is_up(client):
-    handle = client.call("jones", crossings=VERY_SLOW, time_ms=0)["handle"]
+    handle = client.call("jones", crossings=VERY_SLOW_KNOT, time_ms=0)["handle"]
     calls = {
-        "jones": {"crossings": VERY_SLOW},
-        "compare": {"left": [], "right": VERY_SLOW},
+        "jones": {"crossings": VERY_SLOW_KNOT},
+        "compare": {"left": [], "right": VERY_SLOW_KNOT},
         "resume": {"handle": handle},
     }
     started = time.monotonic()
@@ -40,17 +38,17 @@ def each_kind_of_call_stops_when_its_time_is_up(client):
 
 
 def a_client_that_has_finished_sending_gets_its_replies(client):
-    client.send("jones", crossings=VERY_SLOW, time_ms=3_000)
+    client.send("jones", crossings=VERY_SLOW_KNOT, time_ms=3_000)
     client.socket.sendall(b'{"op":"jones","id":"no newline","crossings":[]}')
     client.socket.shutdown(socket.SHUT_WR)
     assert [json.loads(line)["status"] for line in client.replies] == ["done", "paused"]
 
 
 def a_client_that_leaves_frees_its_seats_and_keeps_its_progress(leaver, client):
-    first = client.call("jones", crossings=VERY_SLOW, time_ms=0)
+    first = client.call("jones", crossings=VERY_SLOW_KNOT, time_ms=0)
     leaver.send("resume", handle=first["handle"], time_ms=AN_HOUR)
     for _ in range(100):
-        leaver.send("jones", crossings=VERY_SLOW, time_ms=AN_HOUR)
+        leaver.send("jones", crossings=VERY_SLOW_KNOT, time_ms=AN_HOUR)
     time.sleep(3)
     leaver.close()
     reply = client.call("jones", crossings=torus_knot(11, 12), time_ms=300_000)
@@ -61,7 +59,7 @@ def a_client_that_leaves_frees_its_seats_and_keeps_its_progress(leaver, client):
 
 def a_shutdown_answers_every_open_call(client, server):
     for n in range(20):
-        client.send("jones", id=str(n), crossings=VERY_SLOW, time_ms=AN_HOUR)
+        client.send("jones", id=str(n), crossings=VERY_SLOW_KNOT, time_ms=AN_HOUR)
     assert client.call("jones", crossings=[])["status"] == "done"
     server.terminate()
     *replies, goodbye = map(json.loads, client.replies)
@@ -81,13 +79,13 @@ def a_shutdown_says_so_when_there_is_no_room_for_handles(client, server):
 
 def slow_calls_on_a_small_machine_wait_for_memory(client):
     for n in range(200):
-        client.send("jones", id=str(n), crossings=VERY_SLOW, time_ms=3_000)
+        client.send("jones", id=str(n), crossings=VERY_SLOW_KNOT, time_ms=3_000)
     outcomes = [reply.get("reason", reply["status"]) for reply in (client.receive() for _ in range(200))]
     assert set(outcomes) <= {"paused", "too_large"} and outcomes.count("paused") > 100
 
 
 def a_call_that_runs_out_of_memory_fails_alone(client):
-    assert client.call("jones", crossings=VERY_SLOW, time_ms=AN_HOUR)["reason"] == "failed"
+    assert client.call("jones", crossings=VERY_SLOW_KNOT, time_ms=AN_HOUR)["reason"] == "failed"
     assert terms(client.call("jones", crossings=torus_knot(7, 8))) == torus_terms(7, 8)
 
 

@@ -1,6 +1,7 @@
 #!/usr/bin/env python3
 """Checks that trivial calls don't wait while long results are written out, which takes real time."""
-from support.knots import Client, running_server, torus_knot
+from support.client import Client, running_server
+from support.diagrams import torus_knot
 
 LOOPS = [[2 * i, 2 * i, 2 * i + 1, 2 * i + 1] for i in range(2500)]  # a reply of megabytes
 LONG_CALLS = [

@@ -3,19 +3,19 @@
 import contextlib
 import time
 
+from support.client import AN_HOUR, Client
+from support.diagrams import LARGEST_KNOT, SLOW_KNOT, torus_knot
 from support.floods import flood, server_within_its_memory
-from support.knots import Client, torus_knot
 
-LARGEST, LONG, SMALL = torus_knot(70, 71), torus_knot(9, 501), torus_knot(13, 14)
-AN_HOUR = 3_600_000
+LONG = torus_knot(9, 501)
 
 
 def large_calls_on_one_connection():
-    flood(900, 1, op="jones", crossings=LARGEST, time_ms=3_000)
+    flood(900, 1, op="jones", crossings=LARGEST_KNOT, time_ms=3_000)
 
 
-def thousands_of_small_calls():
-    flood(3_000, 30, op="jones", crossings=SMALL, time_ms=3_000)
+def thousands_of_calls_with_few_crossings():
+    flood(3_000, 30, op="jones", crossings=SLOW_KNOT, time_ms=3_000)
 
 
 def batches_that_are_dropped():
@@ -41,9 +41,9 @@ def batches_that_are_dropped():
 def resumes_of_forgotten_handles():
     """Each holds on to megabytes of work, unless it puts that down while it waits."""
     with contextlib.closing(Client()) as client, contextlib.closing(Client()) as waiter:
-        for crossings in [LONG] * 4 + [SMALL] * 20:  # The first few take the seats.
+        for crossings in [LONG] * 4 + [SLOW_KNOT] * 20:  # The first few take the seats.
             reply = client.call("jones", crossings=crossings, time_ms=0)
-            while client.call("handles")["handles"][0]["bytes"] < (12 << 20 if crossings is SMALL else 2 << 20):
+            while client.call("handles")["handles"][0]["bytes"] < (12 << 20 if crossings is SLOW_KNOT else 2 << 20):
                 client.call("resume", handle=reply["handle"], time_ms=0)
             waiter.send("resume", handle=reply["handle"], time_ms=AN_HOUR)
             time.sleep(0.1)
@@ -57,7 +57,7 @@ def resumes_of_one_handle():
 
 for load in [
     large_calls_on_one_connection,
-    thousands_of_small_calls,
+    thousands_of_calls_with_few_crossings,
     batches_that_are_dropped,
     resumes_of_forgotten_handles,
     resumes_of_one_handle,

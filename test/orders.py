@@ -2,7 +2,8 @@
 """Checks that long, narrow diagrams are done in the default time, however they're written."""
 import random
 
-from support.knots import Client, running_server, terms, torus_knot, torus_terms
+from support.client import Client, running_server, terms
+from support.diagrams import torus_knot, torus_terms
 
 
 def shuffled(crossings, seed):

@@ -4,10 +4,8 @@ import random
 import select
 import time
 
-from support.knots import Client, braid_closure, projection, running_server, terms, torus_knot
-from support.knots import torus_terms
-
-AN_HOUR = 3_600_000
+from support.client import AN_HOUR, Client, running_server, terms
+from support.diagrams import SLOW_KNOT, braid_closure, projection, torus_knot, torus_terms
 
 
 def tangled_unknot(strands, rounds):
@@ -61,7 +59,7 @@ drawn = quick_ones_among(drawn_diagrams(random.Random(1)))
 assert drawn
 
 # These fill the large seats, and the medium ones as they wait for those.
-quick_ones_overtake([torus_knot(13, 14)] * 100, drawn)
+quick_ones_overtake([SLOW_KNOT] * 100, drawn)
 
 # These are narrow, so they look quick and fill a lane. But their coefficients are huge.
 quick_ones_overtake([braid_closure([1, -2] * 2500)] * 8, drawn)

@@ -5,7 +5,8 @@ import re
 import subprocess
 import sys
 
-from support.knots import PORT, Client, running_server, torus_knot
+from support.client import PORT, Client, running_server
+from support.diagrams import torus_knot
 
 README = (pathlib.Path(__file__).parent.parent / "README.md").read_text()
 EXAMPLE, OUTPUT = (re.search(f"```{kind}\n(.*?)```", README, re.DOTALL)[1] for kind in ["python", "text"])

@@ -3,7 +3,8 @@
 import random
 
 from support.batches import finish_in_rounds
-from support.knots import Client, running_server, terms, torus_knot, torus_terms
+from support.client import Client, running_server, terms
+from support.diagrams import torus_knot, torus_terms
 
 
 def resume_to_the_end(client, crossings):

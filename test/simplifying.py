@@ -4,12 +4,11 @@ import random
 import select
 import time
 
-from support.knots import Client, braid_closure, disguised, projection, random_walk, running_server
-from support.knots import terms, torus_knot, torus_terms
+from support.client import AN_HOUR, Client, running_server, terms
+from support.diagrams import LARGEST_KNOT, SLOW_KNOT, braid_closure, disguised, projection, random_walk, torus_knot, torus_terms
 from support.names import name_field
 from support.shortenings import has_shortening
 
-AN_HOUR = 3_600_000
 rng = random.Random(1)
 WALKS = [projection(random_walk(rng, 1_000), 0) for _ in range(20)]
 
@@ -46,7 +45,7 @@ def every_view_of_a_long_walk_has_the_same_polynomial(client):
 
 def the_largest_diagrams_are_simplified(client):
     assert has_shortening(torus_knot(50, 10)) and has_shortening(WALKS[0])
-    for crossings in [random_braid(30, 5_000), torus_knot(70, 71), torus_knot(50, 102), *WALKS]:
+    for crossings in [random_braid(30, 5_000), LARGEST_KNOT, torus_knot(50, 102), *WALKS]:
         smaller = simplified(client, crossings)
         again = client.call("simplify", **smaller, time_ms=600_000)
         assert (len(again["crossings"]), again["circles"]) == (len(smaller["crossings"]), smaller["circles"])
@@ -77,7 +76,7 @@ with running_server("--memory-mb", "8192"):
 
     slow = Client()
     for n in range(100):
-        slow.send("jones", crossings=torus_knot(13, 14), simplify=n % 2 == 0, time_ms=AN_HOUR)
+        slow.send("jones", crossings=SLOW_KNOT, simplify=n % 2 == 0, time_ms=AN_HOUR)
     time.sleep(4)  # so that they've taken their seats
     huge_diagrams_that_come_down_are_quick(Client())
     assert select.select([slow.socket], [], [], 0)[0] == [], "a slow call ended first"

@@ -3,7 +3,8 @@
 import select
 import time
 
-from support.knots import Client, running_server, torus_knot
+from support.client import Client, running_server
+from support.diagrams import torus_knot
 
 LONG = torus_knot(2, 4999)  # a request of 128 KB, and a reply of 108 KB
 

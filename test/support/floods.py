@@ -4,7 +4,8 @@ import contextlib
 import pathlib
 import re
 
-from .knots import Client, running_server, torus_knot
+from .client import Client, running_server
+from .diagrams import torus_knot
 
 LEAST_MB = 256
 

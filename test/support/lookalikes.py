@@ -6,7 +6,7 @@ the product of their polynomials. No named polynomial is such a product, unless 
 """
 import random
 
-from .knots import terms
+from .client import terms
 from .names import BY_POLYNOMIAL, name_field
 from .small_diagrams import codes_over, prime_shadows, shaken
 

@@ -1,5 +1,5 @@
 """The names that README.md promises, with the mirror images worked out."""
-from .knots import terms_in_text
+from .client import terms_in_text
 
 # Each knot's polynomial, and the most crossings that may be left if it's to be named.
 SMALL_KNOTS = {
