@@ -1,7 +1,7 @@
 #!/usr/bin/env python3
 """Has 900 of the largest calls wait for 25 s in 256 MB, four times over. It takes a few minutes.
 
-From the project's top, after a build: PROGRAM=tmp/main PORT=9000 slow/waiting.py
+From the project's top, after a build: PROGRAM=tmp/main PORT=9000 slow/memory_of_calls.py
 """
 import pathlib
 import sys

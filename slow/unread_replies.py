@@ -1,7 +1,7 @@
 #!/usr/bin/env python3
 """Reads a batch's replies 70 s after sending it.
 
-From the project's top, after a build: PROGRAM=tmp/main PORT=9000 slow/late_reader.py
+From the project's top, after a build: PROGRAM=tmp/main PORT=9000 slow/unread_replies.py
 """
 import pathlib
 import sys

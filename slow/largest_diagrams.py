@@ -1,7 +1,7 @@
 #!/usr/bin/env python3
 """Runs the heaviest calls side by side, which takes a few minutes and about 3 GB.
 
-From the project's top, after a build: PROGRAM=tmp/main PORT=9000 slow/largest.py
+From the project's top, after a build: PROGRAM=tmp/main PORT=9000 slow/largest_diagrams.py
 """
 import pathlib
 import sys

@@ -1,7 +1,7 @@
 #!/usr/bin/env python3
 """Resumes 40 large knots in short rounds, with room for only one to grow. It takes a few minutes.
 
-From the project's top, after a build: PROGRAM=tmp/main PORT=9000 slow/batch.py
+From the project's top, after a build: PROGRAM=tmp/main PORT=9000 slow/resuming_in_rounds.py
 """
 import pathlib
 import random
