@@ -20,8 +20,7 @@ TRIVIAL_CALLS = [
 def trivial_calls_overtake(client, long_call):
     handle = client.call(**long_call, time_ms=0)["handle"]
     result = client.call("resume", handle=handle, time_ms=600_000)
-    for _ in range(60):
-        client.send("resume", handle=handle)
+    client.send_batch("resume", [result["id"]] * 60, handle=handle)
     for trivial_call in TRIVIAL_CALLS:
         client.send(**trivial_call, id="trivial")
     replies = [client.receive() for _ in range(60 + len(TRIVIAL_CALLS))]
