@@ -1,11 +1,10 @@
 #!/usr/bin/env python3
 """Checks that quick diagrams which need more than one slice still overtake very slow ones."""
 import random
-import select
-import time
 
-from support.client import AN_HOUR, Client, running_server, terms
+from support.client import Client, running_server, terms
 from support.diagrams import SLOW_KNOT, braid_closure, projection, torus_knot, torus_terms
+from support.slow_calls import check_none_has_ended, start_slow_calls
 
 
 def tangled_unknot(strands, rounds):
@@ -48,11 +47,9 @@ def quick_ones_finish(client, drawn):
 def quick_ones_overtake(slow_diagrams, drawn):
     with running_server("--memory-mb", "8192"):
         slow = Client()
-        for crossings in slow_diagrams:
-            slow.send("jones", crossings=crossings, time_ms=AN_HOUR)
-        time.sleep(4)  # so that they've taken their seats
+        start_slow_calls(slow, [{"crossings": crossings} for crossings in slow_diagrams])
         quick_ones_finish(Client(), drawn)
-        assert select.select([slow.socket], [], [], 0)[0] == [], "a slow call ended first"
+        check_none_has_ended(slow)
 
 
 drawn = quick_ones_among(drawn_diagrams(random.Random(1)))

@@ -1,16 +1,14 @@
 #!/usr/bin/env python3
-"""Checks simplifying on diagrams of real size, and behind slow calls."""
+"""Checks simplifying on diagrams of real size."""
 import random
-import select
-import time
 
-from support.client import AN_HOUR, Client, running_server, terms
-from support.diagrams import LARGEST_KNOT, SLOW_KNOT, braid_closure, disguised, projection, random_walk, torus_knot, torus_terms
+from support.client import Client, running_server, terms
+from support.diagrams import LARGEST_KNOT, braid_closure, long_walks, projection, random_walk, torus_knot
 from support.names import name_field
 from support.shortenings import has_shortening
 
 rng = random.Random(1)
-WALKS = [projection(random_walk(rng, 1_000), 0) for _ in range(20)]
+WALKS = long_walks(rng)
 
 
 def random_braid(strands, length):
@@ -55,28 +53,7 @@ def the_largest_diagrams_are_simplified(client):
     assert sum(terms(client.call("jones", crossings=[], circles=5_000, time_ms=600_000)).values()) == (-2) ** 4999
 
 
-def huge_diagrams_that_come_down_are_quick(client):
-    for crossings in WALKS:
-        client.send("jones", crossings=crossings, simplify=True)
-    for reply in [client.receive() for _ in WALKS]:
-        assert reply["status"] == "done" and reply["crossings_left"] < 150, reply
-    unknot = disguised(list(range(1, 16)), 166)
-    assert client.call("simplify", crossings=unknot)["crossings"] == []
-    assert client.call("jones", crossings=disguised([-1, -1, -1, *range(2, 16)], 166), simplify=True)["knot"] == "m3_1"
-    assert client.call("compare", left=unknot, right=unknot, simplify=True)["verdict"] == "inconclusive"
-    reply = client.call("jones", crossings=disguised(list(range(1, 9)) * 10, 30), simplify=True, time_ms=120_000)
-    assert terms(reply) == torus_terms(9, 10) and reply["crossings_left"] < 100
-
-
 with running_server("--memory-mb", "8192"):
     simplifying_keeps_the_polynomial(Client())
     every_view_of_a_long_walk_has_the_same_polynomial(Client())
     the_largest_diagrams_are_simplified(Client())
-    huge_diagrams_that_come_down_are_quick(Client())
-
-    slow = Client()
-    for n in range(100):
-        slow.send("jones", crossings=SLOW_KNOT, simplify=n % 2 == 0, time_ms=AN_HOUR)
-    time.sleep(4)  # so that they've taken their seats
-    huge_diagrams_that_come_down_are_quick(Client())
-    assert select.select([slow.socket], [], [], 0)[0] == [], "a slow call ended first"

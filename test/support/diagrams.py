@@ -62,6 +62,11 @@ def random_walk(rng, length):
     return [list(corner) for corner in zip(*axes)]
 
 
+def long_walks(rng):
+    """Returns the diagrams of 20 walks, each of which has about a thousand crossings."""
+    return [projection(random_walk(rng, 1_000), 0) for _ in range(20)]
+
+
 def disguised(word, rounds):
     """Closes w word w^-1, where w is (1 -2 3 ...) * rounds."""
     weave = [i if i % 2 else -i for i in range(1, max(map(abs, word)) + 1)] * rounds
