@@ -59,6 +59,19 @@ test "clients whose calls overfill the room for them wait their turns, and none 
   }))
 }
 
+test "one connection too many is refused as busy, while all the others are in use" {
+  set_time_limit(120s)
+  with_little_memory(256, () => {
+    tasks.each_index(1_024, n => {
+      expect field(send("client {n}", jones("0_1", "[]")), "status") == "done"
+    })
+
+    refusal = write_bytes_until("one more", "", 3s, _ => false)
+    expect refusal.bytes().starts_with(`{"status":"refused","reason":"busy",`)
+    expect not refusal.bytes().contains(`"id":`) and refusal.is_closed()
+  })
+}
+
 test "a client gets every reply, whenever in the hour it reads them" (
   calls: CallCount,
   has_bad_line: Bool,
