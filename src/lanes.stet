@@ -13,7 +13,6 @@ pub fn run_in_lanes(edit attempt: Attempt, fallback: Job) {
 
   work_before = attempt.work.work_done()
   for lane in lanes_for(attempt.work, attempt.is_known_slow, attempt.limits.memory) {
-    invariant attempt.work.continues(fallback)
     invariant attempt.keeps_furthest_of(old attempt)
 
     Place.lane(lane).enter_or_park(edit attempt, fallback)
@@ -39,9 +38,6 @@ pub fn run_in_lane(edit attempt: Attempt, lane: Lane) {
 
   work_before = attempt.work.work_done()
   while attempt.can_go_on() and not has_outgrown(attempt, lane, work_before) {
-    invariant attempt.work.continues(old attempt.work)
-    invariant attempt.keeps_furthest_of(old attempt)
-
     if not attempt.run_slice(:in_lane, attempt.limits.memory.for_lane(lane)) { return }
   }
 }

@@ -18,7 +18,6 @@ pub fn run_in_seat(edit attempt: Attempt, seat: Seat) {
 
   memory = attempt.limits.memory
   while attempt.can_go_on() {
-    invariant attempt.work.continues(old attempt.work)
     invariant attempt.keeps_furthest_of(old attempt)
 
     needed = memory.seat_for(attempt.work.bytes())

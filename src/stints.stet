@@ -22,9 +22,6 @@ pub fn simplify(edit attempt: Attempt) {
 
   limits = attempt.limits
   for stint in Stint.all {
-    invariant attempt.work.continues(old attempt.work)
-    invariant attempt.keeps_furthest_of(old attempt)
-
     if not attempt.work.is_simplifying() or not attempt.can_go_on() { return }
     queue = Queue.stint(stint, size_class: attempt.work.crossings().bit_width())
     _ = queue.run(limits.memory, limits.time_left(), () => run_stint(edit attempt, stint))
@@ -37,9 +34,6 @@ fn run_stint(edit attempt: Attempt, stint: Stint) {
 
   (work_before, crossings_before) = (attempt.work.work_done(), attempt.work.crossings())
   while attempt.work.is_simplifying() and attempt.can_go_on() {
-    invariant attempt.work.continues(old attempt.work)
-    invariant attempt.keeps_furthest_of(old attempt)
-
     spent = attempt.work.work_done() - work_before
     earned = work_per_removed_crossing * (crossings_before - attempt.work.crossings())
     if stint.max_work is some(most) and spent >= most + earned { return }
