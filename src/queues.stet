@@ -43,10 +43,10 @@ pub type SliceQueue =
   | prompt         // the first slice of a light request or a resume, or writing out a small result
   | heavy_request  // the first slice of a heavy request, which takes milliseconds to check
   | large_result   // writing out any other result
-  | first_stint
-  | later_stint
-  | in_lane
-  | slow  // in a seat, or without one
+  | first_stint    // simplifying, in a job's first stint
+  | later_stint    // simplifying, in any other
+  | in_lane        // calculating in a lane
+  | slow           // calculating in a seat, or without one
 
 // Returns none if the turn doesn't come in time, or the call is canceled.
 pub fn SliceQueue.compute<R: Copy + Owned, E: Copy>(

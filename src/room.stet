@@ -53,9 +53,9 @@ pub fn Caller.wait_for_room(edit self, request: Request, memory: Budget) -> Size
   (id, bytes, bulk) = (@id, needed_for(request), bulk_of(request))
   @wait_while_crowding(bytes, request.time())
 
-  is_in = Queue.door(bulk)
-    .run(memory, forever, () => { freed.wait_until(() => Room.let_in(id, bytes, bulk)) })
-
+  // Only the call at the head of the door's queue watches for room, so none is passed over.
+  door = Queue.door(bulk)
+  is_in = door.run(memory, forever, () => freed.wait_until(() => Room.let_in(id, bytes, bulk)))
   if is_in != true { fail EndReason.aborted }
   bytes
 }
